@@ -1,0 +1,3 @@
+# Weighbridge Ticket Desk
+
+A full-screen terminal form for the scale operator at a waste transfer station.
