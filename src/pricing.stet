@@ -1,0 +1,112 @@
+// What a load costs. A ticket has one charge for each material, however often that was tipped.
+import ./site { Material, Price }
+import ./units { Kg, Money, max_kg }
+import ./weighings { DropOff, Weighings, left_in_bays }
+
+pub type Amount = Money where 0 <= it <= 1_000_000_000_000
+
+pub data Charge {
+  material: Material,
+  kg: Kg,
+  contaminated_kg: Kg,
+  // The price of the weight, or the minimum charge if that's more.
+  base: Amount,
+  surcharge: Amount,
+}
+
+// The price of a weight in cents, with half a cent rounded up.
+spec fn cents_for(per_tonne: Price, kg: Int) -> Int { (per_tonne.units * kg + 500) / 1000 }
+
+pub spec fn is_priced_right(charge: Charge) -> Bool {
+  rates = charge.material
+  charge.base.units == max(cents_for(rates.per_tonne, charge.kg), rates.minimum.units)
+    and charge.surcharge.units == cents_for(rates.surcharge_per_tonne, charge.contaminated_kg)
+}
+
+fn by_weight(per_tonne: Price, kg: Kg) -> Amount {
+  per_tonne.mul_div(kg, 1000, :half_up) else panic("the ranges of Price and Kg keep this small")
+}
+
+fn charge_for(material: Material, kg: Kg, contaminated_kg: Kg) -> Charge {
+  claim is_priced_right(result)
+  claim result.material == material
+    and result.kg == kg
+    and result.contaminated_kg == contaminated_kg
+
+  // Nobody pays less than the minimum, or a surcharge on a clean load.
+  claim result.base >= material.minimum
+  claim if contaminated_kg == 0 { result.surcharge == 0 }
+
+  Charge {
+    material,
+    kg,
+    contaminated_kg,
+    base: max(by_weight(material.per_tonne, kg), material.minimum),
+    surcharge: by_weight(material.surcharge_per_tonne, contaminated_kg),
+  }
+}
+
+pub fn Charge.is_minimum(self) -> Bool { @base > by_weight(@material.per_tonne, @kg) }
+
+// A material keeps the rates of its first drop-off, should they have changed before a later one.
+fn add_drop_off(edit charges: List<Charge>, drop_off: DropOff) {
+  claim charges.sum(charge => charge.kg) == (old charges).sum(charge => charge.kg) + drop_off.kg
+
+  contaminated_kg: Kg = if drop_off.is_contaminated { drop_off.kg } else { 0 }
+  at = charges.find_where(charge => charge.material.name == drop_off.material.name)
+    else return charges.push(charge_for(drop_off.material, drop_off.kg, contaminated_kg))
+
+  so_far = charges[at]
+  charges[at] =
+    charge_for(so_far.material, so_far.kg + drop_off.kg, so_far.contaminated_kg + contaminated_kg)
+}
+
+spec fn kg_of(drop_offs: [DropOff], name: Str) -> Int {
+  drop_offs.sum(drop_off => if drop_off.material.name == name { drop_off.kg } else { 0 })
+}
+
+spec fn contaminated_kg_of(drop_offs: [DropOff], name: Str) -> Int {
+  drop_offs.sum(drop_off => if drop_off.material.name == name and drop_off.is_contaminated {
+    drop_off.kg
+  } else {
+    0
+  })
+}
+
+// The charges for this material have the weight of its drop-offs, and of the contaminated ones.
+spec fn has_own_weights(charges: [Charge], drop_offs: [DropOff], name: Str) -> Bool {
+  charges.sum(charge => if charge.material.name == name { charge.kg } else { 0 })
+      == kg_of(drop_offs, name)
+    and charges.sum(charge => if charge.material.name == name { charge.contaminated_kg } else { 0 })
+      == contaminated_kg_of(drop_offs, name)
+}
+
+// The charges, in the order in which their materials were first tipped.
+pub fn charges_for(load: Weighings) -> List<Charge> {
+  claim result.sum(charge => charge.kg) == left_in_bays(load)
+  claim every charge in result { is_priced_right(charge) }
+  claim every name: Text { has_own_weights(result, load.drop_offs(), name) }
+
+  // No minimum is charged twice, or for a material that wasn't tipped.
+  claim every a, one in result {
+    every b, other in result { a == b or one.material.name != other.material.name }
+  }
+
+  claim every charge in result { charge.kg > 0 }
+
+  drop_offs = load.drop_offs()
+  var charges = List<Charge>()
+  for at, drop_off in drop_offs {
+    invariant charges.sum(charge => charge.kg) == drop_offs[..at].sum(earlier => earlier.kg)
+
+    invariant every name: Text { has_own_weights(charges, drop_offs[..at], name) }
+
+    add_drop_off(edit charges, drop_off)
+  }
+
+  charges
+}
+
+pub fn total(charges: [Charge]) -> Money {
+  charges.sum(charge => Money(charge.base) + charge.surcharge)
+}
