@@ -1,6 +1,13 @@
 // The reasons for which the desk turns down what the operator has entered.
+import time { Date }
 
-pub type Refusal = no_weight | not_lighter(before: Int, after: Int) | trailer_too_heavy(fall: Int)
+pub type Refusal =
+  | no_weight
+  | not_lighter(before: Int, after: Int)
+  | trailer_too_heavy(fall: Int)
+  | empty_weight_expired(good_through: Date)
+  | empty_weight_from_future(weighed_on: Date)
+  | empty_weight_doubtful
 
 pub fn Refusal.message(self) -> Text {
   match self {
@@ -9,5 +16,10 @@ pub fn Refusal.message(self) -> Text {
       "{after.with_commas()} kg isn't lighter than the {before.with_commas()} kg before it."
     :trailer_too_heavy(fall) =>
       "The truck lost {fall.with_commas()} kg there, and the trailer has to be less than that."
+    :empty_weight_expired(good_through) =>
+      "The stored empty weight expired after {good_through}. Weigh the truck."
+    :empty_weight_from_future(weighed_on) =>
+      "The stored empty weight is dated {weighed_on}. Check the clock, or weigh the truck."
+    :empty_weight_doubtful => "The stored empty weight is doubtful. Weigh the truck."
   }
 }

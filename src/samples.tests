@@ -1,4 +1,5 @@
 // Values that the tests share, with the sample site's materials and prices.
+import time { Date }
 import ./site { Material }
 import ./units { Kg }
 import ./weighings { Leg, Tip }
@@ -14,3 +15,5 @@ pub fn tipped(name: Str, after: Kg, is_contaminated: Bool = false, trailer: Kg =
 }
 
 pub fn dropped_trailer(after: Kg) -> Leg { Leg { tip: none, after } }
+
+pub fn date(text: Str) -> Date { Date.parse(text) else panic("{text} isn't a date") }

@@ -1,0 +1,60 @@
+// A truck's stored empty weight, which saves it a last trip over the scale, and the checks on it.
+import time { Date }
+import ./refusal { Refusal }
+import ./site { Days, Site }
+import ./units { Kg }
+import ./vehicle { Vehicle }
+import ./weighings { Weighings }
+
+pub data EmptyWeight {
+  vehicle: Vehicle,
+  kg: Kg,
+  weighed_on: Date,
+  good_through: Date,
+  // A later reading contradicted it.
+  is_doubtful: Bool = false,
+}
+
+pub fn EmptyWeight.new(vehicle: Vehicle, kg: Kg, today: Date, days: Days) -> EmptyWeight {
+  claim if succeeds { time.days_between(today, result.good_through) == days - 1 }
+  claim if succeeds {
+    result.weighed_on == today and result.kg == kg and result.vehicle == vehicle
+  }
+
+  if kg == 0 { fail Refusal.no_weight }
+  good_through = today.plus_days(days - 1) else panic("the clock is before the year 9900")
+  EmptyWeight { vehicle, kg, weighed_on: today, good_through }
+}
+
+// Returns why this weight can't close a ticket today, or none if it can.
+pub fn EmptyWeight.refusal(self, today: Date) -> Refusal? {
+  claim (result is none) == (@weighed_on <= today <= @good_through and not @is_doubtful)
+
+  if today > @good_through { return :empty_weight_expired(@good_through) }
+  if today < @weighed_on { return :empty_weight_from_future(@weighed_on) }
+  if @is_doubtful { return :empty_weight_doubtful }
+  none
+}
+
+// How a truck's latest weight compares with its stored empty weight, and by how many kilograms.
+pub type Comparison = agrees | heavier(Kg) | lighter(Kg) | trailer_missing(Kg)
+
+pub fn EmptyWeight.compare(self, load: Weighings, settings: Site) -> Comparison {
+  // A truck that has lost a trailer's weight is always noticed, and an honest reading never is.
+  spec missing = @kg - load.departure() - load.trailer_kg()
+  claim (result is :trailer_missing(_))
+    == (missing > settings.tolerance_kg and missing >= settings.lightest_trailer_kg)
+  claim (result is :trailer_missing(_) | :lighter(_)) == (missing > settings.tolerance_kg)
+
+  // The stored weight may have been taken with or without a trailer that has now been dropped.
+  if (load.departure() - @kg).abs() <= settings.tolerance_kg { return :agrees }
+  excess = load.departure() + load.trailer_kg() - @kg
+  if excess.abs() <= settings.tolerance_kg { return :agrees }
+
+  if excess > 0 { return :heavier(excess) }
+  if -excess >= settings.lightest_trailer_kg {
+    :trailer_missing(-excess)
+  } else {
+    :lighter(-excess)
+  }
+}
