@@ -8,6 +8,10 @@ pub type Refusal =
   | empty_weight_expired(good_through: Date)
   | empty_weight_from_future(weighed_on: Date)
   | empty_weight_doubtful
+  | not_above_empty_weight(stored: Int)
+  | ends_on_stored_weight
+  | trailer_needs_scale
+  | no_material_there
 
 pub fn Refusal.message(self) -> Text {
   match self {
@@ -21,5 +25,11 @@ pub fn Refusal.message(self) -> Text {
     :empty_weight_from_future(weighed_on) =>
       "The stored empty weight is dated {weighed_on}. Check the clock, or weigh the truck."
     :empty_weight_doubtful => "The stored empty weight is doubtful. Weigh the truck."
+    :not_above_empty_weight(stored) =>
+      "The truck is no heavier than its stored empty weight of {stored.with_commas()} kg. Weigh it."
+    :ends_on_stored_weight =>
+      "This ticket ends on a stored empty weight. Reweigh or remove that line first."
+    :trailer_needs_scale => "A truck that drops a trailer has to be weighed out."
+    :no_material_there => "That line has no material."
   }
 }

@@ -1,8 +1,12 @@
 // Values that the tests share, with the sample site's materials and prices.
 import time { Date }
+import zone { LocalTime }
+import ./empty_weight { EmptyWeight }
 import ./site { Material }
 import ./units { Kg }
-import ./weighings { Leg, Tip }
+import ./vehicle { Vehicle }
+import ./visit { Visit }
+import ./weighings { Leg, Tip, Weighings }
 
 pub const station = site.sample_site()
 
@@ -17,3 +21,21 @@ pub fn tipped(name: Str, after: Kg, is_contaminated: Bool = false, trailer: Kg =
 pub fn dropped_trailer(after: Kg) -> Leg { Leg { tip: none, after } }
 
 pub fn date(text: Str) -> Date { Date.parse(text) else panic("{text} isn't a date") }
+
+pub fn noon(day: Str) -> LocalTime {
+  LocalTime { date: date(day), time: time.TimeOfDay { hour: 12, minute: 0, second: 0, ms: 0 } }
+}
+
+pub fn visit_of(truck: Vehicle, arrival: Kg, legs: List<Leg> = []) -> Visit {
+  Visit {
+    vehicle: truck,
+    customer: "Acme",
+    arrived: noon("2027-01-07"),
+    load: Weighings(arrival, legs),
+  }
+}
+
+// It's good through 2027-03-31.
+pub fn stored_weight(truck: Vehicle, kg: Kg) -> EmptyWeight {
+  EmptyWeight(truck, kg, date("2027-01-01"), 90)
+}
