@@ -12,6 +12,8 @@ pub type Refusal =
   | ends_on_stored_weight
   | trailer_needs_scale
   | no_material_there
+  | nothing_tipped
+  | out_of_sequence(number: Int)
 
 pub fn Refusal.message(self) -> Text {
   match self {
@@ -31,5 +33,7 @@ pub fn Refusal.message(self) -> Text {
       "This ticket ends on a stored empty weight. Reweigh or remove that line first."
     :trailer_needs_scale => "A truck that drops a trailer has to be weighed out."
     :no_material_there => "That line has no material."
+    :nothing_tipped => "Nothing has been tipped. If the truck was turned away, discard the ticket."
+    :out_of_sequence(number) => "Ticket {number} is out of sequence."
   }
 }

@@ -1,0 +1,35 @@
+// Every ticket that has been closed, in order.
+import ./refusal { Refusal }
+import ./ticket { Ticket, TicketNumber }
+
+pub type Ledger { pub readonly tickets: List<Ticket> = [] }
+  // Numbers run from 1, with no gaps and none used twice.
+  claim every at, ticket in @tickets { ticket.number == at + 1 }
+
+  // No ticket is ever changed or removed.
+  claim every method { keeps_tickets(old self, self) }
+
+pub spec fn keeps_tickets(was: Ledger, now: Ledger) -> Bool {
+  was.tickets.size <= now.tickets.size
+    and every at, ticket in was.tickets { now.tickets[at] == ticket }
+}
+
+pub fn Ledger.new() -> Ledger { Ledger {} }
+
+pub fn Ledger.next_number(self) -> TicketNumber { @tickets.size + 1 }
+
+pub fn Ledger.get(self, number: Int) -> read Ticket? {
+  if number < 1 { none } else { @tickets.get(number - 1) }
+}
+
+pub fn Ledger.refusal(self, ticket: Ticket) -> Refusal? {
+  if ticket.number != @next_number() { return :out_of_sequence(ticket.number) }
+  none
+}
+
+pub fn Ledger.add(edit self, take ticket: Ticket) {
+  require @refusal(ticket) is none
+  claim @tickets == old @tickets + [old ticket]
+
+  @tickets.push(ticket)
+}
