@@ -14,6 +14,12 @@ pub type Refusal =
   | no_material_there
   | nothing_tipped
   | out_of_sequence(number: Int)
+  | not_open
+  | already_open(vehicle: Text)
+  | no_empty_weight
+  | empty_weight_changed
+  | too_light
+  | not_whole
 
 pub fn Refusal.message(self) -> Text {
   match self {
@@ -35,5 +41,12 @@ pub fn Refusal.message(self) -> Text {
     :no_material_there => "That line has no material."
     :nothing_tipped => "Nothing has been tipped. If the truck was turned away, discard the ticket."
     :out_of_sequence(number) => "Ticket {number} is out of sequence."
+    :not_open => "That ticket isn't open."
+    :already_open(vehicle) => "{vehicle} already has an open ticket."
+    :no_empty_weight => "This truck has no stored empty weight. Weigh it."
+    :empty_weight_changed =>
+      "The stored empty weight has changed. Remove the last line, and enter it again."
+    :too_light => "The truck is lighter than its stored empty weight."
+    :not_whole => "An empty weight can't be stored from a truck that has dropped a trailer."
   }
 }

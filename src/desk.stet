@@ -1,0 +1,192 @@
+// All that the desk remembers: its open tickets, the stored empty weights and the ledger.
+//
+// It changes only by `apply`, so that a change can be checked and saved before it's made.
+import zone { LocalTime }
+import ./empty_weight { Comparison, EmptyWeight }
+import ./ledger { Ledger }
+import ./refusal { Refusal }
+import ./site { Site }
+import ./ticket { Ticket }
+import ./vehicle { Vehicle }
+import ./visit { Visit }
+
+pub type DraftId = Size
+
+// An open ticket. It gets its number when it's closed.
+pub data Draft { id: DraftId, visit: Visit }
+
+pub data Closing {
+  draft: DraftId,
+  ticket: Ticket,
+  // The truck's stored weight from now on, if its departure has changed that.
+  empty_weight: EmptyWeight? = none,
+}
+
+pub type Change =
+  | keep(Draft)  // Opens a ticket, or replaces the open one that has this id.
+  | discard(DraftId)
+  | close(Closing)
+  | store(EmptyWeight)
+
+pub type Desk {
+  pub readonly drafts: Map<DraftId, Draft> = Map(),
+  pub readonly next_id: DraftId = 1,
+  pub readonly empty_weights: Map<Text, EmptyWeight> = Map(),
+  pub readonly ledger: Ledger = Ledger(),
+}
+  // A new ticket's id is never that of an open one.
+  claim every id, draft in @drafts { id == draft.id and id < @next_id }
+
+  // A vehicle number leads to one open ticket at most.
+  claim every a, one in @drafts {
+    every b, other in @drafts { a == b or not are_rivals(one, other) }
+  }
+
+  claim every method { ledger.keeps_tickets(old @ledger, @ledger) }
+
+fn are_rivals(one: Draft, other: Draft) -> Bool { one.visit.vehicle == other.visit.vehicle }
+
+pub fn Desk.new() -> Desk { Desk {} }
+
+pub fn Desk.refusal(self, change: Change) -> Refusal? {
+  match change {
+    :keep(draft) => {
+      if draft.id != @next_id and not @drafts.has(draft.id) { return :not_open }
+      if @drafts.any((id, other) => id != draft.id and are_rivals(draft, other)) {
+        return :already_open(draft.visit.vehicle)
+      }
+
+      none
+    }
+    :discard(id) => if @drafts.has(id) { none } else { :not_open }
+    :close(closing) => if @drafts.has(closing.draft) {
+      @ledger.refusal(closing.ticket)
+    } else {
+      :not_open
+    }
+    :store(_) => none
+  }
+}
+
+spec fn is_about(change: Change, id: DraftId) -> Bool {
+  match change {
+    :keep(draft) => draft.id == id
+    :discard(discarded) => discarded == id
+    :close(closing) => closing.draft == id
+    :store(_) => false
+  }
+}
+
+pub fn Desk.apply(edit self, change: Change) {
+  require @refusal(change) is none
+
+  // What's entered for one truck never changes another's ticket.
+  claim every id: DraftId {
+    is_about(change, id) or @drafts.get(id) == (old @drafts).get(id)
+  }
+
+  claim if change is :keep(draft) { @drafts.get(draft.id) == draft }
+
+  // A ticket is closed once: it reaches the ledger, and is no longer open.
+  claim if change is :close(closing) {
+    @ledger.tickets == old @ledger.tickets + [closing.ticket] and not @drafts.has(closing.draft)
+  } else {
+    @ledger.tickets == old @ledger.tickets
+  }
+
+  match change {
+    :keep(draft) => {
+      @drafts[draft.id] = draft
+      if draft.id == @next_id { @next_id += 1 }
+    }
+    :discard(discarded) => @drafts.retain((id, _) => id != discarded)
+    :close(closing) => {
+      @drafts.retain((id, _) => id != closing.draft)
+      @ledger.add(closing.ticket)
+      if closing.empty_weight is some(stored) { @empty_weights[stored.vehicle] = stored }
+    }
+    :store(stored) => @empty_weights[stored.vehicle] = stored
+  }
+}
+
+pub fn Desk.open_ticket_for(self, vehicle: Str) -> DraftId? {
+  for id, draft in @drafts {
+    if draft.visit.vehicle == vehicle { return id }
+  }
+
+  none
+}
+
+// Returns the truck's stored weight if it can close a ticket today, and otherwise fails with why
+// not.
+pub fn Desk.usable_empty_weight(self, vehicle: Vehicle, now: LocalTime) -> EmptyWeight {
+  stored = @empty_weights.get(vehicle) else fail Refusal.no_empty_weight
+  if stored.refusal(now.date) is some(reason) { fail reason }
+  stored
+}
+
+// How the truck's latest reading compares with its stored weight, if it has both. A weight that
+// has expired still shows that a trailer is missing.
+pub fn Desk.comparison(self, draft: Draft, settings: Site) -> Comparison? {
+  if draft.visit.stored is not none { return none }
+  stored = try @empty_weights.get(draft.visit.vehicle)
+  stored.compare(draft.visit.load, settings)
+}
+
+// What the operator says of the stored empty weight as the truck leaves.
+pub type Verdict = stands | replace | doubt
+
+// Returns the change that closes this ticket now, or fails with the reason that it can't be closed.
+pub fn Desk.closing(
+  self,
+  draft: Draft,
+  verdict: Verdict,
+  settings: Site,
+  now: LocalTime,
+) -> Closing {
+  claim if succeeds {
+    result.draft == draft.id and result.ticket.visit == draft.visit
+  }
+
+  // A stored weight closes a ticket only if it's still the truck's own and hasn't expired today.
+  // It can't renew itself, since that takes a reading from the scale.
+  claim if succeeds and draft.visit.stored is some(used) {
+    now.date <= used.good_through
+      and not used.is_doubtful
+      and @empty_weights.get(draft.visit.vehicle) == used
+      and result.empty_weight is none
+  }
+
+  // A truck that leaves too light isn't let through with its stored weight still trusted.
+  claim if succeeds and @comparison(draft, settings) is some(:lighter(_) | :trailer_missing(_)) {
+    result.empty_weight is some(stored)
+      and (stored.is_doubtful or stored.kg == draft.visit.load.departure())
+  }
+
+  visit = draft.visit
+  ticket = Ticket(@ledger.next_number(), visit, now)
+  if visit.stored is some(used) {
+    if @usable_empty_weight(visit.vehicle, now) != used { fail Refusal.empty_weight_changed }
+    if verdict is not :stands { fail Refusal.ends_on_stored_weight }
+  }
+
+  empty_weight: EmptyWeight? = match verdict {
+    :stands => {
+      if @comparison(draft, settings) is some(:lighter(_) | :trailer_missing(_)) {
+        fail Refusal.too_light
+      }
+
+      none
+    }
+    :replace => {
+      if visit.load.trailer_kg() > 0 { fail Refusal.not_whole }
+      EmptyWeight(visit.vehicle, visit.load.departure(), now.date, settings.empty_weight_days)
+    }
+    :doubt => {
+      stored = @empty_weights.get(visit.vehicle) else fail Refusal.no_empty_weight
+      EmptyWeight { ..stored, is_doubtful: true }
+    }
+  }
+
+  Closing { draft: draft.id, ticket, empty_weight }
+}

@@ -1,0 +1,90 @@
+import ./samples { date, material, noon, station, stored_weight, tipped, visit_of }
+import ./units { Kg }
+
+fn Desk.open(edit self, visit: Visit) -> Draft {
+  draft = Draft { id: @next_id, visit }
+  @apply(:keep(draft))
+  draft
+}
+
+fn Desk.close(edit self, draft: Draft, verdict: Verdict, day: Str = "2027-01-07") {
+  @apply(:close(@closing(draft, verdict, station, noon(day))))
+}
+
+// AB12 has a stored weight of 10,000 kg.
+fn known_truck() -> Desk {
+  var desk = Desk()
+  desk.apply(:store(stored_weight("AB12", 10_000)))
+  desk
+}
+
+fn leaving_at(kg: Kg, trailer: Kg = 0) -> Visit {
+  visit_of("AB12", 20_000, [tipped("Timber", kg, trailer: trailer)])
+}
+
+fn on_stored_weight() -> Visit {
+  visit_of("AB12", 20_000)
+    .edited(:finish_on_stored(material("Timber"), stored_weight("AB12", 10_000)))
+}
+
+test "trucks leave in any order, and their tickets are numbered as they do" {
+  var desk = Desk()
+  first = desk.open(leaving_at(9000))
+  second = desk.open(visit_of("CD34", 5000, [tipped("Concrete", 3000)]))
+  expect desk.open_ticket_for("CD34") == second.id
+
+  desk.close(second, :stands)
+  expect desk.open_ticket_for("CD34") is none and desk.open_ticket_for("AB12") == first.id
+  desk.close(first, :stands)
+  expect desk.ledger.tickets.map(ticket => ticket.net_kg()) == [2000, 11_000]
+}
+
+test "a truck has one open ticket, which is closed once" {
+  var desk = Desk()
+  draft = desk.open(leaving_at(9000))
+  expect desk.refusal(:keep(Draft { ..draft, id: desk.next_id })) == :already_open("AB12")
+
+  desk.close(draft, :stands)
+  expect desk.refusal(:close(desk.closing(draft, :stands, station, noon("2027-01-07"))))
+    == :not_open
+  expect desk.refusal(:keep(draft)) == :not_open
+}
+
+test "a stored weight that expires while the ticket is open can't close it" {
+  var desk = known_truck()
+  draft = desk.open(on_stored_weight())
+  expect desk.close(draft, :stands, "2027-04-01") fails :empty_weight_expired(date("2027-03-31"))
+  expect desk.close(draft, :replace, "2027-03-31") fails :ends_on_stored_weight
+  desk.close(draft, :stands, "2027-03-31")
+}
+
+test "nor can one that's replaced while the ticket is open" {
+  var desk = known_truck()
+  draft = desk.open(on_stored_weight())
+  desk.apply(:store(stored_weight("AB12", 10_500)))
+  expect desk.close(draft, :stands) fails :empty_weight_changed
+}
+
+test "a truck that leaves too light needs an answer" {
+  var desk = known_truck()
+  draft = desk.open(leaving_at(each(9700, 7000)))
+  expect desk.close(draft, :stands) fails :too_light
+
+  desk.close(draft, :doubt)
+  expect desk.usable_empty_weight("AB12", noon("2027-01-07")) fails :empty_weight_doubtful
+}
+
+test "a truck may leave heavy, with part of its load" {
+  var desk = known_truck()
+  desk.close(desk.open(leaving_at(15_000)), :stands)
+  expect desk.usable_empty_weight("AB12", noon("2027-01-07")).kg == 10_000
+}
+
+test "a departure weight can be stored, unless a trailer was dropped" {
+  var desk = known_truck()
+  desk.close(desk.open(leaving_at(9700)), :replace, "2027-06-01")
+  expect desk.usable_empty_weight("AB12", noon("2027-08-29")).kg == 9700
+
+  draft = desk.open(leaving_at(6700, trailer: 3000))
+  expect desk.close(draft, :replace) fails :not_whole
+}
