@@ -1,4 +1,5 @@
 // A closed ticket. It never changes, and keeps its charges, so later prices don't touch it.
+import json { Json }
 import zone { LocalTime }
 import ./pricing { Charge }
 import ./refusal { Refusal }
@@ -24,6 +25,8 @@ pub type Ticket {
       and @left.date <= stored.good_through
       and not stored.is_doubtful
   }
+
+pub Ticket is Json
 
 pub fn Ticket.new(number: TicketNumber, visit: Visit, now: LocalTime) -> Ticket {
   claim if succeeds {

@@ -1,4 +1,5 @@
 // The weights of one truck on one visit, and what it left behind between them.
+import json { Json }
 import ./refusal { Refusal }
 import ./site { Material }
 import ./units { Kg }
@@ -23,6 +24,8 @@ pub type Weighings { pub readonly arrival: Kg, pub readonly legs: List<Leg> }
   claim every at, leg in @legs {
     0 < leg.after and leg.after + entered_trailer(leg) < weight_before(@arrival, @legs, at)
   }
+
+pub Weighings is Json
 
 fn weight_before(arrival: Kg, legs: [Leg], at: Size) -> Kg {
   if at == 0 { arrival } else { legs[at - 1].after }

@@ -1,0 +1,114 @@
+// The desk's file, journal.log. It has a line for every change ever made: a checksum, a space and
+// the change as JSON. The desk is rebuilt at each start by making those changes again.
+import crc
+import io
+import json { Json }
+import zone { LocalTime }
+import ./desk { Change, Desk }
+
+data Entry { at: LocalTime, change: Change }
+
+Entry is Json { is_saved = true }
+
+pub data Damaged { line: Int, reason: Text }
+
+pub type Journal {
+  path: Path,
+  // Where the last change that was accepted ends.
+  end: Size,
+  bookmark: io.Bookmark?,
+  // A write failed, and may have left bytes after `end`.
+  has_leftovers: Bool = false,
+}
+
+pub data Opened {
+  journal: Journal,
+  desk: Desk,
+  // The file that was given the journal's last line, if a crash had left that incomplete.
+  set_aside: Text?,
+}
+
+const checksum_digits = 8
+
+fn checksum(body: [u8]) -> Text { Int(crc.crc32(0, body)).hex(checksum_digits) }
+
+fn line_for(entry: Entry) -> Text {
+  body = json.encode(entry)
+  "{checksum(body)} {body}\n"
+}
+
+fn body_of(line: [u8]) -> [u8]? {
+  (stated, some(body)) = line.cut(' ') else return none
+  if stated == checksum(body).bytes { body } else { none }
+}
+
+fn looks_like_entry(line: [u8]) -> Bool { line.find_bytes(` {"at":`) == checksum_digits }
+
+// Makes the file's changes to the desk, and returns where the last whole one ends.
+fn replay(path: Path, edit desk: Desk) -> Size {
+  var input = io.reader(path), end: Size = 0, number = 0
+  while input.read_until('\n') is some(line) {
+    number += 1
+    has_newline = input.position() > end + line.size
+    body = (if has_newline { body_of(line) } else { none }) else break
+    entry = json.decode_saved<Entry>(body) catch e { fail Damaged { line: number, reason: "{e}" } }
+    if desk.refusal(entry.change) is some(reason) {
+      fail Damaged { line: number, reason: reason.message() }
+    }
+
+    desk.apply(entry.change)
+    end += line.size + 1
+  }
+
+  // A crash can only spoil the last write. Anything else is damage, and to carry on past it would
+  // lose tickets.
+  while input.read_until('\n') is some(line) {
+    if looks_like_entry(line) {
+      fail Damaged { line: number, reason: "its checksum is wrong" }
+    }
+  }
+
+  end
+}
+
+// The caller has to hold the folder's lock, from now until its last change.
+pub fn open(folder: Path) -> Opened {
+  path: Path = "{folder}/journal.log"
+  var log = io.open_appender(path), desk = Desk(), set_aside: Text? = none
+  end = replay(path, edit desk)
+  if log.size > end {
+    torn = log.file.read_exact(end, log.size - end) else fail log.file.error(:changed)
+    name = "incomplete-{checksum(torn)}.log"
+    io.save("{folder}/{name}", torn)
+    log.cut_to(end)
+    set_aside = name
+  }
+
+  // A run that was killed may have written a change without syncing it.
+  log.sync()
+  Opened { journal: Journal { path, end, bookmark: log.into_bookmark() }, desk, set_aside }
+}
+
+fn Journal.append(edit self, change: Change, at: LocalTime) {
+  claim if succeeds { io.Appender.sync returned _ }
+
+  var log = io.open_appender(@path, @bookmark.take(), wait: 2s)
+  if @has_leftovers and log.size > @end { log.cut_to(@end) }
+  if log.size != @end { fail io.error(@path, :changed) }
+
+  @has_leftovers = true
+  log.add(line_for(Entry { at, change }))
+  log.sync()
+  (@end, @has_leftovers) = (log.size, false)
+  @bookmark = log.into_bookmark()
+}
+
+// Checks the change, saves it, and only then makes it.
+pub fn Journal.commit(edit self, edit desk: Desk, change: Change, at: LocalTime) {
+  claim before Desk.apply(_, made) { Journal.append(change: made) returned _ }
+  claim if fails { identical(desk, old desk) }
+
+  if desk.refusal(change) is some(reason) { fail reason }
+  @append(change, at)
+  desk.apply(change)
+}

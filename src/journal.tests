@@ -1,0 +1,115 @@
+import system { FakeDisk }
+import ./desk { Draft }
+import ./samples { material, noon, station, stored_weight, tipped, visit_of }
+
+with Fs, Disk, FileInfo, FileControl = FakeDisk.new()
+
+const file = "desk/journal.log"
+
+fn start() -> Opened {
+  io.make_folders("desk")
+  open("desk")
+}
+
+fn Opened.make(edit self, change: Change) {
+  @journal.commit(edit @desk, change, noon("2027-01-07"))
+}
+
+// A morning with every kind of change.
+fn morning() -> List<Change> {
+  stored = stored_weight("AB12", 7000)
+  visit = visit_of("AB12", 9000, [tipped("Timber", 8000, is_contaminated: true)])
+  first = Draft { id: 1, visit: visit.edited(:finish_on_stored(material("Concrete"), stored)) }
+  second = Draft { id: 2, visit: visit_of("MÜ7", 9000, [tipped("Timber", 6000, trailer: 900)]) }
+  var model = Desk()
+  model.apply(:store(stored))
+  closing = model.closing(first, :stands, station, noon("2027-01-07"))
+  [
+    :store(stored),
+    :keep(first),
+    :keep(second),
+    :close(closing),
+    :keep(Draft { id: 3, visit }),
+    :discard(3),
+  ]
+}
+
+fn desk_after(count: Size) -> Desk {
+  var model = Desk()
+  for change in morning()[..count] { model.apply(change) }
+  model
+}
+
+fn write_morning() {
+  var opened = start()
+  for change in morning() { opened.make(change) }
+}
+
+test "the desk is the same after a restart" {
+  write_morning()
+  opened = start()
+  expect opened.desk == desk_after(6) and opened.set_aside is none
+}
+
+test "a power cut at any point keeps every change that was accepted" {
+  var opened = start(), accepted: Size = 0
+  Disk.garbles_torn_writes = each(false, true)
+  Disk.power_loss_after = each(0..14)
+  for change in morning() {
+    opened.make(change) catch _ { break }
+    accepted += 1
+  }
+
+  Disk.restart(each(0..10))
+  recovered = start().desk
+  expect recovered == desk_after(accepted) or recovered == desk_after(accepted + 1)
+}
+
+test "a change that can't be saved isn't made, and can be tried again" {
+  var opened = start()
+  opened.make(morning()[0])
+  if each(false, true) { Fs.free_bytes = 20 } else { Fs.failing_syncs = 1 }
+  expect opened.make(morning()[1]) fails io.Error { .. }
+  expect opened.desk == desk_after(1)
+
+  Fs.free_bytes = 1_000_000
+  opened.make(morning()[1])
+  expect start().desk == desk_after(2)
+}
+
+test "an incomplete last line is set aside" {
+  write_morning()
+  whole = copy Fs.files[file]
+  Fs.files[file] = whole[..whole.size - each(1, 2, 30)]
+  var opened = start()
+  expect opened.desk == desk_after(5)
+  expect Fs.files.has("desk/{opened.set_aside else panic("nothing was set aside")}")
+
+  opened.make(morning()[5])
+  expect Fs.files[file] == whole
+}
+
+test "a journal that's damaged before its end is refused, and left alone" {
+  write_morning()
+  (from, to, line) = each(("9000", "8900", 2), ("\n", "\r\n", 1))
+  damaged = Fs.files[file].replace(from, to)
+  Fs.files[file] = damaged
+  expect start() fails Damaged { line: reported, .. } and reported == line
+  expect Fs.files[file] == damaged
+}
+
+test "a ticket that doesn't add up is refused, even with a good checksum" {
+  body = json.encode(Entry { at: noon("2027-01-07"), change: morning()[3] })
+    .replace(`"kg":1000`, `"kg":999`)
+  var opened = start()
+  for change in morning()[..3] { opened.make(change) }
+  io.append_lines("desk/journal.log", "{checksum(body)} {body}\n")
+  expect start() fails Damaged { line: 4, .. }
+}
+
+test "nothing is added to a journal that another program has cut" {
+  var opened = start()
+  opened.make(morning()[0])
+  Fs.files[file] = []
+  expect opened.make(morning()[1]) fails io.Error { reason: :changed, .. }
+}
