@@ -1,6 +1,7 @@
 // Every ticket that has been closed, in order.
 import ./refusal { Refusal }
 import ./ticket { Ticket, TicketNumber }
+import ./units { Line }
 
 pub type Ledger { pub readonly tickets: List<Ticket> = [] }
   // Numbers run from 1, with no gaps and none used twice.
@@ -20,6 +21,12 @@ pub fn Ledger.next_number(self) -> TicketNumber { @tickets.size + 1 }
 
 pub fn Ledger.get(self, number: Int) -> read Ticket? {
   if number < 1 { none } else { @tickets.get(number - 1) }
+}
+
+// The customer on the vehicle's latest ticket, which is blank if it has none.
+pub fn Ledger.last_customer(self, vehicle: Str) -> Line {
+  at = @tickets.find_last_where(ticket => ticket.visit.vehicle == vehicle) else return ""
+  @tickets[at].visit.customer
 }
 
 pub fn Ledger.refusal(self, ticket: Ticket) -> Refusal? {

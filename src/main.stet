@@ -4,9 +4,13 @@
 import cli
 import io
 import screen_io { ScreenIo }
+import system
 import terminal
+import zone { Zone }
 import extra/term_ui as ui
-import ./site { Site }
+import ./app { App }
+import ./journal
+import ./site
 import ./view
 
 // Runs the weighbridge ticket desk. Its settings and records are kept in FOLDER.
@@ -17,11 +21,19 @@ Options is cli.Cli { folder as "FOLDER" }
 // How long the program has to finish after a signal such as SIGTERM.
 const time_to_stop = 5s
 
+type Failure { message: LogLine }
+
 // Takes over the terminal, runs the view until it ends, and then puts the terminal back.
-fn run_on_screen(settings: Site) -> ui.Ending {
+fn run_on_screen(edit app: App, local: Zone) -> ui.Ending {
+  // Esc and a quick next key are two keys to an operator, and not Alt.
+  options = ui.Options { uses_alt: false }
+
+  // Undoing an event after a panic would leave the desk behind its journal, so a panic ends the
+  // run.
   (ending, received) = terminal.full_screen(time_to_stop, screen => with ScreenIo = screen.io() {
-    ui.run_without_undo(view: (edit provider) => with ui.View = edit provider {
-      view.show(settings)
+    ui.run_without_undo(options, (edit provider) => with ui.View = edit provider {
+      app.now = local.to_local(Clock.now())
+      view.show(edit app)
     })
   })
 
@@ -30,18 +42,35 @@ fn run_on_screen(settings: Site) -> ui.Ending {
   ending
 }
 
+fn run(folder: Path) -> ui.Ending {
+  local = zone.local(system.time_zone()) catch e { fail Failure { message: "{e}" } }
+  io.make_folders(folder) catch e { fail Failure { message: "{e}" } }
+
+  // Two desks on one journal would give out the same ticket numbers.
+  _lock = io.lock("{folder}/", 0s) catch e {
+    fail Failure {
+      message: if e.reason is :busy { "another desk is using that folder" } else { "{e}" },
+    }
+  }
+
+  settings = site.load(folder) catch e { fail Failure { message: "can't use site.json: {e}" } }
+  opened = journal.open(folder) catch e {
+    fail Failure {
+      message: match e {
+        journal.Damaged(damage) =>
+          "journal.log is damaged at line {damage.line}: {system.unquoted_line(damage.reason)}"
+        io.Error(problem) => "{problem}"
+      },
+    }
+  }
+
+  var app = App(settings, opened, local.to_local(Clock.now()))
+  run_on_screen(edit app, local) catch e { fail Failure { message: "can't use the terminal: {e}" } }
+}
+
 fn main() -> u8 {
   options = cli.read<Options>("weighbridge") catch e { return cli.report(e) }
-  folder = options.folder.path()
-  io.make_folders(folder) catch e { return io.report(1, "weighbridge: {e}") }
-  settings = site.load(folder) catch e {
-    return io.report(1, "weighbridge: can't use site.json: {e}")
-  }
-
-  ending = run_on_screen(settings) catch e {
-    return io.report(1, "weighbridge: can't use the terminal: {e}")
-  }
-
+  ending = run(options.folder.path()) catch e { return io.report(1, "weighbridge: {e.message}") }
   match ending {
     :quit => 0
     :interrupted => 130  // as a shell reports Ctrl-C

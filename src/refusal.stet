@@ -20,6 +20,9 @@ pub type Refusal =
   | empty_weight_changed
   | too_light
   | not_whole
+  | not_a_vehicle
+  | not_a_weight
+  | not_printable
 
 pub fn Refusal.message(self) -> Text {
   match self {
@@ -48,5 +51,8 @@ pub fn Refusal.message(self) -> Text {
       "The stored empty weight has changed. Remove the last line, and enter it again."
     :too_light => "The truck is lighter than its stored empty weight."
     :not_whole => "An empty weight can't be stored from a truck that has dropped a trailer."
+    :not_a_vehicle => "A vehicle number needs a letter or a digit."
+    :not_a_weight => "Type whole kilograms, up to six digits, with no punctuation."
+    :not_printable => "That has a character that can't be printed."
   }
 }

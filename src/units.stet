@@ -1,5 +1,6 @@
-// Weights, money and names, as the rest of the program stores them.
+// Weights, money, names and times, as the rest of the program stores them.
 import unicode
+import zone { LocalTime }
 
 // Six digits are several times what any road weighbridge can carry.
 pub const max_kg = 999_999
@@ -15,3 +16,7 @@ pub type Name = Text
   where is_one_line(it) and not unicode.trim(it).is_empty(), "must be one line, and not blank"
 
 fn is_one_line(text: Str) -> Bool { not text.chars.any(char => char.is_unsafe_to_print()) }
+
+pub fn clock_time(at: LocalTime) -> Text {
+  "{at.time.hour.zero_pad(2)}:{at.time.minute.zero_pad(2)}"
+}

@@ -1,15 +1,35 @@
-// What the screen shows, and what each key does.
+// The whole screen: a heading, the work, and the keys that can be pressed.
 import extra/term_ui as ui
-import ./site { Site }
+import extra/tui { Style }
+import ./app { App }
+import ./dialogs
+import ./form
+import ./units { clock_time }
+import ./widgets { is_letter_pressed }
 
-pub fn show(settings: Site) {
-  ui.panel(
-    settings.name,
-    height: :fill,
-    () => for material in settings.materials {
-      ui.label("{material.name}, {material.bay}: {settings.amount(material.per_tonne)} a tonne")
-    },
-  )
-  if ui.is_pressed(:char('q'), help: "quit") { ui.quit() }
-  ui.key_help()
+// This runs again after every key or timer, so change the state only inside a handler.
+pub fn show(edit app: App) {
+  _ = ui.every("clock", 1s)
+  ui.intercept_keys(_ => {
+    app.notice = none
+    false
+  })
+
+  heading(app)
+  form.show(edit app)
+  if is_letter_pressed('q', "quit") { ui.quit() }
+
+  if app.prompt is some(prompt) {
+    dialogs.show(edit app, prompt)
+  } else {
+    widgets.show_notice(app.notice)
+    ui.key_help()
+  }
+}
+
+fn heading(app: App) {
+  ui.row(gap: 1, padding: (1, 0), () => {
+    ui.label(app.settings.name, style: Style { bold: true }, width: :fill)
+    ui.label("{app.now.date} {clock_time(app.now)}")
+  })
 }

@@ -1,0 +1,131 @@
+// The state of the interface, and what the operator can do to it.
+import io
+import unicode
+import zone { LocalTime }
+import ./desk { Change, Desk, Draft }
+import ./journal { Journal, Opened }
+import ./refusal { Refusal }
+import ./site { Site }
+import ./units { Kg, Line }
+import ./vehicle { Vehicle }
+import ./visit { Edit, Visit }
+import ./weighings { Weighings }
+
+// The question that a dialog is asking. Most are about the selected open ticket.
+pub type Prompt = find_vehicle | arrival(Vehicle) | customer
+
+pub data Notice { text: Text, is_problem: Bool }
+
+pub type App {
+  pub readonly settings: Site,
+  pub readonly desk: Desk,
+  journal: Journal,
+  pub now: LocalTime,
+  // The selected open ticket's position.
+  pub readonly truck: Size = 0,
+  // The form's selected row. Row 0 is the arrival, and each later one is a leg.
+  pub row: Size = 0,
+  pub readonly prompt: Prompt? = none,
+  // What has been typed into the dialog, and which of its suggestions is selected.
+  pub typed: Text = "",
+  pub choice: Size = 0,
+  // It's shown until the next key.
+  pub notice: Notice? = none,
+}
+
+pub fn App.new(take settings: Site, take opened: Opened, now: LocalTime) -> App {
+  Opened { journal, desk, set_aside } = take opened
+  var app = App { settings, desk, journal, now }
+  app.select_truck(0)
+  if set_aside is some(name) {
+    app.warn("The journal's last change was incomplete, and is set aside in {name}.")
+  }
+
+  app
+}
+
+fn App.warn(edit self, text: Str) { @notice = Notice { text, is_problem: true } }
+
+// Runs one of the operator's actions. If it fails, its dialog stays open, and the reason is shown.
+fn App.attempt(edit self, action: fn(edit App) fails Refusal | io.Error) {
+  action(edit self) catch e {
+    match e {
+      Refusal(reason) => @warn(reason.message())
+      io.Error(problem) => @warn("Not saved: {problem}")
+    }
+  }
+}
+
+fn App.commit(edit self, change: Change) { @journal.commit(edit @desk, change, @now) }
+
+pub fn App.ask(edit self, take prompt: Prompt, typed: Str = "") {
+  (@prompt, @typed, @choice) = (prompt, typed, 0)
+}
+
+pub fn App.dismiss(edit self) { @prompt = none }
+
+pub fn App.draft(self) -> Draft? {
+  if @truck < @desk.drafts.size { @desk.drafts.value_at(@truck) } else { none }
+}
+
+// Selects an open ticket, at its latest weight.
+pub fn App.select_truck(edit self, position: Size) {
+  @truck = position
+  @row = if @draft() is some(draft) { draft.visit.load.legs.size } else { 0 }
+}
+
+fn App.select_draft(edit self, id: desk.DraftId) {
+  @select_truck(@desk.drafts.position(id) else panic("the ticket is open"))
+}
+
+// The vehicles that the typed number may mean. The first is exactly what was typed, so that Enter
+// never picks a different truck by itself. The others have open tickets.
+pub fn App.vehicle_choices(self) -> List<Vehicle> {
+  typed = vehicle.parse(@typed) else return []
+  similar = @desk.drafts
+    .map((_, draft) => draft.visit.vehicle)
+    .filter(open => open != typed and open.contains(typed))
+  [typed] + similar
+}
+
+// Takes what was typed into the dialog.
+pub fn App.submit(edit self) {
+  prompt = copy @prompt else return
+  @attempt((edit app) => match prompt {
+    :find_vehicle => app.go_to_vehicle()
+    :arrival(truck) => app.open_ticket(truck, parse_kg(app.typed))
+    :customer => app.change_visit(:set_customer(parse_line(app.typed)))
+  })
+}
+
+fn App.go_to_vehicle(edit self) {
+  truck = @vehicle_choices().get(@choice) else fail Refusal.not_a_vehicle
+  id = @desk.open_ticket_for(truck) else return @ask(:arrival(truck))
+  @select_draft(id)
+  @dismiss()
+}
+
+// The customer is the one on the truck's last ticket, until the operator says otherwise.
+fn App.open_ticket(edit self, truck: Vehicle, arrival: Kg) {
+  customer = @desk.ledger.last_customer(truck)
+  id = @desk.next_id
+  visit = Visit { vehicle: truck, customer, arrived: @now, load: Weighings(arrival, []) }
+  @commit(:keep(Draft { id, visit }))
+  @select_draft(id)
+  @ask(:customer, visit.customer)
+}
+
+fn App.change_visit(edit self, change: Edit) {
+  draft = @draft() else fail Refusal.not_open
+  visit = draft.visit.edited(change)
+  if visit != draft.visit { @commit(:keep(Draft { ..draft, visit })) }
+  @dismiss()
+}
+
+// Only plain digits are taken, since 12.400 or 12,4 could be meant as tonnes.
+fn parse_kg(typed: Str) -> Kg {
+  number = typed.trim().parse_digits(10) else fail Refusal.not_a_weight
+  Kg.of(number) else fail Refusal.not_a_weight
+}
+
+fn parse_line(typed: Str) -> Line { Line.of(unicode.trim(typed)) else fail Refusal.not_printable }

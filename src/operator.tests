@@ -1,0 +1,26 @@
+// Plays the operator: types at a desk whose screen is in memory, and reads what it shows.
+import io
+import extra/term_ui as ui
+import ./app { App }
+import ./journal
+import ./samples { noon, station }
+import ./view
+
+pub type Operator { pub app: App, pub session: ui.Session }
+
+// Starts the desk on whatever the test's disk holds.
+pub fn Operator.new(day: Str = "2027-01-07") -> Operator {
+  io.make_folders("desk")
+  Operator { app: App(station, journal.open("desk"), noon(day)), session: ui.Session.new((80, 24)) }
+}
+
+// Returns the screen after these keys, with each run of spaces as one, and without its borders.
+pub fn Operator.press(edit self, keys: Str) -> Text {
+  @session.send_keys(keys, uses_alt: false)
+  frame = @session.render((edit provider) => with ui.View = edit provider { view.show(edit @app) })
+  frame.text().replace("│", " ").words().list().join(" ")
+}
+
+pub const escape = "\x1b"
+pub const up = "\x1b[A"
+pub const down = "\x1b[B"
