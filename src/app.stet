@@ -5,14 +5,26 @@ import zone { LocalTime }
 import ./desk { Change, Desk, Draft }
 import ./journal { Journal, Opened }
 import ./refusal { Refusal }
-import ./site { Site }
+import ./site { Material, Site }
 import ./units { Kg, Line }
 import ./vehicle { Vehicle }
 import ./visit { Edit, Visit }
-import ./weighings { Weighings }
+import ./weighings { Leg, Tip, Weighings }
 
 // The question that a dialog is asking. Most are about the selected open ticket.
-pub type Prompt = find_vehicle | arrival(Vehicle) | customer
+pub type Prompt =
+  | find_vehicle
+  | arrival(Vehicle)
+  | customer
+  | vehicle
+  | material(Purpose)
+  | reading(Tip?)  // The weight after a new leg.
+  | reweigh        // Another weight for the selected row.
+  | trailer(leg: Size)
+  | discard
+
+// What a material is being chosen for.
+pub type Purpose = new_leg | change(leg: Size)
 
 pub data Notice { text: Text, is_problem: Bool }
 
@@ -44,6 +56,8 @@ pub fn App.new(take settings: Site, take opened: Opened, now: LocalTime) -> App 
   app
 }
 
+fn App.tell(edit self, text: Str) { @notice = Notice { text, is_problem: false } }
+
 fn App.warn(edit self, text: Str) { @notice = Notice { text, is_problem: true } }
 
 // Runs one of the operator's actions. If it fails, its dialog stays open, and the reason is shown.
@@ -67,6 +81,8 @@ pub fn App.dismiss(edit self) { @prompt = none }
 pub fn App.draft(self) -> Draft? {
   if @truck < @desk.drafts.size { @desk.drafts.value_at(@truck) } else { none }
 }
+
+pub fn App.selected_leg(self) -> Size? { Size.of(@row - 1) }
 
 // Selects an open ticket, at its latest weight.
 pub fn App.select_truck(edit self, position: Size) {
@@ -95,7 +111,46 @@ pub fn App.submit(edit self) {
     :find_vehicle => app.go_to_vehicle()
     :arrival(truck) => app.open_ticket(truck, parse_kg(app.typed))
     :customer => app.change_visit(:set_customer(parse_line(app.typed)))
+    :vehicle =>
+      app.change_visit(:set_vehicle(vehicle.parse(app.typed) else fail Refusal.not_a_vehicle))
+    :reading(tip) => app.change_visit(:add_leg(Leg { tip, after: parse_kg(app.typed) }))
+    :reweigh => app.reweigh(parse_kg(app.typed))
+    :trailer(leg) => app.change_visit(:set_trailer(leg, parse_kg(app.typed)))
+    :material(_) | :discard => panic("that dialog has nothing to type in")
   })
+}
+
+// With no material, the truck only dropped a trailer.
+pub fn App.choose_material(edit self, purpose: Purpose, material: Material?) {
+  match (purpose, material) {
+    (:new_leg, _) => @ask(:reading(material.map(chosen => Tip { material: chosen })))
+    (:change(leg), some(chosen)) => @make_edit(:set_material(leg, chosen))
+    (:change(leg), none) => @make_edit(:set_trailer_only(leg))
+  }
+}
+
+pub fn App.make_edit(edit self, change: Edit) { @attempt((edit app) => app.change_visit(change)) }
+
+// The reading can't be taken again, so it's shown in case the key was a slip.
+pub fn App.remove_leg(edit self, leg: Size, reading: Kg) {
+  @attempt((edit app) => {
+    app.change_visit(:remove_leg(leg))
+    app.tell("Removed the reading of {reading.with_commas()} kg.")
+  })
+}
+
+pub fn App.discard(edit self, draft: Draft) {
+  @attempt((edit app) => {
+    app.commit(:discard(draft.id))
+    app.leave_ticket()
+    app.tell("Discarded the open ticket for {draft.visit.vehicle}.")
+  })
+}
+
+// Moves to a neighbor of the ticket that's no longer open.
+fn App.leave_ticket(edit self) {
+  @select_truck(max(min(@truck, @desk.drafts.size - 1), 0))
+  @dismiss()
 }
 
 fn App.go_to_vehicle(edit self) {
@@ -119,7 +174,12 @@ fn App.change_visit(edit self, change: Edit) {
   draft = @draft() else fail Refusal.not_open
   visit = draft.visit.edited(change)
   if visit != draft.visit { @commit(:keep(Draft { ..draft, visit })) }
+  if visit.load.legs.size != draft.visit.load.legs.size { @row = visit.load.legs.size }
   @dismiss()
+}
+
+fn App.reweigh(edit self, kg: Kg) {
+  @change_visit(if @selected_leg() is some(leg) { :set_reading(leg, kg) } else { :set_arrival(kg) })
 }
 
 // Only plain digits are taken, since 12.400 or 12,4 could be meant as tonnes.

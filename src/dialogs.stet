@@ -1,16 +1,36 @@
 // The questions that are asked over a screen.
 import extra/term_ui as ui
-import ./app { App, Prompt }
-import ./widgets { figures }
+import ./app { App, Prompt, Purpose }
+import ./desk { Draft }
+import ./widgets { figures, is_letter_pressed }
 
 pub fn show(edit app: App, prompt: Prompt) {
   // A title names its truck, so that a weight isn't typed for the wrong one.
-  truck = app.draft()?.visit.vehicle else ""
+  draft = app.draft()
+  truck = draft?.visit.vehicle else ""
   match prompt {
     :find_vehicle => find_vehicle(edit app)
     :arrival(arriving) =>
       ask_for_text(edit app, "{arriving}: arrival", "Weight on the scale, in kg")
     :customer => ask_for_text(edit app, "{truck}: customer", "Name or account, if any")
+    :vehicle => ask_for_text(edit app, "{truck}: change the number", "The right vehicle number")
+    :material(purpose) => material_menu(edit app, truck, purpose)
+    :reading(tip) => ask_for_text(
+      edit app,
+      "{truck}: after {tip?.material.name else "dropping the trailer"}",
+      "Weight on the scale, in kg",
+    )
+    :reweigh => ask_for_text(
+      edit app,
+      "{truck}: change a weight",
+      "The right weight for the selected line, in kg",
+    )
+    :trailer(_) => ask_for_text(
+      edit app,
+      "{truck}: dropped trailer",
+      "The weight of the trailer that was left during the selected drop-off, in kg. Type 0 if there was none.",
+    )
+    :discard => confirm_discard(edit app, draft else panic("a ticket is selected"))
   }
 }
 
@@ -52,5 +72,28 @@ fn find_vehicle(edit app: App) {
         figures(choices[at], [if is_open { "open ticket" } else { "new arrival" }], 12)
       },
     )
+  })
+}
+
+fn material_menu(edit app: App, truck: Str, purpose: Purpose) {
+  dialog(edit app, "{truck}: what was left?", (edit inner) => {
+    for material in copy inner.settings.materials {
+      figures(
+        "{material.key}  {material.name}",
+        [material.bay, "{inner.settings.amount(material.per_tonne)}/t"],
+        12,
+      )
+      if is_letter_pressed(material.key[0]) { inner.choose_material(purpose, material) }
+    }
+
+    ui.label("-  Only a trailer")
+    if ui.is_pressed(:char('-')) { inner.choose_material(purpose, none) }
+  })
+}
+
+fn confirm_discard(edit app: App, draft: Draft) {
+  dialog(edit app, "{draft.visit.vehicle}: discard", (edit inner) => {
+    ui.text("Discard this open ticket? Nothing will be charged.")
+    if is_letter_pressed('y', "discard") { inner.discard(draft) }
   })
 }

@@ -2,14 +2,19 @@
 import extra/term_ui as ui
 import ./app { App }
 import ./desk { Draft }
+import ./pricing
+import ./site { Site }
 import ./units { clock_time }
-import ./widgets { figures, is_letter_pressed, muted }
+import ./visit { Visit }
+import ./widgets { caution, figures, is_letter_pressed, muted, strong }
+
+const figure_width = 10
 
 pub fn show(edit app: App) {
   ui.row(height: :fill, () => {
     truck_list(edit app)
     if app.draft() is some(draft) {
-      ticket_form(draft)
+      ticket_form(edit app, draft)
     } else {
       ui.panel(
         "Ticket",
@@ -36,18 +41,77 @@ fn truck_list(edit app: App) {
   })
 }
 
-fn ticket_form(draft: Draft) {
+fn ticket_form(edit app: App, draft: Draft) {
   visit = draft.visit
   ui.panel("{visit.vehicle}  {visit.customer}".trim(), width: :fill, padding: (1, 0), () => {
-    figures("", ["Scale kg", "Net kg"], 10, muted)
-    figures(
-      "Arrived {visit.arrived.date} {clock_time(visit.arrived)}",
-      [visit.load.arrival.with_commas(), ""],
-      10,
-    )
+    // The list keeps its last column for a scrollbar.
+    figures("", ["Scale kg ", "Net kg "], figure_width, muted)
+    app.row = ui.list("rows", visit.load.legs.size + 1, app.row, row => form_row(visit, row))
+    ui.separator()
+    charges(visit, app.settings)
   })
 }
 
+fn form_row(visit: Visit, row: Size) {
+  load = visit.load
+  at = Size.of(row - 1) else return figures(
+    "Arrived {visit.arrived.date} {clock_time(visit.arrived)}",
+    [load.arrival.with_commas(), ""],
+    figure_width,
+  )
+
+  reading = load.legs[at].after.with_commas()
+  trailer = "Trailer, {load.trailer_at(at).with_commas()} kg"
+  drop_off = load.drop_off_at(at) else return figures(trailer, [reading, ""], figure_width)
+  figures(drop_off.material.name, [reading, drop_off.kg.with_commas()], figure_width)
+  if drop_off.is_contaminated { ui.label("  Contaminated", style: caution) }
+  if load.trailer_at(at) > 0 { ui.label("  {trailer}") }
+}
+
+// The running price. A long list gives way to the weights above it, but the total always shows.
+fn charges(visit: Visit, settings: Site) {
+  all_charges = pricing.charges_for(visit.load)
+  ui.column(
+    height: :at_most(5),
+    () => for charge in all_charges {
+      figures(
+        "{charge.material.name}{if charge.is_minimum() { ", minimum" } else { "" }}",
+        [settings.amount(charge.base)],
+        figure_width,
+      )
+      if charge.contaminated_kg > 0 {
+        figures("  Surcharge", [settings.amount(charge.surcharge)], figure_width)
+      }
+    },
+  )
+  figures("Total", [settings.amount(pricing.total(all_charges))], figure_width, strong)
+}
+
 fn ticket_keys(edit app: App, draft: Draft) {
-  if is_letter_pressed('c', "customer") { app.ask(:customer, draft.visit.customer) }
+  visit = draft.visit
+  if is_letter_pressed('w', "weigh") { app.ask(:material(:new_leg)) }
+  if is_letter_pressed('c', "customer") { app.ask(:customer, visit.customer) }
+  if is_letter_pressed('n', "number") { app.ask(:vehicle, visit.vehicle) }
+  if is_letter_pressed('d', "discard") { app.ask(:discard) }
+
+  // These have a row of help to themselves, since one row can't hold every key.
+  if is_letter_pressed('k') { app.ask(:reweigh) }
+  if app.selected_leg() is some(leg) { leg_keys(edit app, visit, leg) }
+  ui.label(
+    "Selected line: k kg  m material  x contaminated  t trailer  delete remove",
+    style: muted,
+  )
+}
+
+fn leg_keys(edit app: App, visit: Visit, leg: Size) {
+  if visit.load.legs[leg].tip is some(tip) {
+    if is_letter_pressed('x') {
+      app.make_edit(:set_contaminated(leg, not tip.is_contaminated))
+    }
+
+    if is_letter_pressed('t') { app.ask(:trailer(leg)) }
+  }
+
+  if is_letter_pressed('m') { app.ask(:material(:change(leg))) }
+  if ui.is_pressed(:delete) { app.remove_leg(leg, visit.load.legs[leg].after) }
 }

@@ -24,3 +24,4 @@ pub fn Operator.press(edit self, keys: Str) -> Text {
 pub const escape = "\x1b"
 pub const up = "\x1b[A"
 pub const down = "\x1b[B"
+pub const delete = "\x1b[3~"

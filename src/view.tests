@@ -1,5 +1,5 @@
 import system { FakeDisk }
-import ./operator { Operator, down, escape, up }
+import ./operator { Operator, delete, down, escape, up }
 
 with Fs, Disk, FileInfo, FileControl = FakeDisk.new()
 
@@ -60,4 +60,54 @@ test "an entry that can't be saved stays in its dialog, to be tried again" {
     and operator.app.desk.drafts.is_empty()
   Fs.free_bytes = 1_000_000
   expect operator.press("\r\r").contains("Open tickets: 1")
+}
+
+test "weights go to the truck that has returned" {
+  var operator = two_trucks()
+  _ = operator.press("vAB123\rwc12000\rv12\rwg2540\rvAB123\r")
+  screen = operator.press("wt10750\r")
+  expect screen.contains("Concrete 12,000 6,400") and screen.contains("Timber 10,750 1,250")
+  expect screen.contains("Total $390.75")
+  expect operator.press("v12\r").contains("General waste, minimum $25.00")
+}
+
+test "a reading that isn't lighter is refused" {
+  var operator = two_trucks()
+  expect operator.press("wg2700\r").contains("2,700 kg isn't lighter than the 2,600 kg before it.")
+}
+
+test "contamination is turned on and off" {
+  var operator = two_trucks()
+  screen = operator.press("wt1600\rx")
+  expect screen.contains("Surcharge $90.00") and screen.contains("Total $185.00")
+  expect operator.press("x").contains("Total $95.00")
+}
+
+test "a trailer is entered by its weight, or weighed by itself" {
+  var operator = two_trucks()
+  expect operator.press("wt1600\rt400\r").contains("Timber 1,600 600")
+  expect operator.press("w-1100\r").contains("Trailer, 500 kg 1,100")
+  expect operator.press("mc").contains("Concrete 1,100 500")
+  expect operator.press("m-").contains("Trailer, 500 kg 1,100")
+}
+
+test "an earlier line can be fixed or removed" {
+  var operator = two_trucks()
+  screen = operator.press("wt2000\rwc1500\r\t{up}k2100\r")
+  expect screen.contains("Timber 2,100 500") and screen.contains("Concrete 1,500 600")
+  expect operator.press("{up}k2700\r").contains("Timber 2,100 600")
+  expect operator.press("{down}{delete}").contains("Concrete 1,500 1,200")
+}
+
+test "a mistyped vehicle number is fixed, but not to one that's on site" {
+  var operator = two_trucks()
+  expect operator.press("n\x15ab123\r").contains("AB123 already has an open ticket.")
+  _ = operator.press("4\r")
+  expect operator.truck() == "AB1234"
+}
+
+test "discarding asks first" {
+  var operator = two_trucks()
+  expect operator.press("d\r{escape}").contains("Open tickets: 2")
+  expect operator.press("dy").contains("Open tickets: 1") and operator.truck() == "AB123"
 }

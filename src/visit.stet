@@ -26,6 +26,7 @@ pub type Edit =
   | remove_leg(at: Size)
   | set_reading(at: Size, Kg)
   | set_material(at: Size, Material)
+  | set_trailer_only(at: Size)
   | set_contaminated(at: Size, Bool)
   | set_trailer(at: Size, Kg)
 
@@ -67,6 +68,7 @@ pub fn Visit.edited(self, change: Edit) -> Visit {
     } else {
       Tip { material }
     }
+    :set_trailer_only(at) => legs[at].tip = none
     :set_contaminated(at, is_contaminated) => {
       edit tip = legs[at].tip else fail Refusal.no_material_there
       tip.is_contaminated = is_contaminated
