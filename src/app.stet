@@ -2,10 +2,12 @@
 import io
 import unicode
 import zone { LocalTime }
-import ./desk { Change, Desk, Draft }
+import ./desk { Change, Desk, Draft, Verdict }
 import ./journal { Journal, Opened }
+import ./paper
 import ./refusal { Refusal }
 import ./site { Material, Site }
+import ./ticket { Ticket }
 import ./units { Kg, Line }
 import ./vehicle { Vehicle }
 import ./visit { Edit, Visit }
@@ -22,6 +24,7 @@ pub type Prompt =
   | reweigh        // Another weight for the selected row.
   | trailer(leg: Size)
   | discard
+  | close
 
 // What a material is being chosen for.
 pub type Purpose = new_leg | change(leg: Size)
@@ -29,6 +32,7 @@ pub type Purpose = new_leg | change(leg: Size)
 pub data Notice { text: Text, is_problem: Bool }
 
 pub type App {
+  folder: Path,
   pub readonly settings: Site,
   pub readonly desk: Desk,
   journal: Journal,
@@ -45,9 +49,9 @@ pub type App {
   pub notice: Notice? = none,
 }
 
-pub fn App.new(take settings: Site, take opened: Opened, now: LocalTime) -> App {
+pub fn App.new(folder: Path, take settings: Site, take opened: Opened, now: LocalTime) -> App {
   Opened { journal, desk, set_aside } = take opened
-  var app = App { settings, desk, journal, now }
+  var app = App { folder, settings, desk, journal, now }
   app.select_truck(0)
   if set_aside is some(name) {
     app.warn("The journal's last change was incomplete, and is set aside in {name}.")
@@ -116,7 +120,7 @@ pub fn App.submit(edit self) {
     :reading(tip) => app.change_visit(:add_leg(Leg { tip, after: parse_kg(app.typed) }))
     :reweigh => app.reweigh(parse_kg(app.typed))
     :trailer(leg) => app.change_visit(:set_trailer(leg, parse_kg(app.typed)))
-    :material(_) | :discard => panic("that dialog has nothing to type in")
+    :material(_) | :discard | :close => panic("that dialog has nothing to type in")
   })
 }
 
@@ -145,6 +149,31 @@ pub fn App.discard(edit self, draft: Draft) {
     app.leave_ticket()
     app.tell("Discarded the open ticket for {draft.visit.vehicle}.")
   })
+}
+
+pub fn App.close(edit self, draft: Draft, verdict: Verdict) {
+  @attempt((edit app) => {
+    closing = app.desk.closing(draft, verdict, app.settings, app.now)
+    app.commit(:close(closing))
+    app.leave_ticket()
+    app.print_ticket(closing.ticket)
+  })
+}
+
+// A ticket stays closed even if it can't be printed.
+fn App.print_ticket(edit self, closed: Ticket) {
+  number = ticket.label(closed.number)
+  summary = "{closed.visit.vehicle} pays {@settings.amount(closed.total())}."
+  @print("tickets", number, paper.customer_ticket(closed, @settings)) catch e {
+    return @warn("{summary} Ticket {number} is saved, but wasn't printed: {e}")
+  }
+
+  @tell("{summary} Printed to tickets/{number}.txt.")
+}
+
+fn App.print(self, shelf: Str, name: Str, text: Str) {
+  io.make_folders("{@folder}/{shelf}")
+  io.save("{@folder}/{shelf}/{name}.txt", text)
 }
 
 // Moves to a neighbor of the ticket that's no longer open.

@@ -2,7 +2,8 @@
 import extra/term_ui as ui
 import ./app { App, Prompt, Purpose }
 import ./desk { Draft }
-import ./widgets { figures, is_letter_pressed }
+import ./pricing
+import ./widgets { figures, is_letter_pressed, strong }
 
 pub fn show(edit app: App, prompt: Prompt) {
   // A title names its truck, so that a weight isn't typed for the wrong one.
@@ -31,6 +32,7 @@ pub fn show(edit app: App, prompt: Prompt) {
       "The weight of the trailer that was left during the selected drop-off, in kg. Type 0 if there was none.",
     )
     :discard => confirm_discard(edit app, draft else panic("a ticket is selected"))
+    :close => confirm_close(edit app, draft else panic("a ticket is selected"))
   }
 }
 
@@ -95,5 +97,14 @@ fn confirm_discard(edit app: App, draft: Draft) {
   dialog(edit app, "{draft.visit.vehicle}: discard", (edit inner) => {
     ui.text("Discard this open ticket? Nothing will be charged.")
     if is_letter_pressed('y', "discard") { inner.discard(draft) }
+  })
+}
+
+fn confirm_close(edit app: App, draft: Draft) {
+  dialog(edit app, "{draft.visit.vehicle}: close the ticket", (edit inner) => {
+    charges = pricing.charges_for(draft.visit.load)
+    figures("Net weight", ["{charges.sum(charge => Int(charge.kg)).with_commas()} kg"], 12)
+    figures("Total", [inner.settings.amount(pricing.total(charges))], 12, strong)
+    if ui.is_pressed(:enter, help: "close and print") { inner.close(draft, :stands) }
   })
 }

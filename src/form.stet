@@ -90,6 +90,7 @@ fn charges(visit: Visit, settings: Site) {
 fn ticket_keys(edit app: App, draft: Draft) {
   visit = draft.visit
   if is_letter_pressed('w', "weigh") { app.ask(:material(:new_leg)) }
+  if ui.is_pressed(:enter, help: "close") { app.ask(:close) }
   if is_letter_pressed('c', "customer") { app.ask(:customer, visit.customer) }
   if is_letter_pressed('n', "number") { app.ask(:vehicle, visit.vehicle) }
   if is_letter_pressed('d', "discard") { app.ask(:discard) }

@@ -64,7 +64,7 @@ fn run(folder: Path) -> ui.Ending {
     }
   }
 
-  var app = App(settings, opened, local.to_local(Clock.now()))
+  var app = App(folder, settings, opened, local.to_local(Clock.now()))
   run_on_screen(edit app, local) catch e { fail Failure { message: "can't use the terminal: {e}" } }
 }
 

@@ -11,7 +11,10 @@ pub type Operator { pub app: App, pub session: ui.Session }
 // Starts the desk on whatever the test's disk holds.
 pub fn Operator.new(day: Str = "2027-01-07") -> Operator {
   io.make_folders("desk")
-  Operator { app: App(station, journal.open("desk"), noon(day)), session: ui.Session.new((80, 24)) }
+  Operator {
+    app: App("desk", station, journal.open("desk"), noon(day)),
+    session: ui.Session.new((80, 24)),
+  }
 }
 
 // Returns the screen after these keys, with each run of spaces as one, and without its borders.

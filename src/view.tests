@@ -1,3 +1,4 @@
+import io
 import system { FakeDisk }
 import ./operator { Operator, delete, down, escape, up }
 
@@ -110,4 +111,31 @@ test "discarding asks first" {
   var operator = two_trucks()
   expect operator.press("d\r{escape}").contains("Open tickets: 2")
   expect operator.press("dy").contains("Open tickets: 1") and operator.truck() == "AB123"
+}
+
+test "closing prints the customer's ticket" {
+  var operator = two_trucks()
+  expect operator.press("wt1600\r\r").contains("Net weight 1,000 kg")
+  screen = operator.press("\r")
+  expect screen.contains("12 pays $95.00. Printed to tickets/000001.txt.")
+  expect screen.contains("Open tickets: 1")
+  expect io.read_text("desk/tickets/000001.txt").contains("1,000 kg at $95.00/t")
+}
+
+test "a truck that hasn't tipped can't be closed" {
+  var operator = two_trucks()
+  expect operator.press("\r\r").contains("Nothing has been tipped.")
+}
+
+test "a truck that comes again has its last customer" {
+  var operator = two_trucks()
+  _ = operator.press("vAB123\rwt9000\r\r\r")
+  expect operator.press("vAB123\r15000\r\r").contains("AB123 Acme")
+}
+
+test "a ticket that can't be printed is still closed" {
+  var operator = two_trucks()
+  Fs.files["desk/tickets"] = []
+  expect operator.press("wt1600\r\r\r").contains("Ticket 000001 is saved, but wasn't printed")
+  expect Operator().app.desk.ledger.tickets.size == 1
 }

@@ -1,0 +1,84 @@
+// The text of what's printed, laid out for a receipt printer.
+import unicode
+import zone { LocalTime }
+import ./pricing { Charge }
+import ./site { Site }
+import ./ticket { Ticket }
+import ./units { clock_time }
+
+pub const width = 42
+
+type Page { text: Text = "" }
+
+// Text that's too wide is left for the printer to wrap, since nothing may be cut from a ticket.
+fn Page.line(edit self, text: Str) { @text.add("{text}\n") }
+
+fn Page.rule(edit self) { @line("-".repeat(width)) }
+
+fn Page.spread(edit self, left: Str, right: Str) {
+  gap = width - unicode.display_width(left) - unicode.display_width(right)
+  if gap > 0 { return @line("{left}{" ".repeat(gap)}{right}") }
+  @line(left)
+  @line(unicode.pad_start(right, width))
+}
+
+fn kg(weight: Int) -> Text { "{weight.with_commas()} kg" }
+
+fn stamp(at: LocalTime) -> Text { "{at.date} {clock_time(at)}" }
+
+pub fn customer_ticket(closed: Ticket, settings: Site) -> Text {
+  var page = Page {}
+  page.line(settings.name)
+  page.spread("WEIGHBRIDGE TICKET", ticket.label(closed.number))
+  page.rule()
+  page.spread("Vehicle", closed.visit.vehicle)
+  if not closed.visit.customer.is_empty() { page.spread("Customer", closed.visit.customer) }
+  page.spread("Arrived", stamp(closed.visit.arrived))
+  page.spread("Left", stamp(closed.left))
+  page.rule()
+  page.weights(closed)
+  page.rule()
+  for charge in closed.charges { page.charge(charge, settings) }
+  page.spread("TOTAL", settings.amount(closed.total()))
+  page.text
+}
+
+// Every reading is shown, so that the customer can check each material's weight.
+fn Page.weights(edit self, closed: Ticket) {
+  load = closed.visit.load
+  @spread("Arrival weight", kg(load.arrival))
+  for at, leg in load.legs {
+    with_trailer = if load.trailer_at(at) > 0 { " and trailer" } else { "" }
+    what = if leg.tip is some(tip) { "{tip.material.name}{with_trailer}" } else { "trailer" }
+    if load.legs.size > 1 { @spread("  After {what}", kg(leg.after)) }
+  }
+
+  source = if closed.visit.stored is some(stored) {
+    "Stored empty weight, {stored.weighed_on}"
+  } else {
+    "Departure weight"
+  }
+
+  @spread(source, kg(load.departure()))
+  if load.trailer_kg() > 0 { @spread("Dropped trailer", kg(load.trailer_kg())) }
+  @spread("NET WEIGHT", kg(closed.net_kg()))
+}
+
+fn Page.charge(edit self, charge: Charge, settings: Site) {
+  rates = charge.material
+  @line("{rates.name}, {rates.bay}")
+  basis = if charge.is_minimum() {
+    ", minimum charge"
+  } else {
+    " at {settings.amount(rates.per_tonne)}/t"
+  }
+
+  @spread("  {kg(charge.kg)}{basis}", settings.amount(charge.base))
+  if charge.contaminated_kg == 0 { return }
+
+  @line("  Contamination surcharge")
+  @spread(
+    "  {kg(charge.contaminated_kg)} at {settings.amount(rates.surcharge_per_tonne)}/t",
+    settings.amount(charge.surcharge),
+  )
+}
