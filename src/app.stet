@@ -3,6 +3,7 @@ import io
 import unicode
 import zone { LocalTime }
 import ./desk { Change, Desk, Draft, Verdict }
+import ./empty_weight { EmptyWeight }
 import ./journal { Journal, Opened }
 import ./paper
 import ./refusal { Refusal }
@@ -27,7 +28,7 @@ pub type Prompt =
   | close
 
 // What a material is being chosen for.
-pub type Purpose = new_leg | change(leg: Size)
+pub type Purpose = new_leg | last_leg(EmptyWeight) | change(leg: Size)
 
 pub data Notice { text: Text, is_problem: Bool }
 
@@ -124,10 +125,24 @@ pub fn App.submit(edit self) {
   })
 }
 
+// Asks what the truck will tip last, if it may then leave without being weighed.
+pub fn App.use_stored_weight(edit self, truck: Vehicle) {
+  @attempt(
+    (edit app) => app.ask(:material(:last_leg(app.desk.usable_empty_weight(truck, app.now))))
+  )
+}
+
+pub fn App.ask_for_trailer(edit self, leg: Size) {
+  @row = leg + 1
+  @ask(:trailer(leg))
+}
+
 // With no material, the truck only dropped a trailer.
 pub fn App.choose_material(edit self, purpose: Purpose, material: Material?) {
   match (purpose, material) {
     (:new_leg, _) => @ask(:reading(material.map(chosen => Tip { material: chosen })))
+    (:last_leg(stored), some(chosen)) => @make_edit(:finish_on_stored(chosen, stored))
+    (:last_leg(_), none) => @warn(Refusal.trailer_needs_scale.message())
     (:change(leg), some(chosen)) => @make_edit(:set_material(leg, chosen))
     (:change(leg), none) => @make_edit(:set_trailer_only(leg))
   }

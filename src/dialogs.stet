@@ -1,9 +1,10 @@
 // The questions that are asked over a screen.
 import extra/term_ui as ui
+import ./advice
 import ./app { App, Prompt, Purpose }
 import ./desk { Draft }
 import ./pricing
-import ./widgets { figures, is_letter_pressed, strong }
+import ./widgets { caution, figures, is_letter_pressed, strong }
 
 pub fn show(edit app: App, prompt: Prompt) {
   // A title names its truck, so that a weight isn't typed for the wrong one.
@@ -26,11 +27,7 @@ pub fn show(edit app: App, prompt: Prompt) {
       "{truck}: change a weight",
       "The right weight for the selected line, in kg",
     )
-    :trailer(_) => ask_for_text(
-      edit app,
-      "{truck}: dropped trailer",
-      "The weight of the trailer that was left during the selected drop-off, in kg. Type 0 if there was none.",
-    )
+    :trailer(leg) => ask_for_trailer(edit app, draft else panic("a ticket is selected"), leg)
     :discard => confirm_discard(edit app, draft else panic("a ticket is selected"))
     :close => confirm_close(edit app, draft else panic("a ticket is selected"))
   }
@@ -77,6 +74,17 @@ fn find_vehicle(edit app: App) {
   })
 }
 
+fn ask_for_trailer(edit app: App, draft: Draft, leg: Size) {
+  dialog(edit app, "{draft.visit.vehicle}: dropped trailer", (edit inner) => {
+    if inner.desk.comparison(draft, inner.settings) is some(:trailer_missing(kg)) {
+      ui.text("About {kg.with_commas()} kg is missing from the empty truck.")
+    }
+
+    tip = draft.visit.load.legs[leg].tip else panic("only a drop-off is given a trailer")
+    answer(edit inner, "Trailer left while tipping {tip.material.name}, in kg, or 0")
+  })
+}
+
 fn material_menu(edit app: App, truck: Str, purpose: Purpose) {
   dialog(edit app, "{truck}: what was left?", (edit inner) => {
     for material in copy inner.settings.materials {
@@ -105,6 +113,45 @@ fn confirm_close(edit app: App, draft: Draft) {
     charges = pricing.charges_for(draft.visit.load)
     figures("Net weight", ["{charges.sum(charge => Int(charge.kg)).with_commas()} kg"], 12)
     figures("Total", [inner.settings.amount(pricing.total(charges))], 12, strong)
-    if ui.is_pressed(:enter, help: "close and print") { inner.close(draft, :stands) }
+    for warning in advice.warnings(inner.desk, draft, inner.settings) {
+      ui.text(warning, style: caution)
+    }
+
+    ways_to_close(edit inner, draft)
   })
+}
+
+// Enter closes a ticket only if its stored weight raises no question, so that habit can't answer
+// one.
+fn ways_to_close(edit app: App, draft: Draft) {
+  visit = draft.visit
+  comparison = app.desk.comparison(draft, app.settings) else :agrees
+  match comparison {
+    :agrees => {
+      ui.label("Enter  Close and print")
+      if ui.is_pressed(:enter) { app.close(draft, :stands) }
+    }
+    :heavier(kg) => {
+      ui.text("{kg.with_commas()} kg heavier than when empty.", style: caution)
+      if is_chosen('l', "Close: it's leaving with part of its load") { app.close(draft, :stands) }
+    }
+    :trailer_missing(kg) => if advice.likely_trailer_leg(visit.load, kg) is some(leg) {
+      if is_chosen('t', "Enter the trailer's weight") { app.ask_for_trailer(leg) }
+    }
+    :lighter(_) => {}
+  }
+
+  if visit.stored is none and visit.load.trailer_kg() == 0 {
+    offer = "Close, and store {visit.load.departure().with_commas()} kg as its empty weight"
+    if is_chosen('e', offer) { app.close(draft, :replace) }
+  }
+
+  if comparison is not :agrees and is_chosen('u', "Close, and mark its stored weight as doubtful") {
+    app.close(draft, :doubt)
+  }
+}
+
+fn is_chosen(letter: u8, meaning: Str) -> Bool {
+  ui.label("{Char(letter)}      {meaning}")
+  is_letter_pressed(letter)
 }

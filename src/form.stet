@@ -1,5 +1,6 @@
 // The scale screen: the trucks on site, and the selected one's ticket.
 import extra/term_ui as ui
+import ./advice
 import ./app { App }
 import ./desk { Draft }
 import ./pricing
@@ -47,6 +48,11 @@ fn ticket_form(edit app: App, draft: Draft) {
     // The list keeps its last column for a scrollbar.
     figures("", ["Scale kg ", "Net kg "], figure_width, muted)
     app.row = ui.list("rows", visit.load.legs.size + 1, app.row, row => form_row(visit, row))
+    stored_weight(app, visit)
+    for warning in advice.warnings(app.desk, draft, app.settings) {
+      ui.text(warning, style: caution)
+    }
+
     ui.separator()
     charges(visit, app.settings)
   })
@@ -64,8 +70,19 @@ fn form_row(visit: Visit, row: Size) {
   trailer = "Trailer, {load.trailer_at(at).with_commas()} kg"
   drop_off = load.drop_off_at(at) else return figures(trailer, [reading, ""], figure_width)
   figures(drop_off.material.name, [reading, drop_off.kg.with_commas()], figure_width)
+  if visit.stored is not none and row == load.legs.size { ui.label("  On the stored empty weight") }
   if drop_off.is_contaminated { ui.label("  Contaminated", style: caution) }
   if load.trailer_at(at) > 0 { ui.label("  {trailer}") }
+}
+
+fn stored_weight(app: App, visit: Visit) {
+  stored = app.desk.empty_weights.get(visit.vehicle)
+    else return ui.label("No stored empty weight", style: muted)
+  style = if stored.refusal(app.now.date) is none { muted } else { caution }
+  ui.label(
+    "Empty weight {stored.kg.with_commas()} kg, {advice.standing(stored, app.now.date)}",
+    style: style,
+  )
 }
 
 // The running price. A long list gives way to the weights above it, but the total always shows.
@@ -90,6 +107,7 @@ fn charges(visit: Visit, settings: Site) {
 fn ticket_keys(edit app: App, draft: Draft) {
   visit = draft.visit
   if is_letter_pressed('w', "weigh") { app.ask(:material(:new_leg)) }
+  if is_letter_pressed('s', "stored weight") { app.use_stored_weight(visit.vehicle) }
   if ui.is_pressed(:enter, help: "close") { app.ask(:close) }
   if is_letter_pressed('c', "customer") { app.ask(:customer, visit.customer) }
   if is_letter_pressed('n', "number") { app.ask(:vehicle, visit.vehicle) }
@@ -110,7 +128,7 @@ fn leg_keys(edit app: App, visit: Visit, leg: Size) {
       app.make_edit(:set_contaminated(leg, not tip.is_contaminated))
     }
 
-    if is_letter_pressed('t') { app.ask(:trailer(leg)) }
+    if is_letter_pressed('t') { app.ask_for_trailer(leg) }
   }
 
   if is_letter_pressed('m') { app.ask(:material(:change(leg))) }
