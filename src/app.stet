@@ -1,5 +1,6 @@
 // The state of the interface, and what the operator can do to it.
 import io
+import time { Date }
 import unicode
 import zone { LocalTime }
 import ./desk { Change, Desk, Draft, Verdict }
@@ -8,11 +9,16 @@ import ./journal { Journal, Opened }
 import ./paper
 import ./refusal { Refusal }
 import ./site { Material, Site }
-import ./ticket { Ticket }
+import ./ticket { TicketNumber }
 import ./units { Kg, Line }
 import ./vehicle { Vehicle }
 import ./visit { Edit, Visit }
 import ./weighings { Leg, Tip, Weighings }
+
+pub table Screen | title: Str {
+  scale          | "Scale"
+  tickets        | "Tickets"
+}
 
 // The question that a dialog is asking. Most are about the selected open ticket.
 pub type Prompt =
@@ -26,6 +32,7 @@ pub type Prompt =
   | trailer(leg: Size)
   | discard
   | close
+  | search
 
 // What a material is being chosen for.
 pub type Purpose = new_leg | last_leg(EmptyWeight) | change(leg: Size)
@@ -38,10 +45,17 @@ pub type App {
   pub readonly desk: Desk,
   journal: Journal,
   pub now: LocalTime,
+  pub screen: Screen = :scale,
   // The selected open ticket's position.
   pub readonly truck: Size = 0,
   // The form's selected row. Row 0 is the arrival, and each later one is a leg.
   pub row: Size = 0,
+  // The day that's being looked at. If it's none, that's today, even after midnight.
+  chosen_day: Date? = none,
+  // The ticket or vehicle number whose closed tickets are listed in place of that day's.
+  pub readonly search: Text = "",
+  // The selected closed ticket's position in that list.
+  pub listed: Size = 0,
   pub readonly prompt: Prompt? = none,
   // What has been typed into the dialog, and which of its suggestions is selected.
   pub typed: Text = "",
@@ -121,6 +135,7 @@ pub fn App.submit(edit self) {
     :reading(tip) => app.change_visit(:add_leg(Leg { tip, after: parse_kg(app.typed) }))
     :reweigh => app.reweigh(parse_kg(app.typed))
     :trailer(leg) => app.change_visit(:set_trailer(leg, parse_kg(app.typed)))
+    :search => app.find_tickets(vehicle.spelling(app.typed))
     :material(_) | :discard | :close => panic("that dialog has nothing to type in")
   })
 }
@@ -171,15 +186,20 @@ pub fn App.close(edit self, draft: Draft, verdict: Verdict) {
     closing = app.desk.closing(draft, verdict, app.settings, app.now)
     app.commit(:close(closing))
     app.leave_ticket()
-    app.print_ticket(closing.ticket)
+    app.print_ticket(closing.ticket.number)
   })
 }
 
+pub fn App.ticket_text(self, number: TicketNumber) -> Text {
+  paper.customer_ticket(@desk.ledger.tickets[number - 1], @settings)
+}
+
 // A ticket stays closed even if it can't be printed.
-fn App.print_ticket(edit self, closed: Ticket) {
-  number = ticket.label(closed.number)
+pub fn App.print_ticket(edit self, which: TicketNumber) {
+  closed = @desk.ledger.tickets[which - 1]
+  number = ticket.label(which)
   summary = "{closed.visit.vehicle} pays {@settings.amount(closed.total())}."
-  @print("tickets", number, paper.customer_ticket(closed, @settings)) catch e {
+  @print("tickets", number, @ticket_text(which)) catch e {
     return @warn("{summary} Ticket {number} is saved, but wasn't printed: {e}")
   }
 
@@ -224,6 +244,26 @@ fn App.change_visit(edit self, change: Edit) {
 
 fn App.reweigh(edit self, kg: Kg) {
   @change_visit(if @selected_leg() is some(leg) { :set_reading(leg, kg) } else { :set_arrival(kg) })
+}
+
+pub fn App.day(self) -> Date { @chosen_day else @now.date }
+
+// With none, it goes back to today.
+pub fn App.show_day(edit self, day: Date?) { (@chosen_day, @search, @listed) = (day, "", 0) }
+
+fn App.find_tickets(edit self, search: Str) {
+  (@search, @listed) = (search, 0)
+  @dismiss()
+}
+
+// The newest comes first.
+pub fn App.listed_tickets(self) -> List<TicketNumber> {
+  day = @day()
+  if @search.is_empty() {
+    @desk.ledger.newest_where(closed => closed.left.date == day)
+  } else {
+    @desk.ledger.matching(@search)
+  }
 }
 
 // Only plain digits are taken, since 12.400 or 12,4 could be meant as tonnes.

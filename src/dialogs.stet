@@ -28,6 +28,8 @@ pub fn show(edit app: App, prompt: Prompt) {
       "The right weight for the selected line, in kg",
     )
     :trailer(leg) => ask_for_trailer(edit app, draft else panic("a ticket is selected"), leg)
+    :search =>
+      ask_for_text(edit app, "Find tickets", "A ticket number, or part of a vehicle number")
     :discard => confirm_discard(edit app, draft else panic("a ticket is selected"))
     :close => confirm_close(edit app, draft else panic("a ticket is selected"))
   }

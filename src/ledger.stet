@@ -23,6 +23,24 @@ pub fn Ledger.get(self, number: Int) -> read Ticket? {
   if number < 1 { none } else { @tickets.get(number - 1) }
 }
 
+pub fn Ledger.newest_where(self, is_wanted: fn(Ticket) -> Bool) -> List<TicketNumber> {
+  var numbers = List<TicketNumber>()
+  for _, ticket in reverse @tickets {
+    if is_wanted(ticket) { numbers.push(ticket.number) }
+  }
+
+  numbers
+}
+
+// The ticket with this number, if there is one, and then those whose vehicle number contains it.
+pub fn Ledger.matching(self, search: Str) -> List<TicketNumber> {
+  exact = if search.parse_digits(10) is some(number) { @get(number)?.number } else { none }
+  var numbers =
+    @newest_where(ticket => ticket.number != exact and ticket.visit.vehicle.contains(search))
+  if exact is some(number) { numbers.insert(0, number) }
+  numbers
+}
+
 // The customer on the vehicle's latest ticket, which is blank if it has none.
 pub fn Ledger.last_customer(self, vehicle: Str) -> Line {
   at = @tickets.find_last_where(ticket => ticket.visit.vehicle == vehicle) else return ""

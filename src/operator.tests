@@ -28,3 +28,5 @@ pub const escape = "\x1b"
 pub const up = "\x1b[A"
 pub const down = "\x1b[B"
 pub const delete = "\x1b[3~"
+pub const left = "\x1b[D"
+pub const right = "\x1b[C"

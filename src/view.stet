@@ -1,9 +1,10 @@
 // The whole screen: a heading, the work, and the keys that can be pressed.
 import extra/term_ui as ui
 import extra/tui { Style }
-import ./app { App }
+import ./app { App, Screen }
 import ./dialogs
 import ./form
+import ./history
 import ./units { clock_time }
 import ./widgets { is_letter_pressed }
 
@@ -16,8 +17,11 @@ pub fn show(edit app: App) {
   })
 
   heading(app)
-  form.show(edit app)
-  if is_letter_pressed('q', "quit") { ui.quit() }
+  screen_bar(edit app)
+  match app.screen {
+    :scale => form.show(edit app)
+    :tickets => history.show(edit app)
+  }
 
   if app.prompt is some(prompt) {
     dialogs.show(edit app, prompt)
@@ -31,5 +35,19 @@ fn heading(app: App) {
   ui.row(gap: 1, padding: (1, 0), () => {
     ui.label(app.settings.name, style: Style { bold: true }, width: :fill)
     ui.label("{app.now.date} {clock_time(app.now)}")
+  })
+}
+
+fn screen_bar(edit app: App) {
+  ui.row(gap: 1, () => {
+    for screen in Screen.all {
+      key = u8('1' + Int(screen))
+      ui.label(" {Char(key)} {screen.title} ", style: Style { reverse: screen == app.screen })
+      if ui.is_pressed(:char(Char(key))) { app.screen = screen }
+    }
+
+    ui.spacer()
+    ui.label("q Quit ")
+    if is_letter_pressed('q') { ui.quit() }
   })
 }

@@ -1,0 +1,43 @@
+// The tickets screen: a day's closed tickets, or those that were searched for.
+import extra/term_ui as ui
+import ./app { App }
+import ./paper
+import ./ticket { Ticket }
+import ./widgets { figures, is_letter_pressed }
+
+pub fn show(edit app: App) {
+  numbers = app.listed_tickets()
+  title = if app.search.is_empty() { "{app.day()}" } else { "Matching {app.search}" }
+  ui.row(height: :fill, () => {
+    ui.panel("{title}: {numbers.size}", width: :fill, () => {
+      app.listed = ui.list(
+        "tickets",
+        numbers.size,
+        app.listed,
+        at => summary(app, app.desk.ledger.tickets[numbers[at] - 1]),
+      )
+    })
+
+    ui.panel(
+      "Ticket",
+      width: :fixed(paper.width + 3),
+      () => if numbers.get(app.listed) is some(number) {
+        ui.scroll("ticket {number}", () => ui.text(app.ticket_text(number)))
+      },
+    )
+  })
+
+  widgets.day_keys(edit app)
+  if is_letter_pressed('f', "find") { app.ask(:search) }
+  if numbers.get(app.listed) is some(number) {
+    if is_letter_pressed('p', "print") { app.print_ticket(number) }
+  }
+}
+
+fn summary(app: App, closed: Ticket) {
+  figures(
+    "{ticket.label(closed.number)} {closed.visit.vehicle}",
+    [app.settings.amount(closed.total())],
+    6,
+  )
+}
