@@ -6,14 +6,16 @@ import ./empty_weight { Comparison, EmptyWeight }
 import ./ledger { Ledger }
 import ./refusal { Refusal }
 import ./site { Site }
-import ./ticket { Ticket }
+import ./ticket { Ticket, TicketNumber }
+import ./units { Name }
 import ./vehicle { Vehicle }
 import ./visit { Visit }
 
 pub type DraftId = Size
 
-// An open ticket. It gets its number when it's closed.
-pub data Draft { id: DraftId, visit: Visit }
+// An open ticket. It gets its number when it's closed. A correction starts as a copy of the
+// ticket that it `corrects`, and that one stands until the correction is closed.
+pub data Draft { id: DraftId, visit: Visit, corrects: TicketNumber? = none }
 
 pub data Closing {
   draft: DraftId,
@@ -37,14 +39,17 @@ pub type Desk {
   // A new ticket's id is never that of an open one.
   claim every id, draft in @drafts { id == draft.id and id < @next_id }
 
-  // A vehicle number leads to one open ticket at most.
+  // A vehicle number leads to one open visit at most, and a ticket to one open correction.
   claim every a, one in @drafts {
     every b, other in @drafts { a == b or not are_rivals(one, other) }
   }
 
   claim every method { ledger.keeps_tickets(old @ledger, @ledger) }
 
-fn are_rivals(one: Draft, other: Draft) -> Bool { one.visit.vehicle == other.visit.vehicle }
+fn are_rivals(one: Draft, other: Draft) -> Bool {
+  one.corrects == other.corrects
+    and (one.corrects is not none or one.visit.vehicle == other.visit.vehicle)
+}
 
 pub fn Desk.new() -> Desk { Desk {} }
 
@@ -56,13 +61,13 @@ pub fn Desk.refusal(self, change: Change) -> Refusal? {
         return :already_open(draft.visit.vehicle)
       }
 
-      none
+      @ledger.correction_refusal(try draft.corrects)
     }
     :discard(id) => if @drafts.has(id) { none } else { :not_open }
-    :close(closing) => if @drafts.has(closing.draft) {
+    :close(closing) => {
+      draft = @drafts.get(closing.draft) else return :not_open
+      if closing.ticket.replaces() != draft.corrects { return :not_open }
       @ledger.refusal(closing.ticket)
-    } else {
-      :not_open
     }
     :store(_) => none
   }
@@ -111,7 +116,15 @@ pub fn Desk.apply(edit self, change: Change) {
 
 pub fn Desk.open_ticket_for(self, vehicle: Str) -> DraftId? {
   for id, draft in @drafts {
-    if draft.visit.vehicle == vehicle { return id }
+    if draft.corrects is none and draft.visit.vehicle == vehicle { return id }
+  }
+
+  none
+}
+
+pub fn Desk.open_correction_of(self, original: TicketNumber) -> DraftId? {
+  for id, draft in @drafts {
+    if draft.corrects == original { return id }
   }
 
   none
@@ -126,11 +139,16 @@ pub fn Desk.usable_empty_weight(self, vehicle: Vehicle, now: LocalTime) -> Empty
 }
 
 // How the truck's latest reading compares with its stored weight, if it has both. A weight that
-// has expired still shows that a trailer is missing.
+// has expired still shows that a trailer is missing. Today's says nothing about a past visit.
 pub fn Desk.comparison(self, draft: Draft, settings: Site) -> Comparison? {
-  if draft.visit.stored is not none { return none }
+  if draft.visit.stored is not none or draft.corrects is not none { return none }
   stored = try @empty_weights.get(draft.visit.vehicle)
   stored.compare(draft.visit.load, settings)
+}
+
+fn Desk.check_stored_weight(self, visit: Visit, now: LocalTime) {
+  used = visit.stored else return
+  if @usable_empty_weight(visit.vehicle, now) != used { fail Refusal.empty_weight_changed }
 }
 
 // What the operator says of the stored empty weight as the truck leaves.
@@ -165,10 +183,8 @@ pub fn Desk.closing(
 
   visit = draft.visit
   ticket = Ticket(@ledger.next_number(), visit, now)
-  if visit.stored is some(used) {
-    if @usable_empty_weight(visit.vehicle, now) != used { fail Refusal.empty_weight_changed }
-    if verdict is not :stands { fail Refusal.ends_on_stored_weight }
-  }
+  @check_stored_weight(visit, now)
+  if visit.stored is not none and verdict is not :stands { fail Refusal.ends_on_stored_weight }
 
   empty_weight: EmptyWeight? = match verdict {
     :stands => {
@@ -189,4 +205,23 @@ pub fn Desk.closing(
   }
 
   Closing { draft: draft.id, ticket, empty_weight }
+}
+
+// Returns the one change that both voids the original and replaces it.
+pub fn Desk.correcting(self, draft: Draft, reason: Name, now: LocalTime) -> Closing {
+  claim if succeeds {
+    result.draft == draft.id and result.ticket.visit == draft.visit
+  }
+
+  claim if succeeds {
+    draft.corrects is not none and result.ticket.replaces() == draft.corrects
+  }
+
+  number = draft.corrects else fail Refusal.nothing_corrected
+  original = @ledger.get(number) else fail Refusal.no_such_ticket(number)
+  if draft.visit.stored != original.visit.stored { @check_stored_weight(draft.visit, now) }
+  Closing {
+    draft: draft.id,
+    ticket: original.corrected(@ledger.next_number(), draft.visit, reason, now),
+  }
 }

@@ -1,5 +1,6 @@
 import ./samples { date, material, noon, station, stored_weight, tipped, visit_of }
 import ./units { Kg }
+import ./visit { Edit }
 
 fn Desk.open(edit self, visit: Visit) -> Draft {
   draft = Draft { id: @next_id, visit }
@@ -87,4 +88,62 @@ test "a departure weight can be stored, unless a trailer was dropped" {
 
   draft = desk.open(leaving_at(6700, trailer: 3000))
   expect desk.close(draft, :replace) fails :not_whole
+}
+
+fn Desk.correction(self, original: TicketNumber, change: Edit) -> Draft {
+  Draft {
+    id: @next_id,
+    visit: @ledger.tickets[original - 1].visit.edited(change),
+    corrects: original,
+  }
+}
+
+fn Desk.correct(edit self, original: TicketNumber, change: Edit, day: Str = "2027-01-09") {
+  draft = @correction(original, change)
+  @apply(:keep(draft))
+  @apply(:close(@correcting(draft, "A slip", noon(day))))
+}
+
+test "a correction voids and replaces a ticket, and keeps the original" {
+  var desk = Desk()
+  desk.close(desk.open(leaving_at(9000)), :stands)
+  original = copy desk.ledger.tickets[0]
+  desk.correct(1, :set_reading(0, 9500))
+  [kept, replacement] = desk.ledger.tickets else panic("there are two tickets")
+  expect kept == original and desk.ledger.is_void(kept) and not desk.ledger.is_void(replacement)
+  expect replacement.net_kg() == 10_500 and replacement.left == original.left
+}
+
+test "a ticket is replaced once, but its replacement can be corrected" {
+  var desk = Desk()
+  desk.close(desk.open(leaving_at(9000)), :stands)
+  desk.correct(1, :set_customer("Brown"))
+  expect desk.refusal(:keep(desk.correction(1, :set_customer("Cole")))) == :already_void(2)
+  desk.correct(2, :remove_leg(0))
+  expect desk.ledger.tickets[2].total() == 0
+}
+
+test "a ticket has one open correction, which doesn't keep its truck from coming again" {
+  var desk = Desk()
+  desk.close(desk.open(leaving_at(9000)), :stands)
+  desk.apply(:keep(desk.correction(1, :set_customer("Brown"))))
+  expect desk.refusal(:keep(desk.correction(1, :set_customer("Cole")))) == :already_open("AB12")
+  expect desk.open_ticket_for("AB12") is none
+  expect desk.open(leaving_at(8000)).id == desk.open_ticket_for("AB12")
+}
+
+test "a correction has to change something" {
+  var desk = Desk()
+  desk.close(desk.open(leaving_at(9000)), :stands)
+  expect desk.correct(1, :set_customer("Acme")) fails :nothing_corrected
+}
+
+test "a correction keeps a stored weight that has since expired, but can't bring one in" {
+  var desk = known_truck()
+  desk.close(desk.open(on_stored_weight()), :stands)
+  desk.correct(1, :set_arrival(21_000), "2028-01-01")
+
+  desk.close(desk.open(leaving_at(15_000)), :stands)
+  finish: Edit = :finish_on_stored(material("Concrete"), stored_weight("AB12", 10_000))
+  expect desk.correct(3, finish, "2027-04-01") fails :empty_weight_expired(_)
 }

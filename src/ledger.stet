@@ -1,11 +1,27 @@
-// Every ticket that has been closed, in order.
+// Every ticket that has been closed, in order. A ticket is void once a later one replaces it.
 import ./refusal { Refusal }
 import ./ticket { Ticket, TicketNumber }
 import ./units { Line }
 
-pub type Ledger { pub readonly tickets: List<Ticket> = [] }
+pub type Ledger {
+  pub readonly tickets: List<Ticket> = [],
+  // Each void ticket's replacement.
+  pub readonly replaced_by: Map<Int, TicketNumber> = Map(),
+}
   // Numbers run from 1, with no gaps and none used twice.
   claim every at, ticket in @tickets { ticket.number == at + 1 }
+
+  // A correction voids an earlier ticket, and is the only one to replace it.
+  claim every ticket in @tickets {
+    if ticket.replaces() is some(original) {
+      original < ticket.number and @replaced_by.get(original) == ticket.number
+    }
+  }
+
+  // No ticket is void without a replacement.
+  claim every original, replacement in @replaced_by {
+    replacement <= @tickets.size and @tickets[replacement - 1].replaces() == original
+  }
 
   // No ticket is ever changed or removed.
   claim every method { keeps_tickets(old self, self) }
@@ -21,6 +37,12 @@ pub fn Ledger.next_number(self) -> TicketNumber { @tickets.size + 1 }
 
 pub fn Ledger.get(self, number: Int) -> read Ticket? {
   if number < 1 { none } else { @tickets.get(number - 1) }
+}
+
+pub fn Ledger.is_void(self, ticket: Ticket) -> Bool {
+  claim result == @tickets.any(later => later.replaces() == ticket.number)
+
+  @replaced_by.has(ticket.number)
 }
 
 pub fn Ledger.newest_where(self, is_wanted: fn(Ticket) -> Bool) -> List<TicketNumber> {
@@ -41,20 +63,27 @@ pub fn Ledger.matching(self, search: Str) -> List<TicketNumber> {
   numbers
 }
 
-// The customer on the vehicle's latest ticket, which is blank if it has none.
+// The customer on the vehicle's latest ticket that isn't void, which is blank if it has none.
 pub fn Ledger.last_customer(self, vehicle: Str) -> Line {
-  at = @tickets.find_last_where(ticket => ticket.visit.vehicle == vehicle) else return ""
+  at = @tickets.find_last_where(ticket => ticket.visit.vehicle == vehicle and not @is_void(ticket))
+    else return ""
   @tickets[at].visit.customer
 }
 
 pub fn Ledger.refusal(self, ticket: Ticket) -> Refusal? {
   if ticket.number != @next_number() { return :out_of_sequence(ticket.number) }
-  none
+  @correction_refusal(try ticket.replaces())
+}
+
+pub fn Ledger.correction_refusal(self, original: TicketNumber) -> Refusal? {
+  if original > @tickets.size { return :no_such_ticket(original) }
+  :already_void(try @replaced_by.get(original))
 }
 
 pub fn Ledger.add(edit self, take ticket: Ticket) {
   require @refusal(ticket) is none
   claim @tickets == old @tickets + [old ticket]
 
+  if ticket.replaces() is some(original) { @replaced_by[original] = ticket.number }
   @tickets.push(ticket)
 }

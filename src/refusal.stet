@@ -23,6 +23,9 @@ pub type Refusal =
   | not_a_vehicle
   | not_a_weight
   | not_printable
+  | no_such_ticket(number: Int)
+  | already_void(replaced_by: Int)
+  | nothing_corrected
 
 pub fn Refusal.message(self) -> Text {
   match self {
@@ -54,5 +57,8 @@ pub fn Refusal.message(self) -> Text {
     :not_a_vehicle => "A vehicle number needs a letter or a digit."
     :not_a_weight => "Type whole kilograms, up to six digits, with no punctuation."
     :not_printable => "That has a character that can't be printed."
+    :no_such_ticket(number) => "There's no ticket {number}."
+    :already_void(replaced_by) => "That ticket is void. Correct its replacement, {replaced_by}."
+    :nothing_corrected => "Nothing differs from the original ticket."
   }
 }

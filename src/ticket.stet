@@ -3,16 +3,19 @@ import json { Json }
 import zone { LocalTime }
 import ./pricing { Charge }
 import ./refusal { Refusal }
-import ./units { Money }
+import ./units { Money, Name }
 import ./visit { Visit }
 
 pub type TicketNumber = Int where 1 <= it <= Size.largest()
+
+pub data Correction { original: TicketNumber, reason: Name, at: LocalTime }
 
 pub type Ticket {
   pub readonly number: TicketNumber,
   pub readonly visit: Visit,
   pub readonly left: LocalTime,
   pub readonly charges: List<Charge>,
+  pub readonly correction: Correction? = none,
 }
   // The materials add up exactly to the arrival weight less the departure weight and any trailer.
   claim @charges.sum(charge => charge.kg)
@@ -34,6 +37,7 @@ pub fn Ticket.new(number: TicketNumber, visit: Visit, now: LocalTime) -> Ticket 
   }
 
   claim if succeeds { result.charges == pricing.charges_for(visit.load) }
+  claim if succeeds { result.correction is none }
   claim if visit.stored is none { succeeds == not visit.load.legs.is_empty() }
 
   if visit.load.legs.is_empty() { fail Refusal.nothing_tipped }
@@ -41,6 +45,45 @@ pub fn Ticket.new(number: TicketNumber, visit: Visit, now: LocalTime) -> Ticket 
   if visit.stored is some(stored) and stored.refusal(now.date) is some(reason) { fail reason }
   Ticket { number, visit, left: now, charges: pricing.charges_for(visit.load) }
 }
+
+// Returns the ticket that replaces this one. It's for the same departure, and so for the same day.
+// It may have no materials, which cancels a ticket that should never have been made.
+pub fn Ticket.corrected(
+  self,
+  number: TicketNumber,
+  visit: Visit,
+  reason: Name,
+  now: LocalTime,
+) -> Ticket {
+  claim if succeeds {
+    result.number == number and result.visit == visit and result.left == @left
+  }
+
+  claim if succeeds { result.charges == pricing.charges_for(visit.load) }
+  claim if succeeds { result.replaces() == @number }
+
+  // A correction can keep the weight that closed the original, but can't bring in an expired one.
+  claim if succeeds and visit.stored is some(stored) {
+    stored == @visit.stored or now.date <= stored.good_through
+  }
+
+  if visit == @visit { fail Refusal.nothing_corrected }
+  if visit.stored_weight_refusal() is some(why) { fail why }
+  if visit.stored is some(stored) and stored != @visit.stored {
+    // The departure is later than now only if the clock has been set back.
+    if stored.refusal(max(now.date, @left.date)) is some(why) { fail why }
+  }
+
+  Ticket {
+    number,
+    visit,
+    left: @left,
+    charges: pricing.charges_for(visit.load),
+    correction: Correction { original: @number, reason, at: now },
+  }
+}
+
+pub fn Ticket.replaces(self) -> TicketNumber? { @correction?.original }
 
 pub fn Ticket.net_kg(self) -> Int { @charges.sum(charge => Int(charge.kg)) }
 
