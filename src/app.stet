@@ -10,7 +10,7 @@ import ./paper
 import ./refusal { Refusal }
 import ./site { Material, Site }
 import ./ticket { TicketNumber }
-import ./units { Kg, Line }
+import ./units { Kg, Line, Name }
 import ./vehicle { Vehicle }
 import ./visit { Edit, Visit }
 import ./weighings { Leg, Tip, Weighings }
@@ -33,6 +33,7 @@ pub type Prompt =
   | discard
   | close
   | search
+  | reason  // Answering it closes a correction.
 
 // What a material is being chosen for.
 pub type Purpose = new_leg | last_leg(EmptyWeight) | change(leg: Size)
@@ -117,9 +118,9 @@ fn App.select_draft(edit self, id: desk.DraftId) {
 // never picks a different truck by itself. The others have open tickets.
 pub fn App.vehicle_choices(self) -> List<Vehicle> {
   typed = vehicle.parse(@typed) else return []
-  similar = @desk.drafts
-    .map((_, draft) => draft.visit.vehicle)
-    .filter(open => open != typed and open.contains(typed))
+  on_site =
+    @desk.drafts.values().filter(draft => draft.corrects is none).map(draft => draft.visit.vehicle)
+  similar = on_site.filter(open => open != typed and open.contains(typed))
   [typed] + similar
 }
 
@@ -136,6 +137,7 @@ pub fn App.submit(edit self) {
     :reweigh => app.reweigh(parse_kg(app.typed))
     :trailer(leg) => app.change_visit(:set_trailer(leg, parse_kg(app.typed)))
     :search => app.find_tickets(vehicle.spelling(app.typed))
+    :reason => app.close_correction(Name.of(parse_line(app.typed)) else fail Refusal.no_reason)
     :material(_) | :discard | :close => panic("that dialog has nothing to type in")
   })
 }
@@ -190,20 +192,54 @@ pub fn App.close(edit self, draft: Draft, verdict: Verdict) {
   })
 }
 
-pub fn App.ticket_text(self, number: TicketNumber) -> Text {
-  paper.customer_ticket(@desk.ledger.tickets[number - 1], @settings)
+// Goes to the ticket's open correction, and starts one if it has none.
+pub fn App.correct(edit self, original: TicketNumber) {
+  @attempt((edit app) => {
+    open = app.desk.open_correction_of(original)
+    id = open else app.desk.next_id
+    if open is none {
+      app.commit(:keep(Draft {
+        id,
+        visit: app.desk.ledger.tickets[original - 1].visit,
+        corrects: original,
+      }))
+    }
+
+    app.select_draft(id)
+    app.screen = :scale
+  })
 }
 
-// A ticket stays closed even if it can't be printed.
+fn App.close_correction(edit self, reason: Name) {
+  closing = @desk.correcting(@draft() else fail Refusal.not_open, reason, @now)
+  @commit(:close(closing))
+  @leave_ticket()
+  @print_ticket(closing.ticket.number)
+}
+
+pub fn App.ticket_text(self, number: TicketNumber) -> Text {
+  paper.customer_ticket(
+    @desk.ledger.tickets[number - 1],
+    @desk.ledger.replaced_by.get(number),
+    @settings,
+  )
+}
+
+// A ticket stays closed even if it can't be printed. A void copy goes beside the original's file.
 pub fn App.print_ticket(edit self, which: TicketNumber) {
   closed = @desk.ledger.tickets[which - 1]
   number = ticket.label(which)
-  summary = "{closed.visit.vehicle} pays {@settings.amount(closed.total())}."
-  @print("tickets", number, @ticket_text(which)) catch e {
+  (summary, name) = if @desk.ledger.is_void(closed) {
+    ("It's void.", "{number}-void")
+  } else {
+    ("{closed.visit.vehicle} pays {@settings.amount(closed.total())}.", number)
+  }
+
+  @print("tickets", name, @ticket_text(which)) catch e {
     return @warn("{summary} Ticket {number} is saved, but wasn't printed: {e}")
   }
 
-  @tell("{summary} Printed to tickets/{number}.txt.")
+  @tell("{summary} Printed to tickets/{name}.txt.")
 }
 
 fn App.print(self, shelf: Str, name: Str, text: Str) {

@@ -17,6 +17,11 @@ pub type DraftId = Size
 // ticket that it `corrects`, and that one stands until the correction is closed.
 pub data Draft { id: DraftId, visit: Visit, corrects: TicketNumber? = none }
 
+pub fn Draft.title(self) -> Text {
+  original = @corrects else return @visit.vehicle
+  "Correcting {ticket.label(original)}, {@visit.vehicle}"
+}
+
 pub data Closing {
   draft: DraftId,
   ticket: Ticket,

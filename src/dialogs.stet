@@ -9,7 +9,7 @@ import ./widgets { caution, figures, is_letter_pressed, strong }
 pub fn show(edit app: App, prompt: Prompt) {
   // A title names its truck, so that a weight isn't typed for the wrong one.
   draft = app.draft()
-  truck = draft?.visit.vehicle else ""
+  truck = draft.map(open => open.title()) else ""
   match prompt {
     :find_vehicle => find_vehicle(edit app)
     :arrival(arriving) =>
@@ -30,6 +30,11 @@ pub fn show(edit app: App, prompt: Prompt) {
     :trailer(leg) => ask_for_trailer(edit app, draft else panic("a ticket is selected"), leg)
     :search =>
       ask_for_text(edit app, "Find tickets", "A ticket number, or part of a vehicle number")
+    :reason => ask_for_text(
+      edit app,
+      truck,
+      "Why is it being corrected? Enter voids the original, and prints this ticket in its place.",
+    )
     :discard => confirm_discard(edit app, draft else panic("a ticket is selected"))
     :close => confirm_close(edit app, draft else panic("a ticket is selected"))
   }
@@ -77,7 +82,7 @@ fn find_vehicle(edit app: App) {
 }
 
 fn ask_for_trailer(edit app: App, draft: Draft, leg: Size) {
-  dialog(edit app, "{draft.visit.vehicle}: dropped trailer", (edit inner) => {
+  dialog(edit app, "{draft.title()}: dropped trailer", (edit inner) => {
     if inner.desk.comparison(draft, inner.settings) is some(:trailer_missing(kg)) {
       ui.text("About {kg.with_commas()} kg is missing from the empty truck.")
     }
@@ -104,14 +109,20 @@ fn material_menu(edit app: App, truck: Str, purpose: Purpose) {
 }
 
 fn confirm_discard(edit app: App, draft: Draft) {
-  dialog(edit app, "{draft.visit.vehicle}: discard", (edit inner) => {
-    ui.text("Discard this open ticket? Nothing will be charged.")
+  dialog(edit app, "{draft.title()}: discard", (edit inner) => {
+    ui.text(
+      if draft.corrects is none {
+        "Discard this open ticket? Nothing will be charged."
+      } else {
+        "Discard this correction? The original ticket will stand."
+      }
+    )
     if is_letter_pressed('y', "discard") { inner.discard(draft) }
   })
 }
 
 fn confirm_close(edit app: App, draft: Draft) {
-  dialog(edit app, "{draft.visit.vehicle}: close the ticket", (edit inner) => {
+  dialog(edit app, "{draft.title()}: close the ticket", (edit inner) => {
     charges = pricing.charges_for(draft.visit.load)
     figures("Net weight", ["{charges.sum(charge => Int(charge.kg)).with_commas()} kg"], 12)
     figures("Total", [inner.settings.amount(pricing.total(charges))], 12, strong)

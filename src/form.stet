@@ -5,6 +5,7 @@ import ./app { App }
 import ./desk { Draft }
 import ./pricing
 import ./site { Site }
+import ./ticket
 import ./units { clock_time }
 import ./visit { Visit }
 import ./widgets { caution, figures, is_letter_pressed, muted, strong }
@@ -35,7 +36,11 @@ fn truck_list(edit app: App) {
   ui.panel("Open tickets: {drafts.size}", width: :fixed(26), () => {
     selected = ui.list("trucks", drafts.size, app.truck, at => {
       visit = drafts[at].visit
-      figures(visit.vehicle, [clock_time(visit.arrived), visit.load.departure().with_commas()], 7)
+      if drafts[at].corrects is some(original) {
+        figures(visit.vehicle, ["fix {ticket.label(original)}"], 7, caution)
+      } else {
+        figures(visit.vehicle, [clock_time(visit.arrived), visit.load.departure().with_commas()], 7)
+      }
     })
 
     if selected != app.truck { app.select_truck(selected) }
@@ -44,7 +49,7 @@ fn truck_list(edit app: App) {
 
 fn ticket_form(edit app: App, draft: Draft) {
   visit = draft.visit
-  ui.panel("{visit.vehicle}  {visit.customer}".trim(), width: :fill, padding: (1, 0), () => {
+  ui.panel("{draft.title()}  {visit.customer}".trim(), width: :fill, padding: (1, 0), () => {
     // The list keeps its last column for a scrollbar.
     figures("", ["Scale kg ", "Net kg "], figure_width, muted)
     app.row = ui.list("rows", visit.load.legs.size + 1, app.row, row => form_row(visit, row))
@@ -108,7 +113,10 @@ fn ticket_keys(edit app: App, draft: Draft) {
   visit = draft.visit
   if is_letter_pressed('w', "weigh") { app.ask(:material(:new_leg)) }
   if is_letter_pressed('s', "stored weight") { app.use_stored_weight(visit.vehicle) }
-  if ui.is_pressed(:enter, help: "close") { app.ask(:close) }
+  if ui.is_pressed(:enter, help: "close") {
+    app.ask(if draft.corrects is none { :close } else { :reason })
+  }
+
   if is_letter_pressed('c', "customer") { app.ask(:customer, visit.customer) }
   if is_letter_pressed('n', "number") { app.ask(:vehicle, visit.vehicle) }
   if is_letter_pressed('d', "discard") { app.ask(:discard) }

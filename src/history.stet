@@ -31,13 +31,14 @@ pub fn show(edit app: App) {
   if is_letter_pressed('f', "find") { app.ask(:search) }
   if numbers.get(app.listed) is some(number) {
     if is_letter_pressed('p', "print") { app.print_ticket(number) }
+    if is_letter_pressed('c', "correct") { app.correct(number) }
   }
 }
 
 fn summary(app: App, closed: Ticket) {
   figures(
     "{ticket.label(closed.number)} {closed.visit.vehicle}",
-    [app.settings.amount(closed.total())],
+    [if app.desk.ledger.is_void(closed) { "VOID" } else { app.settings.amount(closed.total()) }],
     6,
   )
 }

@@ -1,6 +1,6 @@
 import io
 import system { FakeDisk }
-import ./operator { Operator, down, left, right }
+import ./operator { Operator, down, escape, left, right }
 
 with Fs, Disk, FileInfo, FileControl = FakeDisk.new()
 
@@ -40,4 +40,35 @@ test "a ticket is printed again as it was" {
   io.remove("desk/tickets/000003.txt")
   _ = operator.press("2p")
   expect io.read("desk/tickets/000003.txt") == first_copy
+}
+
+test "a correction is made on the form, and both tickets are kept" {
+  var operator = two_days()
+  first_copy = io.read("desk/tickets/000001.txt")
+  expect operator.press("2{left}c").contains("Correcting 000001, AB1")
+  expect operator.press("mc\r \r").contains("A correction needs a reason.")
+  expect operator.press("It was concrete\r")
+    .contains("AB1 pays $42.50. Printed to tickets/000004.txt.")
+
+  var restarted = Operator()
+  screen = restarted.press("2{left}")
+  expect screen.contains("000004 AB1 $42.50") and screen.contains("000001 AB1 VOID")
+  expect screen.contains("Replaces 000001") and screen.contains("Reason It was concrete")
+  expect restarted.press("{down}c").contains("That ticket is void. Correct its replacement, 4.")
+
+  _ = restarted.press("p")
+  expect io.read_text("desk/tickets/000001-void.txt").contains("*** VOID *** Replaced by")
+  expect io.read("desk/tickets/000001.txt") == first_copy
+}
+
+test "a correction that's discarded leaves the original standing" {
+  var operator = two_days()
+  expect operator.press("2cmc2c").contains("Open tickets: 1")
+  expect operator.press("dy2").contains("000003 AB1 $285.00")
+}
+
+test "a truck's number doesn't lead to a correction of its earlier ticket" {
+  var operator = two_days()
+  expect not operator.press("2cvAB").contains("AB1 open ticket")
+  expect operator.press("{escape}vAB1\r").contains("AB1: arrival")
 }

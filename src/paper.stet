@@ -3,7 +3,7 @@ import unicode
 import zone { LocalTime }
 import ./pricing { Charge }
 import ./site { Site }
-import ./ticket { Ticket }
+import ./ticket { Ticket, TicketNumber }
 import ./units { clock_time }
 
 pub const width = 42
@@ -26,10 +26,20 @@ fn kg(weight: Int) -> Text { "{weight.with_commas()} kg" }
 
 fn stamp(at: LocalTime) -> Text { "{at.date} {clock_time(at)}" }
 
-pub fn customer_ticket(closed: Ticket, settings: Site) -> Text {
+pub fn customer_ticket(closed: Ticket, replaced_by: TicketNumber?, settings: Site) -> Text {
   var page = Page {}
   page.line(settings.name)
   page.spread("WEIGHBRIDGE TICKET", ticket.label(closed.number))
+  if replaced_by is some(number) {
+    page.spread("*** VOID *** Replaced by", ticket.label(number))
+  }
+
+  if closed.correction is some(correction) {
+    page.spread("Replaces", ticket.label(correction.original))
+    page.spread("Corrected", stamp(correction.at))
+    page.spread("Reason", correction.reason)
+  }
+
   page.rule()
   page.spread("Vehicle", closed.visit.vehicle)
   if not closed.visit.customer.is_empty() { page.spread("Customer", closed.visit.customer) }

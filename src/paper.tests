@@ -2,7 +2,7 @@ import ./samples { material, noon, station, stored_weight, tipped, visit_of }
 import ./visit { Visit }
 
 fn printed(visit: Visit) -> Text {
-  customer_ticket(Ticket(12, visit, noon("2027-01-07")), station)
+  customer_ticket(Ticket(12, visit, noon("2027-01-07")), none, station)
 }
 
 test "a mixed load's ticket" {

@@ -26,6 +26,7 @@ pub type Refusal =
   | no_such_ticket(number: Int)
   | already_void(replaced_by: Int)
   | nothing_corrected
+  | no_reason
 
 pub fn Refusal.message(self) -> Text {
   match self {
@@ -60,5 +61,6 @@ pub fn Refusal.message(self) -> Text {
     :no_such_ticket(number) => "There's no ticket {number}."
     :already_void(replaced_by) => "That ticket is void. Correct its replacement, {replaced_by}."
     :nothing_corrected => "Nothing differs from the original ticket."
+    :no_reason => "A correction needs a reason."
   }
 }
