@@ -18,6 +18,7 @@ import ./weighings { Leg, Tip, Weighings }
 pub table Screen | title: Str {
   scale          | "Scale"
   tickets        | "Tickets"
+  tonnage        | "Tonnage"
 }
 
 // The question that a dialog is asking. Most are about the selected open ticket.
@@ -240,6 +241,13 @@ pub fn App.print_ticket(edit self, which: TicketNumber) {
   }
 
   @tell("{summary} Printed to tickets/{name}.txt.")
+}
+
+pub fn App.tonnage_text(self) -> Text { paper.tonnage_report(@desk, @day(), @settings) }
+
+pub fn App.print_tonnage(edit self) {
+  @print("tonnage", "{@day()}", @tonnage_text()) catch e { return @warn("Not printed: {e}") }
+  @tell("Printed to tonnage/{@day()}.txt.")
 }
 
 fn App.print(self, shelf: Str, name: Str, text: Str) {

@@ -1,11 +1,11 @@
-// The tickets screen: a day's closed tickets, or those that were searched for.
+// The screens that look back at closed tickets, a day at a time.
 import extra/term_ui as ui
 import ./app { App }
 import ./paper
 import ./ticket { Ticket }
 import ./widgets { figures, is_letter_pressed }
 
-pub fn show(edit app: App) {
+pub fn show_tickets(edit app: App) {
   numbers = app.listed_tickets()
   title = if app.search.is_empty() { "{app.day()}" } else { "Matching {app.search}" }
   ui.row(height: :fill, () => {
@@ -27,7 +27,7 @@ pub fn show(edit app: App) {
     )
   })
 
-  widgets.day_keys(edit app)
+  day_keys(edit app)
   if is_letter_pressed('f', "find") { app.ask(:search) }
   if numbers.get(app.listed) is some(number) {
     if is_letter_pressed('p', "print") { app.print_ticket(number) }
@@ -41,4 +41,27 @@ fn summary(app: App, closed: Ticket) {
     [if app.desk.ledger.is_void(closed) { "VOID" } else { app.settings.amount(closed.total()) }],
     6,
   )
+}
+
+pub fn show_tonnage(edit app: App) {
+  ui.panel(
+    "{app.day()}",
+    height: :fill,
+    padding: (1, 0),
+    () => ui.scroll("report", () => ui.text(app.tonnage_text())),
+  )
+  day_keys(edit app)
+  if is_letter_pressed('p', "print") { app.print_tonnage() }
+}
+
+fn day_keys(edit app: App) {
+  if ui.is_pressed(:left, help: "day before") and app.day().plus_days(-1) is some(day) {
+    app.show_day(day)
+  }
+
+  if ui.is_pressed(:right, help: "day after") and app.day().plus_days(1) is some(day) {
+    app.show_day(day)
+  }
+
+  if is_letter_pressed('t', "today") { app.show_day(none) }
 }

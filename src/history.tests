@@ -72,3 +72,26 @@ test "a truck's number doesn't lead to a correction of its earlier ticket" {
   expect not operator.press("2cvAB").contains("AB1 open ticket")
   expect operator.press("{escape}vAB1\r").contains("AB1: arrival")
 }
+
+test "the day's tonnage is shown and printed" {
+  var operator = two_days()
+  _ = operator.press("vEF5\r9000\r\rwo8950\rwc6000\r\r\rvGH7\r9000\r\rwg5000\r")
+  expect operator.press("3p").contains("Bay 2 5.050 t")
+  expect io.read_text("desk/tonnage/2027-01-07.txt") == """
+    Sample Transfer Station
+    TONNAGE BY BAY                  2027-01-07
+    ------------------------------------------
+    Bay 1                              0.000 t
+    Bay 2                              5.050 t
+      Green waste, 0.050 t
+      Timber, 5.000 t
+    Bay 3                              2.950 t
+      Concrete, 2.950 t
+    Bay 4                              0.000 t
+    ------------------------------------------
+    TOTAL, from 3 tickets              8.000 t
+    Not counted: 1 open ticket
+
+    """
+  expect operator.press(left).contains("TOTAL, from 1 ticket 1.000 t")
+}

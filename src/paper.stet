@@ -1,9 +1,12 @@
 // The text of what's printed, laid out for a receipt printer.
+import time { Date }
 import unicode
 import zone { LocalTime }
+import ./desk { Desk }
 import ./pricing { Charge }
 import ./site { Site }
 import ./ticket { Ticket, TicketNumber }
+import ./tonnage
 import ./units { clock_time }
 
 pub const width = 42
@@ -91,4 +94,38 @@ fn Page.charge(edit self, charge: Charge, settings: Site) {
     "  {kg(charge.contaminated_kg)} at {settings.amount(rates.surcharge_per_tonne)}/t",
     settings.amount(charge.surcharge),
   )
+}
+
+fn tonnes(weight: Int) -> Text {
+  "{(weight / 1000).with_commas()}.{(weight % 1000).zero_pad(3)} t"
+}
+
+pub fn tonnage_report(from: Desk, day: Date, settings: Site) -> Text {
+  intakes = tonnage.intakes_on(from.ledger, day).sorted_by(intake => intake.material[..])
+
+  // Each of the site's bays is listed, and then any that it had on that day but has no longer.
+  var bays = Set.of(settings.materials.map(material => material.bay))
+  for intake in intakes { _ = bays.add(intake.bay) }
+
+  var page = Page {}
+  page.line(settings.name)
+  page.spread("TONNAGE BY BAY", "{day}")
+  page.rule()
+  for bay in bays {
+    own = intakes.filter(intake => intake.bay == bay)
+    page.spread(bay, tonnes(own.sum(intake => intake.kg)))
+    for intake in own { page.line("  {intake.material}, {tonnes(intake.kg)}") }
+  }
+
+  page.rule()
+  page.spread(
+    "TOTAL, from {tonnage.ticket_count(from.ledger, day).with_noun("ticket", "tickets")}",
+    tonnes(intakes.sum(intake => intake.kg)),
+  )
+  open = from.drafts.count((_, draft) => draft.corrects is none and draft.visit.arrived.date == day)
+  if open > 0 {
+    page.line("Not counted: {open.with_noun("open ticket", "open tickets")}")
+  }
+
+  page.text
 }

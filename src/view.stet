@@ -20,7 +20,8 @@ pub fn show(edit app: App) {
   screen_bar(edit app)
   match app.screen {
     :scale => form.show(edit app)
-    :tickets => history.show(edit app)
+    :tickets => history.show_tickets(edit app)
+    :tonnage => history.show_tonnage(edit app)
   }
 
   if app.prompt is some(prompt) {

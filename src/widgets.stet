@@ -1,7 +1,7 @@
 // Small pieces that the screens share.
 import extra/term_ui as ui
 import extra/tui { Style }
-import ./app { App, Notice }
+import ./app { Notice }
 
 pub const muted = Style { dim: true }
 pub const strong = Style { bold: true }
@@ -30,16 +30,4 @@ pub fn show_notice(notice: Notice?) {
     color: if shown.is_problem { :red } else { :green },
     bold: true,
   })
-}
-
-pub fn day_keys(edit app: App) {
-  if ui.is_pressed(:left, help: "day before") and app.day().plus_days(-1) is some(day) {
-    app.show_day(day)
-  }
-
-  if ui.is_pressed(:right, help: "day after") and app.day().plus_days(1) is some(day) {
-    app.show_day(day)
-  }
-
-  if is_letter_pressed('t', "today") { app.show_day(none) }
 }
