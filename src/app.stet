@@ -19,6 +19,7 @@ pub table Screen | title: Str {
   scale          | "Scale"
   tickets        | "Tickets"
   tonnage        | "Tonnage"
+  empty_weights  | "Empty weights"
 }
 
 // The question that a dialog is asking. Most are about the selected open ticket.
@@ -35,6 +36,8 @@ pub type Prompt =
   | close
   | search
   | reason  // Answering it closes a correction.
+  | empty_vehicle
+  | empty_reading(Vehicle)
 
 // What a material is being chosen for.
 pub type Purpose = new_leg | last_leg(EmptyWeight) | change(leg: Size)
@@ -58,6 +61,8 @@ pub type App {
   pub readonly search: Text = "",
   // The selected closed ticket's position in that list.
   pub listed: Size = 0,
+  // The selected stored weight's position.
+  pub stored_row: Size = 0,
   pub readonly prompt: Prompt? = none,
   // What has been typed into the dialog, and which of its suggestions is selected.
   pub typed: Text = "",
@@ -132,13 +137,14 @@ pub fn App.submit(edit self) {
     :find_vehicle => app.go_to_vehicle()
     :arrival(truck) => app.open_ticket(truck, parse_kg(app.typed))
     :customer => app.change_visit(:set_customer(parse_line(app.typed)))
-    :vehicle =>
-      app.change_visit(:set_vehicle(vehicle.parse(app.typed) else fail Refusal.not_a_vehicle))
+    :vehicle => app.change_visit(:set_vehicle(parse_vehicle(app.typed)))
     :reading(tip) => app.change_visit(:add_leg(Leg { tip, after: parse_kg(app.typed) }))
     :reweigh => app.reweigh(parse_kg(app.typed))
     :trailer(leg) => app.change_visit(:set_trailer(leg, parse_kg(app.typed)))
     :search => app.find_tickets(vehicle.spelling(app.typed))
     :reason => app.close_correction(Name.of(parse_line(app.typed)) else fail Refusal.no_reason)
+    :empty_vehicle => app.ask(:empty_reading(parse_vehicle(app.typed)))
+    :empty_reading(truck) => app.store_empty_weight(truck, parse_kg(app.typed))
     :material(_) | :discard | :close => panic("that dialog has nothing to type in")
   })
 }
@@ -309,6 +315,20 @@ pub fn App.listed_tickets(self) -> List<TicketNumber> {
     @desk.ledger.matching(@search)
   }
 }
+
+pub fn App.stored_vehicles(self) -> List<Text> { @desk.empty_weights.keys().sorted() }
+
+fn App.store_empty_weight(edit self, truck: Vehicle, kg: Kg) {
+  @commit(:store(EmptyWeight(truck, kg, @now.date, @settings.empty_weight_days)))
+  @stored_row = @stored_vehicles().find(truck) else panic("it has just been stored")
+  @dismiss()
+}
+
+pub fn App.doubt(edit self, stored: EmptyWeight) {
+  @attempt((edit app) => app.commit(:store(EmptyWeight { ..stored, is_doubtful: true })))
+}
+
+fn parse_vehicle(typed: Str) -> Vehicle { vehicle.parse(typed) else fail Refusal.not_a_vehicle }
 
 // Only plain digits are taken, since 12.400 or 12,4 could be meant as tonnes.
 fn parse_kg(typed: Str) -> Kg {

@@ -35,6 +35,8 @@ pub fn show(edit app: App, prompt: Prompt) {
       truck,
       "Why is it being corrected? Enter voids the original, and prints this ticket in its place.",
     )
+    :empty_vehicle => ask_for_text(edit app, "Weigh an empty truck", "Its vehicle number")
+    :empty_reading(empty) => ask_for_empty_weight(edit app, empty)
     :discard => confirm_discard(edit app, draft else panic("a ticket is selected"))
     :close => confirm_close(edit app, draft else panic("a ticket is selected"))
   }
@@ -89,6 +91,16 @@ fn ask_for_trailer(edit app: App, draft: Draft, leg: Size) {
 
     tip = draft.visit.load.legs[leg].tip else panic("only a drop-off is given a trailer")
     answer(edit inner, "Trailer left while tipping {tip.material.name}, in kg, or 0")
+  })
+}
+
+fn ask_for_empty_weight(edit app: App, truck: Str) {
+  dialog(edit app, "{truck}: empty weight", (edit inner) => {
+    if inner.desk.empty_weights.get(truck) is some(stored) {
+      ui.text("It was {stored.kg.with_commas()} kg on {stored.weighed_on}.")
+    }
+
+    answer(edit inner, "Weight on the scale, with its usual trailer, in kg")
   })
 }
 

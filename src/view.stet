@@ -3,6 +3,7 @@ import extra/term_ui as ui
 import extra/tui { Style }
 import ./app { App, Screen }
 import ./dialogs
+import ./fleet
 import ./form
 import ./history
 import ./units { clock_time }
@@ -22,6 +23,7 @@ pub fn show(edit app: App) {
     :scale => form.show(edit app)
     :tickets => history.show_tickets(edit app)
     :tonnage => history.show_tonnage(edit app)
+    :empty_weights => fleet.show(edit app)
   }
 
   if app.prompt is some(prompt) {
