@@ -31,7 +31,7 @@ pub type Prompt =
   | material(Purpose)
   | reading(Tip?)  // The weight after a new leg.
   | reweigh        // Another weight for the selected row.
-  | trailer(leg: Size)
+  | trailer        // The choice is the leg.
   | discard
   | close
   | search
@@ -140,7 +140,7 @@ pub fn App.submit(edit self) {
     :vehicle => app.change_visit(:set_vehicle(parse_vehicle(app.typed)))
     :reading(tip) => app.change_visit(:add_leg(Leg { tip, after: parse_kg(app.typed) }))
     :reweigh => app.reweigh(parse_kg(app.typed))
-    :trailer(leg) => app.change_visit(:set_trailer(leg, parse_kg(app.typed)))
+    :trailer => app.change_visit(:set_trailer(app.choice, parse_kg(app.typed)))
     :search => app.find_tickets(vehicle.spelling(app.typed))
     :reason => app.close_correction(Name.of(parse_line(app.typed)) else fail Refusal.no_reason)
     :empty_vehicle => app.ask(:empty_reading(parse_vehicle(app.typed)))
@@ -157,8 +157,8 @@ pub fn App.use_stored_weight(edit self, truck: Vehicle) {
 }
 
 pub fn App.ask_for_trailer(edit self, leg: Size) {
-  @row = leg + 1
-  @ask(:trailer(leg))
+  @ask(:trailer)
+  @choice = leg
 }
 
 // With no material, the truck only dropped a trailer.

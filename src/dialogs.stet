@@ -22,12 +22,8 @@ pub fn show(edit app: App, prompt: Prompt) {
       "{truck}: after {tip?.material.name else "dropping the trailer"}",
       "Weight on the scale, in kg",
     )
-    :reweigh => ask_for_text(
-      edit app,
-      "{truck}: change a weight",
-      "The right weight for the selected line, in kg",
-    )
-    :trailer(leg) => ask_for_trailer(edit app, draft else panic("a ticket is selected"), leg)
+    :reweigh => ask_to_reweigh(edit app, draft else panic("a ticket is selected"))
+    :trailer => ask_for_trailer(edit app, draft else panic("a ticket is selected"))
     :search =>
       ask_for_text(edit app, "Find tickets", "A ticket number, or part of a vehicle number")
     :reason => ask_for_text(
@@ -83,14 +79,41 @@ fn find_vehicle(edit app: App) {
   })
 }
 
-fn ask_for_trailer(edit app: App, draft: Draft, leg: Size) {
+fn ask_to_reweigh(edit app: App, draft: Draft) {
+  load = draft.visit.load
+  was = if app.selected_leg() is some(leg) { load.legs[leg].after } else { load.arrival }
+  ask_for_text(
+    edit app,
+    "{draft.title()}: change a weight",
+    "The reading in place of {was.with_commas()} kg",
+  )
+}
+
+fn ask_for_trailer(edit app: App, draft: Draft) {
   dialog(edit app, "{draft.title()}: dropped trailer", (edit inner) => {
     if inner.desk.comparison(draft, inner.settings) is some(:trailer_missing(kg)) {
       ui.text("About {kg.with_commas()} kg is missing from the empty truck.")
     }
 
-    tip = draft.visit.load.legs[leg].tip else panic("only a drop-off is given a trailer")
-    answer(edit inner, "Trailer left while tipping {tip.material.name}, in kg, or 0")
+    answer(edit inner, "The trailer's weight in kg, or 0 for none")
+
+    // The weights can't tell when the trailer was left, and that decides which material is lighter.
+    ui.text("It was left while tipping (Up and Down choose):")
+    load = draft.visit.load
+    inner.choice = ui.list(
+      "legs",
+      load.legs.size,
+      inner.choice,
+      takes_focus: false,
+      height: :fixed(min(load.legs.size, 6)),
+      at => {
+        figures(
+          load.legs[at].tip?.material.name else "(only a trailer)",
+          ["{load.fall_at(at).with_commas()} kg"],
+          12,
+        )
+      },
+    )
   })
 }
 
@@ -129,7 +152,9 @@ fn confirm_discard(edit app: App, draft: Draft) {
         "Discard this correction? The original ticket will stand."
       }
     )
-    if is_letter_pressed('y', "discard") { inner.discard(draft) }
+
+    // No letter confirms this, so a vehicle number that's typed without `v` can't discard a ticket.
+    if ui.is_pressed(:delete, help: "discard") { inner.discard(draft) }
   })
 }
 

@@ -112,7 +112,7 @@ fn charges(visit: Visit, settings: Site) {
 fn ticket_keys(edit app: App, draft: Draft) {
   visit = draft.visit
   if is_letter_pressed('w', "weigh") { app.ask(:material(:new_leg)) }
-  if is_letter_pressed('s', "stored weight") { app.use_stored_weight(visit.vehicle) }
+  if is_letter_pressed('s', "stored") { app.use_stored_weight(visit.vehicle) }
   if ui.is_pressed(:enter, help: "close") {
     app.ask(if draft.corrects is none { :close } else { :reason })
   }

@@ -1,6 +1,6 @@
 import io
 import system { FakeDisk }
-import ./operator { Operator, down, escape, left, right }
+import ./operator { Operator, delete, down, escape, left, right }
 
 with Fs, Disk, FileInfo, FileControl = FakeDisk.new()
 
@@ -64,7 +64,7 @@ test "a correction is made on the form, and both tickets are kept" {
 test "a correction that's discarded leaves the original standing" {
   var operator = two_days()
   expect operator.press("2cmc2c").contains("Open tickets: 1")
-  expect operator.press("dy2").contains("000003 AB1 $285.00")
+  expect operator.press("d{delete}2").contains("000003 AB1 $285.00")
 }
 
 test "a truck's number doesn't lead to a correction of its earlier ticket" {

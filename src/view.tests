@@ -110,8 +110,8 @@ test "a mistyped vehicle number is fixed, but not to one that's on site" {
 
 test "discarding asks first" {
   var operator = two_trucks()
-  expect operator.press("d\r{escape}").contains("Open tickets: 2")
-  expect operator.press("dy").contains("Open tickets: 1") and operator.truck() == "AB123"
+  expect operator.press("DY12\r{escape}").contains("Open tickets: 2")
+  expect operator.press("d{delete}").contains("Open tickets: 1") and operator.truck() == "AB123"
 }
 
 test "closing prints the customer's ticket" {
@@ -177,9 +177,15 @@ test "a dropped trailer is noticed, and taken off the drop-off that can hold it"
   expect operator.press("wc8000\rwt7000\r")
     .contains("3,000 kg lighter than when empty. Was a trailer")
   expect operator.press("\r\r").contains("Open tickets: 1")
-  expect operator.press("t").contains("Trailer left while tipping Concrete")
+  expect operator.press("t").contains("About 3,000 kg is missing")
   expect operator.press("3000\r").contains("Concrete 8,000 4,000")
   expect operator.press("\r\r").contains("AB1 pays $265.00.")
+}
+
+test "the operator says during which drop-off the trailer was left" {
+  var operator = regular_truck()
+  screen = operator.press("wc11000\rwt7000\r\rt{up}3000\r")
+  expect screen.contains("Concrete 11,000 1,000") and screen.contains("Timber 7,000 4,000")
 }
 
 test "a trailer is suspected from an unusual weight, even with no stored weight" {
