@@ -42,3 +42,8 @@ test "it says what's wrong with the settings" {
   expect main() == 1
     and Log.lines.any(line => line.contains("site.json") and line.contains("not blank"))
 }
+
+test "it says where the journal is damaged" {
+  Fs.files["desk/journal.log"] = copy "00000000 \{\"at\":1}\n00000000 \{\"at\":2}\n".bytes
+  expect main() == 1 and Log.lines.any(line => line.contains("journal.log is damaged at line 1"))
+}

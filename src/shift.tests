@@ -1,0 +1,134 @@
+// Whole shifts: any keys in any order, and the real program through kills and power cuts.
+import system { FakeDisk }
+import extra/tui
+import server/scenarios { HostProcess, becomes_true, power_loss, read_file, start_command, wait }
+import ./main
+import ./operator { Operator, delete, down, escape, left, up }
+
+type Truck = Int where 1 <= it <= 3
+type Hundreds = Int where 1 <= it <= 60
+
+table Key      | text: Str {
+  enter        | "\r"
+  back         | escape
+  tab          | "\t"
+  above        | up
+  below        | down
+  earlier      | left
+  remove       | delete
+  contaminated | "x"
+  stored       | "st"
+  material     | "mc"
+  trailer_only | "m-"
+  discard      | "d"
+  correct      | "2c"
+  store        | "e"
+  doubt        | "u"
+  part_loaded  | "l"
+  print        | "p"
+  tonnage      | "3"
+  weights      | "4"
+}
+
+type Step =
+  | press(Key)
+  | arrive(Truck)
+  | tip(Hundreds, is_timber: Bool)
+  | trailer(Hundreds)
+  | reweigh(Hundreds)
+  | close(Key)
+  | correct
+  | store(Truck, Hundreds)
+  | wait_50_days
+
+type Steps = List<Step> where it.size <= 40
+
+fn keys_for(step: Step) -> Text {
+  match step {
+    :press(key) => key.text
+    :arrive(truck) => "{escape}1vT{truck}\r9000\r\r"
+    :tip(kg, is_timber) => "{escape}1w{if is_timber { "t" } else { "c" }}{kg}00\r"
+    :trailer(kg) => "{escape}1t{kg}00\r"
+    :reweigh(kg) => "{escape}1k{kg}00\r"
+    :close(key) => "{escape}1\r{key.text}\r"
+    :correct => "{escape}2cx\rA slip\r"
+    :store(truck, kg) => "{escape}4wT{truck}\r{kg}00\r"
+    :wait_50_days => ""
+  }
+}
+
+test "whatever is typed, the tickets keep their rules and outlast a restart" (steps: Steps)
+    with Fs, Disk, FileInfo, FileControl = FakeDisk.new() {
+  set_time_limit(120s)
+  var clerk = Operator()
+  _ = clerk.press("vT1\r9000\r\rwt4000\r\revT1\r9000\r\r")
+  for step in steps {
+    before = copy clerk.app.desk.ledger.tickets
+    if step is :wait_50_days {
+      clerk.app.now = clerk.app.now.plus(50 * 24h) else panic("in range")
+    }
+
+    _ = clerk.press(keys_for(step))
+
+    tickets = clerk.app.desk.ledger.tickets
+    expect tickets[..before.size] == before
+    for closed in tickets[before.size..] {
+      if closed.visit.stored is some(stored) and closed.correction is none {
+        expect clerk.app.now.date <= stored.good_through
+      }
+    }
+  }
+
+  expect Operator().app.desk == clerk.app.desk
+}
+
+fn screen(desk: HostProcess) -> Text {
+  var pane = tui.Pane.new(80, 24, 0)
+  _ = pane.push(desk.terminal_output().bytes)
+  pane.frame(0).text()
+}
+
+fn press(desk: HostProcess, keys: Str, expected: Str) {
+  desk.type_text(keys)
+  expect becomes_true(2s, () => screen(desk).contains(expected))
+}
+
+fn start_desk() -> HostProcess {
+  desk = start_command("desk", has_terminal: true)
+  press(desk, "", "Open tickets")
+  desk
+}
+
+test "tickets outlast a kill and a power cut" with scenarios {
+  scenarios.run(main.main, autostart: false, () => {
+    first = start_desk()
+    press(first, "vAB1\r9000\r\rwt8000\r\r\rvCD2\r5000\r\rwc4000\r", "$42.50")
+    if each(true, false) { first.signal(:kill) } else { power_loss() }
+    wait(1s)
+
+    press(start_desk(), "\r\r", "CD2 pays $42.50. Printed to tickets/000002.txt.")
+    expect scenarios.holds(read_file("desk/tickets/000001.txt"), "$95.00")
+  })
+}
+
+test "of two desks that start on one folder at once, one is turned away" with scenarios {
+  scenarios.run(main.main, autostart: false, () => {
+    desks = [start_command("desk", has_terminal: true), start_command("desk", has_terminal: true)]
+    wait(1s)
+    expect desks.count(desk => desk.exit_code() is none and screen(desk).contains("Open tickets"))
+      == 1
+    expect desks.count(
+      desk => desk.exit_code() == 1 and (desk.stderr() + screen(desk)).contains("another desk")
+    ) == 1
+  })
+}
+
+test "a day ends at the station's own midnight" with scenarios {
+  // The scene starts on 2027-03-01 just after 09:00 UTC, which is 22:00 here.
+  scenarios.run(main.main, autostart: false, settings: ["TZ=NZDT-13"], () => {
+    desk = start_desk()
+    press(desk, "vAB1\r9000\r\rwt8000\r\r\r3", "from 1 ticket ")
+    scenarios.move_clock(2h)
+    press(desk, "", "from 0 tickets")
+  })
+}
