@@ -12,8 +12,9 @@ import ./widgets { is_letter_pressed }
 // This runs again after every key or timer, so change the state only inside a handler.
 pub fn show(edit app: App) {
   _ = ui.every("clock", 1s)
-  ui.intercept_keys(_ => {
-    app.notice = none
+  ui.intercept_keys(event => {
+    // A notice may say what the customer owes, so a redraw or a change of window leaves it up.
+    if event is :key(_, _) and event is not :key(:char('l'), :ctrl) { app.notice = none }
     false
   })
 

@@ -206,3 +206,9 @@ test "a truck that leaves heavy is asked about" {
   expect operator.press("wc11000\r\r\r").contains("1,000 kg heavier than when empty.")
   expect operator.press("l").contains("AB1 pays $170.00.")
 }
+
+test "a notice outlasts a redraw, and goes at the next key" {
+  var operator = two_trucks()
+  expect operator.press("wt1600\r\r\r\x0c").contains("12 pays $95.00.")
+  expect not operator.press(up).contains("pays")
+}
