@@ -1,0 +1,78 @@
+#!/usr/bin/env python3
+"""Starts the built program on a busy station's year of tickets, and uses each screen.
+
+To try another size, pass the number of days.
+"""
+import datetime, fcntl, json, os, pty, select, struct, subprocess, sys, termios, time, zlib
+
+DAYS = int(sys.argv[1]) if len(sys.argv) > 1 else 365
+TICKETS_A_DAY, TRUCKS, OPEN_TICKETS = 300, 5000, 200
+TIMBER = dict(key="t", name="Timber", bay="Bay 2", per_tonne=95, minimum=15, surcharge_per_tonne=90)
+TODAY = datetime.datetime.now(datetime.timezone.utc).date()
+
+
+def visit(truck, at, legs):
+    return dict(vehicle=truck, customer="Acme", arrived=at, load=dict(arrival=9000, legs=legs))
+
+
+def changes():
+    number = 0
+    for truck in range(TRUCKS):
+        stored = dict(vehicle=f"T{truck}", kg=7000, weighed_on="2020-01-01", good_through="9000-01-01")
+        yield dict(store=stored)
+
+    for ago in range(DAYS, 0, -1):
+        at = f"{TODAY - datetime.timedelta(ago)}T12:00:00"
+        for _ in range(TICKETS_A_DAY):
+            number += 1
+            truck = f"T{number % TRUCKS}"
+            tipped = visit(truck, at, [dict(tip=dict(material=TIMBER), after=7000)])
+            charge = dict(material=TIMBER, kg=2000, contaminated_kg=0, base=190, surcharge=0)
+            ticket = dict(number=number, visit=tipped, left=at, charges=[charge])
+            yield dict(keep=dict(id=number, visit=visit(truck, at, [])))
+            yield dict(keep=dict(id=number, visit=tipped))
+            yield dict(close=dict(draft=number, ticket=ticket))
+
+    for truck in range(OPEN_TICKETS):
+        yield dict(keep=dict(id=number + 1 + truck, visit=visit(f"T{truck}", at, [])))
+
+
+os.mkdir("year")
+with open("year/journal.log", "wb") as journal:
+    for change in changes():
+        body = json.dumps(dict(at="2020-01-01T12:00:00", change=change), separators=",:").encode()
+        journal.write(b"%08x %s\n" % (zlib.crc32(body), body))
+
+terminal, child_end = pty.openpty()
+fcntl.ioctl(terminal, termios.TIOCSWINSZ, struct.pack("4H", 24, 100, 0, 0))
+desk = subprocess.Popen(
+    [os.environ["PROGRAM"], "year"],
+    stdin=child_end, stdout=child_end, stderr=child_end,
+    env=dict(os.environ, TZ="UTC", TERM="xterm"), start_new_session=True,
+)
+
+
+def press(keys, expected):
+    """Types the keys and then Ctrl-L, which redraws the whole screen, and waits for the text."""
+    started, seen = time.time(), b""
+    if keys:
+        os.write(terminal, keys.encode() + b"\x0c")
+    while expected.encode() not in seen:
+        assert time.time() - started < 60 and desk.poll() is None, f"never showed {expected}"
+        if select.select([terminal], [], [], 0.1)[0]:
+            seen += os.read(terminal, 1 << 16)
+    print(f"{time.time() - started:6.3f} s  {expected}")
+
+
+try:
+    press("", f"Open tickets: {OPEN_TICKETS}")
+    press("vT150\rst\r\r", f"T150 pays $190.00. Printed to tickets/{DAYS * TICKETS_A_DAY + 1:06}.txt.")
+    press("vNEW1\r999999\r\rwg1\r\r\r", "NEW1 pays $184,999.63.")
+    press("3\x1b[D\x1b[D", f"{TICKETS_A_DAY * 2}.000 t")
+    press("2ft\r", f"Matching T: {DAYS * TICKETS_A_DAY + 1}")
+    press("f1\r", "Matching 1")
+    press("cx\rDirty\r", "T1 pays $370.00.")
+    press("4", f"Stored empty weights: {TRUCKS}")
+finally:
+    desk.kill()
+    desk.wait()
