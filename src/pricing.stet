@@ -1,6 +1,6 @@
 // What a load costs. A ticket has one charge for each material, however often that was tipped.
 import ./site { Material, Price }
-import ./units { Kg, Money, max_kg }
+import ./units { Kg, Money }
 import ./weighings { DropOff, Weighings, left_in_bays }
 
 pub type Amount = Money where 0 <= it <= 1_000_000_000_000
@@ -85,6 +85,10 @@ spec fn has_own_weights(charges: [Charge], drop_offs: [DropOff], name: Str) -> B
 pub fn charges_for(load: Weighings) -> List<Charge> {
   claim result.sum(charge => charge.kg) == left_in_bays(load)
   claim every charge in result { is_priced_right(charge) }
+  claim every charge in result {
+    load.drop_offs().any(tipped => tipped.material == charge.material)
+  }
+
   claim every name: Text { has_own_weights(result, load.drop_offs(), name) }
 
   // No minimum is charged twice, or for a material that wasn't tipped.

@@ -3,7 +3,7 @@ import unicode
 import zone { LocalTime }
 
 // Six digits are several times what any road weighbridge can carry.
-pub const max_kg = 999_999
+const max_kg = 999_999
 
 pub type Kg = Int where 0 <= it <= max_kg
 
