@@ -8,6 +8,8 @@ SPEC.md is a short brief, so these were decided here. The owner may want them ot
 3. **How is contamination charged?** By the tonne, on the contaminated drop-offs alone, on top of any minimum charge.
 4. **Which day does a load count for?** The local day on which its ticket was closed. A correction counts for the original's day, so that day's tonnage changes.
 5. **May a doubtful stored empty weight close a ticket?** It may not, until the truck is weighed empty again.
+6. **Which prices does a correction use?** Each line keeps the prices that it was entered at. A material that's chosen during the correction gets today's, which is also how a wrong price is mended. If a material's lines differ, the first one's prices and bay apply.
+7. **Is there tax, or are there accounts and payments?** There are none. The customer is free text.
 
 ## Rules that must always hold
 1. The materials on my ticket add up exactly to what I weighed on arrival, less what I weighed on leaving, less any trailer that I dropped. I never pay for the trailer.
@@ -17,3 +19,21 @@ SPEC.md is a short brief, so these were decided here. The owner may want them ot
 5. The day's tonnage counts each load once: in its bay, and never from a void ticket.
 6. A weight that I enter for one truck never changes another truck's ticket.
 7. Whatever the desk has accepted is still there after a crash or a power cut.
+
+## Other rules
+- Weights are whole kilograms, from 1 to 999,999. Each reading has to be lower than the one before, so picking up a trailer needs a new ticket.
+- A material's price and its surcharge are each rounded to the cent, with half a cent going up.
+- Vehicle numbers ignore case, spaces and punctuation.
+- A new ticket's customer starts as the one on that vehicle's last ticket.
+- A ticket gets its number when it's closed. One that's discarded has none, and stays only in the journal.
+- A stored empty weight is of the truck with its usual trailer. Its last day is fixed when it's stored, and one that's dated after today can't be used.
+- A truck that drops a trailer has to be weighed out, and that weight can't be stored as its empty weight.
+- A weight that's expired or doubtful is still compared with the scale, to notice a trailer. With no stored weight, only `usual_max_kg` can notice one.
+- A truck that leaves heavier than its stored weight is asked about too, since it may still have part of its load.
+- If a truck's stored weight changes while its ticket is open, the line that used the old one has to be entered again.
+- A correction needs a reason and a difference. The original stands until the correction is closed. Removing every line cancels the charge.
+- A correction never changes a stored empty weight, or the times of arrival and departure.
+- Printing a void ticket writes NUMBER-void.txt, and leaves the original's file alone.
+- Tonnage leaves out open tickets, and says how many of that day's there are.
+- An incomplete last line of the journal is moved to incomplete-….log, with a warning. Damage anywhere else stops the program from starting.
+- One desk at a time may use a folder.
