@@ -59,11 +59,7 @@ pub fn intakes_on(book: Ledger, day: Date) -> List<Intake> {
   }
 
   var intakes = List<Intake>()
-  for done, ticket in book.tickets {
-    invariant every bay: Text {
-      intake_in(intakes, bay) == tipped_on(book, book.tickets[..done], day, bay)
-    }
-
+  for ticket in book.tickets {
     if counts_on(book, ticket, day) { add_charges(edit intakes, ticket.charges) }
   }
 

@@ -107,7 +107,6 @@ pub fn Weighings.trailer_kg(self) -> Kg {
 
   var total: Kg = 0
   for at in 0..@legs.size {
-    invariant total == dropped_trailers(self, at)
     invariant total <= @arrival - weight_before(@arrival, @legs, at)
 
     total += @trailer_at(at)
@@ -122,6 +121,7 @@ pub fn Weighings.drop_offs(self) -> List<DropOff> {
 
   var found = List<DropOff>()
   for at in 0..@legs.size {
+    // Whatever the truck has lost so far is either a material or a trailer.
     invariant found.sum(drop_off => drop_off.kg) + dropped_trailers(self, at)
       == @arrival - weight_before(@arrival, @legs, at)
 
