@@ -46,7 +46,11 @@ pub type Desk {
 
   // A vehicle number leads to one open visit at most, and a ticket to one open correction.
   claim every a, one in @drafts {
-    every b, other in @drafts { a == b or not are_rivals(one, other) }
+    every b, other in @drafts {
+      if a != b and one.corrects == other.corrects {
+        one.corrects is none and one.visit.vehicle != other.visit.vehicle
+      }
+    }
   }
 
   claim every method { ledger.keeps_tickets(old @ledger, @ledger) }
@@ -104,6 +108,11 @@ pub fn Desk.apply(edit self, change: Change) {
     @ledger.tickets == old @ledger.tickets
   }
 
+  // The verdict on a truck's stored weight takes effect with its ticket.
+  claim if change is :close(closing) and closing.empty_weight is some(stored) {
+    @empty_weights.get(stored.vehicle) == stored
+  }
+
   match change {
     :keep(draft) => {
       @drafts[draft.id] = draft
@@ -146,6 +155,11 @@ pub fn Desk.usable_empty_weight(self, vehicle: Vehicle, now: LocalTime) -> Empty
 // How the truck's latest reading compares with its stored weight, if it has both. A weight that
 // has expired still shows that a trailer is missing. Today's says nothing about a past visit.
 pub fn Desk.comparison(self, draft: Draft, settings: Site) -> Comparison? {
+  spec is_weighed_now = draft.visit.stored is none and draft.corrects is none
+  claim if is_weighed_now and @empty_weights.get(draft.visit.vehicle) is some(stored) {
+    result == stored.compare(draft.visit.load, settings)
+  }
+
   if draft.visit.stored is not none or draft.corrects is not none { return none }
   stored = try @empty_weights.get(draft.visit.vehicle)
   stored.compare(draft.visit.load, settings)
