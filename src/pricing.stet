@@ -1,7 +1,7 @@
 // What a load costs. A ticket has one charge for each material, however often that was tipped.
 import ./site { Material, Price }
 import ./units { Kg, Money }
-import ./weighings { DropOff, Weighings, left_in_bays }
+import ./weighings { DropOff, Weighings, contaminated_kg_of, kg_of, left_in_bays, share_of }
 
 pub type Amount = Money where 0 <= it <= 1_000_000_000_000
 
@@ -61,18 +61,6 @@ fn add_drop_off(edit charges: List<Charge>, drop_off: DropOff) {
     charge_for(so_far.material, so_far.kg + drop_off.kg, so_far.contaminated_kg + contaminated_kg)
 }
 
-spec fn kg_of(drop_offs: [DropOff], name: Str) -> Int {
-  drop_offs.sum(drop_off => if drop_off.material.name == name { drop_off.kg } else { 0 })
-}
-
-spec fn contaminated_kg_of(drop_offs: [DropOff], name: Str) -> Int {
-  drop_offs.sum(drop_off => if drop_off.material.name == name and drop_off.is_contaminated {
-    drop_off.kg
-  } else {
-    0
-  })
-}
-
 // The charges for this material have the weight of its drop-offs, and of the contaminated ones.
 spec fn has_own_weights(charges: [Charge], drop_offs: [DropOff], name: Str) -> Bool {
   charges.sum(charge => if charge.material.name == name { charge.kg } else { 0 })
@@ -81,21 +69,44 @@ spec fn has_own_weights(charges: [Charge], drop_offs: [DropOff], name: Str) -> B
       == contaminated_kg_of(drop_offs, name)
 }
 
+spec fn is_as_first_tipped(charge: Charge, drop_offs: [DropOff]) -> Bool {
+  drop_offs.find_where(drop_off => drop_off.material.name == charge.material.name) is some(first)
+    and drop_offs[first].material == charge.material
+}
+
+spec fn has_no_repeats(charges: [Charge]) -> Bool {
+  every a, one in charges {
+    every b, other in charges { a == b or one.material.name != other.material.name }
+  }
+}
+
+// With no material charged twice, a sum over one material's charges is just that one charge.
+proof fn sum_is_own(charges: [Charge], at: Int, amount: fn(Charge) -> Int) {
+  require has_no_repeats(charges), 0 <= at < charges.size
+
+  spec name = charges[at].material.name
+  claim charges.sum(charge => if charge.material.name == name { amount(charge) } else { 0 })
+    == amount(charges[at])
+}
+
 // The charges, in the order in which their materials were first tipped.
 pub fn charges_for(load: Weighings) -> List<Charge> {
   claim result.sum(charge => charge.kg) == left_in_bays(load)
   claim every charge in result { is_priced_right(charge) }
-  claim every charge in result {
-    load.drop_offs().any(tipped => tipped.material == charge.material)
-  }
+
+  // The prices and the bay are those of the material's first drop-off.
+  claim every charge in result { is_as_first_tipped(charge, load.drop_offs()) }
 
   claim every name: Text { has_own_weights(result, load.drop_offs(), name) }
 
-  // No minimum is charged twice, or for a material that wasn't tipped.
-  claim every a, one in result {
-    every b, other in result { a == b or one.material.name != other.material.name }
+  // A charge is for what the scale showed of its own material, and for nothing else.
+  claim every charge in result {
+    charge.kg == share_of(load, load.legs.size, charge.material.name, false)
+      and charge.contaminated_kg == share_of(load, load.legs.size, charge.material.name, true)
   }
 
+  // No minimum is charged twice, or for a material that wasn't tipped.
+  claim has_no_repeats(result)
   claim every charge in result { charge.kg > 0 }
 
   drop_offs = load.drop_offs()
@@ -105,7 +116,21 @@ pub fn charges_for(load: Weighings) -> List<Charge> {
 
     invariant every name: Text { has_own_weights(charges, drop_offs[..at], name) }
 
+    invariant every charge in charges { is_as_first_tipped(charge, drop_offs) }
+    invariant every earlier in drop_offs[..at] {
+      charges.any(charge => charge.material.name == earlier.material.name)
+    }
+
     add_drop_off(edit charges, drop_off)
+  }
+
+  prove every at, own in charges {
+    own.kg == kg_of(drop_offs, own.material.name)
+      and own.contaminated_kg == contaminated_kg_of(drop_offs, own.material.name)
+  } by {
+    sum_is_own(charges, at, charge => charge.kg)
+    sum_is_own(charges, at, charge => charge.contaminated_kg)
+    prove has_own_weights(charges, drop_offs, own.material.name)
   }
 
   charges

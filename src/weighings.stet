@@ -70,14 +70,33 @@ pub fn Weighings.fall_at(self, at: Size) -> Kg {
   weight_before(@arrival, @legs, at) - @legs[at].after
 }
 
+// How much lighter the scale found the truck after a leg. The claims use this and not `fall_at`, so
+// that a slip in the code isn't in them too.
+spec fn lost_in(weighings: Weighings, at: Int) -> Int {
+  if at < 0 or at >= weighings.legs.size { return 0 }
+  before = if at == 0 { weighings.arrival } else { weighings.legs[at - 1].after }
+  before - weighings.legs[at].after
+}
+
 pub fn Weighings.trailer_at(self, at: Size) -> Kg {
   require at < @legs.size
+  claim result == if @legs[at].tip is some(tip) { Int(tip.trailer) } else { lost_in(self, at) }
 
   if @legs[at].tip is some(tip) { tip.trailer } else { @fall_at(at) }
 }
 
 pub fn Weighings.drop_off_at(self, at: Size) -> DropOff? {
   require at < @legs.size
+
+  // A drop-off weighs what the truck lost in its own leg, less that leg's own trailer.
+  claim if @legs[at].tip is some(tip) {
+    result is some(drop_off)
+      and drop_off.kg == lost_in(self, at) - tip.trailer
+      and drop_off.material == tip.material
+      and drop_off.is_contaminated == tip.is_contaminated
+  } else {
+    result is none
+  }
 
   tip = try @legs[at].tip
   DropOff {
@@ -91,8 +110,7 @@ pub fn Weighings.drop_off_at(self, at: Size) -> DropOff? {
 pub spec fn dropped_trailers(weighings: Weighings, count: Int) -> Int {
   if count <= 0 or count > weighings.legs.size { return 0 }
   leg = weighings.legs[count - 1]
-  before = if count == 1 { weighings.arrival } else { weighings.legs[count - 2].after }
-  here = if leg.tip is some(tip) { tip.trailer } else { before - leg.after }
+  here = if leg.tip is some(tip) { Int(tip.trailer) } else { lost_in(weighings, count - 1) }
   dropped_trailers(weighings, count - 1) + here
 }
 
@@ -100,6 +118,27 @@ pub spec fn dropped_trailers(weighings: Weighings, count: Int) -> Int {
 pub spec fn left_in_bays(weighings: Weighings) -> Int {
   departure = if weighings.legs.last() is some(leg) { leg.after } else { weighings.arrival }
   weighings.arrival - departure - dropped_trailers(weighings, weighings.legs.size)
+}
+
+// One material's share of the first `count` legs, from the readings on each side of its own.
+pub spec fn share_of(weighings: Weighings, count: Int, name: Str, only_contaminated: Bool) -> Int {
+  if count <= 0 or count > weighings.legs.size { return 0 }
+  earlier = share_of(weighings, count - 1, name, only_contaminated)
+  tip = weighings.legs[count - 1].tip else return earlier
+  if tip.material.name != name or (only_contaminated and not tip.is_contaminated) { return earlier }
+  earlier + lost_in(weighings, count - 1) - tip.trailer
+}
+
+pub spec fn kg_of(drop_offs: [DropOff], name: Str) -> Int {
+  drop_offs.sum(drop_off => if drop_off.material.name == name { drop_off.kg } else { 0 })
+}
+
+pub spec fn contaminated_kg_of(drop_offs: [DropOff], name: Str) -> Int {
+  drop_offs.sum(drop_off => if drop_off.material.name == name and drop_off.is_contaminated {
+    drop_off.kg
+  } else {
+    0
+  })
 }
 
 pub fn Weighings.trailer_kg(self) -> Kg {
@@ -119,11 +158,25 @@ pub fn Weighings.drop_offs(self) -> List<DropOff> {
   claim result.sum(drop_off => drop_off.kg) == left_in_bays(self)
   claim every drop_off in result { drop_off.kg > 0 }
 
+  // Each leg that tipped something is listed once, in order.
+  claim result == range_list(0, @legs.size).filter_map(at => @drop_off_at(at))
+
+  // No weight moves from one material to another, or between clean and contaminated.
+  claim every name: Text {
+    kg_of(result, name) == share_of(self, @legs.size, name, false)
+      and contaminated_kg_of(result, name) == share_of(self, @legs.size, name, true)
+  }
+
   var found = List<DropOff>()
   for at in 0..@legs.size {
     // Whatever the truck has lost so far is either a material or a trailer.
     invariant found.sum(drop_off => drop_off.kg) + dropped_trailers(self, at)
       == @arrival - weight_before(@arrival, @legs, at)
+
+    invariant every name: Text {
+      kg_of(found, name) == share_of(self, at, name, false)
+        and contaminated_kg_of(found, name) == share_of(self, at, name, true)
+    }
 
     if @drop_off_at(at) is some(drop_off) { found.push(drop_off) }
   }
