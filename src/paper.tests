@@ -1,5 +1,6 @@
-import ./samples { material, noon, station, stored_weight, tipped, visit_of }
+import ./samples { dropped_trailer, material, noon, station, stored_weight, tipped, visit_of }
 import ./visit { Visit }
+import ./weighings { Leg }
 
 fn printed(visit: Visit) -> Text {
   customer_ticket(Ticket(12, visit, noon("2027-01-07")), none, station)
@@ -51,4 +52,48 @@ test "a long name is printed whole" {
   name = "Amalgamated Demolition and Salvage Ltd"
   visit = visit_of("AB12", 9000, [tipped("Timber", 7000)]).edited(:set_customer(name))
   expect printed(visit).contains("Customer\n    {name}\n")
+}
+
+type MaterialIndex = Int where 0 <= it < 6
+type Lump = Int where 1 <= it <= 40_000
+type Trip = tip(MaterialIndex, kg: Lump, is_contaminated: Bool, trailer: Lump?) | only_trailer(Lump)
+type Trips = List<Trip> where 1 <= it.size <= 10
+
+// The digits of a printed figure, so kilograms for a weight and cents for an amount.
+fn figure(text: Str) -> Int {
+  text.bytes.filter(byte => byte.is_digit()).to_int() else panic("{text} has no figure")
+}
+
+fn figure_after(lines: [Str], label: Str) -> Int? {
+  figure((try lines.first_where(line => line.starts_with(label))).trim_prefix(label))
+}
+
+test "a customer who adds up the printed figures gets the printed totals" (trips: Trips) {
+  var on_scale = 900_000, legs = List<Leg>()
+  for trip in trips {
+    match trip {
+      :tip(index, tipped_kg, is_contaminated, trailer) => {
+        on_scale -= tipped_kg + (trailer else 0)
+        legs.push(tipped(station.materials[index].name, on_scale, is_contaminated, trailer else 0))
+      }
+      :only_trailer(trailer) => {
+        on_scale -= trailer
+        legs.push(dropped_trailer(on_scale))
+      }
+    }
+  }
+
+  text = printed(visit_of("AB12", 900_000, legs))
+  lines = text.lines()
+  var net = 0, cents = 0
+  for at, line in lines {
+    if not line.starts_with("  ") or not line.contains("$") { continue }
+    cents += figure(line.cut_last('$').1 else panic("it has an amount"))
+    if not lines[at - 1].contains("surcharge") { net += figure(line.cut_text(" kg").0) }
+  }
+
+  expect figure_after(lines, "TOTAL") == cents and figure_after(lines, "NET WEIGHT") == net
+  expect figure_after(lines, "Arrival weight") == 900_000
+  expect figure_after(lines, "Departure weight") == on_scale
+  expect net == 900_000 - on_scale - (figure_after(lines, "Dropped trailer") else 0)
 }

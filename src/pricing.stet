@@ -46,7 +46,13 @@ fn charge_for(material: Material, kg: Kg, contaminated_kg: Kg) -> Charge {
   }
 }
 
-pub fn Charge.is_minimum(self) -> Bool { @base > by_weight(@material.per_tonne, @kg) }
+pub fn Charge.is_minimum(self) -> Bool {
+  claim if is_priced_right(self) {
+    result == (@material.minimum.units > cents_for(@material.per_tonne, @kg))
+  }
+
+  @base > by_weight(@material.per_tonne, @kg)
+}
 
 // A material keeps the rates of its first drop-off, should they have changed before a later one.
 fn add_drop_off(edit charges: List<Charge>, drop_off: DropOff) {
@@ -136,6 +142,13 @@ pub fn charges_for(load: Weighings) -> List<Charge> {
   charges
 }
 
+// Every charge and every surcharge, in cents.
+pub spec fn cents_owed(charges: [Charge]) -> Int {
+  charges.sum(charge => charge.base.units) + charges.sum(charge => charge.surcharge.units)
+}
+
 pub fn total(charges: [Charge]) -> Money {
+  claim result.units == cents_owed(charges)
+
   charges.sum(charge => Money(charge.base) + charge.surcharge)
 }

@@ -5,6 +5,7 @@ import ./pricing { Charge }
 import ./refusal { Refusal }
 import ./units { Money, Name }
 import ./visit { Visit }
+import ./weighings
 
 pub type TicketNumber = Int where 1 <= it <= Size.largest()
 
@@ -85,8 +86,17 @@ pub fn Ticket.corrected(
 
 pub fn Ticket.replaces(self) -> TicketNumber? { @correction?.original }
 
-pub fn Ticket.net_kg(self) -> Int { @charges.sum(charge => Int(charge.kg)) }
+pub fn Ticket.net_kg(self) -> Int {
+  claim result == weighings.left_in_bays(@visit.load)
 
-pub fn Ticket.total(self) -> Money { pricing.total(@charges) }
+  @charges.sum(charge => Int(charge.kg))
+}
+
+// What the customer pays.
+pub fn Ticket.total(self) -> Money {
+  claim result.units == pricing.cents_owed(@charges)
+
+  pricing.total(@charges)
+}
 
 pub fn label(number: TicketNumber) -> Text { number.zero_pad(6) }
