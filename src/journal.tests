@@ -113,3 +113,17 @@ test "nothing is added to a journal that another program has cut" {
   Fs.files[file] = []
   expect opened.make(morning()[1]) fails io.Error { reason: :changed, .. }
 }
+
+// The first release wrote this, with every kind of change and every way to close a ticket. A check
+// that's added to the desk runs on old journals too, and mustn't keep a station from starting.
+const first_release_journal: [u8] = embed "first_release_journal.txt"
+
+test "a journal from the first release is still read" {
+  Fs.files[file] = first_release_journal
+  Opened { desk, set_aside, .. } = start()
+  expect set_aside is none
+  expect desk.ledger.tickets.map(ticket => ticket.total()) == [170.00, 475.00, 925.00, 225.25]
+  expect desk.ledger.replaced_by.get(2) == 3 and desk.ledger.tickets[2].visit.stored is not none
+  expect desk.empty_weights["AB1"].is_doubtful and desk.empty_weights["CD2"].kg == 3000
+  expect desk.drafts.values().map(draft => draft.visit.load.trailer_kg()) == [2000]
+}
