@@ -42,7 +42,11 @@ fn body_of(line: [u8]) -> [u8]? {
   if stated == checksum(body).bytes { body } else { none }
 }
 
-fn looks_like_entry(line: [u8]) -> Bool { line.find_bytes(` {"at":`) == checksum_digits }
+// Whether an entry starts at this position or later. JSON escapes the quotes in a name, so nothing
+// that's typed can look like one.
+fn has_entry_from(line: [u8], start: Size) -> Bool {
+  line.slice(start + checksum_digits, line.size) is some(rest) and rest.contains(` {"at":`)
+}
 
 // Makes the file's changes to the desk, and returns where the last whole one ends.
 fn replay(path: Path, edit desk: Desk) -> Size {
@@ -50,7 +54,15 @@ fn replay(path: Path, edit desk: Desk) -> Size {
   while input.read_until('\n') is some(line) {
     number += 1
     has_newline = input.position() > end + line.size
-    body = (if has_newline { body_of(line) } else { none }) else break
+    body = (if has_newline { body_of(line) } else { none }) else {
+      // A damaged line break joins two entries, which would pass for one incomplete line.
+      if has_entry_from(line, 1) {
+        fail Damaged { line: number, reason: "it runs into the next" }
+      }
+
+      break
+    }
+
     entry = json.decode_saved<Entry>(body) catch e { fail Damaged { line: number, reason: "{e}" } }
     if desk.refusal(entry.change) is some(reason) {
       fail Damaged { line: number, reason: reason.message() }
@@ -63,7 +75,7 @@ fn replay(path: Path, edit desk: Desk) -> Size {
   // A crash can only spoil the last write. Anything else is damage, and to carry on past it would
   // lose tickets.
   while input.read_until('\n') is some(line) {
-    if looks_like_entry(line) {
+    if has_entry_from(line, 0) {
       fail Damaged { line: number, reason: "its checksum is wrong" }
     }
   }

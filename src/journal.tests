@@ -98,6 +98,35 @@ test "a journal that's damaged before its end is refused, and left alone" {
   expect Fs.files[file] == damaged
 }
 
+test "whichever byte is damaged, no change but the last is dropped" {
+  set_time_limit(120s)
+  write_morning()
+  whole = copy Fs.files[file]
+  last_line = (whole[..whole.size - 1].find_last('\n') else panic("it has six lines")) + 1
+  (all_but_last, spoiled) = (desk_after(5), each(u8(0), '\n'))
+  for at, byte in whole {
+    if byte == spoiled { continue }
+    var damaged = copy whole
+    damaged[at] = spoiled
+    Fs.files[file] = damaged
+    if at < last_line {
+      expect start() fails Damaged { .. }
+      expect Fs.files[file] == damaged
+    } else {
+      opened = start()
+      expect opened.desk == all_but_last and opened.set_aside is not none
+    }
+  }
+}
+
+test "a name that looks like the start of an entry doesn't turn a crash into damage" {
+  var opened = start()
+  visit = visit_of("AB12", 9000).edited(:set_customer(`12345678 {"at":`))
+  opened.make(:keep(Draft { id: 1, visit }))
+  _ = Fs.files[file].pop()
+  expect start().set_aside is not none
+}
+
 test "a ticket that doesn't add up is refused, even with a good checksum" {
   body = json.encode(Entry { at: noon("2027-01-07"), change: morning()[3] })
     .replace(`"kg":1000`, `"kg":999`)
