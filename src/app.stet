@@ -278,7 +278,7 @@ fn App.go_to_vehicle(edit self) {
 fn App.open_ticket(edit self, truck: Vehicle, arrival: Kg) {
   customer = @desk.ledger.last_customer(truck)
   id = @desk.next_id
-  visit = Visit { vehicle: truck, customer, arrived: @now, load: Weighings(arrival, []) }
+  visit = Visit(truck, customer, @now, Weighings(arrival, []))
   @commit(:keep(Draft { id, visit }))
   @select_draft(id)
   @ask(:customer, visit.customer)

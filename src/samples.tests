@@ -27,12 +27,7 @@ pub fn noon(day: Str) -> LocalTime {
 }
 
 pub fn visit_of(truck: Vehicle, arrival: Kg, legs: List<Leg> = []) -> Visit {
-  Visit {
-    vehicle: truck,
-    customer: "Acme",
-    arrived: noon("2027-01-07"),
-    load: Weighings(arrival, legs),
-  }
+  Visit(truck, "Acme", noon("2027-01-07"), Weighings(arrival, legs))
 }
 
 // It's good through 2027-03-31.

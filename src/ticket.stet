@@ -42,7 +42,6 @@ pub fn Ticket.new(number: TicketNumber, visit: Visit, now: LocalTime) -> Ticket 
   claim if visit.stored is none { succeeds == not visit.load.legs.is_empty() }
 
   if visit.load.legs.is_empty() { fail Refusal.nothing_tipped }
-  if visit.stored_weight_refusal() is some(reason) { fail reason }
   if visit.stored is some(stored) and stored.refusal(now.date) is some(reason) { fail reason }
   Ticket { number, visit, left: now, charges: pricing.charges_for(visit.load) }
 }
@@ -69,7 +68,6 @@ pub fn Ticket.corrected(
   }
 
   if visit == @visit { fail Refusal.nothing_corrected }
-  if visit.stored_weight_refusal() is some(why) { fail why }
   if visit.stored is some(stored) and stored != @visit.stored {
     // The departure is later than now only if the clock has been set back.
     if stored.refusal(max(now.date, @left.date)) is some(why) { fail why }

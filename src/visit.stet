@@ -1,4 +1,5 @@
 // What the operator enters about one truck's visit, and the ways to change it.
+import json { Json }
 import zone { LocalTime }
 import ./empty_weight { EmptyWeight }
 import ./refusal { Refusal }
@@ -7,13 +8,24 @@ import ./units { Kg, Line }
 import ./vehicle { Vehicle }
 import ./weighings { Leg, Tip, Weighings }
 
-pub data Visit {
-  vehicle: Vehicle,
-  customer: Line,
-  arrived: LocalTime,
-  load: Weighings,
+// Other modules can change a visit only by `edited`, so none of them can drop the `stored` mark.
+pub type Visit {
+  pub readonly vehicle: Vehicle,
+  pub readonly customer: Line,
+  pub readonly arrived: LocalTime,
+  pub readonly load: Weighings,
   // The stored empty weight that stands in for the last reading, if the truck isn't weighed out.
-  stored: EmptyWeight? = none,
+  pub readonly stored: EmptyWeight? = none,
+}
+  // It's this truck's own weight, and no trailer was dropped. Its dates are checked at closing.
+  claim if @stored is some(stored) {
+    stored.vehicle == @vehicle and @load.legs.last()?.after == stored.kg and @load.trailer_kg() == 0
+  }
+
+pub Visit is Json
+
+pub fn Visit.new(vehicle: Vehicle, customer: Line, arrived: LocalTime, load: Weighings) -> Visit {
+  Visit { vehicle, customer, arrived, load }
 }
 
 // Legs are named by their position.
@@ -30,37 +42,102 @@ pub type Edit =
   | set_contaminated(at: Size, Bool)
   | set_trailer(at: Size, Kg)
 
-// Returns why the stored weight can't stand in for this visit's last reading. Dates are checked
-// when the ticket is closed.
-pub fn Visit.stored_weight_refusal(self) -> Refusal? {
-  stored = try @stored
-  if stored.vehicle != @vehicle or stored.kg != @load.departure() { return :ends_on_stored_weight }
+// The legs as an edit should leave them.
+spec fn legs_after(legs: [Leg], change: Edit) -> [Leg] {
+  match change {
+    :set_vehicle(_) | :set_customer(_) | :set_arrival(_) => legs
+    :add_leg(leg) => legs + [leg]
+    :finish_on_stored(material, stored) => legs + [Leg { tip: Tip { material }, after: stored.kg }]
+    :remove_leg(at) => if at < legs.size { legs.without(at) } else { legs }
+    :set_reading(at, _)
+      | :set_material(at, _)
+      | :set_trailer_only(at)
+      | :set_contaminated(at, _)
+      | :set_trailer(at, _) => if at < legs.size {
+        legs.with_item_at(at, leg_after(legs[at], change))
+      } else {
+        legs
+      }
+  }
+}
 
-  // Nothing says whether the stored weight includes the trailer.
-  if @load.trailer_kg() > 0 { return :trailer_needs_scale }
-  none
+spec fn leg_after(leg: Leg, change: Edit) -> Leg {
+  match (change, leg.tip) {
+    (:set_reading(_, after), _) => Leg { ..leg, after }
+    (:set_trailer_only(_), _) => Leg { ..leg, tip: none }
+    (:set_material(_, material), none) => Leg { ..leg, tip: Tip { material } }
+    (:set_material(_, material), some(tip)) => Leg { ..leg, tip: Tip { ..tip, material } }
+    (:set_contaminated(_, is_contaminated), some(tip)) => Leg {
+      ..leg,
+      tip: Tip { ..tip, is_contaminated },
+    }
+    (:set_trailer(_, trailer), some(tip)) => Leg { ..leg, tip: Tip { ..tip, trailer } }
+    else => leg
+  }
 }
 
 // Returns the visit as it would be after this edit, or fails with the reason that it can't be made.
 pub fn Visit.edited(self, change: Edit) -> Visit {
-  var next = copy self, arrival = @load.arrival, legs = copy @load.legs
+  spec new_vehicle = if change is :set_vehicle(named) { named } else { @vehicle }
+  spec new_customer = if change is :set_customer(named) { named } else { @customer }
+  spec new_arrival = if change is :set_arrival(kg) { kg } else { @load.arrival }
+  spec new_legs = legs_after(@load.legs, change)
+
+  // An edit changes what it names, and nothing else.
+  claim if succeeds {
+    result.vehicle == new_vehicle
+      and result.customer == new_customer
+      and result.arrived == @arrived
+      and result.load.arrival == new_arrival
+      and result.load.legs == new_legs
+  }
+
+  // A line that came from a stored weight is marked, until that very line is reweighed or removed.
+  spec new_stored = match change {
+    :finish_on_stored(_, used) => some(used)
+    :set_reading(at, _) | :remove_leg(at) if at == @load.legs.size - 1 => none
+    else => @stored
+  }
+
+  claim if succeeds { result.stored == new_stored }
+
+  // Nothing follows that line, so the mark can't pass to another and leave it looking weighed.
+  claim if @stored is not none and change is :add_leg(_) | :finish_on_stored(_, _) { fails }
+
+  // An edit that leaves no mark is refused only if the readings don't fit, or it needs a material.
+  claim if new_stored is none {
+    succeeds
+      == (weighings.readings_fit(new_arrival, new_legs) and match change {
+        :set_contaminated(at, _) | :set_trailer(at, _) => @load.legs.get(at)?.tip is not none
+        else => true
+      })
+  }
+
+  // A truck that has dropped no trailer can finish on its own stored weight, if that's lighter.
+  claim if @stored is none and change is :finish_on_stored(_, used) {
+    succeeds
+      == (used.vehicle == @vehicle and 0 < used.kg < @load.departure() and @load.trailer_kg() == 0)
+  }
+
+  var vehicle = @vehicle, customer = @customer, stored = @stored
+  var arrival = @load.arrival, legs = copy @load.legs
   match change {
-    :set_vehicle(vehicle) => next.vehicle = vehicle
-    :set_customer(customer) => next.customer = customer
+    :set_vehicle(named) => vehicle = named
+    :set_customer(named) => customer = named
     :set_arrival(kg) => arrival = kg
     :add_leg(leg) => legs.push(leg)
-    :finish_on_stored(material, stored) => {
+    :finish_on_stored(material, used) => {
       if @stored is not none { fail Refusal.ends_on_stored_weight }
-      if stored.kg >= @load.departure() { fail Refusal.not_above_empty_weight(stored.kg) }
-      legs.push(Leg { tip: Tip { material }, after: stored.kg })
-      next.stored = stored
+      if used.kg >= @load.departure() { fail Refusal.not_above_empty_weight(used.kg) }
+      legs.push(Leg { tip: Tip { material }, after: used.kg })
+      stored = used
     }
     :remove_leg(at) => {
-      if at == legs.size - 1 { next.stored = none }
+      if at == legs.size - 1 { stored = none }
       _ = legs.remove(at)
     }
     :set_reading(at, kg) => {
-      if at == legs.size - 1 { next.stored = none }
+      if at == legs.size - 1 { stored = none }
       legs[at].after = kg
     }
     :set_material(at, material) => legs[at].tip = if legs[at].tip is some(tip) {
@@ -79,7 +156,13 @@ pub fn Visit.edited(self, change: Edit) -> Visit {
     }
   }
 
-  next.load = Weighings(arrival, legs)
-  if next.stored_weight_refusal() is some(reason) { fail reason }
-  next
+  load = Weighings(arrival, legs)
+  if stored is some(used) {
+    if used.vehicle != vehicle or used.kg != load.departure() { fail Refusal.ends_on_stored_weight }
+
+    // Nothing says whether the stored weight includes the trailer.
+    if load.trailer_kg() > 0 { fail Refusal.trailer_needs_scale }
+  }
+
+  Visit { vehicle, customer, arrived: @arrived, load, stored }
 }

@@ -35,13 +35,17 @@ fn entered_trailer(leg: Leg) -> Kg {
   if leg.tip is some(tip) { tip.trailer } else { 0 }
 }
 
+// Each reading is lower than the one before, by more than any trailer that was entered for it.
+pub spec fn readings_fit(arrival: Int, legs: [Leg]) -> Bool {
+  arrival > 0 and every at, leg in legs {
+    0 < leg.after
+      and leg.after + (leg.tip?.trailer else 0) < if at == 0 { arrival } else { legs[at - 1].after }
+  }
+}
+
 // Every edit comes through here, so one that doesn't fit the weights around it is refused whole.
 pub fn Weighings.new(arrival: Kg, take legs: List<Leg>) -> Weighings {
-  claim succeeds
-    == (arrival > 0 and every at, leg in old legs {
-      0 < leg.after and leg.after + entered_trailer(leg) < weight_before(arrival, old legs, at)
-    })
-
+  claim succeeds == readings_fit(arrival, old legs)
   claim if succeeds { result.arrival == arrival and result.legs == old legs }
 
   if arrival == 0 { fail Refusal.no_weight }
