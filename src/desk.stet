@@ -53,6 +53,16 @@ pub type Desk {
     }
   }
 
+  // The ticket that's being corrected still stands, so the correction can replace it.
+  claim every _, draft in @drafts {
+    if draft.corrects is some(original) {
+      original <= @ledger.tickets.size and not @ledger.replaced_by.has(original)
+    }
+  }
+
+  // Looking up a vehicle never gives another's empty weight.
+  claim every truck, stored in @empty_weights { stored.vehicle == truck }
+
   claim every method { ledger.keeps_tickets(old @ledger, @ledger) }
 
 fn are_rivals(one: Draft, other: Draft) -> Bool {
@@ -60,12 +70,49 @@ fn are_rivals(one: Draft, other: Draft) -> Bool {
     and (one.corrects is not none or one.visit.vehicle == other.visit.vehicle)
 }
 
+// Only a truck that's leaving now, and was weighed out, says anything about its own empty weight.
+fn Closing.matches(self, draft: Draft) -> Bool {
+  if @ticket.visit != draft.visit or @ticket.replaces() != draft.corrects { return false }
+  stored = @empty_weight else return true
+  stored.vehicle == draft.visit.vehicle and draft.visit.stored is none and draft.corrects is none
+}
+
 pub fn Desk.new() -> Desk { Desk {} }
 
 pub fn Desk.refusal(self, change: Change) -> Refusal? {
+  // The ticket that's closed is the one that was open.
+  claim if result is none and change is :close(closing) {
+    @drafts.get(closing.draft) is some(draft)
+      and closing.ticket.visit == draft.visit
+      and closing.ticket.replaces() == draft.corrects
+  }
+
+  // A ticket changes only its own truck's weight. A correction changes none, and a stored weight
+  // can't renew itself.
+  claim if result is none and change is :close(closing) and closing.empty_weight is some(stored) {
+    stored.vehicle == closing.ticket.visit.vehicle
+      and closing.ticket.correction is none
+      and closing.ticket.visit.stored is none
+  }
+
+  // A truck that has no open ticket can be given one, and an open ticket can be changed.
+  claim if change is :keep(draft) and draft.id == @next_id and draft.corrects is none {
+    (result is none) == (@open_ticket_for(draft.visit.vehicle) is none)
+  }
+
+  claim if change is :keep(draft) and @drafts.get(draft.id) is some(open) {
+    if open.corrects == draft.corrects and open.visit.vehicle == draft.visit.vehicle {
+      result is none
+    }
+  }
+
   match change {
     :keep(draft) => {
       if draft.id != @next_id and not @drafts.has(draft.id) { return :not_open }
+      if @drafts.get(draft.id) is some(open) and open.corrects != draft.corrects {
+        return :not_as_open
+      }
+
       if @drafts.any((id, other) => id != draft.id and are_rivals(draft, other)) {
         return :already_open(draft.visit.vehicle)
       }
@@ -75,7 +122,7 @@ pub fn Desk.refusal(self, change: Change) -> Refusal? {
     :discard(id) => if @drafts.has(id) { none } else { :not_open }
     :close(closing) => {
       draft = @drafts.get(closing.draft) else return :not_open
-      if closing.ticket.replaces() != draft.corrects { return :not_open }
+      if not closing.matches(draft) { return :not_as_open }
       @ledger.refusal(closing.ticket)
     }
     :store(_) => none
@@ -91,6 +138,15 @@ spec fn is_about(change: Change, id: DraftId) -> Bool {
   }
 }
 
+// The stored weight that a change sets, if it sets one.
+spec fn weight_in(change: Change) -> EmptyWeight? {
+  match change {
+    :store(stored) => stored
+    :close(closing) => closing.empty_weight
+    :keep(_) | :discard(_) => none
+  }
+}
+
 pub fn Desk.apply(edit self, change: Change) {
   require @refusal(change) is none
 
@@ -100,6 +156,12 @@ pub fn Desk.apply(edit self, change: Change) {
   }
 
   claim if change is :keep(draft) { @drafts.get(draft.id) == draft }
+  claim if change is :discard(id) { not @drafts.has(id) }
+
+  // A correction can't turn into a second ticket for its load, nor a new visit void an old one.
+  claim every id, was in old @drafts {
+    if @drafts.get(id) is some(draft) { draft.corrects == was.corrects }
+  }
 
   // A ticket is closed once: it reaches the ledger, and is no longer open.
   claim if change is :close(closing) {
@@ -108,9 +170,13 @@ pub fn Desk.apply(edit self, change: Change) {
     @ledger.tickets == old @ledger.tickets
   }
 
-  // The verdict on a truck's stored weight takes effect with its ticket.
-  claim if change is :close(closing) and closing.empty_weight is some(stored) {
-    @empty_weights.get(stored.vehicle) == stored
+  // A weight that's stored, by itself or with a ticket, takes effect for that truck and no other.
+  claim every truck: Text {
+    if weight_in(change) is some(stored) and stored.vehicle == truck {
+      @empty_weights.get(truck) == stored
+    } else {
+      @empty_weights.get(truck) == (old @empty_weights).get(truck)
+    }
   }
 
   match change {
@@ -129,6 +195,13 @@ pub fn Desk.apply(edit self, change: Change) {
 }
 
 pub fn Desk.open_ticket_for(self, vehicle: Str) -> DraftId? {
+  // A vehicle number leads to that truck's own visit, and never to a correction of an earlier one.
+  claim if result is some(id) {
+    @drafts.get(id) is some(draft) and draft.corrects is none and draft.visit.vehicle == vehicle
+  } else {
+    every _, draft in @drafts { draft.corrects is not none or draft.visit.vehicle != vehicle }
+  }
+
   for id, draft in @drafts {
     if draft.corrects is none and draft.visit.vehicle == vehicle { return id }
   }

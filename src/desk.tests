@@ -147,3 +147,36 @@ test "a correction keeps a stored weight that has since expired, but can't bring
   finish: Edit = :finish_on_stored(material("Concrete"), stored_weight("AB12", 10_000))
   expect desk.correct(3, finish, "2027-04-01") fails :empty_weight_expired(_)
 }
+
+test "a closing that was worked out before the ticket changed is refused" {
+  var desk = Desk()
+  draft = desk.open(leaving_at(9000))
+  stale = desk.closing(draft, :stands, station, noon("2027-01-07"))
+  change: Edit = each(:set_reading(0, 8000), :set_vehicle("CD34"), :set_customer("Brown"))
+  desk.apply(:keep(Draft { ..draft, visit: draft.visit.edited(change) }))
+  expect desk.refusal(:close(stale)) == :not_as_open
+}
+
+test "a truck's ticket can't close another's visit, or change another's stored weight" {
+  var desk = Desk()
+  own = desk.closing(desk.open(leaving_at(9000)), :stands, station, noon("2027-01-07"))
+  other = desk.open(visit_of("CD34", 5000, [tipped("Concrete", 3000)]))
+  expect desk.refusal(:close(own)) is none
+  expect desk.refusal(:close(Closing { ..own, draft: other.id })) == :not_as_open
+  expect desk.refusal(:close(Closing { ..own, empty_weight: stored_weight("CD34", 3000) }))
+    == :not_as_open
+}
+
+test "a correction can't become a second ticket, or store a weight" {
+  var desk = Desk()
+  desk.close(desk.open(leaving_at(9000)), :stands)
+  draft = desk.correction(1, :set_customer("Brown"))
+  desk.apply(:keep(draft))
+  expect desk.refusal(:keep(Draft { ..draft, corrects: none })) == :not_as_open
+  expect desk.refusal(:close(desk.closing(draft, :stands, station, noon("2027-01-09"))))
+    == :not_as_open
+
+  closing = desk.correcting(draft, "A slip", noon("2027-01-09"))
+  expect desk.refusal(:close(Closing { ..closing, empty_weight: stored_weight("AB12", 9000) }))
+    == :not_as_open
+}

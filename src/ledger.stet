@@ -18,6 +18,13 @@ pub type Ledger {
     }
   }
 
+  // It's for the same visit, so its load can't move to another day.
+  claim every ticket in @tickets {
+    if ticket.replaces() is some(original) {
+      original <= @tickets.size and has_same_times(ticket, @tickets[original - 1])
+    }
+  }
+
   // No ticket is void without a replacement.
   claim every original, replacement in @replaced_by {
     replacement <= @tickets.size and @tickets[replacement - 1].replaces() == original
@@ -25,6 +32,10 @@ pub type Ledger {
 
   // No ticket is ever changed or removed.
   claim every method { keeps_tickets(old self, self) }
+
+pub spec fn has_same_times(one: Ticket, other: Ticket) -> Bool {
+  one.visit.arrived == other.visit.arrived and one.left == other.left
+}
 
 pub spec fn keeps_tickets(was: Ledger, now: Ledger) -> Bool {
   was.tickets.size <= now.tickets.size
@@ -72,7 +83,14 @@ pub fn Ledger.last_customer(self, vehicle: Str) -> Line {
 
 pub fn Ledger.refusal(self, ticket: Ticket) -> Refusal? {
   if ticket.number != @next_number() { return :out_of_sequence(ticket.number) }
-  @correction_refusal(try ticket.replaces())
+  number = try ticket.replaces()
+  if @correction_refusal(number) is some(reason) { return reason }
+  original = @tickets[number - 1]
+  if ticket.visit.arrived != original.visit.arrived or ticket.left != original.left {
+    return :times_changed
+  }
+
+  none
 }
 
 pub fn Ledger.correction_refusal(self, original: TicketNumber) -> Refusal? {

@@ -1,4 +1,5 @@
 import ./samples { noon, tipped, visit_of }
+import ./visit { Visit }
 
 fn numbered(number: TicketNumber) -> Ticket {
   Ticket(number, visit_of("AB12", 9000, [tipped("Timber", 7000)]), noon("2027-01-07"))
@@ -11,4 +12,17 @@ test "tickets are added in sequence, and found by number" {
   expect ledger.refusal(numbered(3)) == :out_of_sequence(3)
   ledger.add(numbered(2))
   expect ledger.get(2)?.number == 2 and ledger.get(0) is none and ledger.get(3) is none
+}
+
+test "a replacement has the times of the ticket that it voids" {
+  var ledger = Ledger()
+  ledger.add(numbered(1))
+  visit = numbered(1).visit.edited(:set_customer("Brown"))
+  now = noon("2027-01-09")
+  expect ledger.refusal(numbered(1).corrected(2, visit, "A slip", now)) is none
+
+  arrived_earlier = Visit("AB12", "Brown", noon("2027-01-06"), visit.load)
+  expect ledger.refusal(numbered(1).corrected(2, arrived_earlier, "A slip", now)) == :times_changed
+  left_later = Ticket(1, numbered(1).visit, noon("2027-01-08"))
+  expect ledger.refusal(left_later.corrected(2, visit, "A slip", now)) == :times_changed
 }

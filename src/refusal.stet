@@ -15,6 +15,7 @@ pub type Refusal =
   | nothing_tipped
   | out_of_sequence(number: Int)
   | not_open
+  | not_as_open
   | already_open(vehicle: Text)
   | no_empty_weight
   | empty_weight_changed
@@ -27,6 +28,7 @@ pub type Refusal =
   | already_void(replaced_by: Int)
   | nothing_corrected
   | no_reason
+  | times_changed
 
 pub fn Refusal.message(self) -> Text {
   match self {
@@ -49,6 +51,7 @@ pub fn Refusal.message(self) -> Text {
     :nothing_tipped => "Nothing has been tipped. If the truck was turned away, discard the ticket."
     :out_of_sequence(number) => "Ticket {number} is out of sequence."
     :not_open => "That ticket isn't open."
+    :not_as_open => "That doesn't match the open ticket."
     :already_open(vehicle) => "{vehicle} already has an open ticket."
     :no_empty_weight => "This truck has no stored empty weight. Weigh it."
     :empty_weight_changed =>
@@ -62,5 +65,6 @@ pub fn Refusal.message(self) -> Text {
     :already_void(replaced_by) => "That ticket is void. Correct its replacement, {replaced_by}."
     :nothing_corrected => "Nothing differs from the original ticket."
     :no_reason => "A correction needs a reason."
+    :times_changed => "A correction can't change when the truck arrived or left."
   }
 }
