@@ -2,11 +2,12 @@
 //
 // It changes only by `apply`, so that a change can be checked and saved before it's made.
 import zone { LocalTime }
-import ./empty_weight { Comparison, EmptyWeight }
+import ./empty_weight { Comparison, EmptyWeight, is_weighed_on }
 import ./ledger { Ledger }
+import ./pricing
 import ./refusal { Refusal }
 import ./site { Site }
-import ./ticket { Ticket, TicketNumber }
+import ./ticket { Correction, Ticket, TicketNumber }
 import ./units { Name }
 import ./vehicle { Vehicle }
 import ./visit { Visit }
@@ -231,6 +232,8 @@ pub fn Desk.comparison(self, draft: Draft, settings: Site) -> Comparison? {
   spec is_weighed_now = draft.visit.stored is none and draft.corrects is none
   claim if is_weighed_now and @empty_weights.get(draft.visit.vehicle) is some(stored) {
     result == stored.compare(draft.visit.load, settings)
+  } else {
+    result is none
   }
 
   if draft.visit.stored is not none or draft.corrects is not none { return none }
@@ -241,6 +244,13 @@ pub fn Desk.comparison(self, draft: Draft, settings: Site) -> Comparison? {
 fn Desk.check_stored_weight(self, visit: Visit, now: LocalTime) {
   used = visit.stored else return
   if @usable_empty_weight(visit.vehicle, now) != used { fail Refusal.empty_weight_changed }
+}
+
+// It's still the truck's own stored weight, and on this day it's neither expired nor doubtful.
+spec fn is_good_on(desk: Desk, used: EmptyWeight, now: LocalTime) -> Bool {
+  desk.empty_weights.get(used.vehicle) == used
+    and used.weighed_on <= now.date <= used.good_through
+    and not used.is_doubtful
 }
 
 // What the operator says of the stored empty weight as the truck leaves.
@@ -254,8 +264,45 @@ pub fn Desk.closing(
   settings: Site,
   now: LocalTime,
 ) -> Closing {
+  spec load = draft.visit.load
+  spec known = @empty_weights.get(draft.visit.vehicle)
+  spec is_too_light = @comparison(draft, settings) is some(:lighter(_) | :trailer_missing(_))
+
+  // The ticket is for this visit, at its own prices, and is dated now.
   claim if succeeds {
-    result.draft == draft.id and result.ticket.visit == draft.visit
+    result.draft == draft.id
+      and result.ticket.visit == draft.visit
+      and result.ticket.charges == pricing.charges_for(load)
+      and result.ticket.left == now
+  }
+
+  // A ticket with nothing wrong does close, and the desk accepts it.
+  claim succeeds
+    == if draft.visit.stored is some(used) {
+      verdict is :stands and is_good_on(self, used, now)
+    } else {
+      not load.legs.is_empty() and match verdict {
+        :stands => not is_too_light
+        :replace => load.trailer_kg() == 0
+        :doubt => known is not none
+      }
+    }
+
+  claim if succeeds and draft.corrects is none and @drafts.get(draft.id) == draft {
+    @refusal(:close(result)) is none
+  }
+
+  // The stored weight changes as the operator said. Doubting one doesn't give it more days.
+  claim if succeeds {
+    match verdict {
+      :stands => result.empty_weight is none
+      :replace => result.empty_weight is some(fresh)
+        and fresh.kg == load.departure()
+        and not fresh.is_doubtful
+        and is_weighed_on(fresh, now.date, settings.empty_weight_days)
+      :doubt => known is some(was)
+        and result.empty_weight == EmptyWeight { ..was, is_doubtful: true }
+    }
   }
 
   // A stored weight closes a ticket only if it's still the truck's own and hasn't expired today.
@@ -268,7 +315,7 @@ pub fn Desk.closing(
   }
 
   // A truck that leaves too light isn't let through with its stored weight still trusted.
-  claim if succeeds and @comparison(draft, settings) is some(:lighter(_) | :trailer_missing(_)) {
+  claim if succeeds and is_too_light {
     result.empty_weight is some(stored)
       and (stored.is_doubtful or stored.kg == draft.visit.load.departure())
   }
@@ -301,12 +348,46 @@ pub fn Desk.closing(
 
 // Returns the one change that both voids the original and replaces it.
 pub fn Desk.correcting(self, draft: Draft, reason: Name, now: LocalTime) -> Closing {
+  spec voided = if draft.corrects is some(named) { @ledger.tickets.get(named - 1) } else { none }
+
   claim if succeeds {
-    result.draft == draft.id and result.ticket.visit == draft.visit
+    result.draft == draft.id
+      and result.ticket.visit == draft.visit
+      and result.ticket.charges == pricing.charges_for(draft.visit.load)
+      and result.empty_weight is none
   }
 
   claim if succeeds {
     draft.corrects is not none and result.ticket.replaces() == draft.corrects
+  }
+
+  // The replacement counts for the original's day, and says when and why it was made.
+  claim if succeeds {
+    voided is some(was)
+      and result.ticket.left == was.left
+      and result.ticket.correction == Correction { original: was.number, reason, at: now }
+  }
+
+  // It may keep the stored weight that closed the original. Any other has to be good today.
+  claim if succeeds and draft.visit.stored is some(used) {
+    used == voided?.visit.stored or is_good_on(self, used, now)
+  }
+
+  // A correction that changes something does close, unless the clock has been set back since.
+  claim if voided is some(was) and was.left.date <= now.date {
+    succeeds
+      == (draft.visit != was.visit
+        and if draft.visit.stored is some(used) {
+          used == was.visit.stored or is_good_on(self, used, now)
+        } else {
+          true
+        })
+  }
+
+  claim if succeeds
+      and @drafts.get(draft.id) == draft
+      and draft.visit.arrived == voided?.visit.arrived {
+    @refusal(:close(result)) is none
   }
 
   number = draft.corrects else fail Refusal.nothing_corrected

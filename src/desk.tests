@@ -180,3 +180,10 @@ test "a correction can't become a second ticket, or store a weight" {
   expect desk.refusal(:close(Closing { ..closing, empty_weight: stored_weight("AB12", 9000) }))
     == :not_as_open
 }
+
+test "with the clock set back, a correction can't bring in a weight that had expired on the day" {
+  var desk = known_truck()
+  desk.close(desk.open(leaving_at(15_000)), :stands, "2027-04-01")
+  finish: Edit = :finish_on_stored(material("Concrete"), stored_weight("AB12", 10_000))
+  expect desk.correct(1, finish, "2027-03-31") fails :empty_weight_expired(_)
+}

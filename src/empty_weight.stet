@@ -15,10 +15,16 @@ pub data EmptyWeight {
   is_doubtful: Bool = false,
 }
 
+// It's good for this many days, counting the one on which it was weighed.
+pub spec fn is_weighed_on(stored: EmptyWeight, day: Date, days: Days) -> Bool {
+  stored.weighed_on == day and time.days_between(day, stored.good_through) == days - 1
+}
+
 pub fn EmptyWeight.new(vehicle: Vehicle, kg: Kg, today: Date, days: Days) -> EmptyWeight {
-  claim if succeeds { time.days_between(today, result.good_through) == days - 1 }
+  claim succeeds == (kg > 0)
+  claim if succeeds { is_weighed_on(result, today, days) }
   claim if succeeds {
-    result.weighed_on == today and result.kg == kg and result.vehicle == vehicle
+    result.kg == kg and result.vehicle == vehicle and not result.is_doubtful
   }
 
   if kg == 0 { fail Refusal.no_weight }
@@ -45,6 +51,14 @@ pub fn EmptyWeight.compare(self, load: Weighings, settings: Site) -> Comparison 
   claim (result is :trailer_missing(_))
     == (missing > settings.tolerance_kg and missing >= settings.lightest_trailer_kg)
   claim (result is :trailer_missing(_) | :lighter(_)) == (missing > settings.tolerance_kg)
+
+  // A truck that may still have part of its load is noticed too.
+  claim if load.trailer_kg() == 0 {
+    (result is :heavier(_)) == (-missing > settings.tolerance_kg)
+  }
+
+  // The operator is told how far out it is, which for a trailer is about what that weighs.
+  claim if result is :heavier(off) | :lighter(off) | :trailer_missing(off) { off == missing.abs() }
 
   // The stored weight may have been taken with or without a trailer that has now been dropped.
   if (load.departure() - @kg).abs() <= settings.tolerance_kg { return :agrees }

@@ -39,7 +39,12 @@ pub fn Ticket.new(number: TicketNumber, visit: Visit, now: LocalTime) -> Ticket 
 
   claim if succeeds { result.charges == pricing.charges_for(visit.load) }
   claim if succeeds { result.correction is none }
-  claim if visit.stored is none { succeeds == not visit.load.legs.is_empty() }
+  claim succeeds
+    == if visit.stored is some(stored) {
+      stored.refusal(now.date) is none
+    } else {
+      not visit.load.legs.is_empty()
+    }
 
   if visit.load.legs.is_empty() { fail Refusal.nothing_tipped }
   if visit.stored is some(stored) and stored.refusal(now.date) is some(reason) { fail reason }
@@ -60,7 +65,9 @@ pub fn Ticket.corrected(
   }
 
   claim if succeeds { result.charges == pricing.charges_for(visit.load) }
-  claim if succeeds { result.replaces() == @number }
+  claim if succeeds {
+    result.correction == Correction { original: @number, reason, at: now }
+  }
 
   // A correction can keep the weight that closed the original, but can't bring in an expired one.
   claim if succeeds and visit.stored is some(stored) {
