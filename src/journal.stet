@@ -102,7 +102,15 @@ pub fn open(folder: Path) -> Opened {
 }
 
 fn Journal.append(edit self, change: Change, at: LocalTime) {
-  claim if succeeds { io.Appender.sync returned _ }
+  // What's written is this change's line, and the sync comes after it.
+  claim before io.Appender.add(_, written) { written == line_for(Entry { at, change }).bytes }
+  claim if succeeds { io.Appender.add returned _ }
+  claim if succeeds {
+    after io.Appender.add(_, _) returned _ { io.Appender.sync returned _ }
+  }
+
+  // No change that was accepted is cut off.
+  claim before io.Appender.cut_to(_, size) { size == old @end and io.Appender.add never called }
 
   var log = io.open_appender(@path, @bookmark.take(), wait: 2s)
   if @has_leftovers and log.size > @end { log.cut_to(@end) }
@@ -119,6 +127,17 @@ fn Journal.append(edit self, change: Change, at: LocalTime) {
 pub fn Journal.commit(edit self, edit desk: Desk, change: Change, at: LocalTime) {
   claim before Desk.apply(_, made) { Journal.append(change: made) returned _ }
   claim if fails { identical(desk, old desk) }
+
+  // A change that's refused isn't written, since it would keep the desk from starting again.
+  claim before Journal.append(_, saved, _) {
+    saved == change and (old desk).refusal(change) is none
+  }
+
+  // Any other change is made, unless the disk fails.
+  claim if succeeds { Desk.apply(change: change) returned _ }
+  claim if fails {
+    (old desk).refusal(change) is not none or Journal.append failed _
+  }
 
   if desk.refusal(change) is some(reason) { fail reason }
   @append(change, at)

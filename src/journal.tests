@@ -1,3 +1,4 @@
+import sim
 import system { FakeDisk }
 import ./desk { Draft }
 import ./samples { material, noon, station, stored_weight, tipped, visit_of }
@@ -65,6 +66,23 @@ test "a power cut at any point keeps every change that was accepted" {
   expect recovered == desk_after(accepted) or recovered == desk_after(accepted + 1)
 }
 
+test "however the disk fails, changes that are tried again are each saved once" {
+  var opened = start(), accepted: Size = 0
+  changes = morning()
+  simulate(
+    () => for _ in changes {
+      opened.make(changes[accepted]) catch _ { continue }
+      accepted += 1
+    }
+  )
+
+  expect opened.desk == desk_after(accepted)
+  for change in changes[accepted..] { opened.make(change) }
+  Disk.restart(Sim.below(9))
+  restarted = start()
+  expect restarted.desk == desk_after(6) and restarted.set_aside is none
+}
+
 test "a change that can't be saved isn't made, and can be tried again" {
   var opened = start()
   opened.make(morning()[0])
@@ -75,6 +93,16 @@ test "a change that can't be saved isn't made, and can be tried again" {
   Fs.free_bytes = 1_000_000
   opened.make(morning()[1])
   expect start().desk == desk_after(2)
+}
+
+test "a change that wasn't saved doesn't come back at the next start" {
+  var opened = start()
+  opened.make(morning()[0])
+  if each(false, true) { Fs.free_bytes = 20 } else { Fs.failing_syncs = 1 }
+  expect opened.make(morning()[1]) fails io.Error { .. }
+
+  Fs.free_bytes = 1_000_000
+  expect start().desk == desk_after(1)
 }
 
 test "an incomplete last line is set aside" {
