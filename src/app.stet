@@ -4,12 +4,13 @@ import time { Date }
 import unicode
 import zone { LocalTime }
 import ./desk { Change, Desk, Draft, Verdict }
-import ./empty_weight { EmptyWeight }
+import ./empty_weight { EmptyWeight, is_weighed_on }
 import ./journal { Journal, Opened }
 import ./paper
+import ./pricing
 import ./refusal { Refusal }
 import ./site { Material, Site }
-import ./ticket { TicketNumber }
+import ./ticket { Ticket, TicketNumber }
 import ./units { Kg, Line, Name }
 import ./vehicle { Vehicle }
 import ./visit { Edit, Visit }
@@ -96,7 +97,36 @@ fn App.attempt(edit self, action: fn(edit App) fails Refusal | io.Error) {
   }
 }
 
-fn App.commit(edit self, change: Change) { @journal.commit(edit @desk, change, @now) }
+// A ticket is priced from its own readings and dated now. It ends on a stored weight only if that's
+// good today, or if it closed the ticket that this one replaces.
+spec fn is_fit_to_close(app: App, closed: Ticket) -> Bool {
+  original = if closed.replaces() is some(number) {
+    app.desk.ledger.tickets.get(number - 1)
+  } else {
+    none
+  }
+
+  closed.charges == pricing.charges_for(closed.visit.load)
+    and (closed.correction?.at else closed.left) == app.now
+    and if closed.visit.stored is some(used) {
+      used == original?.visit.stored or desk.is_good_on(app.desk, used, app.now)
+    } else {
+      true
+    }
+}
+
+// A stored weight gets more days only from today's weighing, and then as many as the site allows.
+spec fn is_fit_to_store(app: App, stored: EmptyWeight) -> Bool {
+  stored.is_doubtful or is_weighed_on(stored, app.now.date, app.settings.empty_weight_days)
+}
+
+// Every change that the operator makes comes through here, so these rules cover later actions too.
+fn App.commit(edit self, change: Change) {
+  proved require if change is :close(closing) { is_fit_to_close(self, closing.ticket) }
+  proved require if desk.weight_in(change) is some(stored) { is_fit_to_store(self, stored) }
+
+  @journal.commit(edit @desk, change, @now)
+}
 
 pub fn App.ask(edit self, take prompt: Prompt, typed: Str = "") {
   (@prompt, @typed, @choice) = (prompt, typed, 0)
@@ -117,6 +147,8 @@ pub fn App.select_truck(edit self, position: Size) {
 }
 
 fn App.select_draft(edit self, id: desk.DraftId) {
+  claim @draft()?.id == id
+
   @select_truck(@desk.drafts.position(id) else panic("the ticket is open"))
 }
 
@@ -285,6 +317,15 @@ fn App.open_ticket(edit self, truck: Vehicle, arrival: Kg) {
 }
 
 fn App.change_visit(edit self, change: Edit) {
+  // What's saved is the selected ticket with this one edit.
+  claim before App.commit(_, saved) {
+    (old self).draft() is some(selected)
+      and saved is :keep(kept)
+      and kept.id == selected.id
+      and selected.visit.edited(change) returns edited
+      and kept.visit == edited
+  }
+
   draft = @draft() else fail Refusal.not_open
   visit = draft.visit.edited(change)
   if visit != draft.visit { @commit(:keep(Draft { ..draft, visit })) }

@@ -140,7 +140,7 @@ spec fn is_about(change: Change, id: DraftId) -> Bool {
 }
 
 // The stored weight that a change sets, if it sets one.
-spec fn weight_in(change: Change) -> EmptyWeight? {
+pub spec fn weight_in(change: Change) -> EmptyWeight? {
   match change {
     :store(stored) => stored
     :close(closing) => closing.empty_weight
@@ -247,7 +247,7 @@ fn Desk.check_stored_weight(self, visit: Visit, now: LocalTime) {
 }
 
 // It's still the truck's own stored weight, and on this day it's neither expired nor doubtful.
-spec fn is_good_on(desk: Desk, used: EmptyWeight, now: LocalTime) -> Bool {
+pub spec fn is_good_on(desk: Desk, used: EmptyWeight, now: LocalTime) -> Bool {
   desk.empty_weights.get(used.vehicle) == used
     and used.weighed_on <= now.date <= used.good_through
     and not used.is_doubtful

@@ -13,6 +13,9 @@ import ./journal
 import ./site
 import ./view
 
+// Nothing reaches the journal without meeting the rules on `App.commit`.
+claim never uses journal.Journal.commit except [App.commit]
+
 // Runs the weighbridge ticket desk. Its settings and records are kept in FOLDER.
 data Options { folder: cli.File }
 
