@@ -4,6 +4,7 @@ import ./ledger { Ledger }
 import ./pricing { Charge }
 import ./ticket { Ticket }
 import ./units { Name }
+import ./weighings
 
 pub data Intake { bay: Name, material: Name, kg: Int }
 
@@ -32,7 +33,18 @@ spec fn tipped_on(book: Ledger, tickets: [Ticket], day: Date, bay: Str) -> Int {
   })
 }
 
+// The weight that the day's trucks left behind, from their readings and not from their charges.
+spec fn left_on(book: Ledger, tickets: [Ticket], day: Date) -> Int {
+  tickets.sum(ticket => if counts_on(book, ticket, day) {
+    weighings.left_in_bays(ticket.visit.load)
+  } else {
+    0
+  })
+}
+
 fn add_charges(edit intakes: List<Intake>, charges: [Charge]) {
+  claim intakes.sum(intake => intake.kg)
+    == (old intakes).sum(intake => intake.kg) + charges.sum(charge => charge.kg)
   claim every bay: Text {
     intake_in(intakes, bay) == intake_in(old intakes, bay) + tipped_in(charges, bay)
   }
@@ -57,6 +69,9 @@ pub fn intakes_on(book: Ledger, day: Date) -> List<Intake> {
   claim every bay: Text {
     intake_in(result, bay) == tipped_on(book, book.tickets, day, bay)
   }
+
+  // The bays together have all that the scale saw left behind, with no trailer and nothing twice.
+  claim result.sum(intake => intake.kg) == left_on(book, book.tickets, day)
 
   var intakes = List<Intake>()
   for ticket in book.tickets {
