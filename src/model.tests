@@ -1,0 +1,359 @@
+// Random shifts, typed at the desk and also kept by a plain model, which is written from the spec
+// and NOTES.md and calls none of the desk's code. It checks what the proofs can't: that each key
+// acts on the right truck and line, and that the right figures are shown and printed.
+import io
+import system { FakeDisk }
+import ./operator { Operator, delete, escape, up }
+import ./samples { date }
+import ./visit { Visit }
+
+with Fs, Disk, FileInfo, FileControl = FakeDisk.new()
+
+// Three of the sample site's materials, with their prices in cents.
+table Stuff | key: Str | bay: Int | per_tonne: Int | minimum: Int | surcharge: Int {
+  general   | "g"      | 1        | 18_500         | 2500         | 9000
+  green     | "o"      | 2        | 8000           | 1200         | 10_500
+  timber    | "t"      | 2        | 9500           | 1500         | 9000
+}
+
+// A line with no stuff is a trailer that was dropped by itself.
+data Line { stuff: Stuff?, after: Int, is_dirty: Bool = false, trailer: Int = 0 }
+data Stored { kg: Int, day: Int, is_doubtful: Bool = false }
+data Load { truck: Text, arrival: Int, lines: List<Line> = [], stored: Stored? = none }
+data Closed { load: Load, day: Int, is_void: Bool = false }
+
+fn Load.before(self, at: Int) -> Int {
+  if at == 0 { @arrival } else { @lines[at - 1].after }
+}
+
+fn Load.departure(self) -> Int { @before(@lines.size) }
+
+fn Load.kg(self, counts: fn(Line) -> Bool) -> Int {
+  var kg = 0
+  for at, line in @lines {
+    if line.stuff is not none and counts(line) { kg += @before(at) - line.after - line.trailer }
+  }
+
+  kg
+}
+
+fn Load.trailers(self) -> Int { @arrival - @departure() - @kg(_ => true) }
+
+fn Load.is_possible(self) -> Bool {
+  for at, line in @lines {
+    if line.after <= 0 or line.after + line.trailer >= @before(at) { return false }
+  }
+
+  @stored is none or @trailers() == 0
+}
+
+fn Load.price(self) -> Text {
+  var cents = 0
+  for stuff in Stuff.all {
+    kg = @kg(line => line.stuff == stuff)
+    if kg > 0 {
+      cents += max((kg * stuff.per_tonne + 500) / 1000, stuff.minimum)
+    }
+
+    cents += (@kg(line => line.stuff == stuff and line.is_dirty) * stuff.surcharge + 500) / 1000
+  }
+
+  "${(cents / 100).with_commas()}.{(cents % 100).zero_pad(2)}"
+}
+
+// With the arrival at 12,000 kg and a stored weight of 9,000, these land on each side of its
+// limits.
+table Weight | kg: Int {
+  tonne      | 1000
+  load       | 3000
+  small      | 37
+  tolerance  | 200
+  trailer    | 500
+  nothing    | 0
+}
+
+// A line is named by how far it is above the last one.
+type Above = Int where 0 <= it <= 3
+
+type Entry = tip(Stuff?, Weight) | finish_on_stored(Stuff) | fix(Above, Fix)
+
+type Fix = contaminate | trailer(Weight) | reweigh(Weight) | material(Stuff?) | remove
+
+table Truck | number: Str {
+  regular   | "T1"
+  other     | "T2"
+  similar   | "T11"
+}
+
+table Answer  | key: Str {
+  agreed      | "\r"
+  part_loaded | "l"
+  store       | "e"
+  doubt       | "u"
+}
+
+type Step =
+  | enter(Truck, Entry)
+  | leave(Truck, Entry?, Answer)
+  | discard(Truck)
+  | weigh_empty(Truck, Weight)
+  | correct(Above, Entry)
+  | wait(is_a_day_short: Bool)
+  | restart
+
+type Steps = List<Step> where it.size <= 30
+
+type Shift {
+  clerk: Operator,
+  day: Int = 0,
+  open: Map<Text, Load> = Map(),
+  stored: Map<Text, Stored> = Map(),
+  closed: List<Closed> = [],
+}
+
+fn day_text(day: Int) -> Text { "{date("2027-01-07").plus_days(day) else panic("in range")}" }
+
+fn Shift.press(edit self, keys: Str) { _ = @clerk.press(keys) }
+
+fn Shift.usable_weight(self, truck: Str) -> Stored? {
+  weight = try @stored.get(truck)
+  if @day < weight.day + 90 and not weight.is_doubtful { weight } else { none }
+}
+
+// Selects the truck's ticket, and opens one if it has none.
+fn Shift.go_to(edit self, truck: Str) -> Load {
+  @press("1v{truck}\r")
+  if not @open.has(truck) { @press("12000\r\r") }
+  @open.get_or_insert(truck, Load { truck, arrival: 12_000 })
+}
+
+// Types an entry for the selected ticket, and returns what that ticket should then be.
+fn Shift.enter(edit self, load: Load, entry: Entry) -> Load {
+  var next = copy load
+  match entry {
+    :tip(stuff, fall) => {
+      after = load.departure() - fall.kg
+      @press("w{stuff?.key else "-"}{after}\r")
+      if load.stored is none { next.lines.push(Line { stuff, after }) }
+    }
+    :finish_on_stored(stuff) => {
+      @press("s")
+      if @clerk.app.prompt is not none { @press(stuff.key) }
+      if load.stored is none and @usable_weight(load.truck) is some(weight) {
+        next.lines.push(Line { stuff, after: weight.kg })
+        next.stored = weight
+      }
+    }
+    :fix(above, fix) => if above < load.lines.size {
+      @press("\t{up.repeat(above)}\t")
+      @fix(edit next, load.lines.size - 1 - above, fix)
+    }
+  }
+
+  @press(escape)
+  if next.is_possible() { next } else { load }
+}
+
+fn Shift.fix(edit self, edit load: Load, at: Int, fix: Fix) {
+  if at == load.lines.size - 1 and fix is :reweigh(_) | :remove { load.stored = none }
+  line = copy load.lines[at]
+  match fix {
+    :contaminate => {
+      @press("x")
+      load.lines[at].is_dirty = line.stuff is not none and not line.is_dirty
+    }
+    :trailer(weight) => if line.stuff is not none {
+      @press("t{weight.kg}\r")
+      load.lines[at].trailer = weight.kg
+    }
+    :reweigh(rise) => {
+      @press("k{line.after + rise.kg}\r")
+      load.lines[at].after += rise.kg
+    }
+    :material(stuff) => {
+      @press("m{stuff?.key else "-"}")
+      load.lines[at] = if stuff is none {
+        Line { stuff, after: line.after }
+      } else {
+        Line { ..line, stuff }
+      }
+    }
+    :remove => {
+      @press(delete)
+      _ = load.lines.remove(at)
+    }
+  }
+}
+
+fn Shift.may_close(self, load: Load, answer: Answer) -> Bool {
+  if load.lines.is_empty() { return false }
+  if load.stored is not none {
+    return answer is :agreed and load.stored == @usable_weight(load.truck)
+  }
+
+  if answer is :store { return load.trailers() == 0 }
+
+  weight = @stored.get(load.truck) else return answer is :agreed
+  excess = load.departure() + load.trailers() - weight.kg
+  if excess.abs() <= 200 or (load.departure() - weight.kg).abs() <= 200 { return answer is :agreed }
+  answer is :doubt or (answer is :part_loaded and excess > 0)
+}
+
+fn Shift.expect_ticket(edit self, screen: Str, load: Load, day: Int) {
+  @closed.push(Closed { load, day })
+  expect screen.contains("{load.truck} pays {load.price()}.")
+  printed = read_printed("tickets", @closed.size.zero_pad(6))
+  expect printed.contains("Vehicle {load.truck} ") and printed.contains("Left {day_text(day)}")
+  expect printed.ends_with("TOTAL {load.price()}")
+}
+
+fn read_printed(shelf: Str, name: Str) -> Text {
+  io.read_text("desk/{shelf}/{name}.txt").words().list().join(" ")
+}
+
+fn Shift.leave(edit self, load: Load, answer: Answer) {
+  screen = @clerk.press("\r{answer.key}")
+  if not @may_close(load, answer) { return }
+  @expect_ticket(screen, load, @day)
+  _ = @open.swap_remove(load.truck)
+  if answer is :store {
+    @stored[load.truck] = Stored { kg: load.departure(), day: @day }
+  }
+
+  if answer is :doubt { @stored[load.truck].is_doubtful = true }
+}
+
+fn Shift.correct(edit self, number: Int, entry: Entry) {
+  original = copy @closed[number - 1]
+  screen = @clerk.press("2f{number.zero_pad(6)}\rc")
+  expect screen.contains("That ticket is void.") == original.is_void
+  if original.is_void { return }
+
+  load = @enter(original.load, entry)
+  outcome = @clerk.press("\rA slip\r")
+  if load == original.load { return @press("{escape}d{delete}") }
+  @closed[number - 1].is_void = true
+  @expect_ticket(outcome, load, original.day)
+}
+
+fn Shift.take_step(edit self, step: Step) {
+  match step {
+    :enter(truck, entry) => {
+      load = @go_to(truck.number)
+      next = @enter(load, entry)
+      @open[truck.number] = next
+    }
+    :leave(truck, last, answer) => {
+      if last is some(entry) { @take_step(:enter(truck, entry)) }
+      load = @go_to(truck.number)
+      @leave(load, answer)
+    }
+    :discard(truck) => {
+      _ = @go_to(truck.number)
+      @press("d{delete}")
+      _ = @open.swap_remove(truck.number)
+    }
+    :weigh_empty(truck, extra) => {
+      @press("4w{truck.number}\r{9000 + extra.kg}\r")
+      @stored[truck.number] = Stored { kg: 9000 + extra.kg, day: @day }
+    }
+    :correct(above, entry) => if above < @closed.size { @correct(@closed.size - above, entry) }
+    :wait(is_a_day_short) => {
+      // Two of these come to a stored weight's last day, or to the day on each side of that.
+      @day += if is_a_day_short { 44 } else { 45 }
+      @clerk.app.now = samples.noon(day_text(@day))
+    }
+    :restart => @clerk = Operator(day_text(@day))
+  }
+
+  @press(escape)
+}
+
+fn is_same(visit: Visit, load: Load) -> Bool {
+  lines = visit.load.legs.map(leg => Line {
+    stuff: Stuff.all.first_where(stuff => leg.tip?.material.key == stuff.key),
+    after: leg.after,
+    is_dirty: leg.tip?.is_contaminated else false,
+    trailer: leg.tip?.trailer else 0,
+  })
+
+  visit.vehicle == load.truck
+    and visit.load.arrival == load.arrival
+    and lines == load.lines
+    and (visit.stored is none) == (load.stored is none)
+}
+
+fn Shift.expect_same_desk(self) {
+  desk = @clerk.app.desk
+  expect desk.drafts.size == @open.size and desk.ledger.tickets.size == @closed.size
+  for _, draft in desk.drafts { expect is_same(draft.visit, @open[draft.visit.vehicle]) }
+  for at, ticket in desk.ledger.tickets {
+    expect is_same(ticket.visit, @closed[at].load)
+    expect desk.ledger.is_void(ticket) == @closed[at].is_void
+  }
+}
+
+fn Shift.expect_tonnage(edit self, day: Int) {
+  @clerk.app.show_day(date(day_text(day)))
+  @press("3p")
+  report = read_printed("tonnage", day_text(day))
+  loads =
+    @closed.filter(ticket => ticket.day == day and not ticket.is_void).map(ticket => ticket.load)
+  for bay in 1..=4 {
+    kg = loads.sum(load => load.kg(line => line.stuff?.bay == bay))
+    expect report.contains("Bay {bay} {tonnes(kg)}")
+  }
+
+  total = tonnes(loads.sum(load => load.kg(_ => true)))
+  expect report.contains("from {loads.size.with_noun("ticket", "tickets")} {total}")
+}
+
+fn tonnes(kg: Int) -> Text { "{kg / 1000}.{(kg % 1000).zero_pad(3)} t" }
+
+// Each shift starts with a stored weight, a ticket that it closed, and two trucks on site.
+const opening: List<Step> = [
+  :weigh_empty(:regular, :nothing),
+  :leave(:regular, :finish_on_stored(:timber), :agreed),
+  :enter(:similar, :tip(:general, :tonne)),
+  :enter(:similar, :tip(:timber, :load)),
+  :enter(:regular, :tip(:green, :tonne)),
+]
+
+fn play(steps: [Step]) {
+  var shift = Shift { clerk: Operator() }
+  for step in opening + steps {
+    shift.take_step(step)
+    shift.expect_same_desk()
+  }
+
+  for day in Set.of(shift.closed.map(ticket => ticket.day) + [shift.day]) {
+    shift.expect_tonnage(day)
+  }
+}
+
+test "the desk agrees with a plain model, whatever the trucks do" (steps: Steps) {
+  set_time_limit(120s)
+  play(steps)
+}
+
+// Random shifts seldom leave a truck just outside the tolerance.
+test "it agrees on each answer, for a truck that leaves heavy, right, light or without a trailer" {
+  set_time_limit(120s)
+  play([
+    :weigh_empty(:other, :nothing),
+    :enter(:other, :tip(:timber, each(:tonne, :load))),
+    :enter(:other, :tip(:green, each(:nothing, :tolerance, :trailer))),
+    :leave(:other, :tip(:green, each(:nothing, :small)), each(Answer.all)),
+    :leave(:other, :finish_on_stored(:general), :agreed),
+  ])
+}
+
+test "it agrees on a stored weight's last days, even if the ticket was opened before them" {
+  play([
+    :wait(each(true, false)),
+    :enter(:regular, each(:finish_on_stored(:timber), :tip(:timber, :small))),
+    :wait(each(true, false)),
+    :leave(:regular, :finish_on_stored(:timber), :agreed),
+    :correct(each(0, 1), :fix(0, :contaminate)),
+  ])
+}
