@@ -49,11 +49,7 @@ fn add_charges(edit intakes: List<Intake>, charges: [Charge]) {
     intake_in(intakes, bay) == intake_in(old intakes, bay) + tipped_in(charges, bay)
   }
 
-  for done, charge in charges {
-    invariant every bay: Text {
-      intake_in(intakes, bay) == intake_in(old intakes, bay) + tipped_in(charges[..done], bay)
-    }
-
+  for charge in charges {
     tipped = charge.material
     if intakes.find_where(intake => intake.bay == tipped.bay and intake.material == tipped.name)
         is some(at) {
