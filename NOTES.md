@@ -35,5 +35,5 @@ SPEC.md is a short brief, so these were decided here. The owner may want them ot
 - A correction never changes a stored empty weight, or the times of arrival and departure.
 - Printing a void ticket writes NUMBER-void.txt, and leaves the original's file alone.
 - Tonnage leaves out open tickets, and says how many of that day's there are.
-- An incomplete last line of the journal is moved to incomplete-….log, with a warning. Damage anywhere else stops the program from starting.
+- An incomplete last line of the journal is moved to incomplete-….log, with a warning. Damage in that line looks the same, and so does a damaged stretch that covers the start of that line, so all that it touches is moved too. Damage anywhere else stops the program from starting.
 - One desk at a time may use a folder.

@@ -50,16 +50,41 @@ Between any of those steps, `v` goes to another truck, or opens a ticket for a n
 | `usual_max_kg` | Optional. A heavier drop-off gets a warning about a trailer |
 
 ## What's proved
+**Weights and prices**
 - A ticket's materials add up exactly to its arrival weight, less its departure weight and any trailers that were recorded.
-- No ticket is closed on a stored empty weight that had expired, or been marked doubtful, when the truck left. A correction may keep the original's stored weight, but can't bring in an expired one. This goes by the computer's clock.
-- A truck that leaves lighter than its stored weight by more than the tolerance can't be closed until a trailer explains that, or the stored weight is replaced or marked doubtful.
+- Each drop-off weighs the difference between the readings on each side of it, less its own trailer. A material is charged for its own drop-offs and no others.
+- Each material is charged once, at its rate or its minimum, whichever is more. The surcharge is on its contaminated weight alone. The prices and the bay are those of its first drop-off.
+- The total is the sum of the charges and the surcharges.
+- A bay's tonnage is the sum of what that day's tickets have for it, leaving out the void ones. Together the bays have all that those trucks left behind.
+
+**Open tickets**
+- An edit changes what it names and nothing else. It's made on the selected ticket, and leaves the others as they were.
+- A vehicle has one open visit at most, and looking up its number finds that one. A truck that has none can be given one.
+- A line that came from a stored empty weight stays last, and stays marked through every edit until it's reweighed or removed.
+- An edit is accepted if the readings still fit, and its line has any material that it needs. On a ticket that keeps its stored weight, that's only tested.
+
+**Closing**
+- The ticket that's closed is the one that was open, and is dated at its closing. One with nothing wrong does close.
+- No ticket is closed on a stored empty weight that has expired, is marked doubtful or is no longer the truck's own. A correction may keep the one that closed the original, but any other has to be good on the day of the correction. The journal takes no change from the program that hasn't been proved to meet this.
+- A truck that leaves lighter than its stored weight by more than the tolerance can't be closed until a trailer explains that, or the stored weight is replaced or marked doubtful. A correction's readings aren't compared.
+- A usable stored weight is dated the day it's stored, and has the site's number of days. Storing one, or closing a ticket, leaves other trucks' weights as they were, and a correction changes none.
+
+**The record**
 - Closed tickets are numbered without gaps, and are never changed or removed. A ticket is void just when a later one replaces it, and only one can.
-- Each material is charged once, at its rate or its minimum, whichever is more. The surcharge is on its contaminated weight alone.
-- A bay's tonnage is the sum of what that day's tickets have for it, leaving out the void ones.
-- A change to one open ticket leaves the others as they were, and no vehicle has two open visits.
-- A change is written and synced before it's made, and one that fails isn't made.
+- A replacement has the original's times of arrival and departure, and so counts for its day. A correction that changes something, and keeps the rule on stored weights, does close, unless the clock has been set back.
+- A change is written and then synced before it's made. One that's refused isn't written, and one that can't be saved isn't made on the running desk.
+
+The proofs start from the time, the selected ticket and the edit that the screen passes in, and end at the figures that it's given back. They say nothing about a call that panics.
+
+## What's checked as it runs
+Each change is checked against the desk before it's saved, and again whenever the journal is read. That covers a ticket's number, that it matches the open visit, and that a correction has the original's times. Reading a ticket also checks the sum of its weights, and that its stored weight hadn't expired when the truck left. Its prices aren't worked out again.
 
 ## What's only tested
-The screens and keys, including which truck and line a key acts on. How the weight is divided among a load's drop-offs, adding the charges into a total, and the printed text. Reading the journal back after a kill, a power cut or damage, and turning away a second desk. With a year of 300 tickets a day, it starts in about a second and takes about 100 MB, and both grow with the journal.
+- The screens and keys, including which truck and line a key acts on, and the warning about an unusually heavy drop-off. Random shifts are typed in and compared with a plain model.
+- The printed text, with its totals, and the tonnage report's lines for each material.
+- That the desk's time is the computer's clock, in the station's time zone.
+- Reading the journal back after a kill, a power cut, a failing disk or damage, and reading one from the first release.
+- Turning away a second desk.
+- With a year of 300 tickets a day, it starts in about a second and takes about 100 MB, and both grow with the journal.
 
-Each ticket in the journal is checked again for the sum of its weights and for expiry whenever the program starts. Weights are typed, so the desk can't know that one really came from the scale.
+Weights are typed, so the desk can't know that one really came from the scale.
