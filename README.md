@@ -61,10 +61,10 @@ Between any of those steps, `v` goes to another truck, or opens a ticket for a n
 - An edit changes what it names and nothing else. It's made on the selected ticket, and leaves the others as they were.
 - A vehicle has one open visit at most, and looking up its number finds that one. A truck that has none can be given one.
 - A line that came from a stored empty weight stays last, and stays marked through every edit until it's reweighed or removed.
-- An edit is accepted if the readings still fit, and its line has any material that it needs. On a ticket that keeps its stored weight, that's only tested.
+- An edit is accepted if the readings still fit, and its line has any material that it needs. For a change of vehicle number, which also has to be free, and on a ticket that keeps its stored weight, that's only tested.
 
 **Closing**
-- The ticket that's closed is the one that was open, and is dated at its closing. One with nothing wrong does close.
+- The ticket that's closed is the one that was open, and is dated at its closing. One with nothing wrong does close, if it can be saved.
 - No ticket is closed on a stored empty weight that has expired, is marked doubtful or is no longer the truck's own. A correction may keep the one that closed the original, but any other has to be good on the day of the correction. The journal takes no change from the program that hasn't been proved to meet this.
 - A truck that leaves lighter than its stored weight by more than the tolerance can't be closed until a trailer explains that, or the stored weight is replaced or marked doubtful. A correction's readings aren't compared.
 - A usable stored weight is dated the day it's stored, and has the site's number of days. Storing one, or closing a ticket, leaves other trucks' weights as they were, and a correction changes none.
