@@ -1,6 +1,6 @@
 import io
 import system { FakeDisk }
-import ./operator { Operator, delete, down, escape, left, right }
+import ./operator { Operator, delete, down, escape, left, right, up }
 
 with Fs, Disk, FileInfo, FileControl = FakeDisk.new()
 
@@ -94,4 +94,23 @@ test "the day's tonnage is shown and printed" {
 
     """
   expect operator.press(left).contains("TOTAL, from 1 ticket 1.000 t")
+}
+
+// AB1 left on ticket 1 at 1,000 kg, which was stored as its empty weight. These keys correct that.
+fn stored_and_corrected(keys: Str) -> Operator {
+  var operator = Operator()
+  expect operator.press("vAB1\r14000\r\rwc1000\r\re2c{keys}\rA slip\r").contains("000002.txt")
+  operator
+}
+
+test "a stored weight can't be used once a correction has taken back its reading" {
+  // The reading was mistyped, a trailer was gone, it was another truck, or it was never there.
+  var operator = stored_and_corrected(each("k10000\r", "t3000\r", "n2\r", delete))
+  if each(false, true) { operator = Operator() }
+  expect operator.press("vAB1\r15000\r\rs").contains("The stored empty weight is doubtful.")
+}
+
+test "it can still be used after a correction of anything else" {
+  var operator = stored_and_corrected(each("x", "mt", "cAcme\r", "\t{up}k14500\r"))
+  expect operator.press("vAB1\r15000\r\rsc\r\r").contains("AB1 pays $595.00.")
 }
