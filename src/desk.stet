@@ -148,6 +148,15 @@ pub spec fn weight_in(change: Change) -> EmptyWeight? {
   }
 }
 
+// The change voids a ticket that bore this weight out, and its replacement doesn't.
+spec fn takes_back(book: Ledger, change: Change, stored: EmptyWeight) -> Bool {
+  change is :close(closing)
+    and closing.ticket.replaces() is some(number)
+    and book.tickets.get(number - 1) is some(original)
+    and original.bears_out(stored)
+    and not closing.ticket.bears_out(stored)
+}
+
 pub fn Desk.apply(edit self, change: Change) {
   require @refusal(change) is none
 
@@ -178,6 +187,11 @@ pub fn Desk.apply(edit self, change: Change) {
     } else {
       @empty_weights.get(truck) == (old @empty_weights).get(truck)
     }
+  }
+
+  // No later load is priced from a reading that has been found to be wrong.
+  claim every _, stored in @empty_weights {
+    stored.is_doubtful or not takes_back(old @ledger, change, stored)
   }
 
   match change {

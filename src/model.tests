@@ -39,6 +39,11 @@ fn Load.kg(self, counts: fn(Line) -> Bool) -> Int {
 
 fn Load.trailers(self) -> Int { @arrival - @departure() - @kg(_ => true) }
 
+// What the scale showed as the truck left, if it still had its trailer.
+fn Load.weighed_whole(self) -> Int? {
+  if @stored is none and @trailers() == 0 { @lines.last()?.after } else { none }
+}
+
 fn Load.is_possible(self) -> Bool {
   for at, line in @lines {
     if line.after <= 0 or line.after + line.trailer >= @before(at) { return false }
@@ -234,6 +239,11 @@ fn Shift.correct(edit self, number: Int, entry: Entry) {
   if load == original.load { return @press("{escape}d{delete}") }
   @closed[number - 1].is_void = true
   @expect_ticket(outcome, load, original.day)
+  if edit @stored.get(load.truck) is some(weight) and weight.day == original.day {
+    if original.load.weighed_whole() == weight.kg and load.weighed_whole() != weight.kg {
+      weight.is_doubtful = true
+    }
+  }
 }
 
 fn Shift.take_step(edit self, step: Step) {
@@ -290,6 +300,11 @@ fn Shift.expect_same_desk(self) {
   for at, ticket in desk.ledger.tickets {
     expect is_same(ticket.visit, @closed[at].load)
     expect desk.ledger.is_void(ticket) == @closed[at].is_void
+  }
+
+  expect desk.empty_weights.size == @stored.size
+  for truck, weight in desk.empty_weights {
+    expect weight.kg == @stored[truck].kg and weight.is_doubtful == @stored[truck].is_doubtful
   }
 }
 
@@ -355,5 +370,15 @@ test "it agrees on a stored weight's last days, even if the ticket was opened be
     :wait(each(true, false)),
     :leave(:regular, :finish_on_stored(:timber), :agreed),
     :correct(each(0, 1), :fix(0, :contaminate)),
+  ])
+}
+
+test "it agrees on a stored weight, whatever is corrected on its ticket" (entries: [Entry; 2]) {
+  set_time_limit(120s)
+  play([
+    :leave(:similar, none, :store),
+    :correct(0, entries[0]),
+    :correct(0, entries[1]),
+    :leave(:similar, :finish_on_stored(:general), :agreed),
   ])
 }

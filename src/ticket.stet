@@ -1,6 +1,7 @@
 // A closed ticket. It never changes, and keeps its charges, so later prices don't touch it.
 import json { Json }
 import zone { LocalTime }
+import ./empty_weight { EmptyWeight }
 import ./pricing { Charge }
 import ./refusal { Refusal }
 import ./units { Money, Name }
@@ -90,6 +91,16 @@ pub fn Ticket.corrected(
 }
 
 pub fn Ticket.replaces(self) -> TicketNumber? { @correction?.original }
+
+// Whether this is where a stored weight could have come from: that truck left the scale at that
+// weight on that day, and had dropped no trailer.
+pub fn Ticket.bears_out(self, stored: EmptyWeight) -> Bool {
+  @visit.vehicle == stored.vehicle
+    and @left.date == stored.weighed_on
+    and @visit.stored is none
+    and @visit.load.legs.last()?.after == stored.kg
+    and @visit.load.trailer_kg() == 0
+}
 
 pub fn Ticket.net_kg(self) -> Int {
   claim result == weighings.left_in_bays(@visit.load)
