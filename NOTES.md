@@ -32,7 +32,8 @@ SPEC.md is a short brief, so these were decided here. The owner may want them ot
 - A truck that leaves heavier than its stored weight is asked about too, since it may still have part of its load.
 - If a truck's stored weight changes while its ticket is open, the line that used the old one has to be entered again.
 - A correction needs a reason and a difference. The original stands until the correction is closed. Removing every line cancels the charge.
-- A correction never changes a stored empty weight, or the times of arrival and departure.
+- A correction never changes the times of arrival and departure, and never stores an empty weight.
+- A stored empty weight becomes doubtful when a correction takes back the reading that it came from, by changing the vehicle or the departure weight, adding a trailer or cancelling the ticket. It's taken to come from any ticket on which that truck was weighed out at that weight on that day. Tickets that it has already closed stand until they're corrected.
 - Printing a void ticket writes NUMBER-void.txt, and leaves the original's file alone.
 - Tonnage leaves out open tickets, and says how many of that day's there are.
 - An incomplete last line of the journal is moved to incomplete-….log, with a warning. Damage in that line looks the same, and so does a damaged stretch that covers the start of that line, so all that it touches is moved too. Damage anywhere else stops the program from starting.

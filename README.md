@@ -67,7 +67,8 @@ Between any of those steps, `v` goes to another truck, or opens a ticket for a n
 - The ticket that's closed is the one that was open, and is dated at its closing. One with nothing wrong does close, if it can be saved.
 - No ticket is closed on a stored empty weight that has expired, is marked doubtful or is no longer the truck's own. A correction may keep the one that closed the original, but any other has to be good on the day of the correction. The journal takes no change from the program that hasn't been proved to meet this.
 - A truck that leaves lighter than its stored weight by more than the tolerance can't be closed until a trailer explains that, or the stored weight is replaced or marked doubtful. A correction's readings aren't compared.
-- A usable stored weight is dated the day it's stored, and has the site's number of days. Storing one, or closing a ticket, leaves other trucks' weights as they were, and a correction changes none.
+- A usable stored weight is dated the day it's stored, and has the site's number of days. Storing one, or closing a ticket, leaves other trucks' weights as they were.
+- A correction that takes back the reading behind a stored weight marks that weight as doubtful, and changes no other. Which tickets count as that reading is only tested.
 
 **The record**
 - Closed tickets are numbered without gaps, and are never changed or removed. A ticket is void just when a later one replaces it, and only one can.

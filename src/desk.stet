@@ -88,7 +88,7 @@ pub fn Desk.refusal(self, change: Change) -> Refusal? {
       and closing.ticket.replaces() == draft.corrects
   }
 
-  // A ticket changes only its own truck's weight. A correction changes none, and a stored weight
+  // A ticket changes only its own truck's weight. A correction stores none, and a stored weight
   // can't renew itself.
   claim if result is none and change is :close(closing) and closing.empty_weight is some(stored) {
     stored.vehicle == closing.ticket.visit.vehicle
@@ -181,9 +181,13 @@ pub fn Desk.apply(edit self, change: Change) {
   }
 
   // A weight that's stored, by itself or with a ticket, takes effect for that truck and no other.
+  // A correction does no more than doubt the weight whose reading it takes back.
   claim every truck: Text {
     if weight_in(change) is some(stored) and stored.vehicle == truck {
       @empty_weights.get(truck) == stored
+    } else if (old @empty_weights).get(truck) is some(was)
+        and takes_back(old @ledger, change, was) {
+      @empty_weights.get(truck) == EmptyWeight { ..was, is_doubtful: true }
     } else {
       @empty_weights.get(truck) == (old @empty_weights).get(truck)
     }
@@ -202,6 +206,15 @@ pub fn Desk.apply(edit self, change: Change) {
     :discard(discarded) => @drafts.retain((id, _) => id != discarded)
     :close(closing) => {
       @drafts.retain((id, _) => id != closing.draft)
+      if closing.ticket.replaces() is some(number) {
+        original = @ledger.tickets[number - 1]
+        if edit @empty_weights.get(original.visit.vehicle) is some(stored) {
+          if original.bears_out(stored) and not closing.ticket.bears_out(stored) {
+            stored.is_doubtful = true
+          }
+        }
+      }
+
       @ledger.add(closing.ticket)
       if closing.empty_weight is some(stored) { @empty_weights[stored.vehicle] = stored }
     }
