@@ -1,6 +1,7 @@
 import sim
 import system { FakeDisk }
 import ./desk { Draft }
+import ./operator { Operator }
 import ./samples { material, noon, station, stored_weight, tipped, visit_of }
 
 with Fs, Disk, FileInfo, FileControl = FakeDisk.new()
@@ -183,4 +184,20 @@ test "a journal from the first release is still read" {
   expect desk.ledger.replaced_by.get(2) == 3 and desk.ledger.tickets[2].visit.stored is not none
   expect desk.empty_weights["AB1"].is_doubtful and desk.empty_weights["CD2"].kg == 3000
   expect desk.drafts.values().map(draft => draft.visit.load.trailer_kg()) == [2000]
+}
+
+// Three tickets are closed and printed, one after another, at the journal's end.
+fn three_tickets() {
+  var clerk = Operator()
+  for truck in ["A1", "B2", "C3"] { _ = clerk.press("v{truck}\r9000\r\rwt8000\r") }
+  expect clerk.press("\r\r\r\r\r\r").contains("Printed to tickets/000003.txt.")
+}
+
+test "damage that covers printed tickets isn't taken for a crash" {
+  three_tickets()
+  var damaged = copy Fs.files[file]
+  for edit byte in damaged[damaged.size - 1500..] { byte = 0 }
+  Fs.files[file] = damaged
+  expect start() fails Damaged { .. }
+  expect Fs.files[file] == damaged
 }
