@@ -201,3 +201,47 @@ test "damage that covers printed tickets isn't taken for a crash" {
   expect start() fails Damaged { .. }
   expect Fs.files[file] == damaged
 }
+
+type Loss = cut | cut_after_a_line | zeroed | removed
+type Percent = Int where 0 <= it <= 100
+
+test "the desk starts just when its journal has every printed ticket" (loss: Loss, kept: Percent) {
+  set_time_limit(120s)
+  three_tickets()
+  tickets_end = Fs.files[file].size
+  _ = Operator().press("vD4\r9000\r\rwt8000\rx")
+  if each(false, true) { io.remove("desk/tickets/000002.txt") }  // As if its printing had failed.
+
+  var left = copy Fs.files[file]
+  var intact = left.size * kept / 100
+  if loss is :cut_after_a_line { intact = (left[..intact].find_last('\n') else -1) + 1 }
+  if loss is :removed { intact = 0 }
+  if loss is :zeroed {
+    for edit byte in left[intact..] { byte = 0 }
+  } else {
+    left.truncate(intact)
+  }
+
+  Fs.files[file] = left
+  if loss is :removed { io.remove(file) }
+
+  if intact >= tickets_end {
+    expect start().desk.ledger.tickets.size == 3
+  } else {
+    expect start() fails Damaged { .. }
+    expect Fs.files[file] == left
+  }
+}
+
+test "a power cut never leaves a printed ticket that keeps the desk from starting" {
+  set_time_limit(120s)
+  var clerk = Operator()
+  _ = clerk.press("vA1\r9000\r\rwt8000\r\r")
+  Disk.garbles_torn_writes = each(false, true)
+  Disk.power_loss_after = each(0..12)
+  _ = clerk.press("\r")
+
+  Disk.restart(each(0..4))
+  tickets = start().desk.ledger.tickets.size
+  expect tickets == 1 or not io.exists("desk/tickets/000001.txt")
+}
