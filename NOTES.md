@@ -37,4 +37,5 @@ SPEC.md is a short brief, so these were decided here. The owner may want them ot
 - Printing a void ticket writes NUMBER-void.txt, and leaves the original's file alone.
 - Tonnage leaves out open tickets, and says how many of that day's there are.
 - An incomplete last line of the journal is moved to incomplete-….log, with a warning. Damage in that line looks the same, and so does a damaged stretch that covers the start of that line, so all that it touches is moved too. Damage anywhere else stops the program from starting.
+- The program doesn't start if tickets/ has a ticket that the journal lacks, or can't be listed. A lost ticket that has no file there, and no later one that has, goes unnoticed.
 - One desk at a time may use a folder.

@@ -13,6 +13,8 @@ It needs a terminal of 80 by 24 or more. The folder, here `data`, is made on the
 | journal.log | Every change, with its time. This is the file to back up. Don't edit it |
 | tickets/, tonnage/ | What has been printed, as text for a 42-column printer |
 
+If journal.log has lost tickets that were printed, through damage or because it's an old backup, the desk says which and doesn't start. Restore a journal that has them. If there's none, move those tickets' files out of tickets/ and keep them, since their numbers will be given out again.
+
 ## A first ticket
 1. A truck arrives. Press `v`, and type `AB123`, `18400` and `Acme`, each followed by Enter.
 2. It tips concrete and comes back. Press `w`, then `c`, and type `12000` and Enter.
@@ -84,7 +86,7 @@ Each change is checked against the desk before it's saved, and again whenever th
 - The screens and keys, including which truck and line a key acts on, and the warning about an unusually heavy drop-off. Random shifts are typed in and compared with a plain model.
 - The printed text, with its totals, and the tonnage report's lines for each material.
 - That the desk's time is the computer's clock, in the station's time zone.
-- Reading the journal back after a kill, a power cut, a failing disk or damage, and reading one from the first release.
+- Reading the journal back after a kill, a power cut, a failing disk or damage, and reading one from the first release. So is finding the last printed ticket, which the journal has to have.
 - Turning away a second desk.
 - With a year of 300 tickets a day, it starts in about a second and takes about 100 MB, and both grow with the journal.
 

@@ -8,6 +8,7 @@ import ./empty_weight { EmptyWeight, is_weighed_on }
 import ./journal { Journal, Opened }
 import ./paper
 import ./pricing
+import ./printouts
 import ./refusal { Refusal }
 import ./site { Material, Site }
 import ./ticket { Ticket, TicketNumber }
@@ -274,7 +275,7 @@ pub fn App.print_ticket(edit self, which: TicketNumber) {
     ("{closed.visit.vehicle} pays {@settings.amount(closed.total())}.", number)
   }
 
-  @print("tickets", name, @ticket_text(which)) catch e {
+  printouts.save(@folder, :tickets, name, @ticket_text(which)) catch e {
     return @warn("{summary} Ticket {number} is saved, but wasn't printed: {e}")
   }
 
@@ -284,13 +285,11 @@ pub fn App.print_ticket(edit self, which: TicketNumber) {
 pub fn App.tonnage_text(self) -> Text { paper.tonnage_report(@desk, @day(), @settings) }
 
 pub fn App.print_tonnage(edit self) {
-  @print("tonnage", "{@day()}", @tonnage_text()) catch e { return @warn("Not printed: {e}") }
-  @tell("Printed to tonnage/{@day()}.txt.")
-}
+  printouts.save(@folder, :tonnage, "{@day()}", @tonnage_text()) catch e {
+    return @warn("Not printed: {e}")
+  }
 
-fn App.print(self, shelf: Str, name: Str, text: Str) {
-  io.make_folders("{@folder}/{shelf}")
-  io.save("{@folder}/{shelf}/{name}.txt", text)
+  @tell("Printed to tonnage/{@day()}.txt.")
 }
 
 // Moves to a neighbor of the ticket that's no longer open.

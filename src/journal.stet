@@ -5,6 +5,8 @@ import io
 import json { Json }
 import zone { LocalTime }
 import ./desk { Change, Desk }
+import ./printouts
+import ./ticket { TicketNumber }
 
 data Entry { at: LocalTime, change: Change }
 
@@ -49,10 +51,12 @@ fn has_entry_from(line: [u8], start: Size) -> Bool {
 }
 
 // Makes the file's changes to the desk, and returns where the last whole one ends.
-fn replay(path: Path, edit desk: Desk) -> Size {
-  var input = io.reader(path), end: Size = 0, number = 0
+fn replay(path: Path, edit desk: Desk, last_printed: TicketNumber?) -> Size {
+  // No ticket that a customer holds is forgotten, so its number isn't given to another.
+  claim if succeeds and last_printed is some(printed) { printed <= desk.ledger.tickets.size }
+
+  var input = io.reader(path), end: Size = 0, number = 1
   while input.read_until('\n') is some(line) {
-    number += 1
     has_newline = input.position() > end + line.size
     body = (if has_newline { body_of(line) } else { none }) else {
       // A damaged line break joins two entries, which would pass for one incomplete line.
@@ -70,6 +74,7 @@ fn replay(path: Path, edit desk: Desk) -> Size {
 
     desk.apply(entry.change)
     end += line.size + 1
+    number += 1
   }
 
   // A crash can only spoil the last write. Anything else is damage, and to carry on past it would
@@ -80,6 +85,15 @@ fn replay(path: Path, edit desk: Desk) -> Size {
     }
   }
 
+  // A ticket is printed only after its change is synced, so no crash can explain this.
+  if last_printed is some(printed) and printed > desk.ledger.tickets.size {
+    first_lost = ticket.label(desk.ledger.next_number())
+    fail Damaged {
+      line: number,
+      reason: "it ends before ticket {first_lost}, but tickets/ goes up to {ticket.label(printed)}",
+    }
+  }
+
   end
 }
 
@@ -87,7 +101,7 @@ fn replay(path: Path, edit desk: Desk) -> Size {
 pub fn open(folder: Path) -> Opened {
   path: Path = "{folder}/journal.log"
   var log = io.open_appender(path), desk = Desk(), set_aside: Text? = none
-  end = replay(path, edit desk)
+  end = replay(path, edit desk, printouts.last_ticket(folder))
   if log.size > end {
     torn = log.file.read_exact(end, log.size - end) else fail log.file.error(:changed)
     name = "incomplete-{checksum(torn)}.log"

@@ -43,6 +43,10 @@ with open("year/journal.log", "wb") as journal:
         body = json.dumps(dict(at="2020-01-01T12:00:00", change=change), separators=",:").encode()
         journal.write(b"%08x %s\n" % (zlib.crc32(body), body))
 
+os.mkdir("year/tickets")
+for number in range(1, DAYS * TICKETS_A_DAY + 1):
+    open(f"year/tickets/{number:06}.txt", "w").close()
+
 terminal, child_end = pty.openpty()
 fcntl.ioctl(terminal, termios.TIOCSWINSZ, struct.pack("4H", 24, 100, 0, 0))
 desk = subprocess.Popen(

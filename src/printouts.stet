@@ -1,0 +1,29 @@
+// What has been printed, which is kept as text files on shelves in the desk's folder.
+import io
+import ./ticket { TicketNumber }
+
+pub type Shelf = tickets | tonnage
+
+pub fn save(folder: Path, shelf: Shelf, name: Str, text: Str) {
+  io.make_folders("{folder}/{shelf.name}")
+  io.save("{folder}/{shelf.name}/{name}.txt", text)
+}
+
+// The highest number on a printed ticket, or none if there are no tickets.
+pub fn last_ticket(folder: Path) -> TicketNumber? {
+  names = io.list_names("{folder}/tickets") catch e {
+    if e.reason is :missing | :not_folder { return none }
+    fail e
+  }
+
+  names.filter_map(name => number_of(name)).max()
+}
+
+fn number_of(file_name: Str) -> TicketNumber? {
+  stem = try file_name.strip_suffix(".txt")
+  number = try TicketNumber.of(try stem.parse_digits(10))
+  if ticket.label(number) == stem { number } else { none }
+}
+
+expect number_of("000012.txt") == 12 and number_of("1000000.txt") == 1_000_000
+expect number_of("000012-void.txt") is none and number_of("2027.txt") is none
