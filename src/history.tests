@@ -114,3 +114,10 @@ test "it can still be used after a correction of anything else" {
   var operator = stored_and_corrected(each("x", "mt", "cAcme\r", "\t{up}k14500\r"))
   expect operator.press("vAB1\r15000\r\rsc\r\r").contains("AB1 pays $595.00.")
 }
+
+test "correcting an earlier visit doesn't bring back that visit's customer" {
+  var operator = Operator()
+  _ = operator.press("vAB1\r9000\rAcme\rwt8000\r\r\rvAB1\r9000\r\x15Brown\rwt8000\r\r\r")
+  expect operator.press("2f1\rcx\rIt was dirty\r").contains("000003.txt")
+  expect operator.press("vAB1\r9000\r\r").contains("AB1 Brown")
+}
