@@ -26,3 +26,37 @@ test "a replacement has the times of the ticket that it voids" {
   left_later = Ticket(1, numbered(1).visit, noon("2027-01-08"))
   expect ledger.refusal(left_later.corrected(2, visit, "A slip", now)) == :times_changed
 }
+
+table Truck | number: Str {
+  first     | "AB12"
+  second    | "CD34"
+}
+
+type Earlier = Int where 0 <= it <= 3
+
+// A visit is new, or corrects the one that was this many before the last.
+data Closed { truck: Truck, corrects: Earlier? }
+
+test "a truck's last customer is that of its last visit, as corrected" (closings: List<Closed>) {
+  var ledger = Ledger(), visits = List<Ticket>()
+  for closed in closings {
+    number = ledger.next_number()
+    visit = numbered(1).visit
+      .edited(:set_vehicle(closed.truck.number))
+      .edited(:set_customer("Customer {number}"))
+    if closed.corrects is some(earlier) and earlier < visits.size {
+      edit standing = visits[visits.size - 1 - earlier]
+      standing = standing.corrected(number, visit, "A slip", noon("2027-01-07"))
+      ledger.add(standing)
+    } else {
+      ticket = Ticket(number, visit, noon("2027-01-07"))
+      visits.push(ticket)
+      ledger.add(ticket)
+    }
+  }
+
+  for truck in Truck.all {
+    last = visits.last_where(ticket => ticket.visit.vehicle == truck.number)
+    expect ledger.last_customer(truck.number) == (last?.visit.customer else "")
+  }
+}
