@@ -24,7 +24,7 @@ SPEC.md is a short brief, so these were decided here. The owner may want them ot
 - Weights are whole kilograms, from 1 to 999,999. Each reading has to be lower than the one before, so picking up a trailer needs a new ticket.
 - A material's price and its surcharge are each rounded to the cent, with half a cent going up.
 - Vehicle numbers ignore case, spaces and punctuation.
-- A new ticket's customer starts as the one on that vehicle's last ticket.
+- A new ticket's customer starts as the one on that vehicle's last visit, as corrected.
 - A ticket gets its number when it's closed. One that's discarded has none, and stays only in the journal.
 - A stored empty weight is of the truck with its usual trailer. Its last day is fixed when it's stored, and one that's dated after today can't be used.
 - A truck that drops a trailer has to be weighed out, and that weight can't be stored as its empty weight.

@@ -305,7 +305,7 @@ fn App.go_to_vehicle(edit self) {
   @dismiss()
 }
 
-// The customer is the one on the truck's last ticket, until the operator says otherwise.
+// The customer is the one on the truck's last visit, until the operator says otherwise.
 fn App.open_ticket(edit self, truck: Vehicle, arrival: Kg) {
   customer = @desk.ledger.last_customer(truck)
   id = @desk.next_id

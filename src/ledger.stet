@@ -74,11 +74,22 @@ pub fn Ledger.matching(self, search: Str) -> List<TicketNumber> {
   numbers
 }
 
-// The customer on the vehicle's latest ticket that isn't void, which is blank if it has none.
+// The ticket that stands in this one's place, which is itself unless it's void.
+fn Ledger.standing_for(self, number: TicketNumber) -> read Ticket {
+  var latest = number
+  while @replaced_by.get(latest) is some(replacement) { latest = replacement }
+  @tickets[latest - 1]
+}
+
+// The customer on the vehicle's latest visit, as corrected, which is blank if it has had none.
 pub fn Ledger.last_customer(self, vehicle: Str) -> Line {
-  at = @tickets.find_last_where(ticket => ticket.visit.vehicle == vehicle and not @is_void(ticket))
-    else return ""
-  @tickets[at].visit.customer
+  for _, ticket in reverse @tickets {
+    if ticket.correction is not none { continue }
+    visit = @standing_for(ticket.number).visit
+    if visit.vehicle == vehicle { return visit.customer }
+  }
+
+  ""
 }
 
 pub fn Ledger.refusal(self, ticket: Ticket) -> Refusal? {
