@@ -212,3 +212,8 @@ test "a notice outlasts a redraw, and goes at the next key" {
   expect operator.press("wt1600\r\r\r\x0c").contains("12 pays $95.00.")
   expect not operator.press(up).contains("pays")
 }
+
+test "the trailer's suggested weight allows for the figure that it will replace" {
+  var operator = regular_truck()
+  expect operator.press("wc7000\rt100\r\rt").contains("About 3,000 kg is missing")
+}
