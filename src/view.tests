@@ -217,3 +217,15 @@ test "the trailer's suggested weight allows for the figure that it will replace"
   var operator = regular_truck()
   expect operator.press("wc7000\rt100\r\rt").contains("About 3,000 kg is missing")
 }
+
+type Mistyped = Int where 0 <= it <= 1200
+
+test "typing the suggested weight accounts for the whole trailer" (entered: [Mistyped; 2]) {
+  set_time_limit(120s)
+  var operator = regular_truck()
+  _ = operator.press("wc11000\rt{entered[0]}\rwt7000\rt{entered[1]}\r")
+  screen = operator.press("t{each("", up)}")
+  (_, some(hint)) = screen.cut_text("About ") else panic("no weight is suggested")
+  _ = operator.press("{hint.cut(' ').0.replace(",", "")}\r")
+  expect operator.app.draft()?.visit.load.trailer_kg() == 3000
+}
