@@ -91,7 +91,10 @@ fn ask_to_reweigh(edit app: App, draft: Draft) {
 
 fn ask_for_trailer(edit app: App, draft: Draft) {
   dialog(edit app, "{draft.title()}: dropped trailer", (edit inner) => {
-    if inner.desk.comparison(draft, inner.settings) is some(:trailer_missing(kg)) {
+    load = draft.visit.load
+    if inner.desk.comparison(draft, inner.settings) is some(:trailer_missing(unexplained)) {
+      // The answer replaces any trailer that's on the chosen line, so it has to cover that too.
+      kg = Int(unexplained) + (load.legs[inner.choice].tip?.trailer else 0)
       ui.text("About {kg.with_commas()} kg is missing from the empty truck.")
     }
 
@@ -99,7 +102,6 @@ fn ask_for_trailer(edit app: App, draft: Draft) {
 
     // The weights can't tell when the trailer was left, and that decides which material is lighter.
     ui.text("It was left while tipping (Up and Down choose):")
-    load = draft.visit.load
     inner.choice = ui.list(
       "legs",
       load.legs.size,
