@@ -47,3 +47,12 @@ test "it says where the journal is damaged" {
   Fs.files["desk/journal.log"] = copy "00000000 \{\"at\":1}\n00000000 \{\"at\":2}\n".bytes
   expect main() == 1 and Log.lines.any(line => line.contains("journal.log is damaged at line 1"))
 }
+
+test "a line that's set aside is reported, whether or not the screen ever opens" {
+  run_as_written()
+  Fs.files["desk/journal.log"] = copy "1234".bytes
+  Terminal.attached = each(false, true)
+  Stdin.after(1s, "q")
+  _ = main()
+  expect Log.lines.any(line => line.contains("is set aside in incomplete-"))
+}
