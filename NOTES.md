@@ -36,6 +36,6 @@ SPEC.md is a short brief, so these were decided here. The owner may want them ot
 - A stored empty weight becomes doubtful when a correction takes back the reading that it came from, by changing the vehicle or the departure weight, adding a trailer or cancelling the ticket. It's taken to come from any ticket on which that truck was weighed out at that weight on that day. Tickets that it has already closed stand until they're corrected.
 - Printing a void ticket writes NUMBER-void.txt, and leaves the original's file alone.
 - Tonnage leaves out open tickets, and says how many of that day's there are.
-- An incomplete last line of the journal is moved to incomplete-….log, with a warning. Damage in that line looks the same, and so does a damaged stretch that covers the start of that line, so all that it touches is moved too. Damage anywhere else stops the program from starting.
+- An incomplete last line of the journal is moved to incomplete-….log, with a warning on the screen and on standard error. Damage in that line looks the same, and so does a damaged stretch that covers the start of that line, so all that it touches is moved too. Damage anywhere else stops the program from starting.
 - The program doesn't start if tickets/ has a ticket that the journal lacks, or can't be listed. A lost ticket that has no file there, and no later one that has, goes unnoticed.
 - One desk at a time may use a folder.

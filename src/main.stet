@@ -67,6 +67,11 @@ fn run(folder: Path) -> ui.Ending {
     }
   }
 
+  // The screen says so too, but it may fail to open, and its notice goes at the first key.
+  if opened.set_aside is some(name) {
+    Log.line("weighbridge: the journal's end was incomplete, and is set aside in {name}")
+  }
+
   var app = App(folder, settings, opened, local.to_local(Clock.now()))
   run_on_screen(edit app, local) catch e { fail Failure { message: "can't use the terminal: {e}" } }
 }
