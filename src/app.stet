@@ -15,7 +15,7 @@ import ./ticket { Ticket, TicketNumber }
 import ./units { Kg, Line, Name }
 import ./vehicle { Vehicle }
 import ./visit { Edit, Visit }
-import ./weighings { Leg, Tip, Weighings }
+import ./weighings { Leg, Tip }
 
 pub table Screen | title: Str {
   scale          | "Scale"
@@ -309,7 +309,7 @@ fn App.go_to_vehicle(edit self) {
 fn App.open_ticket(edit self, truck: Vehicle, arrival: Kg) {
   customer = @desk.ledger.last_customer(truck)
   id = @desk.next_id
-  visit = Visit(truck, customer, @now, Weighings(arrival, []))
+  visit = Visit(truck, customer, @now, arrival)
   @commit(:keep(Draft { id, visit }))
   @select_draft(id)
   @ask(:customer, visit.customer)

@@ -21,7 +21,8 @@ test "a replacement has the times of the ticket that it voids" {
   now = noon("2027-01-09")
   expect ledger.refusal(numbered(1).corrected(2, visit, "A slip", now)) is none
 
-  arrived_earlier = Visit("AB12", "Brown", noon("2027-01-06"), visit.load)
+  arrived_earlier =
+    Visit("AB12", "Brown", noon("2027-01-06"), 9000).edited(:add_leg(visit.load.legs[0]))
   expect ledger.refusal(numbered(1).corrected(2, arrived_earlier, "A slip", now)) == :times_changed
   left_later = Ticket(1, numbered(1).visit, noon("2027-01-08"))
   expect ledger.refusal(left_later.corrected(2, visit, "A slip", now)) == :times_changed

@@ -6,7 +6,7 @@ import ./site { Material }
 import ./units { Kg }
 import ./vehicle { Vehicle }
 import ./visit { Visit }
-import ./weighings { Leg, Tip, Weighings }
+import ./weighings { Leg, Tip }
 
 pub const station = site.sample_site()
 
@@ -27,7 +27,9 @@ pub fn noon(day: Str) -> LocalTime {
 }
 
 pub fn visit_of(truck: Vehicle, arrival: Kg, legs: List<Leg> = []) -> Visit {
-  Visit(truck, "Acme", noon("2027-01-07"), Weighings(arrival, legs))
+  var visit = Visit(truck, "Acme", noon("2027-01-07"), arrival)
+  for leg in legs { visit = visit.edited(:add_leg(leg)) }
+  visit
 }
 
 // It's good through 2027-03-31.

@@ -24,8 +24,9 @@ pub type Visit {
 
 pub Visit is Json
 
-pub fn Visit.new(vehicle: Vehicle, customer: Line, arrived: LocalTime, load: Weighings) -> Visit {
-  Visit { vehicle, customer, arrived, load }
+// It takes no legs, since another visit's would come without their mark.
+pub fn Visit.new(vehicle: Vehicle, customer: Line, arrived: LocalTime, arrival: Kg) -> Visit {
+  Visit { vehicle, customer, arrived, load: Weighings(arrival, []) }
 }
 
 // Legs are named by their position.
