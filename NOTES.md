@@ -29,7 +29,7 @@ SPEC.md is a short brief, so these were decided here. The owner may want them ot
 - A stored empty weight is of the truck with its usual trailer. Its last day is fixed when it's stored, and one that's dated after today can't be used.
 - A truck that drops a trailer has to be weighed out, and that weight can't be stored as its empty weight.
 - A weight that's expired or doubtful is still compared with the scale, to notice a trailer. With no stored weight, only `usual_max_kg` can notice one.
-- A truck that leaves heavier than its stored weight is asked about too, since it may still have part of its load.
+- A truck that leaves heavier than its stored weight is asked about too, since it may still have part of its load. A trailer that it dropped counts toward that, unless the truck matches its stored weight without it.
 - If a truck's stored weight changes while its ticket is open, the line that used the old one has to be entered again.
 - A correction needs a reason and a difference. The original stands until the correction is closed. Removing every line cancels the charge.
 - A correction never changes the times of arrival and departure, and never stores an empty weight.

@@ -46,7 +46,7 @@ Between any of those steps, `v` goes to another truck, or opens a ticket for a n
 |-|-|
 | `empty_weight_days` | How long a stored empty weight is good for, counting the day it's weighed |
 | `tolerance_kg` | How far an empty truck may be from its stored weight before that's questioned |
-| `lightest_trailer_kg` | A truck that's lighter by this much or more is asked about a trailer |
+| `lightest_trailer_kg` | A truck that's lighter by this much or more is asked about a trailer, if that's also more than `tolerance_kg` |
 | A material's `key`, `name`, `bay` | The letter or digit that chooses it, and where it's tipped |
 | `per_tonne`, `minimum`, `surcharge_per_tonne` | Its price, its minimum charge, and the extra for contamination |
 | `usual_max_kg` | Optional. A heavier drop-off gets a warning about a trailer |

@@ -46,16 +46,17 @@ pub fn EmptyWeight.refusal(self, today: Date) -> Refusal? {
 pub type Comparison = agrees | heavier(Kg) | lighter(Kg) | trailer_missing(Kg)
 
 pub fn EmptyWeight.compare(self, load: Weighings, settings: Site) -> Comparison {
-  // A truck that has lost a trailer's weight is always noticed, and an honest reading never is.
+  // Weight that's missing is noticed once it's over the tolerance, and is put down to a trailer if
+  // it's also enough for one.
   spec missing = @kg - load.departure() - load.trailer_kg()
   claim (result is :trailer_missing(_))
     == (missing > settings.tolerance_kg and missing >= settings.lightest_trailer_kg)
   claim (result is :trailer_missing(_) | :lighter(_)) == (missing > settings.tolerance_kg)
 
-  // A truck that may still have part of its load is noticed too.
-  claim if load.trailer_kg() == 0 {
-    (result is :heavier(_)) == (-missing > settings.tolerance_kg)
-  }
+  // A truck that may still have part of its load, or whose trailer was overstated, is noticed too,
+  // unless it matches its stored weight without the trailer.
+  claim (result is :heavier(_))
+    == (-missing > settings.tolerance_kg and (load.departure() - @kg).abs() > settings.tolerance_kg)
 
   // The operator is told how far out it is, which for a trailer is about what that weighs.
   claim if result is :heavier(off) | :lighter(off) | :trailer_missing(off) { off == missing.abs() }

@@ -31,6 +31,7 @@ test "a recorded trailer explains the missing weight" {
   expect compared([tipped("Timber", 7000, trailer: 3000)]) == :agrees
   expect compared([tipped("Timber", 10_000), dropped_trailer(7000)]) == :agrees
   expect compared([tipped("Timber", 7000, trailer: 300)]) == :trailer_missing(2700)
+  expect compared([tipped("Timber", 7000, trailer: 3500)]) == :heavier(500)
 }
 
 test "a weight that was stored without the trailer agrees once that's dropped" {
