@@ -68,7 +68,7 @@ Between any of those steps, `v` goes to another truck, or opens a ticket for a n
 **Closing**
 - The ticket that's closed is the one that was open, and is dated at its closing. One with nothing wrong does close, if it can be saved.
 - No ticket is closed on a stored empty weight that has expired, is marked doubtful or is no longer the truck's own. A correction may keep the one that closed the original, but any other has to be good on the day of the correction. The journal takes no change from the program that hasn't been proved to meet this.
-- A truck that leaves lighter than its stored weight by more than the tolerance can't be closed until a trailer explains that, or the stored weight is replaced or marked doubtful. A correction's readings aren't compared.
+- A truck that leaves lighter than its stored weight by more than the tolerance can't be closed until a trailer explains that, or the stored weight is replaced or marked doubtful. Every action that closes a ticket has to prove that too. A correction's readings aren't compared.
 - A usable stored weight is dated the day it's stored, and has the site's number of days. Storing one, or closing a ticket, leaves other trucks' weights as they were.
 - A correction that takes back the reading behind a stored weight marks that weight as doubtful, and changes no other. Which tickets count as that reading is only tested.
 
@@ -77,13 +77,13 @@ Between any of those steps, `v` goes to another truck, or opens a ticket for a n
 - A replacement has the original's times of arrival and departure, and so counts for its day. A correction that changes something, and keeps the rule on stored weights, does close, unless the clock has been set back.
 - A change is written and then synced before it's made. One that's refused isn't written, and one that can't be saved isn't made on the running desk.
 
-The proofs start from the time, the selected ticket and the edit that the screen passes in, and end at the figures that it's given back. They say nothing about a call that panics.
+The proofs start from the time, the selected ticket and the edit that the screen passes in, and end at the figures that it's given back. They say nothing about a call that panics. That a correction starts as a copy of its original, and that the desk passes on a finished correction or a typed empty weight to be saved, is only tested.
 
 ## What's checked as it runs
 Each change is checked against the desk before it's saved, and again whenever the journal is read. That covers a ticket's number, that it matches the open visit, and that a correction has the original's times. Reading a ticket also checks the sum of its weights, and that its stored weight hadn't expired when the truck left. Its prices aren't worked out again.
 
 ## What's only tested
-- The screens and keys, including which truck and line a key acts on, and the warning about an unusually heavy drop-off. Random shifts are typed in and compared with a plain model.
+- The screens and keys, including which truck and line a key acts on, the customer and the trailer weight that are suggested, and the warning about an unusually heavy drop-off. Random shifts are typed in and compared with a plain model.
 - The printed text, with its totals, and the tonnage report's lines for each material.
 - That the desk's time is the computer's clock, in the station's time zone.
 - Reading the journal back after a kill, a power cut, a failing disk or damage, and reading one from the first release. So is finding the last printed ticket, which the journal has to have.

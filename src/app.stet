@@ -3,7 +3,7 @@ import io
 import time { Date }
 import unicode
 import zone { LocalTime }
-import ./desk { Change, Desk, Draft, Verdict }
+import ./desk { Change, Closing, Desk, Draft, Verdict }
 import ./empty_weight { EmptyWeight, is_weighed_on }
 import ./journal { Journal, Opened }
 import ./paper
@@ -121,10 +121,24 @@ spec fn is_fit_to_store(app: App, stored: EmptyWeight) -> Bool {
   stored.is_doubtful or is_weighed_on(stored, app.now.date, app.settings.empty_weight_days)
 }
 
+// A truck that leaves too light takes the desk's trust in its stored weight with it.
+spec fn answers_for_light_truck(app: App, closing: Closing) -> Bool {
+  visit = closing.ticket.visit
+  draft = Draft { id: closing.draft, visit, corrects: closing.ticket.replaces() }
+  if app.desk.comparison(draft, app.settings) is some(:lighter(_) | :trailer_missing(_)) {
+    closing.empty_weight is some(stored)
+      and (stored.is_doubtful or stored.kg == visit.load.departure())
+  } else {
+    true
+  }
+}
+
 // Every change that the operator makes comes through here, so these rules cover later actions too.
 fn App.commit(edit self, change: Change) {
   proved require if change is :close(closing) { is_fit_to_close(self, closing.ticket) }
   proved require if desk.weight_in(change) is some(stored) { is_fit_to_store(self, stored) }
+  proved require if change is :close(closing) { answers_for_light_truck(self, closing) }
+  claim if succeeds { Journal.commit(change: change) returned _ }
 
   @journal.commit(edit @desk, change, @now)
 }
@@ -224,12 +238,25 @@ pub fn App.discard(edit self, draft: Draft) {
 }
 
 pub fn App.close(edit self, draft: Draft, verdict: Verdict) {
-  @attempt((edit app) => {
-    closing = app.desk.closing(draft, verdict, app.settings, app.now)
-    app.commit(:close(closing))
-    app.leave_ticket()
-    app.print_ticket(closing.ticket.number)
-  })
+  @attempt((edit app) => app.close_ticket(draft, verdict))
+}
+
+fn App.close_ticket(edit self, draft: Draft, verdict: Verdict) {
+  require draft.corrects is none
+
+  // What's saved is this ticket with the operator's verdict, and only saving it can then fail.
+  claim before App.commit(_, saved) {
+    (old self).desk.closing(draft, verdict, (old self).settings, (old self).now) returns closing
+      and saved == :close(closing)
+  }
+
+  claim if succeeds { App.commit returned _ }
+  claim if fails { Desk.closing failed _ or App.commit failed _ }
+
+  closing = @desk.closing(draft, verdict, @settings, @now)
+  @commit(:close(closing))
+  @leave_ticket()
+  @print_ticket(closing.ticket.number)
 }
 
 // Goes to the ticket's open correction, and starts one if it has none.
@@ -323,6 +350,14 @@ fn App.change_visit(edit self, change: Edit) {
       and kept.id == selected.id
       and selected.visit.edited(change) returns edited
       and kept.visit == edited
+  }
+
+  // An edit that's accepted, and changes anything, is saved.
+  claim if succeeds
+      and (old self).draft() is some(selected)
+      and selected.visit.edited(change) returns edited
+      and edited != selected.visit {
+    App.commit returned _
   }
 
   draft = @draft() else fail Refusal.not_open
