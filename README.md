@@ -9,8 +9,8 @@ It needs a terminal of 80 by 24 or more. The folder, here `data`, is made on the
 
 | File | What it has |
 |-|-|
-| site.json | The station's materials, bays and prices. **It starts as a sample,** so edit it and start again |
-| journal.log | Every change, with its time. This is the file to back up. Don't edit it |
+| site.json | The station's materials, bays and prices. **It starts as a sample,** so edit it and start again. Back it up, since the sample returns if it's missing |
+| journal.log | Every change, with its time. Back it up, and don't edit it |
 | tickets/, tonnage/ | What has been printed, as text for a 42-column printer |
 
 If journal.log has lost tickets that were printed, through damage or because it's an old backup, the desk says which and doesn't start. Restore a journal that has them. If there's none, move those tickets' files out of tickets/ and keep them, since their numbers will be given out again.
