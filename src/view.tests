@@ -229,3 +229,32 @@ test "typing the suggested weight accounts for the whole trailer" (entered: [Mis
   _ = operator.press("{hint.cut(' ').0.replace(",", "")}\r")
   expect operator.app.draft()?.visit.load.trailer_kg() == 3000
 }
+
+// B2 is halfway through its visit, and A1, which is selected, is ready to leave.
+fn leaving_and_staying() -> Operator {
+  var operator = Operator()
+  _ = operator.press("vA1\r10000\r\rwg9000\rvB2\r20000\r\rwc15000\rvA1\r")
+  operator
+}
+
+test "an Enter too many doesn't close the next truck's ticket" {
+  var operator = leaving_and_staying()
+  screen = operator.press("\r".repeat(6))
+  expect operator.app.desk.ledger.tickets.map(closed => (closed.visit.vehicle, closed.total()))
+    == [("A1", 185.00)]
+  expect screen.contains("Open tickets: 1") and screen.contains("B2 12:00 15,000")
+  expect screen.contains("No truck is selected") and screen.contains("Down for the first")
+
+  before = copy operator.app.desk
+  for key in ["w", "x", "d", "\t", delete] { expect operator.press(key) == screen }
+  expect operator.app.desk == before
+  expect operator.press(down).contains("Total $212.50") and operator.truck() == "B2"
+}
+
+test "a Delete too many doesn't remove the next truck's reading" {
+  var operator = leaving_and_staying()
+  _ = operator.press("d{delete.repeat(3)}")
+  expect operator.app.desk.drafts.values()
+      .map(open => (open.visit.vehicle, open.visit.load.departure()))
+    == [("B2", 15_000)]
+}
