@@ -229,12 +229,14 @@ pub fn App.remove_leg(edit self, leg: Size, reading: Kg) {
   })
 }
 
-pub fn App.discard(edit self, draft: Draft) {
-  @attempt((edit app) => {
-    app.commit(:discard(draft.id))
-    app.leave_ticket()
-    app.tell("Discarded the open ticket for {draft.visit.vehicle}.")
-  })
+pub fn App.discard(edit self, draft: Draft) { @attempt((edit app) => app.discard_ticket(draft)) }
+
+fn App.discard_ticket(edit self, draft: Draft) {
+  claim if succeeds { @draft() is none }
+
+  @commit(:discard(draft.id))
+  @leave_ticket()
+  @tell("Discarded the open ticket for {draft.visit.vehicle}.")
 }
 
 pub fn App.close(edit self, draft: Draft, verdict: Verdict) {
@@ -252,6 +254,7 @@ fn App.close_ticket(edit self, draft: Draft, verdict: Verdict) {
 
   claim if succeeds { App.commit returned _ }
   claim if fails { Desk.closing failed _ or App.commit failed _ }
+  claim if succeeds { @draft() is none }
 
   closing = @desk.closing(draft, verdict, @settings, @now)
   @commit(:close(closing))
@@ -278,6 +281,8 @@ pub fn App.correct(edit self, original: TicketNumber) {
 }
 
 fn App.close_correction(edit self, reason: Name) {
+  claim if succeeds { @draft() is none }
+
   closing = @desk.correcting(@draft() else fail Refusal.not_open, reason, @now)
   @commit(:close(closing))
   @leave_ticket()

@@ -82,6 +82,36 @@ test "whatever is typed, the tickets keep their rules and outlast a restart" (st
   expect Operator().app.desk == clerk.app.desk
 }
 
+// The ways in which a ticket or a correction ends, as typed at a truck that has tipped.
+table Ending         | keys: Str {
+  closed             | "\r\r"
+  closed_and_stored  | "\re"
+  closed_from_a_line | "\t\r\r"
+  discarded          | "d\x1b[3~"
+  corrected          | "2cx\rA slip\r"
+  left_uncorrected   | "2cd\x1b[3~"
+}
+
+type Strays = List<Key> where it.size <= 12
+
+test "once a ticket has ended, no key changes another until that's chosen" (
+  on_site: Truck,
+  leaving: Truck,
+  strays: Strays,
+) with Fs, Disk, FileInfo, FileControl = FakeDisk.new() {
+  set_time_limit(120s)
+  var clerk = Operator()
+  _ = clerk.press("vT0\r9000\r\rwt4000\r\r\r")
+  for truck in 1..=max(on_site, leaving) { _ = clerk.press("vT{truck}\r9000\r\rwt4000\r") }
+  _ = clerk.press("vT{leaving}\r{each(Ending.all).keys}")
+
+  before = copy clerk.app.desk
+  for key in (strays + Key.all).filter(stray => stray is not :above | :below | :correct) {
+    _ = clerk.press(key.text)
+    expect clerk.app.desk.drafts == before.drafts and clerk.app.desk.ledger == before.ledger
+  }
+}
+
 fn screen(desk: HostProcess) -> Text {
   var pane = tui.Pane.new(80, 24, 0)
   _ = pane.push(desk.terminal_output().bytes)
