@@ -10,7 +10,6 @@ SPEC.md is a short brief, so these were decided here. The owner may want them ot
 5. **May a doubtful stored empty weight close a ticket?** It may not, until the truck is weighed empty again.
 6. **Which prices does a correction use?** Each line keeps the prices that it was entered at. A material that's chosen during the correction gets today's, which is also how a wrong price is mended. If a material's lines differ, the first one's prices and bay apply. So choosing it again on a later line mends nothing, and a load that's tipped after its material has moved counts in the first line's bay. The alternative is a charge for each price and bay, with one minimum between them.
 7. **Is there tax, or are there accounts and payments?** There are none. The customer is free text.
-8. **Should another truck be selected when a ticket is closed or discarded?** Its neighbor is. So holding Enter closes one open ticket after another, and pressing Delete twice to discard a ticket also removes the neighbor's last reading. The alternative is to select none until the operator chooses.
 9. **Should a correction's readings be compared with the stored empty weight?** They aren't, since today's weight says little about an old visit. So a correction can take a trailer off a ticket, and charge for its weight, with no question. The alternative is to keep that day's stored weight with each ticket.
 10. **Should the desk start if it has a journal but no site.json?** It does, with the sample's name and prices, as it would after restoring only the journal. The alternative is to refuse.
 11. **Should the desk notice a clock that has been set back?** It doesn't, so a weight that had expired is good again while the clock shows one of its days. The alternative is to refuse stored weights while the date is before the journal's latest, which would also refuse them after a clock that was fast is put right.
@@ -24,6 +23,7 @@ SPEC.md is a short brief, so these were decided here. The owner may want them ot
 5. The day's tonnage counts each load once: in its bay, and never from a void ticket.
 6. A weight that I enter for one truck never changes another truck's ticket.
 7. Whatever the desk has accepted is still there after a crash or a power cut.
+8. Once I've closed or discarded a ticket, no key changes another until I've chosen it.
 
 ## Other rules
 - Weights are whole kilograms, from 1 to 999,999. Each reading has to be lower than the one before, so picking up a trailer needs a new ticket.

@@ -21,7 +21,7 @@ If journal.log has lost tickets that were printed, through damage or because it'
 3. It tips timber. Press `w`, then `t`, and type `10750` and Enter.
 4. Press Enter twice. The truck pays $390.75, and its ticket is in data/tickets/000001.txt.
 
-Between any of those steps, `v` goes to another truck, or opens a ticket for a new one.
+Between any of those steps, `v` goes to another truck, or opens a ticket for a new one. The desk starts with the first truck selected. After a ticket or a correction is closed or discarded, none is, and the keys that act on a ticket do nothing until you choose one: by `v`, Down for the first, or Up for the last.
 
 ## Keys
 `1` to `4` choose a screen, Esc leaves a dialog, and `q` quits. Open tickets are still there at the next start.
@@ -61,6 +61,7 @@ Between any of those steps, `v` goes to another truck, or opens a ticket for a n
 
 **Open tickets**
 - An edit changes what it names and nothing else. It's made on the selected ticket, and leaves the others as they were.
+- Closing or discarding a ticket or a correction leaves no truck selected. That it stays so until you choose one is only tested.
 - A vehicle has one open visit at most, and looking up its number finds that one. A truck that has none can be given one.
 - A line that came from a stored empty weight stays last, and stays marked through every edit until it's reweighed or removed.
 - An edit is accepted if the readings still fit, and its line has any material that it needs. For a change of vehicle number, which also has to be free, and on a ticket that keeps its stored weight, that's only tested.

@@ -53,8 +53,8 @@ pub type App {
   journal: Journal,
   pub now: LocalTime,
   pub screen: Screen = :scale,
-  // The selected open ticket's position.
-  pub readonly truck: Size = 0,
+  // The selected open ticket's position, if one is selected.
+  pub readonly truck: Size? = none,
   // The form's selected row. Row 0 is the arrival, and each later one is a leg.
   pub row: Size = 0,
   // The day that's being looked at. If it's none, that's today, even after midnight.
@@ -76,7 +76,7 @@ pub type App {
 pub fn App.new(folder: Path, take settings: Site, take opened: Opened, now: LocalTime) -> App {
   Opened { journal, desk, set_aside } = take opened
   var app = App { folder, settings, desk, journal, now }
-  app.select_truck(0)
+  if not app.desk.drafts.is_empty() { app.select_truck(0) }
   if set_aside is some(name) {
     app.warn("The journal's last change was incomplete, and is set aside in {name}.")
   }
@@ -150,7 +150,8 @@ pub fn App.ask(edit self, take prompt: Prompt, typed: Str = "") {
 pub fn App.dismiss(edit self) { @prompt = none }
 
 pub fn App.draft(self) -> Draft? {
-  if @truck < @desk.drafts.size { @desk.drafts.value_at(@truck) } else { none }
+  position = try @truck
+  if position < @desk.drafts.size { @desk.drafts.value_at(position) } else { none }
 }
 
 pub fn App.selected_leg(self) -> Size? { Size.of(@row - 1) }
@@ -324,9 +325,9 @@ pub fn App.print_tonnage(edit self) {
   @tell("Printed to tonnage/{@day()}.txt.")
 }
 
-// Moves to a neighbor of the ticket that's no longer open.
+// No other truck is selected in its place, since a key too many would land on that one.
 fn App.leave_ticket(edit self) {
-  @select_truck(max(min(@truck, @desk.drafts.size - 1), 0))
+  @truck = none
   @dismiss()
 }
 

@@ -18,12 +18,7 @@ pub fn show(edit app: App) {
     if app.draft() is some(draft) {
       ticket_form(edit app, draft)
     } else {
-      ui.panel(
-        "Ticket",
-        width: :fill,
-        padding: (1, 1),
-        () => ui.text("No trucks are on site. Press v when one arrives."),
-      )
+      ui.panel("Ticket", width: :fill, padding: (1, 1), () => how_to_choose(edit app))
     }
   })
 
@@ -34,17 +29,32 @@ pub fn show(edit app: App) {
 fn truck_list(edit app: App) {
   drafts = app.desk.drafts.values()
   ui.panel("Open tickets: {drafts.size}", width: :fixed(26), () => {
-    selected = ui.list("trucks", drafts.size, app.truck, at => {
-      visit = drafts[at].visit
-      if drafts[at].corrects is some(original) {
-        figures(visit.vehicle, ["fix {ticket.label(original)}"], 7, caution)
-      } else {
-        figures(visit.vehicle, [clock_time(visit.arrived), visit.load.departure().with_commas()], 7)
-      }
-    })
-
-    if selected != app.truck { app.select_truck(selected) }
+    if app.truck is some(position) {
+      selected = ui.list("trucks", drafts.size, position, at => truck_row(drafts[at]))
+      if selected != position { app.select_truck(selected) }
+    } else {
+      // A `ui.list` would highlight one of them.
+      ui.scroll_list("waiting", drafts.size, takes_focus: false, at => truck_row(drafts[at]))
+    }
   })
+}
+
+fn truck_row(draft: Draft) {
+  visit = draft.visit
+  if draft.corrects is some(original) {
+    figures(visit.vehicle, ["fix {ticket.label(original)}"], 7, caution)
+  } else {
+    figures(visit.vehicle, [clock_time(visit.arrived), visit.load.departure().with_commas()], 7)
+  }
+}
+
+fn how_to_choose(edit app: App) {
+  last = Size.of(app.desk.drafts.size - 1)
+    else return ui.text("No trucks are on site. Press v when one arrives.")
+  ui.text("No truck is selected. Press v for a vehicle,")
+  ui.text("Down for the first, or Up for the last.")
+  if ui.is_pressed(:down) { app.select_truck(0) }
+  if ui.is_pressed(:up) { app.select_truck(last) }
 }
 
 fn ticket_form(edit app: App, draft: Draft) {

@@ -1,7 +1,7 @@
 import sim
 import system { FakeDisk }
 import ./desk { Draft }
-import ./operator { Operator }
+import ./operator { Operator, up }
 import ./samples { material, noon, station, stored_weight, tipped, visit_of }
 
 with Fs, Disk, FileInfo, FileControl = FakeDisk.new()
@@ -190,7 +190,7 @@ test "a journal from the first release is still read" {
 fn three_tickets() {
   var clerk = Operator()
   for truck in ["A1", "B2", "C3"] { _ = clerk.press("v{truck}\r9000\r\rwt8000\r") }
-  expect clerk.press("\r\r\r\r\r\r").contains("Printed to tickets/000003.txt.")
+  expect clerk.press("{up}\r\r".repeat(3)).contains("Printed to tickets/000003.txt.")
 }
 
 test "damage that covers printed tickets isn't taken for a crash" {

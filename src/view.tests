@@ -111,7 +111,8 @@ test "a mistyped vehicle number is fixed, but not to one that's on site" {
 test "discarding asks first" {
   var operator = two_trucks()
   expect operator.press("DY12\r{escape}").contains("Open tickets: 2")
-  expect operator.press("d{delete}").contains("Open tickets: 1") and operator.truck() == "AB123"
+  expect operator.press("d{delete}").contains("Open tickets: 1") and operator.truck() == ""
+  expect operator.app.desk.open_ticket_for("AB123") is not none
 }
 
 test "closing prints the customer's ticket" {
@@ -257,4 +258,28 @@ test "a Delete too many doesn't remove the next truck's reading" {
   expect operator.app.desk.drafts.values()
       .map(open => (open.visit.vehicle, open.visit.load.departure()))
     == [("B2", 15_000)]
+}
+
+fn Operator.highlighted(edit self) -> Text {
+  frame = @session.render((edit provider) => with ui.View = edit provider { show(edit @app) })
+  ui.highlighted_text(frame)
+}
+
+test "after a ticket has ended, Down or Up chooses a truck, and the arrows go on from it" {
+  var operator = leaving_and_staying()
+  _ = operator.press("vC3\r9000\r\rwg8000\rvD4\r9000\r\rwg8000\rvB2\r")
+  _ = operator.press(each("", "\t") + each("\r\r", "d{delete}"))
+  expect not ["A1", "C3", "D4"].any(truck => operator.highlighted().contains(truck))
+
+  (keys, arrow, chosen) = each((down, down, "A1"), (up, up, "D4"), ("vA1\r", down, "A1"))
+  _ = operator.press(keys)
+  expect operator.truck() == chosen and operator.highlighted().contains(chosen)
+  _ = operator.press(arrow)
+  expect operator.truck() == "C3"
+  expect operator.press("x").contains("Total $275.00")
+}
+
+test "starting the desk selects the first truck" {
+  _ = leaving_and_staying().press("vC3\r9000\r\rd{delete}")
+  expect Operator().truck() == "A1"
 }
