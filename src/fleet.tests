@@ -25,3 +25,25 @@ test "the operator can mark a weight as doubtful" {
   expect screen.contains("ZZ9 7,000 2027-01-07 DOUBTFUL")
     and screen.contains("AA1 5,000 2027-01-07 good")
 }
+
+// T1's weight was good through 2027-01-07. The desk saved a ticket on the 8th, and has started
+// again with its clock on the 7th.
+fn after_clock_set_back() -> Operator {
+  _ = Operator("2026-10-10").press("4wT1\r10000\r")
+  _ = Operator("2027-01-08").press("vB2\r20000\r\r")
+  Operator("2027-01-07")
+}
+
+test "setting the clock back doesn't revive a weight, but weighing the truck again does" {
+  var operator = after_clock_set_back()
+  expect operator.press("4").contains("T1 10,000 2026-10-10 EXPIRED after 2027-01-07")
+  expect operator.press("1vT1\r15000\r\r").contains("10,000 kg, EXPIRED after 2027-01-07")
+  expect operator.press("s").contains("The stored empty weight expired after 2027-01-07.")
+  expect operator.press("4wT1\r10000\r1sg\r\r").contains("T1 pays $925.00.")
+}
+
+test "a clock that was fast doesn't spoil a weight that's stored once it's right" {
+  _ = Operator("2030-01-01").press("vB2\r20000\r\r")
+  expect Operator().press("4wT1\r10000\r").contains("good through 2027-04-06")
+  expect Operator().press("wc15000\r4").contains("good through 2027-04-06")
+}
