@@ -3,7 +3,7 @@
 // acts on the right truck and line, and that the right figures are shown and printed.
 import io
 import system { FakeDisk }
-import ./operator { Operator, delete, escape, up }
+import ./operator { Operator, delete, down, escape, up }
 import ./samples { date }
 import ./visit { Visit }
 
@@ -97,13 +97,21 @@ table Answer  | key: Str {
   doubt       | "u"
 }
 
+table Jump | days: Int {
+  day_on   | 1
+  day_back | -1
+  far_back | -90
+}
+
 type Step =
   | enter(Truck, Entry)
   | leave(Truck, Entry?, Answer)
   | discard(Truck)
   | weigh_empty(Truck, Weight)
+  | doubt(Truck)
   | correct(Above, Entry)
   | wait(is_a_day_short: Bool)
+  | set_clock(Jump)
   | restart
 
 type Steps = List<Step> where it.size <= 30
@@ -113,16 +121,45 @@ type Shift {
   day: Int = 0,
   open: Map<Text, Load> = Map(),
   stored: Map<Text, Stored> = Map(),
+  // The trucks whose weights had passed their last day when something was saved.
+  outlived: Set<Text> = Set(),
   closed: List<Closed> = [],
 }
 
 fn day_text(day: Int) -> Text { "{date("2027-01-07").plus_days(day) else panic("in range")}" }
 
-fn Shift.press(edit self, keys: Str) { _ = @clerk.press(keys) }
+// Returns the screen after these keys, and notes whether they saved anything.
+fn Shift.read(edit self, keys: Str) -> Text {
+  size = Fs.files["desk/journal.log"].size
+  screen = @clerk.press(keys)
+  if Fs.files["desk/journal.log"].size > size {
+    for truck, weight in @stored {
+      if @day >= weight.day + 90 { _ = @outlived.add(truck) }
+    }
+  }
+
+  screen
+}
+
+fn Shift.press(edit self, keys: Str) { _ = @read(keys) }
+
+fn Shift.store(edit self, truck: Str, kg: Int) {
+  @stored[truck] = Stored { kg, day: @day }
+  _ = @outlived.swap_remove(truck)
+}
+
+fn Shift.has_expired(self, truck: Str) -> Bool {
+  @day >= @stored[truck].day + 90 or @outlived.has(truck)
+}
+
+fn Shift.move_clock(edit self, days: Int) {
+  @day += days
+  @clerk.app.now = samples.noon(day_text(@day))
+}
 
 fn Shift.usable_weight(self, truck: Str) -> Stored? {
   weight = try @stored.get(truck)
-  if @day < weight.day + 90 and not weight.is_doubtful { weight } else { none }
+  if @has_expired(truck) or weight.is_doubtful or @day < weight.day { none } else { weight }
 }
 
 // Selects the truck's ticket, and opens one if it has none.
@@ -217,26 +254,24 @@ fn read_printed(shelf: Str, name: Str) -> Text {
 }
 
 fn Shift.leave(edit self, load: Load, answer: Answer) {
-  screen = @clerk.press("\r{answer.key}")
+  screen = @read("\r{answer.key}")
   if not @may_close(load, answer) { return }
   @expect_ticket(screen, load, @day)
   _ = @open.swap_remove(load.truck)
-  if answer is :store {
-    @stored[load.truck] = Stored { kg: load.departure(), day: @day }
-  }
-
+  if answer is :store { @store(load.truck, load.departure()) }
   if answer is :doubt { @stored[load.truck].is_doubtful = true }
 }
 
 fn Shift.correct(edit self, number: Int, entry: Entry) {
   original = copy @closed[number - 1]
-  screen = @clerk.press("2f{number.zero_pad(6)}\rc")
+  screen = @read("2f{number.zero_pad(6)}\rc")
   expect screen.contains("That ticket is void.") == original.is_void
   if original.is_void { return }
 
   load = @enter(original.load, entry)
-  outcome = @clerk.press("\rA slip\r")
-  if load == original.load { return @press("{escape}d{delete}") }
+  outcome = @read("\rA slip\r")
+  had_expired = load.stored is some(used) and original.day >= used.day + 90
+  if load == original.load or had_expired { return @press("{escape}d{delete}") }
   @closed[number - 1].is_void = true
   @expect_ticket(outcome, load, original.day)
   if edit @stored.get(load.truck) is some(weight) and weight.day == original.day {
@@ -265,14 +300,16 @@ fn Shift.take_step(edit self, step: Step) {
     }
     :weigh_empty(truck, extra) => {
       @press("4w{truck.number}\r{9000 + extra.kg}\r")
-      @stored[truck.number] = Stored { kg: 9000 + extra.kg, day: @day }
+      @store(truck.number, 9000 + extra.kg)
+    }
+    :doubt(truck) => if @stored.keys().sorted().find(truck.number) is some(row) {
+      @press("4{up.repeat(2)}{down.repeat(row)}u")
+      @stored[truck.number].is_doubtful = true
     }
     :correct(above, entry) => if above < @closed.size { @correct(@closed.size - above, entry) }
-    :wait(is_a_day_short) => {
-      // Two of these come to a stored weight's last day, or to the day on each side of that.
-      @day += if is_a_day_short { 44 } else { 45 }
-      @clerk.app.now = samples.noon(day_text(@day))
-    }
+    // Two of these come to a stored weight's last day, or to the day on each side of that.
+    :wait(is_a_day_short) => @move_clock(if is_a_day_short { 44 } else { 45 })
+    :set_clock(jump) => @move_clock(jump.days)
     :restart => @clerk = Operator(day_text(@day))
   }
 
@@ -308,6 +345,21 @@ fn Shift.expect_same_desk(self) {
   }
 }
 
+fn Shift.expect_standings(edit self) {
+  screen = @read("4")
+  for truck, weight in @stored {
+    standing = if @has_expired(truck) {
+      "EXPIRED after {day_text(weight.day + 89)}"
+    } else if @usable_weight(truck) is none {
+      "DOUBTFUL"
+    } else {
+      "good through {day_text(weight.day + 89)}"
+    }
+
+    expect screen.contains("{truck} {weight.kg.with_commas()} {day_text(weight.day)} {standing}")
+  }
+}
+
 fn Shift.expect_tonnage(edit self, day: Int) {
   @clerk.app.show_day(date(day_text(day)))
   @press("3p")
@@ -339,6 +391,7 @@ fn play(steps: [Step]) {
   for step in opening + steps {
     shift.take_step(step)
     shift.expect_same_desk()
+    shift.expect_standings()
   }
 
   for day in Set.of(shift.closed.map(ticket => ticket.day) + [shift.day]) {
@@ -381,4 +434,35 @@ test "it agrees on a stored weight, whatever is corrected on its ticket" (entrie
     :correct(0, entries[1]),
     :leave(:similar, :finish_on_stored(:general), :agreed),
   ])
+}
+
+// What can happen to T1's stored weight, and every kind of change that can be saved around it.
+table Event       | step: Step {
+  clock_on        | :set_clock(:day_on)
+  clock_back      | :set_clock(:day_back)
+  clock_far_back  | :set_clock(:far_back)
+  restart         | :restart
+  weighed         | :weigh_empty(:regular, :nothing)
+  weighed_out     | :leave(:regular, :tip(:timber, :load), :store)
+  doubted         | :doubt(:regular)
+  doubted_leaving | :leave(:regular, :tip(:timber, :load), :doubt)
+  put_on_ticket   | :enter(:regular, :finish_on_stored(:general))
+  brought_in      | :correct(0, :finish_on_stored(:general))
+  kept            | :correct(0, :fix(0, :contaminate))
+  other_weighed   | :weigh_empty(:other, :nothing)
+  other_tipped    | :enter(:similar, :tip(:green, :small))
+  other_closed    | :leave(:similar, none, :agreed)
+  other_discarded | :discard(:similar)
+}
+
+type Events = List<Event> where it.size <= 4
+
+test "it agrees on a stored weight, whatever is done after its last day and with the clock back" (
+  late: Event,
+  later: Events,
+) {
+  set_time_limit(120s)
+  day_after: List<Step> = [:wait(false), :wait(false), late.step, :set_clock(:day_back)]
+  last_load: List<Step> = [:leave(:regular, :finish_on_stored(:timber), :agreed)]
+  play(day_after + later.map(event => event.step) + last_load)
 }
