@@ -12,7 +12,6 @@ SPEC.md is a short brief, so these were decided here. The owner may want them ot
 7. **Is there tax, or are there accounts and payments?** There are none. The customer is free text.
 9. **Should a correction's readings be compared with the stored empty weight?** They aren't, since today's weight says little about an old visit. So a correction can take a trailer off a ticket, and charge for its weight, with no question. The alternative is to keep that day's stored weight with each ticket.
 10. **Should the desk start if it has a journal but no site.json?** It does, with the sample's name and prices, as it would after restoring only the journal. The alternative is to refuse.
-11. **Should the desk notice a clock that has been set back?** It doesn't, so a weight that had expired is good again while the clock shows one of its days. The alternative is to refuse stored weights while the date is before the journal's latest, which would also refuse them after a clock that was fast is put right.
 12. **Should a reprint have the station's name and currency sign as they were?** It has today's, with the original's amounts, and replaces the ticket's file. The alternative is to keep both with each ticket.
 
 ## Rules that must always hold
@@ -24,6 +23,7 @@ SPEC.md is a short brief, so these were decided here. The owner may want them ot
 6. A weight that I enter for one truck never changes another truck's ticket.
 7. Whatever the desk has accepted is still there after a crash or a power cut.
 8. Once I've closed or discarded a ticket, no key changes another until I've chosen it.
+9. An empty weight that the desk's own record shows to have expired never closes a new visit.
 
 ## Other rules
 - Weights are whole kilograms, from 1 to 999,999. Each reading has to be lower than the one before, so picking up a trailer needs a new ticket.

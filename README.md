@@ -51,6 +51,8 @@ Between any of those steps, `v` goes to another truck, or opens a ticket for a n
 | `per_tonne`, `minimum`, `surcharge_per_tonne` | Its price, its minimum charge, and the extra for contamination |
 | `usual_max_kg` | Optional. A heavier drop-off gets a warning about a trailer |
 
+A stored empty weight also counts as expired, whatever the clock says, once the desk has saved anything dated after its last day since it was stored. Weighing the truck again gives a good weight, so a clock that ran fast costs one weighing. A day on which nothing was saved goes unnoticed, so setting the clock back from such a day does bring a weight back.
+
 ## What's proved
 **Weights and prices**
 - A ticket's materials add up exactly to its arrival weight, less its departure weight and any trailers that were recorded.
@@ -69,6 +71,7 @@ Between any of those steps, `v` goes to another truck, or opens a ticket for a n
 **Closing**
 - The ticket that's closed is the one that was open, and is dated at its closing. One with nothing wrong does close, if it can be saved.
 - No ticket is closed on a stored empty weight that has expired, is marked doubtful or is no longer the truck's own. A correction may keep the one that closed the original, but any other has to be good on the day of the correction. The journal takes no change from the program that hasn't been proved to meet this.
+- Once a change is saved with a date after a weight's last day, that weight counts as expired whatever the clock says, until its truck is weighed empty again. Marking it as doubtful doesn't undo that. That a restart gives each change its date again is only tested.
 - A truck that leaves lighter than its stored weight by more than the tolerance can't be closed until a trailer explains that, or the stored weight is replaced or marked doubtful. Every action that closes a ticket has to prove that too. A correction's readings aren't compared.
 - A usable stored weight is dated the day it's stored, and has the site's number of days. Storing one, or closing a ticket, leaves other trucks' weights as they were.
 - A correction that takes back the reading behind a stored weight marks that weight as doubtful, and changes no other. Which tickets count as that reading is only tested.

@@ -5,8 +5,8 @@ import ./empty_weight { EmptyWeight }
 import ./site { Site }
 import ./weighings { Weighings }
 
-pub fn standing(stored: EmptyWeight, today: Date) -> Text {
-  match stored.refusal(today) {
+pub fn standing(from: Desk, stored: EmptyWeight, today: Date) -> Text {
+  match from.weight_refusal(stored, today) {
     none => "good through {stored.good_through}"
     some(:empty_weight_expired(last_day)) => "EXPIRED after {last_day}"
     some(_) => "DOUBTFUL"

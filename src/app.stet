@@ -138,7 +138,7 @@ fn App.commit(edit self, change: Change) {
   proved require if change is :close(closing) { is_fit_to_close(self, closing.ticket) }
   proved require if desk.weight_in(change) is some(stored) { is_fit_to_store(self, stored) }
   proved require if change is :close(closing) { answers_for_light_truck(self, closing) }
-  claim if succeeds { Journal.commit(change: change) returned _ }
+  claim if succeeds { Journal.commit(change: change, at: old @now) returned _ }
 
   @journal.commit(edit @desk, change, @now)
 }

@@ -1,6 +1,7 @@
 // All that the desk remembers: its open tickets, the stored empty weights and the ledger.
 //
 // It changes only by `apply`, so that a change can be checked and saved before it's made.
+import time { Date }
 import zone { LocalTime }
 import ./empty_weight { Comparison, EmptyWeight, is_weighed_on }
 import ./ledger { Ledger }
@@ -8,6 +9,7 @@ import ./pricing
 import ./refusal { Refusal }
 import ./site { Site }
 import ./ticket { Correction, Ticket, TicketNumber }
+import ./timeline { Timeline }
 import ./units { Name }
 import ./vehicle { Vehicle }
 import ./visit { Visit }
@@ -41,6 +43,7 @@ pub type Desk {
   pub readonly next_id: DraftId = 1,
   pub readonly empty_weights: Map<Text, EmptyWeight> = Map(),
   pub readonly ledger: Ledger = Ledger(),
+  timeline: Timeline = Timeline(),
 }
   // A new ticket's id is never that of an open one.
   claim every id, draft in @drafts { id == draft.id and id < @next_id }
@@ -157,7 +160,24 @@ spec fn takes_back(book: Ledger, change: Change, stored: EmptyWeight) -> Bool {
     and not closing.ticket.bears_out(stored)
 }
 
-pub fn Desk.apply(edit self, change: Change) {
+// The truck that a change weighs empty, if it does. To doubt a weight isn't to weigh the truck.
+fn weighed_in(change: Change) -> Text? {
+  stored = match change {
+    :store(stored) => stored
+    :close(closing) => try closing.empty_weight
+    :keep(_) | :discard(_) => return none
+  }
+
+  if stored.is_doubtful { none } else { stored.vehicle }
+}
+
+// The desk's own record shows that this weight's last day has passed, whatever the clock says.
+pub fn Desk.has_outlived(self, stored: EmptyWeight) -> Bool {
+  @timeline.has_passed(stored.good_through, stored.vehicle)
+}
+
+// Makes a change that was saved on this day.
+pub fn Desk.apply(edit self, change: Change, today: Date) {
   require @refusal(change) is none
 
   // What's entered for one truck never changes another's ticket.
@@ -198,6 +218,18 @@ pub fn Desk.apply(edit self, change: Change) {
     stored.is_doubtful or not takes_back(old @ledger, change, stored)
   }
 
+  // A weight is outlived once anything is saved after its last day, until its truck is weighed
+  // again.
+  claim every stored: EmptyWeight {
+    @has_outlived(stored)
+      == (today > stored.good_through
+        or ((old self).has_outlived(stored)
+          and not (weight_in(change) is some(fresh)
+            and fresh.vehicle == stored.vehicle
+            and not fresh.is_doubtful)))
+  }
+
+  @timeline.add(today, weighed_in(change))
   match change {
     :keep(draft) => {
       @drafts[draft.id] = draft
@@ -245,11 +277,20 @@ pub fn Desk.open_correction_of(self, original: TicketNumber) -> DraftId? {
   none
 }
 
+// Returns why this stored weight can't close a ticket today, or none if it can.
+pub fn Desk.weight_refusal(self, stored: EmptyWeight, today: Date) -> Refusal? {
+  claim (result is some(:empty_weight_expired(_)))
+    == (today > stored.good_through or @has_outlived(stored))
+
+  if @has_outlived(stored) { return :empty_weight_expired(stored.good_through) }
+  stored.refusal(today)
+}
+
 // Returns the truck's stored weight if it can close a ticket today, and otherwise fails with why
 // not.
 pub fn Desk.usable_empty_weight(self, vehicle: Vehicle, now: LocalTime) -> EmptyWeight {
   stored = @empty_weights.get(vehicle) else fail Refusal.no_empty_weight
-  if stored.refusal(now.date) is some(reason) { fail reason }
+  if @weight_refusal(stored, now.date) is some(reason) { fail reason }
   stored
 }
 
@@ -277,6 +318,7 @@ fn Desk.check_stored_weight(self, visit: Visit, now: LocalTime) {
 pub spec fn is_good_on(desk: Desk, used: EmptyWeight, now: LocalTime) -> Bool {
   desk.empty_weights.get(used.vehicle) == used
     and used.weighed_on <= now.date <= used.good_through
+    and not desk.has_outlived(used)
     and not used.is_doubtful
 }
 

@@ -2,20 +2,22 @@ import ./samples { date, material, noon, station, stored_weight, tipped, visit_o
 import ./units { Kg }
 import ./visit { Edit }
 
+const today = date("2027-01-07")
+
 fn Desk.open(edit self, visit: Visit) -> Draft {
   draft = Draft { id: @next_id, visit }
-  @apply(:keep(draft))
+  @apply(:keep(draft), today)
   draft
 }
 
 fn Desk.close(edit self, draft: Draft, verdict: Verdict, day: Str = "2027-01-07") {
-  @apply(:close(@closing(draft, verdict, station, noon(day))))
+  @apply(:close(@closing(draft, verdict, station, noon(day))), date(day))
 }
 
 // AB12 has a stored weight of 10,000 kg.
 fn known_truck() -> Desk {
   var desk = Desk()
-  desk.apply(:store(stored_weight("AB12", 10_000)))
+  desk.apply(:store(stored_weight("AB12", 10_000)), today)
   desk
 }
 
@@ -62,7 +64,7 @@ test "a stored weight that expires while the ticket is open can't close it" {
 test "nor can one that's replaced while the ticket is open" {
   var desk = known_truck()
   draft = desk.open(on_stored_weight())
-  desk.apply(:store(stored_weight("AB12", 10_500)))
+  desk.apply(:store(stored_weight("AB12", 10_500)), today)
   expect desk.close(draft, :stands) fails :empty_weight_changed
 }
 
@@ -100,8 +102,8 @@ fn Desk.correction(self, original: TicketNumber, change: Edit) -> Draft {
 
 fn Desk.correct(edit self, original: TicketNumber, change: Edit, day: Str = "2027-01-09") {
   draft = @correction(original, change)
-  @apply(:keep(draft))
-  @apply(:close(@correcting(draft, "A slip", noon(day))))
+  @apply(:keep(draft), date(day))
+  @apply(:close(@correcting(draft, "A slip", noon(day))), date(day))
 }
 
 test "a correction voids and replaces a ticket, and keeps the original" {
@@ -126,7 +128,7 @@ test "a ticket is replaced once, but its replacement can be corrected" {
 test "a ticket has one open correction, which doesn't keep its truck from coming again" {
   var desk = Desk()
   desk.close(desk.open(leaving_at(9000)), :stands)
-  desk.apply(:keep(desk.correction(1, :set_customer("Brown"))))
+  desk.apply(:keep(desk.correction(1, :set_customer("Brown"))), today)
   expect desk.refusal(:keep(desk.correction(1, :set_customer("Cole")))) == :already_open("AB12")
   expect desk.open_ticket_for("AB12") is none
   expect desk.open(leaving_at(8000)).id == desk.open_ticket_for("AB12")
@@ -153,7 +155,7 @@ test "a closing that was worked out before the ticket changed is refused" {
   draft = desk.open(leaving_at(9000))
   stale = desk.closing(draft, :stands, station, noon("2027-01-07"))
   change: Edit = each(:set_reading(0, 8000), :set_vehicle("CD34"), :set_customer("Brown"))
-  desk.apply(:keep(Draft { ..draft, visit: draft.visit.edited(change) }))
+  desk.apply(:keep(Draft { ..draft, visit: draft.visit.edited(change) }), today)
   expect desk.refusal(:close(stale)) == :not_as_open
 }
 
@@ -171,7 +173,7 @@ test "a correction can't become a second ticket, or store a weight" {
   var desk = Desk()
   desk.close(desk.open(leaving_at(9000)), :stands)
   draft = desk.correction(1, :set_customer("Brown"))
-  desk.apply(:keep(draft))
+  desk.apply(:keep(draft), today)
   expect desk.refusal(:keep(Draft { ..draft, corrects: none })) == :not_as_open
   expect desk.refusal(:close(desk.closing(draft, :stands, station, noon("2027-01-09"))))
     == :not_as_open

@@ -32,7 +32,8 @@ pub fn EmptyWeight.new(vehicle: Vehicle, kg: Kg, today: Date, days: Days) -> Emp
   EmptyWeight { vehicle, kg, weighed_on: today, good_through }
 }
 
-// Returns why this weight can't close a ticket today, or none if it can.
+// Returns why this weight can't close a ticket on this day, or none if it can. Whether it can be
+// used now also depends on the desk's record, so for that ask `Desk.weight_refusal`.
 pub fn EmptyWeight.refusal(self, today: Date) -> Refusal? {
   claim (result is none) == (@weighed_on <= today <= @good_through and not @is_doubtful)
 

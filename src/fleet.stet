@@ -32,11 +32,11 @@ pub fn show(edit app: App) {
 }
 
 fn cell(app: App, stored: EmptyWeight, column: Size) {
-  style = if stored.refusal(app.now.date) is none { Style {} } else { caution }
+  style = if app.desk.weight_refusal(stored, app.now.date) is none { Style {} } else { caution }
   match column {
     0 => ui.label(stored.vehicle)
     1 => ui.label(stored.kg.with_commas(), align: :right)
     2 => ui.label("{stored.weighed_on}", align: :right)
-    else => ui.label(advice.standing(stored, app.now.date), style: style)
+    else => ui.label(advice.standing(app.desk, stored, app.now.date), style: style)
   }
 }

@@ -1,5 +1,5 @@
 import system { FakeDisk }
-import ./operator { Operator }
+import ./operator { Operator, escape }
 
 with Fs, Disk, FileInfo, FileControl = FakeDisk.new()
 
@@ -46,4 +46,19 @@ test "a clock that was fast doesn't spoil a weight that's stored once it's right
   _ = Operator("2030-01-01").press("vB2\r20000\r\r")
   expect Operator().press("4wT1\r10000\r").contains("good through 2027-04-06")
   expect Operator().press("wc15000\r4").contains("good through 2027-04-06")
+}
+
+test "a weight that was outlived stays expired if it's doubted, or the clock goes further back" {
+  _ = after_clock_set_back().press(each("", "4u", "vT1\r15000\r\rwg9000\r\ru"))
+  expect Operator(each("2027-01-07", "2026-10-10", "2020-01-01"))
+    .press("4")
+    .contains("EXPIRED after 2027-01-07")
+}
+
+test "it can't close a ticket that it was already on, but a correction may keep it" {
+  _ = Operator("2026-10-10").press("4wT1\r10000\r1vT1\r15000\r\rsg\r\rvT1\r16000\r\rsg")
+  _ = Operator("2027-01-08").press("vB2\r20000\r\r")
+  var operator = Operator("2027-01-07")
+  expect operator.press("\r\r").contains("The stored empty weight expired after 2027-01-07.")
+  expect operator.press("{escape}2f1\rcx\rIt was dirty\r").contains("T1 pays $1,375.00.")
 }

@@ -93,9 +93,9 @@ fn form_row(visit: Visit, row: Size) {
 fn stored_weight(app: App, visit: Visit) {
   stored = app.desk.empty_weights.get(visit.vehicle)
     else return ui.label("No stored empty weight", style: muted)
-  style = if stored.refusal(app.now.date) is none { muted } else { caution }
+  style = if app.desk.weight_refusal(stored, app.now.date) is none { muted } else { caution }
   ui.label(
-    "Empty weight {stored.kg.with_commas()} kg, {advice.standing(stored, app.now.date)}",
+    "Empty weight {stored.kg.with_commas()} kg, {advice.standing(app.desk, stored, app.now.date)}",
     style: style,
   )
 }

@@ -72,7 +72,7 @@ fn replay(path: Path, edit desk: Desk, last_printed: TicketNumber?) -> Size {
       fail Damaged { line: number, reason: reason.message() }
     }
 
-    desk.apply(entry.change)
+    desk.apply(entry.change, entry.at.date)
     end += line.size + 1
     number += 1
   }
@@ -139,7 +139,10 @@ fn Journal.append(edit self, change: Change, at: LocalTime) {
 
 // Checks the change, saves it, and only then makes it.
 pub fn Journal.commit(edit self, edit desk: Desk, change: Change, at: LocalTime) {
-  claim before Desk.apply(_, made) { Journal.append(change: made) returned _ }
+  claim before Desk.apply(_, made, today) {
+    Journal.append(change: made, at: at) returned _ and today == at.date
+  }
+
   claim if fails { identical(desk, old desk) }
 
   // A change that's refused isn't written, since it would keep the desk from starting again.
@@ -155,5 +158,5 @@ pub fn Journal.commit(edit self, edit desk: Desk, change: Change, at: LocalTime)
 
   if desk.refusal(change) is some(reason) { fail reason }
   @append(change, at)
-  desk.apply(change)
+  desk.apply(change, at.date)
 }

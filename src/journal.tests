@@ -2,7 +2,7 @@ import sim
 import system { FakeDisk }
 import ./desk { Draft }
 import ./operator { Operator, up }
-import ./samples { material, noon, station, stored_weight, tipped, visit_of }
+import ./samples { date, material, noon, station, stored_weight, tipped, visit_of }
 
 with Fs, Disk, FileInfo, FileControl = FakeDisk.new()
 
@@ -24,7 +24,7 @@ fn morning() -> List<Change> {
   first = Draft { id: 1, visit: visit.edited(:finish_on_stored(material("Concrete"), stored)) }
   second = Draft { id: 2, visit: visit_of("MÜ7", 9000, [tipped("Timber", 6000, trailer: 900)]) }
   var model = Desk()
-  model.apply(:store(stored))
+  model.apply(:store(stored), date("2027-01-07"))
   closing = model.closing(first, :stands, station, noon("2027-01-07"))
   [
     :store(stored),
@@ -38,7 +38,7 @@ fn morning() -> List<Change> {
 
 fn desk_after(count: Size) -> Desk {
   var model = Desk()
-  for change in morning()[..count] { model.apply(change) }
+  for change in morning()[..count] { model.apply(change, date("2027-01-07")) }
   model
 }
 
@@ -184,6 +184,16 @@ test "a journal from the first release is still read" {
   expect desk.ledger.replaced_by.get(2) == 3 and desk.ledger.tickets[2].visit.stored is not none
   expect desk.empty_weights["AB1"].is_doubtful and desk.empty_weights["CD2"].kg == 3000
   expect desk.drafts.values().map(draft => draft.visit.load.trailer_kg()) == [2000]
+}
+
+test "a journal is still read if an earlier release closed a ticket on a revived weight" {
+  var opened = start()
+  for change in morning()[..2] { opened.make(change) }
+  opened.journal.commit(edit opened.desk, morning()[2], noon("2027-04-01"))
+  opened.make(morning()[3])
+
+  desk = start().desk
+  expect desk.ledger.tickets[0].visit.stored is some(used) and desk.has_outlived(used)
 }
 
 // Three tickets are closed and printed, one after another, at the journal's end.

@@ -16,10 +16,11 @@ def visit(truck, at, legs):
 
 
 def changes():
-    number = 0
+    """Yields each change with its time."""
+    number, at = 0, "2020-01-01T12:00:00"
     for truck in range(TRUCKS):
         stored = dict(vehicle=f"T{truck}", kg=7000, weighed_on="2020-01-01", good_through="9000-01-01")
-        yield dict(store=stored)
+        yield at, dict(store=stored)
 
     for ago in range(DAYS, 0, -1):
         at = f"{TODAY - datetime.timedelta(ago)}T12:00:00"
@@ -29,18 +30,18 @@ def changes():
             tipped = visit(truck, at, [dict(tip=dict(material=TIMBER), after=7000)])
             charge = dict(material=TIMBER, kg=2000, contaminated_kg=0, base=190, surcharge=0)
             ticket = dict(number=number, visit=tipped, left=at, charges=[charge])
-            yield dict(keep=dict(id=number, visit=visit(truck, at, [])))
-            yield dict(keep=dict(id=number, visit=tipped))
-            yield dict(close=dict(draft=number, ticket=ticket))
+            yield at, dict(keep=dict(id=number, visit=visit(truck, at, [])))
+            yield at, dict(keep=dict(id=number, visit=tipped))
+            yield at, dict(close=dict(draft=number, ticket=ticket))
 
     for truck in range(OPEN_TICKETS):
-        yield dict(keep=dict(id=number + 1 + truck, visit=visit(f"T{truck}", at, [])))
+        yield at, dict(keep=dict(id=number + 1 + truck, visit=visit(f"T{truck}", at, [])))
 
 
 os.mkdir("year")
 with open("year/journal.log", "wb") as journal:
-    for change in changes():
-        body = json.dumps(dict(at="2020-01-01T12:00:00", change=change), separators=",:").encode()
+    for at, change in changes():
+        body = json.dumps(dict(at=at, change=change), separators=",:").encode()
         journal.write(b"%08x %s\n" % (zlib.crc32(body), body))
 
 os.mkdir("year/tickets")
