@@ -56,3 +56,25 @@ test "a line that's set aside is reported, whether or not the screen ever opens"
   _ = main()
   expect Log.lines.any(line => line.contains("is set aside in incomplete-"))
 }
+
+// Runs the desk, types these keys and quits.
+fn run_shift(keys: Str) -> u8 {
+  Stdin.after(1s, "{keys}q")
+  main()
+}
+
+test "a desk that has lost site.json doesn't start until it's put back" {
+  run_as_written()
+  expect run_shift("vA1\r10000\r\rwg9000\r\r\r") == 0
+  settings = Fs.files["desk/site.json"].replace("185.00", "240.00")
+  io.remove("desk/site.json")
+
+  before = copy Fs.files
+  expect run_shift("") == 1 and Log.lines.any(line => line.contains("site.json is missing"))
+  expect Fs.files == before
+
+  Fs.files["desk/site.json"] = settings
+  Stdin.after(500ms, "vB2\r10000\r\rwg9000\r\r\r")
+  expect run_shift("") == 0
+  expect io.read_text("desk/tickets/000002.txt").contains("$240.00")
+}
