@@ -78,3 +78,36 @@ test "a desk that has lost site.json doesn't start until it's put back" {
   expect run_shift("") == 0
   expect io.read_text("desk/tickets/000002.txt").contains("$240.00")
 }
+
+type JournalLeft = whole | first_line | torn_first_line | torn_last_line | damaged | empty | missing
+
+// If it wrote the sample and then refused to start, restoring the journal would bring in its
+// prices.
+test "the sample is written only in a folder with nothing in its journal, and no printed ticket" {
+  run_as_written()
+  expect run_shift("vA1\r10000\r\rwg9000\r\r\r") == 0
+  io.remove("desk/site.json")
+  has_tickets = each(false, true)
+  if not has_tickets { io.remove_tree("desk/tickets") }
+
+  log = copy Fs.files["desk/journal.log"]
+  left = each(JournalLeft.all)
+  Fs.files["desk/journal.log"] = match left {
+    :whole => log
+    :first_line => log[..=log.find_or_end('\n')]
+    :torn_first_line => log[..1]
+    :torn_last_line => log[..log.size - 1]
+    :damaged => log[1..]
+    :empty | :missing => []
+  }
+
+  before = copy Fs.files
+  if left is :missing { io.remove("desk/journal.log") }
+
+  is_new = left is :empty | :missing and not has_tickets
+  expect run_shift("") == if is_new { 0 } else { 1 }
+  expect io.exists("desk/site.json") == is_new
+  if left is not :empty | :missing {
+    expect Fs.files == before and Log.lines.any(line => line.contains("site.json is missing"))
+  }
+}
