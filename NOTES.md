@@ -11,7 +11,6 @@ SPEC.md is a short brief, so these were decided here. The owner may want them ot
 6. **Which prices does a correction use?** Each line keeps the prices that it was entered at. A material that's chosen during the correction gets today's, which is also how a wrong price is mended. If a material's lines differ, the first one's prices and bay apply. So choosing it again on a later line mends nothing, and a load that's tipped after its material has moved counts in the first line's bay. The alternative is a charge for each price and bay, with one minimum between them.
 7. **Is there tax, or are there accounts and payments?** There are none. The customer is free text.
 9. **Should a correction's readings be compared with the stored empty weight?** They aren't, since today's weight says little about an old visit. So a correction can take a trailer off a ticket, and charge for its weight, with no question. The alternative is to keep that day's stored weight with each ticket.
-10. **Should the desk start if it has a journal but no site.json?** It does, with the sample's name and prices, as it would after restoring only the journal. The alternative is to refuse.
 12. **Should a reprint have the station's name and currency sign as they were?** It has today's, with the original's amounts, and replaces the ticket's file. The alternative is to keep both with each ticket.
 
 ## Rules that must always hold
@@ -24,6 +23,7 @@ SPEC.md is a short brief, so these were decided here. The owner may want them ot
 7. Whatever the desk has accepted is still there after a crash or a power cut.
 8. Once I've closed or discarded a ticket, no key changes another until I've chosen it.
 9. An empty weight that the desk's own record shows to have expired never closes a new visit.
+10. The desk never puts the sample's prices in place of mine.
 
 ## Other rules
 - Weights are whole kilograms, from 1 to 999,999. Each reading has to be lower than the one before, so picking up a trailer needs a new ticket.
@@ -43,4 +43,5 @@ SPEC.md is a short brief, so these were decided here. The owner may want them ot
 - Tonnage leaves out open tickets, and says how many of that day's there are.
 - An incomplete last line of the journal is moved to incomplete-….log, with a warning on the screen and on standard error. Damage in that line looks the same, and so does a damaged stretch that covers the start of that line, so all that it touches is moved too. Damage anywhere else stops the program from starting.
 - The program doesn't start if tickets/ has a ticket that the journal lacks, or can't be listed. A lost ticket that has no file there, and no later one that has, goes unnoticed.
+- The sample site.json is written only if the journal is empty or missing and no ticket has been printed. A journal that has just an incomplete line isn't empty.
 - One desk at a time may use a folder.

@@ -9,9 +9,11 @@ It needs a terminal of 80 by 24 or more. The folder, here `data`, is made on the
 
 | File | What it has |
 |-|-|
-| site.json | The station's materials, bays and prices. **It starts as a sample,** so edit it and start again. Back it up, since the sample returns if it's missing |
+| site.json | The station's materials, bays and prices. **It starts as a sample,** so edit it and start again. Back it up with the journal |
 | journal.log | Every change, with its time. Back it up, and don't edit it |
 | tickets/, tonnage/ | What has been printed, as text for a 42-column printer |
+
+If site.json is missing and journal.log isn't empty, the desk says so, writes nothing and exits with 1. Put site.json back from a backup. If there's none, start the desk on a new folder to get the sample, enter your own prices in that site.json, and copy it over.
 
 If journal.log has lost tickets that were printed, through damage or because it's an old backup, the desk says which and doesn't start. Restore a journal that has them. If there's none, move those tickets' files out of tickets/ and keep them, since their numbers will be given out again.
 
@@ -80,6 +82,7 @@ A stored empty weight also counts as expired, whatever the clock says, once the 
 - Closed tickets are numbered without gaps, and are never changed or removed. A ticket is void just when a later one replaces it, and only one can.
 - A replacement has the original's times of arrival and departure, and so counts for its day. A correction that changes something, and keeps the rule on stored weights, does close, unless the clock has been set back.
 - A change is written and then synced before it's made. One that's refused isn't written, and one that can't be saved isn't made on the running desk.
+- The sample site.json is written only after the journal has been found empty, and has opened. That check itself, and that the desk otherwise stops and writes nothing, are only tested.
 
 The proofs start from the time, the selected ticket and the edit that the screen passes in, and end at the figures that it's given back. They say nothing about a call that panics. That a correction starts as a copy of its original, and that the desk passes on a finished correction or a typed empty weight to be saved, is only tested.
 

@@ -97,6 +97,12 @@ fn replay(path: Path, edit desk: Desk, last_printed: TicketNumber?) -> Size {
   end
 }
 
+// Whether the folder's journal is missing, or has no bytes. Unlike `open`, this writes nothing.
+pub fn is_empty(folder: Path) -> Bool {
+  found = io.stat("{folder}/journal.log") else return true
+  found.size == 0
+}
+
 // The caller has to hold the folder's lock, from now until its last change.
 pub fn open(folder: Path) -> Opened {
   path: Path = "{folder}/journal.log"

@@ -16,6 +16,10 @@ import ./view
 // Nothing reaches the journal without meeting the rules on `App.commit`.
 claim never uses journal.Journal.commit except [App.commit]
 
+// The sample never takes the place of a station's own prices. A journal that's empty opens only if
+// no ticket has been printed.
+claim before site.write_sample(_) { journal.is_empty returned true and journal.open returned _ }
+
 // Runs the weighbridge ticket desk. Its settings and records are kept in FOLDER.
 data Options { folder: cli.File }
 
@@ -56,7 +60,16 @@ fn run(folder: Path) -> ui.Ending {
     }
   }
 
-  settings = site.load(folder) catch e { fail Failure { message: "can't use site.json: {e}" } }
+  own_settings = site.load(folder) catch e { fail Failure { message: "can't use site.json: {e}" } }
+  if own_settings is none {
+    is_unused = journal.is_empty(folder) catch e { fail Failure { message: "{e}" } }
+    if not is_unused {
+      fail Failure {
+        message: "site.json is missing, but journal.log isn't empty. Put site.json back.",
+      }
+    }
+  }
+
   opened = journal.open(folder) catch e {
     fail Failure {
       message: match e {
@@ -71,6 +84,10 @@ fn run(folder: Path) -> ui.Ending {
   if opened.set_aside is some(name) {
     Log.line("weighbridge: the journal's end was incomplete, and is set aside in {name}")
   }
+
+  settings = own_settings else (site.write_sample(folder) catch e {
+    fail Failure { message: "can't use site.json: {e}" }
+  })
 
   var app = App(folder, settings, opened, local.to_local(Clock.now()))
   run_on_screen(edit app, local) catch e { fail Failure { message: "can't use the terminal: {e}" } }

@@ -43,14 +43,19 @@ test "it says what's wrong with the settings" {
     and Log.lines.any(line => line.contains("site.json") and line.contains("not blank"))
 }
 
+fn write_folder(log: Str) {
+  Fs.files["desk/journal.log"] = copy log.bytes
+  _ = site.write_sample("desk")
+}
+
 test "it says where the journal is damaged" {
-  Fs.files["desk/journal.log"] = copy "00000000 \{\"at\":1}\n00000000 \{\"at\":2}\n".bytes
+  write_folder("00000000 \{\"at\":1}\n00000000 \{\"at\":2}\n")
   expect main() == 1 and Log.lines.any(line => line.contains("journal.log is damaged at line 1"))
 }
 
 test "a line that's set aside is reported, whether or not the screen ever opens" {
   run_as_written()
-  Fs.files["desk/journal.log"] = copy "1234".bytes
+  write_folder("1234")
   Terminal.attached = each(false, true)
   Stdin.after(1s, "q")
   _ = main()

@@ -51,11 +51,17 @@ fn are_distinct(materials: [Material]) -> Bool {
     )
 }
 
-// Reads the folder's site.json, after writing the sample there if it has none.
-pub fn load(folder: Path) -> Site {
+// Reads the folder's site.json, or returns none if it has none.
+pub fn load(folder: Path) -> Site? {
   path: Path = "{folder}/site.json"
-  if not io.exists(path) { io.save_new(path, sample) }
+  if not io.exists(path) { return none }
   json.decode_strict<Site>(io.read(path))
+}
+
+// Gives a new folder the sample as its site.json, for the owner to edit.
+pub fn write_sample(folder: Path) -> Site {
+  io.save_new("{folder}/site.json", sample)
+  sample_site()
 }
 
 pub fn sample_site() -> Site {

@@ -8,6 +8,7 @@ import datetime, fcntl, json, os, pty, select, struct, subprocess, sys, termios,
 DAYS = int(sys.argv[1]) if len(sys.argv) > 1 else 365
 TICKETS_A_DAY, TRUCKS, OPEN_TICKETS = 300, 5000, 200
 TIMBER = dict(key="t", name="Timber", bay="Bay 2", per_tonne=95, minimum=15, surcharge_per_tonne=90)
+GENERAL = dict(TIMBER, key="g", name="General waste", bay="Bay 1", per_tonne=185)
 TODAY = datetime.datetime.now(datetime.timezone.utc).date()
 
 
@@ -39,6 +40,10 @@ def changes():
 
 
 os.mkdir("year")
+with open("year/site.json", "w") as site:
+    limits = dict(empty_weight_days=90, tolerance_kg=200, lightest_trailer_kg=500)
+    json.dump(dict(name="Busy Station", currency="$", materials=[GENERAL, TIMBER], **limits), site)
+
 with open("year/journal.log", "wb") as journal:
     for at, change in changes():
         body = json.dumps(dict(at=at, change=change), separators=",:").encode()
