@@ -121,3 +121,24 @@ test "correcting an earlier visit doesn't bring back that visit's customer" {
   expect operator.press("2f1\rcx\rIt was dirty\r").contains("000003.txt")
   expect operator.press("vAB1\r9000\r\r").contains("AB1 Brown")
 }
+
+// T1 left a trailer of 3,000 kg, and paid $925.00. This returns the correction's last dialog.
+fn with_trailer_corrected(edit operator: Operator, kg: Int) -> Text {
+  expect operator.press("vT1\r15000\r\rwg7000\rt3000\r\r\r").contains("T1 pays $925.00.")
+  operator.press("2ct{kg}\r\r")
+}
+
+test "a correction that takes off a trailer warns of that, and may still be closed" {
+  var operator = Operator()
+  screen = with_trailer_corrected(edit operator, 0)
+  expect screen.contains("Original total $925.00") and screen.contains("New total $1,480.00")
+  expect screen.contains("The trailer weight falls from 3,000 kg to 0 kg.")
+  expect operator.press("No trailer\r").contains("T1 pays $1,480.00.")
+}
+
+test "one that adds to a trailer shows both totals, with no warning" {
+  var operator = Operator()
+  screen = with_trailer_corrected(edit operator, 3200)
+  expect screen.contains("Original total $925.00") and screen.contains("New total $888.00")
+  expect not screen.contains("falls")
+}
