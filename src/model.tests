@@ -262,6 +262,17 @@ fn Shift.leave(edit self, load: Load, answer: Answer) {
   if answer is :doubt { @stored[load.truck].is_doubtful = true }
 }
 
+fn expect_comparison(dialog: Str, original: Load, load: Load) {
+  expect dialog.contains("Original total {original.price()} ")
+  expect dialog.contains("New total {load.price()} ")
+  (was, now) = (original.trailers(), load.trailers())
+  if now < was {
+    expect dialog.contains("falls from {was.with_commas()} kg to {now.with_commas()} kg.")
+  } else {
+    expect not dialog.contains("falls")
+  }
+}
+
 fn Shift.correct(edit self, number: Int, entry: Entry) {
   original = copy @closed[number - 1]
   screen = @read("2f{number.zero_pad(6)}\rc")
@@ -269,7 +280,8 @@ fn Shift.correct(edit self, number: Int, entry: Entry) {
   if original.is_void { return }
 
   load = @enter(original.load, entry)
-  outcome = @read("\rA slip\r")
+  expect_comparison(@read("\r"), original.load, load)
+  outcome = @read("A slip\r")
   had_expired = load.stored is some(used) and original.day >= used.day + 90
   if load == original.load or had_expired { return @press("{escape}d{delete}") }
   @closed[number - 1].is_void = true
@@ -465,4 +477,16 @@ test "it agrees on a stored weight, whatever is done after its last day and with
   day_after: List<Step> = [:wait(false), :wait(false), late.step, :set_clock(:day_back)]
   last_load: List<Step> = [:leave(:regular, :finish_on_stored(:timber), :agreed)]
   play(day_after + later.map(event => event.step) + last_load)
+}
+
+// The ticket has one trailer that was entered and one that was weighed by itself.
+test "it agrees on what a correction does to the total and the trailers" (
+  fixes: [(Above, Fix); 3],
+) {
+  set_time_limit(120s)
+  with_trailers: List<Step> = [
+    :enter(:similar, :fix(0, :trailer(:tonne))),
+    :leave(:similar, :tip(none, :trailer), :agreed),
+  ]
+  play(with_trailers + fixes.map(((above, fix)) => Step.correct(0, :fix(above, fix))))
 }
