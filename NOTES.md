@@ -10,7 +10,6 @@ SPEC.md is a short brief, so these were decided here. The owner may want them ot
 5. **May a doubtful stored empty weight close a ticket?** It may not, until the truck is weighed empty again.
 6. **Which prices does a correction use?** Each line keeps the prices that it was entered at. A material that's chosen during the correction gets today's, which is also how a wrong price is mended. If a material's lines differ, the first one's prices and bay apply. So choosing it again on a later line mends nothing, and a load that's tipped after its material has moved counts in the first line's bay. The alternative is a charge for each price and bay, with one minimum between them.
 7. **Is there tax, or are there accounts and payments?** There are none. The customer is free text.
-9. **Should a correction's readings be compared with the stored empty weight?** They aren't, since today's weight says little about an old visit. So a correction can take a trailer off a ticket, and charge for its weight, with no question. The alternative is to keep that day's stored weight with each ticket.
 12. **Should a reprint have the station's name and currency sign as they were?** It has today's, with the original's amounts, and replaces the ticket's file. The alternative is to keep both with each ticket.
 
 ## Rules that must always hold
@@ -37,6 +36,7 @@ SPEC.md is a short brief, so these were decided here. The owner may want them ot
 - A truck that leaves heavier than its stored weight is asked about too, since it may still have part of its load. A trailer that it dropped counts toward that, unless the truck matches its stored weight without it.
 - If a truck's stored weight changes while its ticket is open, the line that used the old one has to be entered again.
 - A correction needs a reason and a difference. The original stands until the correction is closed. Removing every line cancels the charge.
+- A correction's readings aren't compared with the stored empty weight. The dialog for its reason shows the original's total and the new one. If it has less trailer weight in all than the original, counting trailers that were weighed by themselves, the dialog warns with both weights, and it may still be closed.
 - A correction never changes the times of arrival and departure, and never stores an empty weight.
 - A stored empty weight becomes doubtful when a correction takes back the reading that it came from, by changing the vehicle or the departure weight, adding a trailer or cancelling the ticket. It's taken to come from any ticket on which that truck was weighed out at that weight on that day. Tickets that it has already closed stand until they're corrected.
 - Printing a void ticket writes NUMBER-void.txt, and leaves the original's file alone.

@@ -39,7 +39,7 @@ Between any of those steps, `v` goes to another truck, or opens a ticket for a n
 | | `x` `t` | Mark that line as contaminated, enter a trailer that was left with it |
 | | `k` `m` Delete | Change that line's weight, change its material, remove it |
 | 2 Tickets | Left, Right, `t` `f` | Another day, today, find by ticket or vehicle number |
-| | `p` `c` | Print again, or correct on the Scale screen. Closing the correction voids the original |
+| | `p` `c` | Print again, or correct on the Scale screen. Closing the correction shows both totals, warns if it has less trailer weight, and voids the original |
 | 3 Tonnage | Left, Right, `t` `p` | Another day, today, print |
 | 4 Empty weights | `w` `u` | Store an empty truck's weight, mark one as doubtful |
 
@@ -90,7 +90,7 @@ The proofs start from the time, the selected ticket and the edit that the screen
 Each change is checked against the desk before it's saved, and again whenever the journal is read. That covers a ticket's number, that it matches the open visit, and that a correction has the original's times. Reading a ticket also checks the sum of its weights, and that its stored weight hadn't expired when the truck left. Its prices aren't worked out again.
 
 ## What's only tested
-- The screens and keys, including which truck and line a key acts on, the customer and the trailer weight that are suggested, and the warning about an unusually heavy drop-off. Random shifts are typed in and compared with a plain model.
+- The screens and keys, including which truck and line a key acts on, the customer and the trailer weight that are suggested, the warning about an unusually heavy drop-off, and the totals and the trailer warning that a correction shows. Random shifts are typed in and compared with a plain model.
 - The printed text, with its totals, and the tonnage report's lines for each material.
 - That the desk's time is the computer's clock, in the station's time zone.
 - Reading the journal back after a kill, a power cut, a failing disk or damage, and reading one from the first release. So is finding the last printed ticket, which the journal has to have.

@@ -26,11 +26,7 @@ pub fn show(edit app: App, prompt: Prompt) {
     :trailer => ask_for_trailer(edit app, draft else panic("a ticket is selected"))
     :search =>
       ask_for_text(edit app, "Find tickets", "A ticket number, or part of a vehicle number")
-    :reason => ask_for_text(
-      edit app,
-      truck,
-      "Why is it being corrected? Enter voids the original, and prints this ticket in its place.",
-    )
+    :reason => ask_for_reason(edit app, draft else panic("a ticket is selected"))
     :empty_vehicle => ask_for_text(edit app, "Weigh an empty truck", "Its vehicle number")
     :empty_reading(empty) => ask_for_empty_weight(edit app, empty)
     :discard => confirm_discard(edit app, draft else panic("a ticket is selected"))
@@ -115,6 +111,30 @@ fn ask_for_trailer(edit app: App, draft: Draft) {
           12,
         )
       },
+    )
+  })
+}
+
+fn ask_for_reason(edit app: App, draft: Draft) {
+  number = draft.corrects else panic("only a correction is asked for a reason")
+  dialog(edit app, draft.title(), (edit inner) => {
+    original = inner.desk.ledger.tickets[number - 1]
+    total = pricing.total(pricing.charges_for(draft.visit.load))
+    figures("Original total", [inner.settings.amount(original.total())], 12)
+    figures("New total", [inner.settings.amount(total)], 12, strong)
+
+    // It can still be closed, since the trailer may have been the mistake.
+    (was, now) = (original.visit.load.trailer_kg(), draft.visit.load.trailer_kg())
+    if now < was {
+      ui.text(
+        "The trailer weight falls from {was.with_commas()} kg to {now.with_commas()} kg.",
+        style: caution,
+      )
+    }
+
+    answer(
+      edit inner,
+      "Why is it being corrected? Enter voids the original, and prints this ticket in its place.",
     )
   })
 }
