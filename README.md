@@ -75,6 +75,7 @@ A stored empty weight also counts as expired, whatever the clock says, once the 
 - No ticket is closed on a stored empty weight that has expired, is marked doubtful or is no longer the truck's own. A correction may keep the one that closed the original, but any other has to be good on the day of the correction. The journal takes no change from the program that hasn't been proved to meet this.
 - Once a change is saved with a date after a weight's last day, that weight counts as expired whatever the clock says, until its truck is weighed empty again. Marking it as doubtful doesn't undo that. That a restart gives each change its date again is only tested.
 - A truck that leaves lighter than its stored weight by more than the tolerance can't be closed until a trailer explains that, or the stored weight is replaced or marked doubtful. Every action that closes a ticket has to prove that too. A correction's readings aren't compared.
+- Weighing an empty truck saves that reading as trusted, whatever was stored before, unless it's 0 or can't be saved.
 - A usable stored weight is dated the day it's stored, and has the site's number of days. Storing one, or closing a ticket, leaves other trucks' weights as they were.
 - A correction that takes back the reading behind a stored weight marks that weight as doubtful, and changes no other. Which tickets count as that reading is only tested.
 
@@ -84,7 +85,7 @@ A stored empty weight also counts as expired, whatever the clock says, once the 
 - A change is written and then synced before it's made. One that's refused isn't written, and one that can't be saved isn't made on the running desk.
 - The sample site.json is written only after the journal has been found empty, and has opened. That check itself, and that the desk otherwise stops and writes nothing, are only tested.
 
-The proofs start from the time, the selected ticket and the edit that the screen passes in, and end at the figures that it's given back. They say nothing about a call that panics. That a correction starts as a copy of its original, and that the desk passes on a finished correction or a typed empty weight to be saved, is only tested.
+The proofs start from the time, the selected ticket and the edit that the screen passes in, and end at the figures that it's given back. They say nothing about a call that panics. That a correction starts as a copy of its original, and that the desk passes on a finished correction to be saved, is only tested.
 
 ## What's checked as it runs
 Each change is checked against the desk before it's saved, and again whenever the journal is read. That covers a ticket's number, that it matches the open visit, and that a correction has the original's times. Reading a ticket also checks the sum of its weights, and that its stored weight hadn't expired when the truck left. Its prices aren't worked out again.

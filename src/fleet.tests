@@ -62,3 +62,12 @@ test "it can't close a ticket that it was already on, but a correction may keep 
   expect operator.press("\r\r").contains("The stored empty weight expired after 2027-01-07.")
   expect operator.press("{escape}2f1\rcx\rIt was dirty\r").contains("T1 pays $1,375.00.")
 }
+
+test "weighing a truck gives it a fresh, trusted weight, even if the kilograms are the same" {
+  (day, keys) =
+    each(("2027-01-07", "u"), ("2027-01-06", ""), ("2026-01-07", ""), ("2030-01-01", ""))
+  _ = Operator(day).press("4wT1\r10000\r{keys}")
+  fresh = "T1 10,000 2027-01-07 good through 2027-04-06"
+  expect Operator().press("4wT1\r10000\r").contains(fresh)
+  expect Operator().press("4").contains(fresh)
+}
