@@ -77,7 +77,7 @@ A stored empty weight also counts as expired, whatever the clock says, once the 
 - A truck that leaves lighter than its stored weight by more than the tolerance can't be closed until a trailer explains that, or the stored weight is replaced or marked doubtful. Every action that closes a ticket has to prove that too. A correction's readings aren't compared.
 - Weighing an empty truck saves that reading as trusted, whatever was stored before, unless it's 0 or can't be saved.
 - A usable stored weight is dated the day it's stored, and has the site's number of days. Storing one, or closing a ticket, leaves other trucks' weights as they were.
-- A correction that takes back the reading behind a stored weight marks that weight as doubtful, and changes no other. Which tickets count as that reading is only tested.
+- A correction that takes back the reading behind a stored weight marks that weight as doubtful, and changes no other. It doubts a weight only if its own ticket weighed that truck out at that weight, on that day, with no trailer dropped. That every such ticket counts as the reading is only tested.
 
 **The record**
 - Closed tickets are numbered without gaps, and are never changed or removed. A ticket is void just when a later one replaces it, and only one can.

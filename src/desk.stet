@@ -213,6 +213,20 @@ pub fn Desk.apply(edit self, change: Change, today: Date) {
     }
   }
 
+  // A correction leaves alone a weight that can't have come from its own ticket. This doesn't use
+  // `bears_out`, so that a slip there isn't in the claim too.
+  claim if change is :close(closing) and closing.ticket.replaces() is some(number) {
+    every truck, was in old @empty_weights {
+      @empty_weights.get(truck) == was
+        or ((old @ledger).tickets.get(number - 1) is some(original)
+          and original.visit.vehicle == truck
+          and original.left.date == was.weighed_on
+          and original.visit.load.departure() == was.kg
+          and original.visit.load.trailer_kg() == 0
+          and original.visit.stored is none)
+    }
+  }
+
   // No later load is priced from a reading that has been found to be wrong.
   claim every _, stored in @empty_weights {
     stored.is_doubtful or not takes_back(old @ledger, change, stored)

@@ -115,6 +115,15 @@ test "it can still be used after a correction of anything else" {
   expect operator.press("vAB1\r15000\r\rsc\r\r").contains("AB1 pays $595.00.")
 }
 
+test "a correction leaves alone an equal weight that was stored on another day" {
+  (day, last_day) = each(("2027-01-08", "2027-04-07"), ("2027-01-06", "2027-04-05"))
+  _ = Operator("2027-01-07").press("vT1\r15000\r\rwg10000\r\r\r")
+  _ = Operator(day).press("4wT1\r10000\r")
+  var operator = Operator("2027-01-08")
+  expect operator.press("2f1\rck9900\r\rA slip\r").contains("T1 pays $943.50.")
+  expect operator.press("4").contains("T1 10,000 {day} good through {last_day}")
+}
+
 test "correcting an earlier visit doesn't bring back that visit's customer" {
   var operator = Operator()
   _ = operator.press("vAB1\r9000\rAcme\rwt8000\r\r\rvAB1\r9000\r\x15Brown\rwt8000\r\r\r")
