@@ -1,16 +1,7 @@
 # Notes
 
 ## Open questions
-SPEC.md is a short brief, so these were decided here. The owner may want them otherwise.
-
-1. **May a correction keep a stored empty weight that has expired since the truck left?** It may. The weight was good on the day of the visit, and the truck can't be weighed again. Any other stored weight has to be good on the day that the ticket is closed.
-2. **Is the minimum charge for each ticket or each material?** For each material on a ticket, after adding up all the times that it was tipped.
-3. **How is contamination charged?** By the tonne, on the contaminated drop-offs alone, on top of any minimum charge.
-4. **Which day does a load count for?** The local day on which its ticket was closed. A correction counts for the original's day, so that day's tonnage changes.
-5. **May a doubtful stored empty weight close a ticket?** It may not, until the truck is weighed empty again.
-6. **Which prices does a correction use?** Each line keeps the prices that it was entered at. A material that's chosen during the correction gets today's, which is also how a wrong price is mended. If a material's lines differ, the first one's prices and bay apply. So choosing it again on a later line mends nothing, and a load that's tipped after its material has moved counts in the first line's bay. The alternative is a charge for each price and bay, with one minimum between them.
-7. **Is there tax, or are there accounts and payments?** There are none. The customer is free text.
-12. **Should a reprint have the station's name and currency sign as they were?** It has today's, with the original's amounts, and replaces the ticket's file. The alternative is to keep both with each ticket.
+There are none.
 
 ## Rules that must always hold
 1. The materials on my ticket add up exactly to what I weighed on arrival, less what I weighed on leaving, less any trailer that I dropped. I never pay for the trailer.
@@ -26,11 +17,18 @@ SPEC.md is a short brief, so these were decided here. The owner may want them ot
 
 ## Other rules
 - Weights are whole kilograms, from 1 to 999,999. Each reading has to be lower than the one before, so picking up a trailer needs a new ticket.
+- The minimum charge is for each material on a ticket, after adding up all the times that it was tipped.
+- Contamination is charged by the tonne, on the contaminated drop-offs alone, on top of any minimum charge.
+- Each line keeps the prices that it was entered at. A material that's chosen during a correction gets today's, which is how a wrong price is mended.
+- If a material's lines differ, the first one's prices and bay apply. So choosing it again on a later line mends nothing, and a load that's tipped after its material has moved counts in the first line's bay.
+- There's no tax, and there are no accounts or payments. The customer is free text.
 - A material's price and its surcharge are each rounded to the cent, with half a cent going up.
 - Vehicle numbers ignore case, spaces and punctuation.
 - A new ticket's customer starts as the one on that vehicle's last visit, as corrected.
 - A ticket gets its number when it's closed. One that's discarded has none, and stays only in the journal.
 - A stored empty weight is of the truck with its usual trailer. Its last day is fixed when it's stored, and one that's dated after today can't be used.
+- A doubtful stored empty weight can't close a ticket until the truck is weighed empty again.
+- A correction may keep the stored empty weight that closed its original, even if that has expired since. Any other stored weight has to be good on the day that the ticket is closed.
 - A truck that drops a trailer has to be weighed out, and that weight can't be stored as its empty weight.
 - A weight that's expired or doubtful is still compared with the scale, to notice a trailer. With no stored weight, only `usual_max_kg` can notice one.
 - A truck that leaves heavier than its stored weight is asked about too, since it may still have part of its load. A trailer that it dropped counts toward that, unless the truck matches its stored weight without it.
@@ -39,7 +37,9 @@ SPEC.md is a short brief, so these were decided here. The owner may want them ot
 - A correction's readings aren't compared with the stored empty weight. The dialog for its reason shows the original's total and the new one. If it has less trailer weight in all than the original, counting trailers that were weighed by themselves, the dialog warns with both weights, and it may still be closed.
 - A correction never changes the times of arrival and departure, and never stores an empty weight.
 - A stored empty weight becomes doubtful when a correction takes back the reading that it came from, by changing the vehicle or the departure weight, adding a trailer or cancelling the ticket. It's taken to come from any ticket on which that truck was weighed out at that weight on that day. Tickets that it has already closed stand until they're corrected.
+- A reprint has today's station name and currency sign, with the original's amounts, and replaces the ticket's file.
 - Printing a void ticket writes NUMBER-void.txt, and leaves the original's file alone.
+- A load counts for the local day on which its ticket was closed. A correction counts for the original's day, so that day's tonnage changes.
 - Tonnage leaves out open tickets, and says how many of that day's there are.
 - An incomplete last line of the journal is moved to incomplete-….log, with a warning on the screen and on standard error. Damage in that line looks the same, and so does a damaged stretch that covers the start of that line, so all that it touches is moved too. Damage anywhere else stops the program from starting.
 - The program doesn't start if tickets/ has a ticket that the journal lacks, or can't be listed. A lost ticket that has no file there, and no later one that has, goes unnoticed.
