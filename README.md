@@ -23,7 +23,7 @@ If journal.log has lost tickets that were printed, through damage or because it'
 3. It tips timber. Press `w`, then `t`, and type `10750` and Enter.
 4. Press Enter twice. The truck pays $390.75, and its ticket is in data/tickets/000001.txt.
 
-Between any of those steps, `v` goes to another truck, or opens a ticket for a new one. The desk starts with the first truck selected. After a ticket or a correction is closed or discarded, none is, and the keys that act on a ticket do nothing until you choose one: by `v`, Down for the first, or Up for the last.
+Between any of those steps, `v` goes to another truck, or opens a ticket for a new one. The desk starts with the first truck selected. After a ticket or a correction is closed or discarded, none is, and the keys that act on a ticket do nothing until you choose one: by `v` or a click, Down for the first, or Up for the last.
 
 ## Keys
 `1` to `4` choose a screen, Esc leaves a dialog, and `q` quits. Open tickets are still there at the next start.

@@ -34,7 +34,10 @@ fn truck_list(edit app: App) {
       if selected != position { app.select_truck(selected) }
     } else {
       // A `ui.list` would highlight one of them.
-      ui.scroll_list("waiting", drafts.size, takes_focus: false, at => truck_row(drafts[at]))
+      ui.scroll_list("waiting", drafts.size, takes_focus: false, at => {
+        truck_row(drafts[at])
+        if ui.is_clicked() { app.select_truck(at) }
+      })
     }
   })
 }

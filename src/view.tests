@@ -279,6 +279,15 @@ test "after a ticket has ended, Down or Up chooses a truck, and the arrows go on
   expect operator.press("x").contains("Total $275.00")
 }
 
+test "a click chooses a truck too" {
+  var operator = leaving_and_staying()
+  _ = operator.press("vC3\r9000\r\rvA1\r\r\r")
+  _ = operator.press("\x1b[<0;3;5M\x1b[<0;3;5m")  // The list's second row.
+  expect operator.truck() == "C3"
+  _ = operator.press(up)
+  expect operator.truck() == "B2"
+}
+
 test "starting the desk selects the first truck" {
   _ = leaving_and_staying().press("vC3\r9000\r\rd{delete}")
   expect Operator().truck() == "A1"
