@@ -48,6 +48,14 @@ fn write_folder(log: Str) {
   _ = site.write_sample("desk")
 }
 
+test "it says so if two accounts have one code" {
+  write_folder("")
+  twins = `"accounts": [{"code": "AC-ME", "name": "A"}, {"code": "acme", "name": "B"}], "materials"`
+  Fs.files["desk/site.json"] = Fs.files["desk/site.json"].replace(`"materials"`, twins)
+  expect main() == 1
+    and Log.lines.any(line => line.contains("accounts") and line.contains("a code twice"))
+}
+
 test "it says where the journal is damaged" {
   write_folder("00000000 \{\"at\":1}\n00000000 \{\"at\":2}\n")
   expect main() == 1 and Log.lines.any(line => line.contains("journal.log is damaged at line 1"))

@@ -2,6 +2,7 @@
 // weight. The owner keeps them in site.json.
 import io
 import json { Json }
+import ./account { Account, Accounts }
 import ./units { Kg, Line, Money, Name }
 
 // A new desk starts with these settings.
@@ -37,6 +38,7 @@ pub data Site {
   // A truck that's lighter than its stored weight by this much may have dropped a trailer.
   lightest_trailer_kg: Kg,
   materials: Materials,
+  accounts: Accounts = [],
 }
 
 pub Site is Json
@@ -66,6 +68,10 @@ pub fn write_sample(folder: Path) -> Site {
 
 pub fn sample_site() -> Site {
   json.decode_strict<Site>(sample) catch e { panic("the sample site is invalid: {e}") }
+}
+
+pub fn Site.account(self, code: Str) -> read Account? {
+  @accounts.first_where(listed => listed.code.spelled == code)
 }
 
 pub fn Site.amount(self, money: Money) -> Text { "{@currency}{money.text().with_commas()}" }

@@ -34,4 +34,29 @@ test "mistakes in the settings are refused" {
   expect load_edited(from, to) fails json.Error { .. }
 }
 
+fn load_accounts(listed: Str) -> Site {
+  load_edited(`"materials"`, `"accounts": [` + listed + `], "materials"`) else panic("it's there")
+}
+
+test "accounts are found by code, however site.json spells it" {
+  settings = load_accounts(
+    `{"code": "ac-me", "name": "Acme Ltd", "credit_limit": 0}, {"code": "BOB", "name": "Bob"}`
+  )
+  expect settings.account("ACME")?.credit_limit == 0 and settings.account("ZED") is none
+  expect settings.account("BOB") is some(bob) and bob.name == "Bob" and bob.credit_limit is none
+}
+
+test "mistakes in the accounts are refused" {
+  listed = each(
+    `{"code": "AC-ME", "name": "One"}, {"code": "acme", "name": "Other"}`,
+    `{"code": " - ", "name": "Acme"}`,
+    `{"code": "ACME", "name": " "}`,
+    `{"code": "ACME"}`,
+    `{"code": "ACME", "name": "Acme", "credit_limit": -0.01}`,
+    `{"code": "ACME", "name": "Acme", "credit_limit": 1.005}`,
+    `{"code": "ACME", "name": "Acme", "limit": 5}`,
+  )
+  expect load_accounts(listed) fails json.Error { .. }
+}
+
 expect sample_site().amount(1234.5) == "$1,234.50"
