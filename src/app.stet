@@ -3,6 +3,7 @@ import io
 import time { Date }
 import unicode
 import zone { LocalTime }
+import ./account { Code }
 import ./desk { Change, Closing, Desk, Draft, Verdict }
 import ./empty_weight { EmptyWeight, is_weighed_on }
 import ./journal { Journal, Opened }
@@ -15,6 +16,7 @@ import ./ticket { Ticket, TicketNumber }
 import ./units { Kg, Line, Name }
 import ./vehicle { Vehicle }
 import ./visit { Edit, Visit }
+import ./way { Way }
 import ./weighings { Leg, Tip }
 
 pub table Screen | title: Str {
@@ -34,6 +36,8 @@ pub type Prompt =
   | reading(Tip?)  // The weight after a new leg.
   | reweigh        // Another weight for the selected row.
   | trailer        // The choice is the leg.
+  | way
+  | account  // The code of the account that it goes on.
   | discard
   | close
   | search
@@ -138,6 +142,10 @@ fn App.commit(edit self, change: Change) {
   proved require if change is :close(closing) { is_fit_to_close(self, closing.ticket) }
   proved require if desk.weight_in(change) is some(stored) { is_fit_to_store(self, stored) }
   proved require if change is :close(closing) { answers_for_light_truck(self, closing) }
+  proved require if change is :close(closing) {
+    desk.may_use(@desk, closing.ticket.way, closing.ticket.replaces(), @settings)
+  }
+
   claim if succeeds { Journal.commit(change: change, at: old @now) returned _ }
 
   @journal.commit(edit @desk, change, @now)
@@ -189,11 +197,12 @@ pub fn App.submit(edit self) {
     :reading(tip) => app.change_visit(:add_leg(Leg { tip, after: parse_kg(app.typed) }))
     :reweigh => app.reweigh(parse_kg(app.typed))
     :trailer => app.change_visit(:set_trailer(app.choice, parse_kg(app.typed)))
+    :account => app.change_way(:account(parse_code(app.typed)))
     :search => app.find_tickets(vehicle.spelling(app.typed))
     :reason => app.close_correction(Name.of(parse_line(app.typed)) else fail Refusal.no_reason)
     :empty_vehicle => app.ask(:empty_reading(parse_vehicle(app.typed)))
     :empty_reading(truck) => app.store_empty_weight(truck, parse_kg(app.typed))
-    :material(_) | :discard | :close => panic("that dialog has nothing to type in")
+    :material(_) | :way | :discard | :close => panic("that dialog has nothing to type in")
   })
 }
 
@@ -221,6 +230,8 @@ pub fn App.choose_material(edit self, purpose: Purpose, material: Material?) {
 }
 
 pub fn App.make_edit(edit self, change: Edit) { @attempt((edit app) => app.change_visit(change)) }
+
+pub fn App.choose_way(edit self, way: Way) { @attempt((edit app) => app.change_way(way)) }
 
 // The reading can't be taken again, so it's shown in case the key was a slip.
 pub fn App.remove_leg(edit self, leg: Size, reading: Kg) {
@@ -269,10 +280,12 @@ pub fn App.correct(edit self, original: TicketNumber) {
     open = app.desk.open_correction_of(original)
     id = open else app.desk.next_id
     if open is none {
+      closed = app.desk.ledger.tickets[original - 1]
       app.commit(:keep(Draft {
         id,
-        visit: app.desk.ledger.tickets[original - 1].visit,
+        visit: closed.visit,
         corrects: original,
+        chosen_way: closed.way,
       }))
     }
 
@@ -284,7 +297,7 @@ pub fn App.correct(edit self, original: TicketNumber) {
 fn App.close_correction(edit self, reason: Name) {
   claim if succeeds { @draft() is none }
 
-  closing = @desk.correcting(@draft() else fail Refusal.not_open, reason, @now)
+  closing = @desk.correcting(@draft() else fail Refusal.not_open, reason, @settings, @now)
   @commit(:close(closing))
   @leave_ticket()
   @print_ticket(closing.ticket.number)
@@ -298,6 +311,15 @@ pub fn App.ticket_text(self, number: TicketNumber) -> Text {
   )
 }
 
+fn App.what_is_owed(self, closed: Ticket) -> Text {
+  (truck, total) = (closed.visit.vehicle, @settings.amount(closed.total()))
+  match closed.way {
+    :cash | :not_recorded => "{truck} pays {total}."
+    :card => "{truck} pays {total} by card."
+    :account(code) => "{code} is charged {total} for {truck}."
+  }
+}
+
 // A ticket stays closed even if it can't be printed. A void copy goes beside the original's file.
 pub fn App.print_ticket(edit self, which: TicketNumber) {
   closed = @desk.ledger.tickets[which - 1]
@@ -305,7 +327,7 @@ pub fn App.print_ticket(edit self, which: TicketNumber) {
   (summary, name) = if @desk.ledger.is_void(closed) {
     ("It's void.", "{number}-void")
   } else {
-    ("{closed.visit.vehicle} pays {@settings.amount(closed.total())}.", number)
+    (@what_is_owed(closed), number)
   }
 
   printouts.save(@folder, :tickets, name, @ticket_text(which)) catch e {
@@ -338,12 +360,18 @@ fn App.go_to_vehicle(edit self) {
   @dismiss()
 }
 
-// The customer is the one on the truck's last visit, until the operator says otherwise.
+// The customer and the account are those of the truck's last visit, until the operator says
+// otherwise.
 fn App.open_ticket(edit self, truck: Vehicle, arrival: Kg) {
-  customer = @desk.ledger.last_customer(truck)
+  last = @desk.ledger.last_visit(truck)
+  way: Way = match last?.way {
+    some(:account(code)) if @settings.account(code) is not none => :account(code)
+    else => :cash
+  }
+
   id = @desk.next_id
-  visit = Visit(truck, customer, @now, arrival)
-  @commit(:keep(Draft { id, visit }))
+  visit = Visit(truck, last?.visit.customer else "", @now, arrival)
+  @commit(:keep(Draft { id, visit, chosen_way: way }))
   @select_draft(id)
   @ask(:customer, visit.customer)
 }
@@ -356,6 +384,7 @@ fn App.change_visit(edit self, change: Edit) {
       and kept.id == selected.id
       and selected.visit.edited(change) returns edited
       and kept.visit == edited
+      and kept.way() == selected.way()
   }
 
   // An edit that's accepted, and changes anything, is saved.
@@ -370,6 +399,19 @@ fn App.change_visit(edit self, change: Edit) {
   visit = draft.visit.edited(change)
   if visit != draft.visit { @commit(:keep(Draft { ..draft, visit })) }
   if visit.load.legs.size != draft.visit.load.legs.size { @row = visit.load.legs.size }
+  @dismiss()
+}
+
+fn App.change_way(edit self, way: Way) {
+  // What's saved is the selected ticket with this way of paying.
+  claim before App.commit(_, saved) {
+    (old self).draft() is some(selected) and saved == :keep(Draft { ..selected, chosen_way: way })
+  }
+
+  draft = @draft() else fail Refusal.not_open
+  changed = Draft { ..draft, chosen_way: way }
+  @desk.check_way(changed, @settings)
+  if way != draft.way() { @commit(:keep(changed)) }
   @dismiss()
 }
 
@@ -418,6 +460,8 @@ pub fn App.doubt(edit self, stored: EmptyWeight) {
 }
 
 fn parse_vehicle(typed: Str) -> Vehicle { vehicle.parse(typed) else fail Refusal.not_a_vehicle }
+
+fn parse_code(typed: Str) -> Code { vehicle.parse(typed) else fail Refusal.not_a_code }
 
 // Only plain digits are taken, since 12.400 or 12,4 could be meant as tonnes.
 fn parse_kg(typed: Str) -> Kg {

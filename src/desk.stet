@@ -13,12 +13,23 @@ import ./timeline { Timeline }
 import ./units { Name }
 import ./vehicle { Vehicle }
 import ./visit { Visit }
+import ./way { Way }
 
 pub type DraftId = Size
 
 // An open ticket. It gets its number when it's closed. A correction starts as a copy of the
 // ticket that it `corrects`, and that one stands until the correction is closed.
-pub data Draft { id: DraftId, visit: Visit, corrects: TicketNumber? = none }
+pub data Draft {
+  id: DraftId,
+  visit: Visit,
+  corrects: TicketNumber? = none,
+  // It's none in a ticket that was opened before the desk asked, so read it by `way`.
+  chosen_way: Way? = none,
+}
+
+pub fn Draft.way(self) -> Way {
+  @chosen_way else (if @corrects is none { :cash } else { :not_recorded })
+}
 
 pub fn Draft.title(self) -> Text {
   original = @corrects else return @visit.vehicle
@@ -77,6 +88,11 @@ fn are_rivals(one: Draft, other: Draft) -> Bool {
 // Only a truck that's leaving now, and was weighed out, says anything about its own empty weight.
 fn Closing.matches(self, draft: Draft) -> Bool {
   if @ticket.visit != draft.visit or @ticket.replaces() != draft.corrects { return false }
+
+  // An old journal's tickets were opened and closed with no way of paying.
+  is_old = draft.chosen_way is none and @ticket.way is :not_recorded
+  if @ticket.way != draft.way() and not is_old { return false }
+
   stored = @empty_weight else return true
   stored.vehicle == draft.visit.vehicle and draft.visit.stored is none and draft.corrects is none
 }
@@ -89,6 +105,7 @@ pub fn Desk.refusal(self, change: Change) -> Refusal? {
     @drafts.get(closing.draft) is some(draft)
       and closing.ticket.visit == draft.visit
       and closing.ticket.replaces() == draft.corrects
+      and (draft.chosen_way is none or closing.ticket.way == draft.chosen_way)
   }
 
   // A ticket changes only its own truck's weight. A correction stores none, and a stored weight
@@ -336,6 +353,22 @@ pub spec fn is_good_on(desk: Desk, used: EmptyWeight, now: LocalTime) -> Bool {
     and not used.is_doubtful
 }
 
+// An account takes a ticket while site.json has it. After that, it can only keep one of its own.
+pub spec fn may_use(desk: Desk, way: Way, corrects: TicketNumber?, settings: Site) -> Bool {
+  code = if way is :account(named) { named } else { return true }
+  settings.accounts.any(listed => listed.code.spelled == code)
+    or (corrects is some(number) and desk.ledger.tickets.get(number - 1)?.way == way)
+}
+
+// Fails if this open ticket's way of paying is an account that it can't be on.
+pub fn Desk.check_way(self, draft: Draft, settings: Site) {
+  claim succeeds == may_use(self, draft.way(), draft.corrects, settings)
+
+  :account(code) = draft.way() else return
+  if draft.corrects is some(number) and @ledger.get(number)?.way == draft.way() { return }
+  if settings.account(code) is none { fail Refusal.no_such_account(code) }
+}
+
 // What the operator says of the stored empty weight as the truck leaves.
 pub type Verdict = stands | replace | doubt
 
@@ -355,21 +388,23 @@ pub fn Desk.closing(
   claim if succeeds {
     result.draft == draft.id
       and result.ticket.visit == draft.visit
+      and result.ticket.way == draft.way()
       and result.ticket.charges == pricing.charges_for(load)
       and result.ticket.left == now
   }
 
   // A ticket with nothing wrong does close, and the desk accepts it.
   claim succeeds
-    == if draft.visit.stored is some(used) {
-      verdict is :stands and is_good_on(self, used, now)
-    } else {
-      not load.legs.is_empty() and match verdict {
-        :stands => not is_too_light
-        :replace => load.trailer_kg() == 0
-        :doubt => known is not none
-      }
-    }
+    == (may_use(self, draft.way(), draft.corrects, settings)
+      and if draft.visit.stored is some(used) {
+        verdict is :stands and is_good_on(self, used, now)
+      } else {
+        not load.legs.is_empty() and match verdict {
+          :stands => not is_too_light
+          :replace => load.trailer_kg() == 0
+          :doubt => known is not none
+        }
+      })
 
   claim if succeeds and draft.corrects is none and @drafts.get(draft.id) == draft {
     @refusal(:close(result)) is none
@@ -404,7 +439,8 @@ pub fn Desk.closing(
   }
 
   visit = draft.visit
-  ticket = Ticket(@ledger.next_number(), visit, now)
+  ticket = Ticket(@ledger.next_number(), visit, draft.way(), now)
+  @check_way(draft, settings)
   @check_stored_weight(visit, now)
   if visit.stored is not none and verdict is not :stands { fail Refusal.ends_on_stored_weight }
 
@@ -430,12 +466,19 @@ pub fn Desk.closing(
 }
 
 // Returns the one change that both voids the original and replaces it.
-pub fn Desk.correcting(self, draft: Draft, reason: Name, now: LocalTime) -> Closing {
+pub fn Desk.correcting(
+  self,
+  draft: Draft,
+  reason: Name,
+  settings: Site,
+  now: LocalTime,
+) -> Closing {
   spec voided = if draft.corrects is some(named) { @ledger.tickets.get(named - 1) } else { none }
 
   claim if succeeds {
     result.draft == draft.id
       and result.ticket.visit == draft.visit
+      and result.ticket.way == draft.way()
       and result.ticket.charges == pricing.charges_for(draft.visit.load)
       and result.empty_weight is none
   }
@@ -456,10 +499,13 @@ pub fn Desk.correcting(self, draft: Draft, reason: Name, now: LocalTime) -> Clos
     used == voided?.visit.stored or is_good_on(self, used, now)
   }
 
+  claim if succeeds { may_use(self, draft.way(), draft.corrects, settings) }
+
   // A correction that changes something does close, unless the clock has been set back since.
   claim if voided is some(was) and was.left.date <= now.date {
     succeeds
-      == (draft.visit != was.visit
+      == ((draft.visit != was.visit or draft.way() != was.way)
+        and may_use(self, draft.way(), draft.corrects, settings)
         and if draft.visit.stored is some(used) {
           used == was.visit.stored or is_good_on(self, used, now)
         } else {
@@ -475,9 +521,10 @@ pub fn Desk.correcting(self, draft: Draft, reason: Name, now: LocalTime) -> Clos
 
   number = draft.corrects else fail Refusal.nothing_corrected
   original = @ledger.get(number) else fail Refusal.no_such_ticket(number)
+  @check_way(draft, settings)
   if draft.visit.stored != original.visit.stored { @check_stored_weight(draft.visit, now) }
   Closing {
     draft: draft.id,
-    ticket: original.corrected(@ledger.next_number(), draft.visit, reason, now),
+    ticket: original.corrected(@ledger.next_number(), draft.visit, draft.way(), reason, now),
   }
 }

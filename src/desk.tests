@@ -97,13 +97,14 @@ fn Desk.correction(self, original: TicketNumber, change: Edit) -> Draft {
     id: @next_id,
     visit: @ledger.tickets[original - 1].visit.edited(change),
     corrects: original,
+    chosen_way: @ledger.tickets[original - 1].way,
   }
 }
 
 fn Desk.correct(edit self, original: TicketNumber, change: Edit, day: Str = "2027-01-09") {
   draft = @correction(original, change)
   @apply(:keep(draft), date(day))
-  @apply(:close(@correcting(draft, "A slip", noon(day))), date(day))
+  @apply(:close(@correcting(draft, "A slip", station, noon(day))), date(day))
 }
 
 test "a correction voids and replaces a ticket, and keeps the original" {
@@ -159,6 +160,14 @@ test "a closing that was worked out before the ticket changed is refused" {
   expect desk.refusal(:close(stale)) == :not_as_open
 }
 
+test "so is one that was worked out for another way of paying" {
+  var desk = Desk()
+  draft = desk.open(leaving_at(9000))
+  stale = desk.closing(draft, :stands, station, noon("2027-01-07"))
+  desk.apply(:keep(Draft { ..draft, chosen_way: :card }), today)
+  expect desk.refusal(:close(stale)) == :not_as_open
+}
+
 test "a truck's ticket can't close another's visit, or change another's stored weight" {
   var desk = Desk()
   own = desk.closing(desk.open(leaving_at(9000)), :stands, station, noon("2027-01-07"))
@@ -178,7 +187,7 @@ test "a correction can't become a second ticket, or store a weight" {
   expect desk.refusal(:close(desk.closing(draft, :stands, station, noon("2027-01-09"))))
     == :not_as_open
 
-  closing = desk.correcting(draft, "A slip", noon("2027-01-09"))
+  closing = desk.correcting(draft, "A slip", station, noon("2027-01-09"))
   expect desk.refusal(:close(Closing { ..closing, empty_weight: stored_weight("AB12", 9000) }))
     == :not_as_open
 }

@@ -14,7 +14,7 @@ pub fn show(edit app: App, prompt: Prompt) {
     :find_vehicle => find_vehicle(edit app)
     :arrival(arriving) =>
       ask_for_text(edit app, "{arriving}: arrival", "Weight on the scale, in kg")
-    :customer => ask_for_text(edit app, "{truck}: customer", "Name or account, if any")
+    :customer => ask_for_text(edit app, "{truck}: customer", "Name, if any")
     :vehicle => ask_for_text(edit app, "{truck}: change the number", "The right vehicle number")
     :material(purpose) => material_menu(edit app, truck, purpose)
     :reading(tip) => ask_for_text(
@@ -24,6 +24,8 @@ pub fn show(edit app: App, prompt: Prompt) {
     )
     :reweigh => ask_to_reweigh(edit app, draft else panic("a ticket is selected"))
     :trailer => ask_for_trailer(edit app, draft else panic("a ticket is selected"))
+    :way => way_menu(edit app, truck)
+    :account => ask_for_text(edit app, "{truck}: on account", "The account's code")
     :search =>
       ask_for_text(edit app, "Find tickets", "A ticket number, or part of a vehicle number")
     :reason => ask_for_reason(edit app, draft else panic("a ticket is selected"))
@@ -122,6 +124,7 @@ fn ask_for_reason(edit app: App, draft: Draft) {
     total = pricing.total(pricing.charges_for(draft.visit.load))
     figures("Original total", [inner.settings.amount(original.total())], 12)
     figures("New total", [inner.settings.amount(total)], 12, strong)
+    widgets.show_way(draft.way())
 
     // It can still be closed, since the trailer may have been the mistake.
     (was, now) = (original.visit.load.trailer_kg(), draft.visit.load.trailer_kg())
@@ -165,6 +168,14 @@ fn material_menu(edit app: App, truck: Str, purpose: Purpose) {
   })
 }
 
+fn way_menu(edit app: App, truck: Str) {
+  dialog(edit app, "{truck}: how is it paid?", (edit inner) => {
+    if is_chosen('c', "Cash") { inner.choose_way(:cash) }
+    if is_chosen('k', "Card") { inner.choose_way(:card) }
+    if is_chosen('a', "Account") { inner.ask(:account) }
+  })
+}
+
 fn confirm_discard(edit app: App, draft: Draft) {
   dialog(edit app, "{draft.title()}: discard", (edit inner) => {
     ui.text(
@@ -185,6 +196,7 @@ fn confirm_close(edit app: App, draft: Draft) {
     charges = pricing.charges_for(draft.visit.load)
     figures("Net weight", ["{charges.sum(charge => Int(charge.kg)).with_commas()} kg"], 12)
     figures("Total", [inner.settings.amount(pricing.total(charges))], 12, strong)
+    widgets.show_way(draft.way())
     for warning in advice.warnings(inner.desk, draft, inner.settings) {
       ui.text(warning, style: caution)
     }

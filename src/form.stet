@@ -73,6 +73,7 @@ fn ticket_form(edit app: App, draft: Draft) {
 
     ui.separator()
     charges(visit, app.settings)
+    widgets.show_way(draft.way())
   })
 }
 
@@ -130,6 +131,7 @@ fn ticket_keys(edit app: App, draft: Draft) {
     app.ask(if draft.corrects is none { :close } else { :reason })
   }
 
+  if is_letter_pressed('p', "pay") { app.ask(:way) }
   if is_letter_pressed('c', "customer") { app.ask(:customer, visit.customer) }
   if is_letter_pressed('n', "number") { app.ask(:vehicle, visit.vehicle) }
   if is_letter_pressed('d', "discard") { app.ask(:discard) }

@@ -1,7 +1,6 @@
 // Every ticket that has been closed, in order. A ticket is void once a later one replaces it.
 import ./refusal { Refusal }
 import ./ticket { Ticket, TicketNumber }
-import ./units { Line }
 
 pub type Ledger {
   pub readonly tickets: List<Ticket> = [],
@@ -81,15 +80,15 @@ fn Ledger.standing_for(self, number: TicketNumber) -> read Ticket {
   @tickets[latest - 1]
 }
 
-// The customer on the vehicle's latest visit, as corrected, which is blank if it has had none.
-pub fn Ledger.last_customer(self, vehicle: Str) -> Line {
+// The ticket for the vehicle's latest visit, as corrected.
+pub fn Ledger.last_visit(self, vehicle: Str) -> read Ticket? {
   for _, ticket in reverse @tickets {
     if ticket.correction is not none { continue }
-    visit = @standing_for(ticket.number).visit
-    if visit.vehicle == vehicle { return visit.customer }
+    standing = @standing_for(ticket.number)
+    if standing.visit.vehicle == vehicle { return standing }
   }
 
-  ""
+  none
 }
 
 pub fn Ledger.refusal(self, ticket: Ticket) -> Refusal? {

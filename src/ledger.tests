@@ -2,7 +2,7 @@ import ./samples { noon, tipped, visit_of }
 import ./visit { Visit }
 
 fn numbered(number: TicketNumber) -> Ticket {
-  Ticket(number, visit_of("AB12", 9000, [tipped("Timber", 7000)]), noon("2027-01-07"))
+  Ticket(number, visit_of("AB12", 9000, [tipped("Timber", 7000)]), :cash, noon("2027-01-07"))
 }
 
 test "tickets are added in sequence, and found by number" {
@@ -19,13 +19,14 @@ test "a replacement has the times of the ticket that it voids" {
   ledger.add(numbered(1))
   visit = numbered(1).visit.edited(:set_customer("Brown"))
   now = noon("2027-01-09")
-  expect ledger.refusal(numbered(1).corrected(2, visit, "A slip", now)) is none
+  expect ledger.refusal(numbered(1).corrected(2, visit, :cash, "A slip", now)) is none
 
   arrived_earlier =
     Visit("AB12", "Brown", noon("2027-01-06"), 9000).edited(:add_leg(visit.load.legs[0]))
-  expect ledger.refusal(numbered(1).corrected(2, arrived_earlier, "A slip", now)) == :times_changed
-  left_later = Ticket(1, numbered(1).visit, noon("2027-01-08"))
-  expect ledger.refusal(left_later.corrected(2, visit, "A slip", now)) == :times_changed
+  expect ledger.refusal(numbered(1).corrected(2, arrived_earlier, :cash, "A slip", now))
+    == :times_changed
+  left_later = Ticket(1, numbered(1).visit, :cash, noon("2027-01-08"))
+  expect ledger.refusal(left_later.corrected(2, visit, :cash, "A slip", now)) == :times_changed
 }
 
 table Truck | number: Str {
@@ -38,7 +39,7 @@ type Earlier = Int where 0 <= it <= 3
 // A visit is new, or corrects the one that was this many before the last.
 data Closed { truck: Truck, corrects: Earlier? }
 
-test "a truck's last customer is that of its last visit, as corrected" (closings: List<Closed>) {
+test "a truck's last visit is found, as corrected" (closings: List<Closed>) {
   var ledger = Ledger(), visits = List<Ticket>()
   for closed in closings {
     number = ledger.next_number()
@@ -47,10 +48,10 @@ test "a truck's last customer is that of its last visit, as corrected" (closings
       .edited(:set_customer("Customer {number}"))
     if closed.corrects is some(earlier) and earlier < visits.size {
       edit standing = visits[visits.size - 1 - earlier]
-      standing = standing.corrected(number, visit, "A slip", noon("2027-01-07"))
+      standing = standing.corrected(number, visit, :cash, "A slip", noon("2027-01-07"))
       ledger.add(standing)
     } else {
-      ticket = Ticket(number, visit, noon("2027-01-07"))
+      ticket = Ticket(number, visit, :cash, noon("2027-01-07"))
       visits.push(ticket)
       ledger.add(ticket)
     }
@@ -58,6 +59,6 @@ test "a truck's last customer is that of its last visit, as corrected" (closings
 
   for truck in Truck.all {
     last = visits.last_where(ticket => ticket.visit.vehicle == truck.number)
-    expect ledger.last_customer(truck.number) == (last?.visit.customer else "")
+    expect ledger.last_visit(truck.number)?.number == last?.number
   }
 }

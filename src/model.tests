@@ -1,9 +1,8 @@
 // Random shifts, typed at the desk and also kept by a plain model, which is written from the spec
 // and NOTES.md and calls none of the desk's code. It checks what the proofs can't: that each key
 // acts on the right truck and line, and that the right figures are shown and printed.
-import io
 import system { FakeDisk }
-import ./operator { Operator, delete, down, escape, up }
+import ./operator { Operator, delete, down, escape, printed, up }
 import ./samples { date }
 import ./visit { Visit }
 
@@ -244,13 +243,9 @@ fn Shift.may_close(self, load: Load, answer: Answer) -> Bool {
 fn Shift.expect_ticket(edit self, screen: Str, load: Load, day: Int) {
   @closed.push(Closed { load, day })
   expect screen.contains("{load.truck} pays {load.price()}.")
-  printed = read_printed("tickets", @closed.size.zero_pad(6))
-  expect printed.contains("Vehicle {load.truck} ") and printed.contains("Left {day_text(day)}")
-  expect printed.ends_with("TOTAL {load.price()}")
-}
-
-fn read_printed(shelf: Str, name: Str) -> Text {
-  io.read_text("desk/{shelf}/{name}.txt").words().list().join(" ")
+  text = printed("tickets", @closed.size.zero_pad(6))
+  expect text.contains("Vehicle {load.truck} ") and text.contains("Left {day_text(day)}")
+  expect text.ends_with("TOTAL {load.price()}")
 }
 
 fn Shift.leave(edit self, load: Load, answer: Answer) {
@@ -375,7 +370,7 @@ fn Shift.expect_standings(edit self) {
 fn Shift.expect_tonnage(edit self, day: Int) {
   @clerk.app.show_day(date(day_text(day)))
   @press("3p")
-  report = read_printed("tonnage", day_text(day))
+  report = printed("tonnage", day_text(day))
   loads =
     @closed.filter(ticket => ticket.day == day and not ticket.is_void).map(ticket => ticket.load)
   for bay in 1..=4 {

@@ -3,16 +3,17 @@ import io
 import extra/term_ui as ui
 import ./app { App }
 import ./journal
-import ./samples { noon, station }
+import ./samples { noon, with_accounts }
+import ./site { Site }
 import ./view
 
 pub type Operator { pub app: App, pub session: ui.Session }
 
 // Starts the desk on whatever the test's disk holds.
-pub fn Operator.new(day: Str = "2027-01-07") -> Operator {
+pub fn Operator.new(day: Str = "2027-01-07", settings: Site = with_accounts) -> Operator {
   io.make_folders("desk")
   Operator {
-    app: App("desk", station, journal.open("desk"), noon(day)),
+    app: App("desk", settings, journal.open("desk"), noon(day)),
     session: ui.Session.new((80, 24)),
   }
 }
@@ -22,6 +23,16 @@ pub fn Operator.press(edit self, keys: Str) -> Text {
   @session.send_keys(keys, uses_alt: false)
   frame = @session.render((edit provider) => with ui.View = edit provider { view.show(edit @app) })
   frame.text().replace("│", " ").words().list().join(" ")
+}
+
+// Opens a ticket, tips general waste and presses `paying`, and leaves the ticket open.
+pub fn Operator.tip(edit self, truck: Str, from: Int, to: Int, paying: Str = "") -> Text {
+  @press("1v{truck}\r{from}\r\rwg{to}\r{paying}")
+}
+
+// A printout, with each run of spaces and line breaks as one space.
+pub fn printed(shelf: Str, name: Str) -> Text {
+  io.read_text("desk/{shelf}/{name}.txt").words().list().join(" ")
 }
 
 pub const escape = "\x1b"

@@ -46,6 +46,7 @@ pub fn customer_ticket(closed: Ticket, replaced_by: TicketNumber?, settings: Sit
   page.rule()
   page.spread("Vehicle", closed.visit.vehicle)
   if not closed.visit.customer.is_empty() { page.spread("Customer", closed.visit.customer) }
+  page.spread("Payment", closed.way.title())
   page.spread("Arrived", stamp(closed.visit.arrived))
   page.spread("Left", stamp(closed.left))
   page.rule()

@@ -29,6 +29,8 @@ pub type Refusal =
   | nothing_corrected
   | no_reason
   | times_changed
+  | not_a_code
+  | no_such_account(code: Text)
 
 pub fn Refusal.message(self) -> Text {
   match self {
@@ -66,5 +68,7 @@ pub fn Refusal.message(self) -> Text {
     :nothing_corrected => "Nothing differs from the original ticket."
     :no_reason => "A correction needs a reason."
     :times_changed => "A correction can't change when the truck arrived or left."
+    :not_a_code => "An account's code needs a letter or a digit."
+    :no_such_account(code) => "{code} isn't an account in site.json. Choose another way to pay."
   }
 }

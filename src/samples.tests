@@ -1,14 +1,30 @@
 // Values that the tests share, with the sample site's materials and prices.
 import time { Date }
 import zone { LocalTime }
+import ./account { Account, ListedCode }
 import ./empty_weight { EmptyWeight }
-import ./site { Material }
+import ./site { Material, Site }
 import ./units { Kg }
 import ./vehicle { Vehicle }
 import ./visit { Visit }
 import ./weighings { Leg, Tip }
 
 pub const station = site.sample_site()
+
+pub const acme = Account {
+  code: ListedCode { spelled: "ACME" },
+  name: "Acme Ltd",
+  credit_limit: 1110.00,
+}
+
+pub const bob = Account { code: ListedCode { spelled: "BOB" }, name: "Bob's Bins" }
+
+pub const with_accounts = Site { ..station, accounts: [bob, acme] }
+pub const without_acme = Site { ..station, accounts: [bob] }
+
+// The last release before accounts wrote this on 2027-01-07. Ticket 1 is T1's, for $925.00, and its
+// customer is "Acme". T2 is open at $185.00, and so is a correction of ticket 1 to $888.00.
+pub const journal_before_accounts: [u8] = embed "before_accounts_journal.txt"
 
 pub fn material(name: Str) -> Material {
   station.materials.first_where(each_one => each_one.name == name) else panic("there's no {name}")

@@ -6,6 +6,7 @@ import ./pricing { Charge }
 import ./refusal { Refusal }
 import ./units { Money, Name }
 import ./visit { Visit }
+import ./way { Way }
 import ./weighings
 
 pub type TicketNumber = Int where 1 <= it <= Size.largest()
@@ -18,6 +19,7 @@ pub type Ticket {
   pub readonly left: LocalTime,
   pub readonly charges: List<Charge>,
   pub readonly correction: Correction? = none,
+  pub readonly way: Way = :not_recorded,
 }
   // The materials add up exactly to the arrival weight less the departure weight and any trailer.
   claim @charges.sum(charge => charge.kg)
@@ -33,9 +35,9 @@ pub type Ticket {
 
 pub Ticket is Json
 
-pub fn Ticket.new(number: TicketNumber, visit: Visit, now: LocalTime) -> Ticket {
+pub fn Ticket.new(number: TicketNumber, visit: Visit, way: Way, now: LocalTime) -> Ticket {
   claim if succeeds {
-    result.number == number and result.visit == visit and result.left == now
+    result.number == number and result.visit == visit and result.way == way and result.left == now
   }
 
   claim if succeeds { result.charges == pricing.charges_for(visit.load) }
@@ -49,7 +51,7 @@ pub fn Ticket.new(number: TicketNumber, visit: Visit, now: LocalTime) -> Ticket 
 
   if visit.load.legs.is_empty() { fail Refusal.nothing_tipped }
   if visit.stored is some(stored) and stored.refusal(now.date) is some(reason) { fail reason }
-  Ticket { number, visit, left: now, charges: pricing.charges_for(visit.load) }
+  Ticket { number, visit, left: now, charges: pricing.charges_for(visit.load), way }
 }
 
 // Returns the ticket that replaces this one. It's for the same departure, and so for the same day.
@@ -58,11 +60,12 @@ pub fn Ticket.corrected(
   self,
   number: TicketNumber,
   visit: Visit,
+  way: Way,
   reason: Name,
   now: LocalTime,
 ) -> Ticket {
   claim if succeeds {
-    result.number == number and result.visit == visit and result.left == @left
+    result.number == number and result.visit == visit and result.way == way and result.left == @left
   }
 
   claim if succeeds { result.charges == pricing.charges_for(visit.load) }
@@ -75,7 +78,7 @@ pub fn Ticket.corrected(
     stored == @visit.stored or now.date <= stored.good_through
   }
 
-  if visit == @visit { fail Refusal.nothing_corrected }
+  if visit == @visit and way == @way { fail Refusal.nothing_corrected }
   if visit.stored is some(stored) and stored != @visit.stored {
     // The departure is later than now only if the clock has been set back.
     if stored.refusal(max(now.date, @left.date)) is some(why) { fail why }
@@ -87,6 +90,7 @@ pub fn Ticket.corrected(
     left: @left,
     charges: pricing.charges_for(visit.load),
     correction: Correction { original: @number, reason, at: now },
+    way,
   }
 }
 

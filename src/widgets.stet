@@ -2,6 +2,7 @@
 import extra/term_ui as ui
 import extra/tui { Style }
 import ./app { Notice }
+import ./way { Way }
 
 pub const muted = Style { dim: true }
 pub const strong = Style { bold: true }
@@ -23,6 +24,8 @@ pub fn figures(text: Str, cells: [Text], width: Size, style: Style = Style {}) {
     }
   })
 }
+
+pub fn show_way(way: Way) { ui.text("Payment: {way.title()}") }
 
 pub fn show_notice(notice: Notice?) {
   shown = notice else return
