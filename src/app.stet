@@ -120,6 +120,14 @@ spec fn is_fit_to_close(app: App, closed: Ticket) -> Bool {
     }
 }
 
+// A ticket goes only on an account that can take it, and only a correction may pass a limit.
+spec fn is_fit_to_charge(app: App, closed: Ticket) -> Bool {
+  cents = pricing.cents_owed(closed.charges)
+  desk.may_use(app.desk, closed.way, closed.replaces(), app.settings)
+    and (closed.correction is not none
+      or not desk.passes_limit(app.desk, closed.way, cents, app.settings))
+}
+
 // A stored weight gets more days only from today's weighing, and then as many as the site allows.
 spec fn is_fit_to_store(app: App, stored: EmptyWeight) -> Bool {
   stored.is_doubtful or is_weighed_on(stored, app.now.date, app.settings.empty_weight_days)
@@ -142,10 +150,7 @@ fn App.commit(edit self, change: Change) {
   proved require if change is :close(closing) { is_fit_to_close(self, closing.ticket) }
   proved require if desk.weight_in(change) is some(stored) { is_fit_to_store(self, stored) }
   proved require if change is :close(closing) { answers_for_light_truck(self, closing) }
-  proved require if change is :close(closing) {
-    desk.may_use(@desk, closing.ticket.way, closing.ticket.replaces(), @settings)
-  }
-
+  proved require if change is :close(closing) { is_fit_to_charge(self, closing.ticket) }
   claim if succeeds { Journal.commit(change: change, at: old @now) returned _ }
 
   @journal.commit(edit @desk, change, @now)

@@ -1,8 +1,11 @@
-// All that the desk remembers: its open tickets, the stored empty weights and the ledger.
+// All that the desk remembers: its open tickets, the stored empty weights, the ledger and the
+// books.
 //
 // It changes only by `apply`, so that a change can be checked and saved before it's made.
 import time { Date }
 import zone { LocalTime }
+import ./account { Code }
+import ./books { Books, Move, Source }
 import ./empty_weight { Comparison, EmptyWeight, is_weighed_on }
 import ./ledger { Ledger }
 import ./pricing
@@ -10,7 +13,7 @@ import ./refusal { Refusal }
 import ./site { Site }
 import ./ticket { Correction, Ticket, TicketNumber }
 import ./timeline { Timeline }
-import ./units { Name }
+import ./units { Money, Name }
 import ./vehicle { Vehicle }
 import ./visit { Visit }
 import ./way { Way }
@@ -54,6 +57,7 @@ pub type Desk {
   pub readonly next_id: DraftId = 1,
   pub readonly empty_weights: Map<Text, EmptyWeight> = Map(),
   pub readonly ledger: Ledger = Ledger(),
+  pub readonly books: Books = Books(),
   timeline: Timeline = Timeline(),
 }
   // A new ticket's id is never that of an open one.
@@ -77,6 +81,11 @@ pub type Desk {
 
   // Looking up a vehicle never gives another's empty weight.
   claim every truck, stored in @empty_weights { stored.vehicle == truck }
+
+  // The books have each ticket that isn't void, once, and nothing of one that is.
+  claim every way: Way {
+    books.cents_in(@books.entries, way) == ledger.cents_standing(@ledger, way)
+  }
 
   claim every method { ledger.keeps_tickets(old @ledger, @ledger) }
 
@@ -193,6 +202,18 @@ pub fn Desk.has_outlived(self, stored: EmptyWeight) -> Bool {
   @timeline.has_passed(stored.good_through, stored.vehicle)
 }
 
+fn source_of(book: Ledger, closed: Ticket) -> Source {
+  Source {
+    kind: if closed.correction is none { :ticket } else { :correction },
+    number: closed.number,
+    day: book.money_day(closed.replaces(), closed.closed_at().date),
+  }
+}
+
+pub fn moves_for(book: Ledger, closed: Ticket) -> List<Move> {
+  books.settlement(closed.way, closed.total(), book.original(closed.replaces()))
+}
+
 // Makes a change that was saved on this day.
 pub fn Desk.apply(edit self, change: Change, today: Date) {
   require @refusal(change) is none
@@ -278,6 +299,7 @@ pub fn Desk.apply(edit self, change: Change, today: Date) {
         }
       }
 
+      @books.enter(source_of(@ledger, closing.ticket), moves_for(@ledger, closing.ticket))
       @ledger.add(closing.ticket)
       if closing.empty_weight is some(stored) { @empty_weights[stored.vehicle] = stored }
     }
@@ -369,6 +391,47 @@ pub fn Desk.check_way(self, draft: Draft, settings: Site) {
   if settings.account(code) is none { fail Refusal.no_such_account(code) }
 }
 
+// What the account owes. It's negative if the account is in credit.
+pub fn Desk.balance(self, code: Code) -> Money {
+  claim result.units == ledger.cents_standing(@ledger, :account(code))
+
+  @books.total(:account(code))
+}
+
+// What closing this open ticket would move.
+pub fn Desk.settlement(self, draft: Draft) -> List<Move> {
+  total = pricing.total(pricing.charges_for(draft.visit.load))
+  books.settlement(draft.way(), total, @ledger.original(draft.corrects))
+}
+
+pub data Overrun { code: Code, balance: Money, rise: Money, limit: Money }
+
+// Charging this many cents would raise an account's balance above its limit.
+pub spec fn passes_limit(desk: Desk, way: Way, cents: Int, settings: Site) -> Bool {
+  way is :account(code)
+    and settings.account(code)?.credit_limit is some(limit)
+    and cents > 0
+    and books.cents_in(desk.books.entries, way) + cents > limit.units
+}
+
+// Says how closing this open ticket would raise a balance above its limit, if it would.
+pub fn Desk.overrun(self, draft: Draft, settings: Site) -> Overrun? {
+  spec total = pricing.cents_owed(pricing.charges_for(draft.visit.load))
+  spec taken_back = if @ledger.original(draft.corrects) is some(was) {
+    ticket.cents_under(was, draft.way())
+  } else {
+    0
+  }
+
+  claim (result is not none) == passes_limit(self, draft.way(), total - taken_back, settings)
+
+  :account(code) = draft.way() else return none
+  limit = try settings.account(code)?.credit_limit
+  balance = @balance(code)
+  rise = @settlement(draft).sum(move => if move.way == draft.way() { move.amount } else { 0 })
+  if rise > 0 and balance + rise > limit { Overrun { code, balance, rise, limit } } else { none }
+}
+
 // What the operator says of the stored empty weight as the truck leaves.
 pub type Verdict = stands | replace | doubt
 
@@ -396,6 +459,7 @@ pub fn Desk.closing(
   // A ticket with nothing wrong does close, and the desk accepts it.
   claim succeeds
     == (may_use(self, draft.way(), draft.corrects, settings)
+      and @overrun(draft, settings) is none
       and if draft.visit.stored is some(used) {
         verdict is :stands and is_good_on(self, used, now)
       } else {
@@ -441,6 +505,10 @@ pub fn Desk.closing(
   visit = draft.visit
   ticket = Ticket(@ledger.next_number(), visit, draft.way(), now)
   @check_way(draft, settings)
+  if @overrun(draft, settings) is some(over) {
+    fail Refusal.over_limit(over.code, settings.balance(over.balance), settings.amount(over.limit))
+  }
+
   @check_stored_weight(visit, now)
   if visit.stored is not none and verdict is not :stands { fail Refusal.ends_on_stored_weight }
 

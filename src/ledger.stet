@@ -1,6 +1,8 @@
 // Every ticket that has been closed, in order. A ticket is void once a later one replaces it.
+import time { Date }
 import ./refusal { Refusal }
-import ./ticket { Ticket, TicketNumber }
+import ./ticket { Ticket, TicketNumber, cents_under }
+import ./way { Way }
 
 pub type Ledger {
   pub readonly tickets: List<Ticket> = [],
@@ -41,12 +43,41 @@ pub spec fn keeps_tickets(was: Ledger, now: Ledger) -> Bool {
     and every at, ticket in was.tickets { now.tickets[at] == ticket }
 }
 
+// What the tickets that aren't void come to, under one way of paying.
+pub spec fn cents_standing(book: Ledger, way: Way) -> Int {
+  book.tickets.sum(closed => if book.replaced_by.has(closed.number) {
+    0
+  } else {
+    cents_under(closed, way)
+  })
+}
+
 pub fn Ledger.new() -> Ledger { Ledger {} }
 
 pub fn Ledger.next_number(self) -> TicketNumber { @tickets.size + 1 }
 
 pub fn Ledger.get(self, number: Int) -> read Ticket? {
   if number < 1 { none } else { @tickets.get(number - 1) }
+}
+
+// The ticket that a correction replaces, if it's given one's `replaces` or `corrects`.
+pub fn Ledger.original(self, number: TicketNumber?) -> read Ticket? { @get(try number) }
+
+// The day on which the money counts, for a ticket that's closed today. If the clock has been set
+// back, a correction still can't reach a day before that of the money that it takes back.
+pub fn Ledger.money_day(self, corrects: TicketNumber?, today: Date) -> Date {
+  claim result >= today
+  claim if @original(corrects) is some(was) { result >= was.closed_at().date }
+  claim result == today
+    or (corrects is not none and @tickets.any(was => was.closed_at().date == result))
+
+  var day = today, next = corrects
+  while @original(next) is some(was) {
+    day = max(day, was.closed_at().date)
+    next = was.replaces()
+  }
+
+  day
 }
 
 pub fn Ledger.is_void(self, ticket: Ticket) -> Bool {
@@ -111,6 +142,16 @@ pub fn Ledger.correction_refusal(self, original: TicketNumber) -> Refusal? {
 pub fn Ledger.add(edit self, take ticket: Ticket) {
   require @refusal(ticket) is none
   claim @tickets == old @tickets + [old ticket]
+  claim every way: Way {
+    cents_standing(self, way)
+      == cents_standing(old self, way)
+        + cents_under(old ticket, way)
+        - (if (old self).original((old ticket).replaces()) is some(was) {
+          cents_under(was, way)
+        } else {
+          0
+        })
+  }
 
   if ticket.replaces() is some(original) { @replaced_by[original] = ticket.number }
   @tickets.push(ticket)

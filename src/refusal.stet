@@ -31,6 +31,7 @@ pub type Refusal =
   | times_changed
   | not_a_code
   | no_such_account(code: Text)
+  | over_limit(code: Text, balance: Text, limit: Text)
 
 pub fn Refusal.message(self) -> Text {
   match self {
@@ -70,5 +71,7 @@ pub fn Refusal.message(self) -> Text {
     :times_changed => "A correction can't change when the truck arrived or left."
     :not_a_code => "An account's code needs a letter or a digit."
     :no_such_account(code) => "{code} isn't an account in site.json. Choose another way to pay."
+    :over_limit(code, balance, limit) =>
+      "{code}'s balance is {balance}, and this would take it above its limit of {limit}."
   }
 }

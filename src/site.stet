@@ -74,4 +74,11 @@ pub fn Site.account(self, code: Str) -> read Account? {
   @accounts.first_where(listed => listed.code.spelled == code)
 }
 
-pub fn Site.amount(self, money: Money) -> Text { "{@currency}{money.text().with_commas()}" }
+pub fn Site.amount(self, money: Money) -> Text {
+  "{if money < 0 { "-" } else { "" }}{@currency}{money.abs().text().with_commas()}"
+}
+
+// What an account owes, or has paid ahead.
+pub fn Site.balance(self, money: Money) -> Text {
+  if money < 0 { "{@amount(-money)} in credit" } else { @amount(money) }
+}

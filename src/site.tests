@@ -60,3 +60,5 @@ test "mistakes in the accounts are refused" {
 }
 
 expect sample_site().amount(1234.5) == "$1,234.50"
+expect sample_site().amount(-0.37) == "-$0.37"
+expect sample_site().balance(-1665) == "$1,665.00 in credit"

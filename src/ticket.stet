@@ -119,4 +119,11 @@ pub fn Ticket.total(self) -> Money {
   pricing.total(@charges)
 }
 
+pub spec fn cents_under(ticket: Ticket, way: Way) -> Int {
+  if ticket.way == way { pricing.cents_owed(ticket.charges) } else { 0 }
+}
+
+// When it was closed. For a correction, that isn't when the truck left.
+pub fn Ticket.closed_at(self) -> LocalTime { @correction?.at else @left }
+
 pub fn label(number: TicketNumber) -> Text { number.zero_pad(6) }
