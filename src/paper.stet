@@ -13,8 +13,24 @@ pub const width = 42
 
 type Page { text: Text = "" }
 
-// Text that's too wide is left for the printer to wrap, since nothing may be cut from a ticket.
-fn Page.line(edit self, text: Str) { @text.add("{text}\n") }
+// Text that's too wide goes on in the next line, since nothing may be cut from a printout.
+fn Page.line(edit self, text: Str) {
+  var rest = text
+  while unicode.display_width(rest) > width {
+    fitting = unicode.truncate(rest, width + 1, "")
+    end = if fitting.find_last(' ') is some(space) and not fitting[..space].is_blank() {
+      space
+    } else {
+      // The width of one character has no limit, if it's joined to enough others.
+      max(unicode.truncate(rest, width, "").size, rest.char_list()[0].utf8_size())
+    }
+
+    @text.add("{rest[..end].trim_end()}\n")
+    rest = rest[end..].trim_start()
+  }
+
+  @text.add("{rest}\n")
+}
 
 fn Page.rule(edit self) { @line("-".repeat(width)) }
 

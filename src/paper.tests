@@ -55,6 +55,23 @@ test "a long name is printed whole" {
   expect printed(visit).contains("Customer\n    {name}\n")
 }
 
+test "one that's too wide goes on in the next line" {
+  name = "Amalgamated Demolition and Salvage (North) Limited"
+  visit = visit_of("AB12", 9000, [tipped("Timber", 7000)]).edited(:set_customer(name))
+  expect printed(visit).contains("Customer\nAmalgamated Demolition and Salvage (North)\nLimited\n")
+}
+
+type Repeats = Int where 1 <= it <= 30
+
+test "any line fits the paper, and loses nothing but spaces" (text: units.Line, repeats: Repeats) {
+  long = (text + each("", " ", "語", "e\u{301}")).repeat(repeats)
+  var page = Page {}
+  page.spread(long, "-$1,234.50")
+  expect page.text.lines().all(line => unicode.display_width(line) <= width)
+  expect page.text.words().list().join("") == long.words().list().join("") + "-$1,234.50"
+  expect page.text.ends_with(" -$1,234.50\n")
+}
+
 type MaterialIndex = Int where 0 <= it < 6
 type Lump = Int where 1 <= it <= 40_000
 type Trip = tip(MaterialIndex, kg: Lump, is_contaminated: Bool, trailer: Lump?) | only_trailer(Lump)
