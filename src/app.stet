@@ -309,8 +309,10 @@ fn App.close_correction(edit self, reason: Name) {
 }
 
 pub fn App.ticket_text(self, number: TicketNumber) -> Text {
+  closed = @desk.ledger.tickets[number - 1]
   paper.customer_ticket(
-    @desk.ledger.tickets[number - 1],
+    closed,
+    desk.moves_for(@desk.ledger, closed),
     @desk.ledger.replaced_by.get(number),
     @settings,
   )
@@ -318,6 +320,11 @@ pub fn App.ticket_text(self, number: TicketNumber) -> Text {
 
 fn App.what_is_owed(self, closed: Ticket) -> Text {
   (truck, total) = (closed.visit.vehicle, @settings.amount(closed.total()))
+  if closed.correction is not none {
+    sentences = paper.settlement(desk.moves_for(@desk.ledger, closed), @settings)
+    return "{truck}: {sentences.join(" ")}"
+  }
+
   match closed.way {
     :cash | :not_recorded => "{truck} pays {total}."
     :card => "{truck} pays {total} by card."

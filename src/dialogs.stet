@@ -1,8 +1,10 @@
 // The questions that are asked over a screen.
+import time { Date }
 import extra/term_ui as ui
 import ./advice
 import ./app { App, Prompt, Purpose }
 import ./desk { Draft }
+import ./paper
 import ./pricing
 import ./widgets { caution, figures, is_letter_pressed, strong }
 
@@ -125,6 +127,7 @@ fn ask_for_reason(edit app: App, draft: Draft) {
     figures("Original total", [inner.settings.amount(original.total())], 12)
     figures("New total", [inner.settings.amount(total)], 12, strong)
     widgets.show_way(draft.way())
+    show_settlement(inner, draft)
 
     // It can still be closed, since the trailer may have been the mistake.
     (was, now) = (original.visit.load.trailer_kg(), draft.visit.load.trailer_kg())
@@ -140,6 +143,25 @@ fn ask_for_reason(edit app: App, draft: Draft) {
       "Why is it being corrected? Enter voids the original, and prints this ticket in its place.",
     )
   })
+}
+
+fn show_settlement(app: App, draft: Draft) {
+  settings = app.settings
+  for sentence in paper.settlement(app.desk.settlement(draft), settings) {
+    ui.text(sentence, style: strong)
+  }
+
+  if app.desk.overrun(draft, settings) is some(over) {
+    (owed, limit) = (settings.amount(over.balance + over.rise), settings.amount(over.limit))
+    ui.text("{over.code} will owe {owed}, above its limit of {limit}.", style: caution)
+  }
+
+  warn_of_clock(app, app.desk.ledger.money_day(draft.corrects, app.now.date))
+}
+
+fn warn_of_clock(app: App, counts_on: Date) {
+  if counts_on == app.now.date { return }
+  ui.text("Check the clock. This counts on {counts_on}, with what it takes back.", style: caution)
 }
 
 fn ask_for_empty_weight(edit app: App, truck: Str) {

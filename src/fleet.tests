@@ -60,7 +60,7 @@ test "it can't close a ticket that it was already on, but a correction may keep 
   _ = Operator("2027-01-08").press("vB2\r20000\r\r")
   var operator = Operator("2027-01-07")
   expect operator.press("\r\r").contains("The stored empty weight expired after 2027-01-07.")
-  expect operator.press("{escape}2f1\rcx\rIt was dirty\r").contains("T1 pays $1,375.00.")
+  expect operator.press("{escape}2f1\rcx\rIt was dirty\r").contains("T1: Collect $450.00 in cash.")
 }
 
 test "weighing a truck gives it a fresh, trusted weight, even if the kilograms are the same" {

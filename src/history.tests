@@ -48,7 +48,7 @@ test "a correction is made on the form, and both tickets are kept" {
   expect operator.press("2{left}c").contains("Correcting 000001, AB1")
   expect operator.press("mc\r \r").contains("A correction needs a reason.")
   expect operator.press("It was concrete\r")
-    .contains("AB1 pays $42.50. Printed to tickets/000004.txt.")
+    .contains("AB1: Refund $52.50 in cash. Printed to tickets/000004.txt.")
 
   var restarted = Operator()
   screen = restarted.press("2{left}")
@@ -120,7 +120,7 @@ test "a correction leaves alone an equal weight that was stored on another day" 
   _ = Operator("2027-01-07").press("vT1\r15000\r\rwg10000\r\r\r")
   _ = Operator(day).press("4wT1\r10000\r")
   var operator = Operator("2027-01-08")
-  expect operator.press("2f1\rck9900\r\rA slip\r").contains("T1 pays $943.50.")
+  expect operator.press("2f1\rck9900\r\rA slip\r").contains("T1: Collect $18.50 in cash.")
   expect operator.press("4").contains("T1 10,000 {day} good through {last_day}")
 }
 
@@ -142,7 +142,7 @@ test "a correction that takes off a trailer warns of that, and may still be clos
   screen = with_trailer_corrected(edit operator, 0)
   expect screen.contains("Original total $925.00") and screen.contains("New total $1,480.00")
   expect screen.contains("The trailer weight falls from 3,000 kg to 0 kg.")
-  expect operator.press("No trailer\r").contains("T1 pays $1,480.00.")
+  expect operator.press("No trailer\r").contains("T1: Collect $555.00 in cash.")
 }
 
 test "one that adds to a trailer shows both totals, with no warning" {

@@ -51,7 +51,7 @@ fn Load.is_possible(self) -> Bool {
   @stored is none or @trailers() == 0
 }
 
-fn Load.price(self) -> Text {
+fn Load.cents(self) -> Int {
   var cents = 0
   for stuff in Stuff.all {
     kg = @kg(line => line.stuff == stuff)
@@ -62,7 +62,20 @@ fn Load.price(self) -> Text {
     cents += (@kg(line => line.stuff == stuff and line.is_dirty) * stuff.surcharge + 500) / 1000
   }
 
+  cents
+}
+
+fn Load.price(self) -> Text { dollars(@cents()) }
+
+fn dollars(cents: Int) -> Text {
+  if cents < 0 { return "-{dollars(-cents)}" }
   "${(cents / 100).with_commas()}.{(cents % 100).zero_pad(2)}"
+}
+
+fn settling(original: Load, load: Load) -> Text {
+  more = load.cents() - original.cents()
+  if more == 0 { return "Nothing to collect or refund." }
+  "{if more > 0 { "Collect" } else { "Refund" }} {dollars(more.abs())} in cash."
 }
 
 // With the arrival at 12,000 kg and a stored weight of 9,000, these land on each side of its
@@ -240,12 +253,17 @@ fn Shift.may_close(self, load: Load, answer: Answer) -> Bool {
   answer is :doubt or (answer is :part_loaded and excess > 0)
 }
 
-fn Shift.expect_ticket(edit self, screen: Str, load: Load, day: Int) {
+fn Shift.expect_ticket(edit self, screen: Str, load: Load, day: Int, original: Load? = none) {
   @closed.push(Closed { load, day })
-  expect screen.contains("{load.truck} pays {load.price()}.")
   text = printed("tickets", @closed.size.zero_pad(6))
   expect text.contains("Vehicle {load.truck} ") and text.contains("Left {day_text(day)}")
-  expect text.ends_with("TOTAL {load.price()}")
+  if original is some(was) {
+    expect screen.contains("{load.truck}: {settling(was, load)} Printed")
+    expect text.ends_with("TOTAL {load.price()} {"-".repeat(42)} {settling(was, load)}")
+  } else {
+    expect screen.contains("{load.truck} pays {load.price()}.")
+    expect text.ends_with("TOTAL {load.price()}")
+  }
 }
 
 fn Shift.leave(edit self, load: Load, answer: Answer) {
@@ -260,6 +278,7 @@ fn Shift.leave(edit self, load: Load, answer: Answer) {
 fn expect_comparison(dialog: Str, original: Load, load: Load) {
   expect dialog.contains("Original total {original.price()} ")
   expect dialog.contains("New total {load.price()} ")
+  expect dialog.contains(settling(original, load))
   (was, now) = (original.trailers(), load.trailers())
   if now < was {
     expect dialog.contains("falls from {was.with_commas()} kg to {now.with_commas()} kg.")
@@ -280,7 +299,7 @@ fn Shift.correct(edit self, number: Int, entry: Entry) {
   had_expired = load.stored is some(used) and original.day >= used.day + 90
   if load == original.load or had_expired { return @press("{escape}d{delete}") }
   @closed[number - 1].is_void = true
-  @expect_ticket(outcome, load, original.day)
+  @expect_ticket(outcome, load, original.day, original.load)
   if edit @stored.get(load.truck) is some(weight) and weight.day == original.day {
     if original.load.weighed_whole() == weight.kg and load.weighed_whole() != weight.kg {
       weight.is_doubtful = true

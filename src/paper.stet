@@ -2,6 +2,7 @@
 import time { Date }
 import unicode
 import zone { LocalTime }
+import ./books { Move }
 import ./desk { Desk }
 import ./pricing { Charge }
 import ./site { Site }
@@ -45,7 +46,32 @@ fn kg(weight: Int) -> Text { "{weight.with_commas()} kg" }
 
 fn stamp(at: LocalTime) -> Text { "{at.date} {clock_time(at)}" }
 
-pub fn customer_ticket(closed: Ticket, replaced_by: TicketNumber?, settings: Site) -> Text {
+// What a correction has the operator collect or refund, and what it does to each account.
+pub fn settlement(moves: [Move], settings: Site) -> List<Text> {
+  is_difference = moves.size == 1
+  sentences = moves.filter(move => move.amount != 0).map(move => {
+    amount = settings.amount(move.amount.abs())
+    verb = if move.amount > 0 { "Collect" } else { "Refund" }
+    match move.way {
+      :cash => "{verb} {amount} in cash."
+      :card => "{verb} {amount} by card."
+      :not_recorded if move.amount > 0 => "Collect {amount} (not recorded)."
+      :not_recorded => "Refund {amount} if it was paid (not recorded)."
+      :account(code) if move.amount < 0 => "{code} is credited {amount}."
+      :account(code) => "{code} is charged {amount}{if is_difference { " more" } else { "" }}."
+    }
+  })
+
+  if sentences.is_empty() { ["Nothing to collect or refund."] } else { sentences }
+}
+
+// `moves` is what closing the ticket moved.
+pub fn customer_ticket(
+  closed: Ticket,
+  moves: [Move],
+  replaced_by: TicketNumber?,
+  settings: Site,
+) -> Text {
   var page = Page {}
   page.line(settings.name)
   page.spread("WEIGHBRIDGE TICKET", ticket.label(closed.number))
@@ -70,6 +96,11 @@ pub fn customer_ticket(closed: Ticket, replaced_by: TicketNumber?, settings: Sit
   page.rule()
   for charge in closed.charges { page.charge(charge, settings) }
   page.spread("TOTAL", settings.amount(closed.total()))
+  if closed.correction is not none {
+    page.rule()
+    for sentence in settlement(moves, settings) { page.line(sentence) }
+  }
+
   page.text
 }
 

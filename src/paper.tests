@@ -3,7 +3,7 @@ import ./visit { Visit }
 import ./weighings { Leg }
 
 fn printed(visit: Visit) -> Text {
-  customer_ticket(Ticket(12, visit, :cash, noon("2027-01-07")), none, station)
+  customer_ticket(Ticket(12, visit, :cash, noon("2027-01-07")), [], none, station)
 }
 
 test "a mixed load's ticket" {

@@ -81,7 +81,7 @@ try:
     press("3\x1b[D\x1b[D", f"{TICKETS_A_DAY * 2}.000 t")
     press("2ft\r", f"Matching T: {DAYS * TICKETS_A_DAY + 1}")
     press("f1\r", "Matching 1")
-    press("cx\rDirty\r", "T1 pays $370.00.")
+    press("cx\rDirty\r", "T1: Collect $180.00 (not recorded).")
     press("4", f"Stored empty weights: {TRUCKS}")
 finally:
     desk.kill()
