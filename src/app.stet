@@ -24,6 +24,7 @@ pub table Screen | title: Str {
   tickets        | "Tickets"
   tonnage        | "Tonnage"
   empty_weights  | "Empty weights"
+  accounts       | "Accounts"
 }
 
 // The question that a dialog is asking. Most are about the selected open ticket.
@@ -69,6 +70,8 @@ pub type App {
   pub listed: Size = 0,
   // The selected stored weight's position.
   pub stored_row: Size = 0,
+  // The selected account's position.
+  pub account_row: Size = 0,
   pub readonly prompt: Prompt? = none,
   // What has been typed into the dialog, and which of its suggestions is selected.
   pub typed: Text = "",

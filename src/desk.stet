@@ -4,7 +4,7 @@
 // It changes only by `apply`, so that a change can be checked and saved before it's made.
 import time { Date }
 import zone { LocalTime }
-import ./account { Code }
+import ./account { Account, Code, ListedCode }
 import ./books { Books, Move, Source }
 import ./empty_weight { Comparison, EmptyWeight, is_weighed_on }
 import ./ledger { Ledger }
@@ -44,6 +44,8 @@ pub data Closing {
   ticket: Ticket,
   // The truck's stored weight from now on, if its departure has changed that.
   empty_weight: EmptyWeight? = none,
+  // What site.json calls the ticket's account, so that it can still be listed once it's removed.
+  account_name: Name? = none,
 }
 
 pub type Change =
@@ -58,6 +60,8 @@ pub type Desk {
   pub readonly empty_weights: Map<Text, EmptyWeight> = Map(),
   pub readonly ledger: Ledger = Ledger(),
   pub readonly books: Books = Books(),
+  // The latest name of each account that has been used.
+  account_names: Map<Code, Name> = Map(),
   timeline: Timeline = Timeline(),
 }
   // A new ticket's id is never that of an open one.
@@ -301,6 +305,10 @@ pub fn Desk.apply(edit self, change: Change, today: Date) {
 
       @books.enter(source_of(@ledger, closing.ticket), moves_for(@ledger, closing.ticket))
       @ledger.add(closing.ticket)
+      if closing.ticket.way is :account(code) and closing.account_name is some(name) {
+        @account_names[code] = name
+      }
+
       if closing.empty_weight is some(stored) { @empty_weights[stored.vehicle] = stored }
     }
     :store(stored) => @empty_weights[stored.vehicle] = stored
@@ -389,6 +397,22 @@ pub fn Desk.check_way(self, draft: Draft, settings: Site) {
   :account(code) = draft.way() else return
   if draft.corrects is some(number) and @ledger.get(number)?.way == draft.way() { return }
   if settings.account(code) is none { fail Refusal.no_such_account(code) }
+}
+
+fn name_for(way: Way, settings: Site) -> Name? {
+  if way is :account(code) { settings.account(code)?.name } else { none }
+}
+
+// The accounts in site.json, and those that were used before they were removed from it, by code.
+pub fn Desk.accounts(self, settings: Site) -> List<Account> {
+  var by_code = Map.of(settings.accounts, listed => (listed.code.spelled, listed))
+  for code, name in @account_names {
+    if not by_code.has(code) {
+      by_code[code] = Account { code: ListedCode { spelled: code }, name }
+    }
+  }
+
+  by_code.values().sorted_by(listed => listed.code.spelled[..])
 }
 
 // What the account owes. It's negative if the account is in credit.
@@ -530,7 +554,7 @@ pub fn Desk.closing(
     }
   }
 
-  Closing { draft: draft.id, ticket, empty_weight }
+  Closing { draft: draft.id, ticket, empty_weight, account_name: name_for(draft.way(), settings) }
 }
 
 // Returns the one change that both voids the original and replaces it.
@@ -594,5 +618,6 @@ pub fn Desk.correcting(
   Closing {
     draft: draft.id,
     ticket: original.corrected(@ledger.next_number(), draft.visit, draft.way(), reason, now),
+    account_name: name_for(draft.way(), settings),
   }
 }

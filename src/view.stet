@@ -2,6 +2,7 @@
 import extra/term_ui as ui
 import extra/tui { Style }
 import ./app { App, Screen }
+import ./billing
 import ./dialogs
 import ./fleet
 import ./form
@@ -25,6 +26,7 @@ pub fn show(edit app: App) {
     :tickets => history.show_tickets(edit app)
     :tonnage => history.show_tonnage(edit app)
     :empty_weights => fleet.show(edit app)
+    :accounts => billing.show(edit app)
   }
 
   if app.prompt is some(prompt) {
