@@ -3,20 +3,21 @@ import io
 import time { Date }
 import unicode
 import zone { LocalTime }
-import ./account { Code }
+import ./account { Account, Code }
 import ./desk { Change, Closing, Desk, Draft, Verdict }
 import ./empty_weight { EmptyWeight, is_weighed_on }
 import ./journal { Journal, Opened }
 import ./paper
 import ./pricing
 import ./printouts
+import ./receipts { Paid, ReceiptNumber }
 import ./refusal { Refusal }
 import ./site { Material, Site }
 import ./ticket { Ticket, TicketNumber }
 import ./units { Kg, Line, Name }
 import ./vehicle { Vehicle }
 import ./visit { Edit, Visit }
-import ./way { Way }
+import ./way { Method, Way }
 import ./weighings { Leg, Tip }
 
 pub table Screen | title: Str {
@@ -45,6 +46,8 @@ pub type Prompt =
   | reason  // Answering it closes a correction.
   | empty_vehicle
   | empty_reading(Vehicle)
+  | method(Account)
+  | amount(Account, Method)  // Answering it records a payment.
 
 // What a material is being chosen for.
 pub type Purpose = new_leg | last_leg(EmptyWeight) | change(leg: Size)
@@ -70,8 +73,9 @@ pub type App {
   pub listed: Size = 0,
   // The selected stored weight's position.
   pub stored_row: Size = 0,
-  // The selected account's position.
+  // The selected account's position, and that of the selected one of its receipts.
   pub account_row: Size = 0,
+  pub receipt_row: Size = 0,
   pub readonly prompt: Prompt? = none,
   // What has been typed into the dialog, and which of its suggestions is selected.
   pub typed: Text = "",
@@ -210,7 +214,13 @@ pub fn App.submit(edit self) {
     :reason => app.close_correction(Name.of(parse_line(app.typed)) else fail Refusal.no_reason)
     :empty_vehicle => app.ask(:empty_reading(parse_vehicle(app.typed)))
     :empty_reading(truck) => app.store_empty_weight(truck, parse_kg(app.typed))
-    :material(_) | :way | :discard | :close => panic("that dialog has nothing to type in")
+    :amount(payer, method) => app.take_payment(
+      payer,
+      method,
+      receipts.parse_amount(app.typed) else fail Refusal.not_an_amount,
+    )
+    :material(_) | :method(_) | :way | :discard | :close =>
+      panic("that dialog has nothing to type in")
   })
 }
 
@@ -331,6 +341,7 @@ fn App.what_is_owed(self, closed: Ticket) -> Text {
   match closed.way {
     :cash | :not_recorded => "{truck} pays {total}."
     :card => "{truck} pays {total} by card."
+    :transfer => "{truck} pays {total} by bank transfer."
     :account(code) => "{code} is charged {total} for {truck}."
   }
 }
@@ -472,6 +483,34 @@ fn App.store_empty_weight(edit self, truck: Vehicle, kg: Kg) {
 
 pub fn App.doubt(edit self, stored: EmptyWeight) {
   @attempt((edit app) => app.commit(:store(EmptyWeight { ..stored, is_doubtful: true })))
+}
+
+fn App.take_payment(edit self, payer: Account, method: Method, amount: Paid) {
+  // What's saved is this payment, once, and only saving it can fail.
+  claim before App.commit(_, saved) {
+    saved == :receive((old self).desk.paying(payer, method, amount, (old self).now))
+  }
+
+  claim App.commit.calls.size == 1
+  claim if fails { App.commit failed _ }
+
+  receipt = @desk.paying(payer, method, amount, @now)
+  @commit(:receive(receipt))
+  @receipt_row = 0
+  @dismiss()
+  @print_receipt(receipt.number)
+}
+
+// A payment stands even if its receipt can't be printed.
+pub fn App.print_receipt(edit self, which: ReceiptNumber) {
+  receipt = @desk.receipts.all[which - 1]
+  number = ticket.label(which)
+  summary = "{receipt.account} paid {@settings.amount(receipt.amount)}. Its balance is {@settings.balance(@desk.balance(receipt.account))}."
+  printouts.save(@folder, :receipts, number, paper.receipt(receipt, @settings)) catch e {
+    return @warn("{summary} Receipt {number} is saved, but wasn't printed: {e}")
+  }
+
+  @tell("{summary} Printed to receipts/{number}.txt.")
 }
 
 fn parse_vehicle(typed: Str) -> Vehicle { vehicle.parse(typed) else fail Refusal.not_a_vehicle }

@@ -1,8 +1,10 @@
-// The accounts screen: what each account owes.
+// The accounts screen: what each account owes, and the selected one's receipts.
 import extra/term_ui as ui
 import ./account { Account }
 import ./app { App }
-import ./widgets { caution }
+import ./receipts { Receipt }
+import ./ticket
+import ./widgets { caution, is_letter_pressed }
 
 // An amount's column is wide enough for the largest. With a long currency sign, it wraps.
 const columns = [
@@ -12,6 +14,13 @@ const columns = [
   ui.TableColumn { title: "Limit", width: :at_most(26), align: :right },
 ]
 
+const receipt_columns = [
+  ui.TableColumn { title: "Receipt", width: :fit },
+  ui.TableColumn { title: "Date", width: :fixed(10) },
+  ui.TableColumn { title: "Payment" },
+  ui.TableColumn { title: "Amount", width: :at_most(26), align: :right },
+]
+
 pub fn show(edit app: App) {
   accounts = app.desk.accounts(app.settings)
   ui.panel("Accounts: {accounts.size}", height: :fill, padding: (1, 0), () => {
@@ -19,14 +28,49 @@ pub fn show(edit app: App) {
       return ui.text("List them under \"accounts\" in site.json, and start again.")
     }
 
-    app.account_row = ui.table_list(
+    selected = ui.table_list(
       "accounts",
       columns,
       accounts.size,
       app.account_row,
       (row, column) => cell(app, accounts[row], column),
     )
+    if selected != app.account_row { (app.account_row, app.receipt_row) = (selected, 0) }
   })
+
+  payer = accounts.get(app.account_row) else return
+  if is_letter_pressed('n', "new payment") { app.ask(:method(payer)) }
+  receipt_list(edit app, payer)
+}
+
+fn receipt_list(edit app: App, payer: Account) {
+  numbers = app.desk.receipts.of_account(payer.code.spelled)
+  ui.panel(
+    "{payer.code}'s receipts, after Tab: {numbers.size}",
+    height: :fixed(8),
+    padding: (1, 0),
+    () => {
+      app.receipt_row = ui.table_list(
+        "receipts",
+        receipt_columns,
+        numbers.size,
+        app.receipt_row,
+        (row, column) => receipt_cell(app, app.desk.receipts.all[numbers[row] - 1], column),
+      )
+    },
+  )
+
+  number = numbers.get(app.receipt_row) else return
+  if is_letter_pressed('p', "print receipt") { app.print_receipt(number) }
+}
+
+fn receipt_cell(app: App, receipt: Receipt, column: Size) {
+  match column {
+    0 => ui.label(ticket.label(receipt.number))
+    1 => ui.label("{receipt.at.date}")
+    2 => ui.text(receipt.method.way.title())
+    else => ui.text(app.settings.amount(receipt.collected()), align: :right)
+  }
 }
 
 fn cell(app: App, listed: Account, column: Size) {

@@ -9,6 +9,7 @@ import ./books { Books, Move, Source }
 import ./empty_weight { Comparison, EmptyWeight, is_weighed_on }
 import ./ledger { Ledger }
 import ./pricing
+import ./receipts { Paid, Receipt, Receipts }
 import ./refusal { Refusal }
 import ./site { Site }
 import ./ticket { Correction, Ticket, TicketNumber }
@@ -16,7 +17,7 @@ import ./timeline { Timeline }
 import ./units { Money, Name }
 import ./vehicle { Vehicle }
 import ./visit { Visit }
-import ./way { Way }
+import ./way { Method, Way }
 
 pub type DraftId = Size
 
@@ -53,12 +54,14 @@ pub type Change =
   | discard(DraftId)
   | close(Closing)
   | store(EmptyWeight)
+  | receive(Receipt)
 
 pub type Desk {
   pub readonly drafts: Map<DraftId, Draft> = Map(),
   pub readonly next_id: DraftId = 1,
   pub readonly empty_weights: Map<Text, EmptyWeight> = Map(),
   pub readonly ledger: Ledger = Ledger(),
+  pub readonly receipts: Receipts = Receipts(),
   pub readonly books: Books = Books(),
   // The latest name of each account that has been used.
   account_names: Map<Code, Name> = Map(),
@@ -86,9 +89,10 @@ pub type Desk {
   // Looking up a vehicle never gives another's empty weight.
   claim every truck, stored in @empty_weights { stored.vehicle == truck }
 
-  // The books have each ticket that isn't void, once, and nothing of one that is.
+  // The books have each ticket that isn't void and each payment, once, and nothing else.
   claim every way: Way {
-    books.cents_in(@books.entries, way) == ledger.cents_standing(@ledger, way)
+    books.cents_in(@books.entries, way)
+      == ledger.cents_standing(@ledger, way) + receipts.cents_standing(@receipts, way)
   }
 
   claim every method { ledger.keeps_tickets(old @ledger, @ledger) }
@@ -160,6 +164,14 @@ pub fn Desk.refusal(self, change: Change) -> Refusal? {
       @ledger.refusal(closing.ticket)
     }
     :store(_) => none
+    :receive(receipt) => {
+      if @receipts.refusal(receipt) is some(reason) { return reason }
+      if receipt.balance == @balance(receipt.account) - receipt.collected() {
+        none
+      } else {
+        :wrong_balance
+      }
+    }
   }
 }
 
@@ -168,7 +180,7 @@ spec fn is_about(change: Change, id: DraftId) -> Bool {
     :keep(draft) => draft.id == id
     :discard(discarded) => discarded == id
     :close(closing) => closing.draft == id
-    :store(_) => false
+    :store(_) | :receive(_) => false
   }
 }
 
@@ -177,7 +189,7 @@ pub spec fn weight_in(change: Change) -> EmptyWeight? {
   match change {
     :store(stored) => stored
     :close(closing) => closing.empty_weight
-    :keep(_) | :discard(_) => none
+    :keep(_) | :discard(_) | :receive(_) => none
   }
 }
 
@@ -195,7 +207,7 @@ fn weighed_in(change: Change) -> Text? {
   stored = match change {
     :store(stored) => stored
     :close(closing) => try closing.empty_weight
-    :keep(_) | :discard(_) => return none
+    :keep(_) | :discard(_) | :receive(_) => return none
   }
 
   if stored.is_doubtful { none } else { stored.vehicle }
@@ -240,6 +252,13 @@ pub fn Desk.apply(edit self, change: Change, today: Date) {
     @ledger.tickets == old @ledger.tickets + [closing.ticket] and not @drafts.has(closing.draft)
   } else {
     @ledger.tickets == old @ledger.tickets
+  }
+
+  // A receipt is added once, and none is ever changed or removed.
+  claim if change is :receive(receipt) {
+    @receipts.all == old @receipts.all + [receipt] and @balance(receipt.account) == receipt.balance
+  } else {
+    @receipts.all == old @receipts.all
   }
 
   // A weight that's stored, by itself or with a ticket, takes effect for that truck and no other.
@@ -312,6 +331,14 @@ pub fn Desk.apply(edit self, change: Change, today: Date) {
       if closing.empty_weight is some(stored) { @empty_weights[stored.vehicle] = stored }
     }
     :store(stored) => @empty_weights[stored.vehicle] = stored
+    :receive(receipt) => {
+      @books.enter(
+        Source { kind: :payment, number: receipt.number, day: receipt.at.date },
+        receipt.moves(),
+      )
+      @receipts.add(receipt)
+      @account_names[receipt.account] = receipt.name
+    }
   }
 }
 
@@ -417,9 +444,31 @@ pub fn Desk.accounts(self, settings: Site) -> List<Account> {
 
 // What the account owes. It's negative if the account is in credit.
 pub fn Desk.balance(self, code: Code) -> Money {
-  claim result.units == ledger.cents_standing(@ledger, :account(code))
+  claim result.units
+    == ledger.cents_standing(@ledger, :account(code))
+      + receipts.cents_standing(@receipts, :account(code))
 
   @books.total(:account(code))
+}
+
+// Returns the receipt for a payment that's made now.
+pub fn Desk.paying(self, payer: Account, method: Method, amount: Paid, now: LocalTime) -> Receipt {
+  // Any account's payment is accepted, however much it owes.
+  claim @refusal(:receive(result)) is none
+  claim result.account == payer.code.spelled
+    and result.method == method
+    and result.amount == amount
+    and result.at == now
+
+  Receipt {
+    number: @receipts.next_number(),
+    at: now,
+    account: payer.code.spelled,
+    name: payer.name,
+    method,
+    amount,
+    balance: @balance(payer.code.spelled) - amount,
+  }
 }
 
 // What closing this open ticket would move.

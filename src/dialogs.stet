@@ -1,11 +1,13 @@
 // The questions that are asked over a screen.
 import time { Date }
 import extra/term_ui as ui
+import ./account { Account }
 import ./advice
 import ./app { App, Prompt, Purpose }
 import ./desk { Draft }
 import ./paper
 import ./pricing
+import ./way { Method }
 import ./widgets { caution, figures, is_letter_pressed, strong }
 
 pub fn show(edit app: App, prompt: Prompt) {
@@ -33,6 +35,8 @@ pub fn show(edit app: App, prompt: Prompt) {
     :reason => ask_for_reason(edit app, draft else panic("a ticket is selected"))
     :empty_vehicle => ask_for_text(edit app, "Weigh an empty truck", "Its vehicle number")
     :empty_reading(empty) => ask_for_empty_weight(edit app, empty)
+    :method(payer) => method_menu(edit app, payer)
+    :amount(payer, method) => ask_for_amount(edit app, payer, method)
     :discard => confirm_discard(edit app, draft else panic("a ticket is selected"))
     :close => confirm_close(edit app, draft else panic("a ticket is selected"))
   }
@@ -195,6 +199,24 @@ fn way_menu(edit app: App, truck: Str) {
     if is_chosen('c', "Cash") { inner.choose_way(:cash) }
     if is_chosen('k', "Card") { inner.choose_way(:card) }
     if is_chosen('a', "Account") { inner.ask(:account) }
+  })
+}
+
+fn method_menu(edit app: App, payer: Account) {
+  dialog(
+    edit app,
+    "{payer.code}: how is it paying?",
+    (edit inner) => for method in Method.all {
+      if is_chosen(method.key, method.way.title()) { inner.ask(:amount(payer, method)) }
+    },
+  )
+}
+
+fn ask_for_amount(edit app: App, payer: Account, method: Method) {
+  dialog(edit app, "{payer.code}: payment", (edit inner) => {
+    ui.text("Balance: {inner.settings.balance(inner.desk.balance(payer.code.spelled))}")
+    widgets.show_way(method.way)
+    answer(edit inner, "The amount. Enter records it, and prints a receipt.")
   })
 }
 

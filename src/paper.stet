@@ -5,6 +5,7 @@ import zone { LocalTime }
 import ./books { Move }
 import ./desk { Desk }
 import ./pricing { Charge }
+import ./receipts { Receipt }
 import ./site { Site }
 import ./ticket { Ticket, TicketNumber }
 import ./tonnage
@@ -55,6 +56,7 @@ pub fn settlement(moves: [Move], settings: Site) -> List<Text> {
     match move.way {
       :cash => "{verb} {amount} in cash."
       :card => "{verb} {amount} by card."
+      :transfer => "{verb} {amount} by bank transfer."
       :not_recorded if move.amount > 0 => "Collect {amount} (not recorded)."
       :not_recorded => "Refund {amount} if it was paid (not recorded)."
       :account(code) if move.amount < 0 => "{code} is credited {amount}."
@@ -142,6 +144,21 @@ fn Page.charge(edit self, charge: Charge, settings: Site) {
     "  {kg(charge.contaminated_kg)} at {settings.amount(rates.surcharge_per_tonne)}/t",
     settings.amount(charge.surcharge),
   )
+}
+
+pub fn receipt(issued: Receipt, settings: Site) -> Text {
+  var page = Page {}
+  page.line(settings.name)
+  page.spread("RECEIPT", ticket.label(issued.number))
+  page.rule()
+  page.spread("Account", issued.account)
+  page.spread("Name", issued.name)
+  page.spread("Date", stamp(issued.at))
+  page.spread("Payment", issued.method.way.title())
+  page.rule()
+  page.spread("PAID", settings.amount(issued.amount))
+  page.spread("New balance", settings.balance(issued.balance))
+  page.text
 }
 
 fn tonnes(weight: Int) -> Text {

@@ -2,7 +2,7 @@
 import io
 import ./ticket { TicketNumber }
 
-pub type Shelf = tickets | tonnage
+pub type Shelf = tickets | tonnage | receipts
 
 pub fn save(folder: Path, shelf: Shelf, name: Str, text: Str) {
   io.make_folders("{folder}/{shelf.name}")

@@ -32,6 +32,9 @@ pub type Refusal =
   | not_a_code
   | no_such_account(code: Text)
   | over_limit(code: Text, balance: Text, limit: Text)
+  | not_an_amount
+  | receipt_out_of_sequence(number: Int)
+  | wrong_balance
 
 pub fn Refusal.message(self) -> Text {
   match self {
@@ -73,5 +76,8 @@ pub fn Refusal.message(self) -> Text {
     :no_such_account(code) => "{code} isn't an account in site.json. Choose another way to pay."
     :over_limit(code, balance, limit) =>
       "{code}'s balance is {balance}, and this would take it above its limit of {limit}."
+    :not_an_amount => "Type an amount from 0.01 to 999,999.99, with two decimals at most."
+    :receipt_out_of_sequence(number) => "Receipt {number} is out of sequence."
+    :wrong_balance => "That receipt doesn't have its account's balance."
   }
 }

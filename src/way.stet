@@ -2,13 +2,21 @@
 import ./account { Code }
 
 // A ticket is `not_recorded` if it was closed before the desk asked, or corrects one that was.
-pub type Way = cash | card | account(Code) | not_recorded
+pub type Way = cash | card | transfer | account(Code) | not_recorded
 
 pub fn Way.title(self) -> Text {
   match self {
     :cash => "Cash"
     :card => "Card"
+    :transfer => "Bank transfer"
     :account(code) => "Account {code}"
     :not_recorded => "Not recorded"
   }
+}
+
+// How an account's payment comes in. Each has its own sum in the takings.
+pub table Method | key: u8 | way: Way {
+  cash           | 'c'     | :cash
+  card           | 'k'     | :card
+  transfer       | 't'     | :transfer
 }
