@@ -5,8 +5,8 @@ import io
 import json { Json }
 import zone { LocalTime }
 import ./desk { Change, Desk }
-import ./printouts
-import ./ticket { TicketNumber }
+import ./printouts { Serial }
+import ./ticket
 
 data Entry { at: LocalTime, change: Change }
 
@@ -51,9 +51,10 @@ fn has_entry_from(line: [u8], start: Size) -> Bool {
 }
 
 // Makes the file's changes to the desk, and returns where the last whole one ends.
-fn replay(path: Path, edit desk: Desk, last_printed: TicketNumber?) -> Size {
-  // No ticket that a customer holds is forgotten, so its number isn't given to another.
-  claim if succeeds and last_printed is some(printed) { printed <= desk.ledger.tickets.size }
+fn replay(path: Path, edit desk: Desk, last_ticket: Serial?, last_receipt: Serial?) -> Size {
+  // No ticket or receipt that a customer holds is forgotten, so its number isn't given to another.
+  claim if succeeds and last_ticket is some(printed) { printed <= desk.ledger.tickets.size }
+  claim if succeeds and last_receipt is some(printed) { printed <= desk.receipts.all.size }
 
   var input = io.reader(path), end: Size = 0, number = 1
   while input.read_until('\n') is some(line) {
@@ -85,16 +86,17 @@ fn replay(path: Path, edit desk: Desk, last_printed: TicketNumber?) -> Size {
     }
   }
 
-  // A ticket is printed only after its change is synced, so no crash can explain this.
-  if last_printed is some(printed) and printed > desk.ledger.tickets.size {
-    first_lost = ticket.label(desk.ledger.next_number())
-    fail Damaged {
-      line: number,
-      reason: "it ends before ticket {first_lost}, but tickets/ goes up to {ticket.label(printed)}",
-    }
-  }
-
+  check_has_printed("ticket", desk.ledger.next_number(), last_ticket, number)
+  check_has_printed("receipt", desk.receipts.next_number(), last_receipt, number)
   end
+}
+
+// Nothing is printed until its change is synced, so no crash can explain a number that's lost.
+fn check_has_printed(noun: Str, next: Serial, last_printed: Serial?, line: Int) {
+  if last_printed is some(printed) and printed >= next {
+    (first, last) = (ticket.label(next), ticket.label(printed))
+    fail Damaged { line, reason: "it ends before {noun} {first}, but {noun}s/ goes up to {last}" }
+  }
 }
 
 // Whether the folder's journal is missing, or has no bytes. Unlike `open`, this writes nothing.
@@ -107,7 +109,12 @@ pub fn is_empty(folder: Path) -> Bool {
 pub fn open(folder: Path) -> Opened {
   path: Path = "{folder}/journal.log"
   var log = io.open_appender(path), desk = Desk(), set_aside: Text? = none
-  end = replay(path, edit desk, printouts.last_ticket(folder))
+  end = replay(
+    path,
+    edit desk,
+    printouts.last_number(folder, :tickets),
+    printouts.last_number(folder, :receipts),
+  )
   if log.size > end {
     torn = log.file.read_exact(end, log.size - end) else fail log.file.error(:changed)
     name = "incomplete-{checksum(torn)}.log"

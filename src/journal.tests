@@ -255,3 +255,27 @@ test "a power cut never leaves a printed ticket that keeps the desk from startin
   tickets = start().desk.ledger.tickets.size
   expect tickets == 1 or not io.exists("desk/tickets/000001.txt")
 }
+
+test "a journal that has lost a printed receipt is refused, and left alone" {
+  var clerk = Operator()
+  _ = clerk.press("5nc10\r")
+  backup = copy Fs.files[file]
+  _ = clerk.press("nc20\rnc30\r")
+  Fs.files[file] = backup
+  expect start() fails Damaged { reason, .. }
+    and reason == "it ends before receipt 000002, but receipts/ goes up to 000003"
+  expect Fs.files[file] == backup
+}
+
+test "a power cut never leaves a printed receipt whose payment is lost" {
+  set_time_limit(120s)
+  var clerk = Operator()
+  _ = clerk.press("5nc10")
+  Disk.garbles_torn_writes = each(false, true)
+  Disk.power_loss_after = each(0..12)
+  is_accepted = clerk.press("\r").contains("ACME paid")
+
+  Disk.restart(each(0..4))
+  expect start().desk.balance("ACME") == -10.00
+    or not (is_accepted or io.exists("desk/receipts/000001.txt"))
+}

@@ -17,7 +17,7 @@ import ./view
 claim never uses journal.Journal.commit except [App.commit]
 
 // The sample never takes the place of a station's own prices. A journal that's empty opens only if
-// no ticket has been printed.
+// no ticket or receipt has been printed.
 claim before site.write_sample(_) { journal.is_empty returned true and journal.open returned _ }
 
 // Runs the weighbridge ticket desk. Its settings and records are kept in FOLDER.

@@ -1,6 +1,6 @@
 // What has been printed, which is kept as text files on shelves in the desk's folder.
 import io
-import ./ticket { TicketNumber }
+import ./ticket
 
 pub type Shelf = tickets | tonnage | receipts
 
@@ -9,9 +9,12 @@ pub fn save(folder: Path, shelf: Shelf, name: Str, text: Str) {
   io.save("{folder}/{shelf.name}/{name}.txt", text)
 }
 
-// The highest number on a printed ticket, or none if there are no tickets.
-pub fn last_ticket(folder: Path) -> TicketNumber? {
-  names = io.list_names("{folder}/tickets") catch e {
+// A ticket's number, or a receipt's.
+pub type Serial = ticket.TicketNumber
+
+// The highest number that's printed on this shelf, or none if it has none.
+pub fn last_number(folder: Path, shelf: Shelf) -> Serial? {
+  names = io.list_names("{folder}/{shelf.name}") catch e {
     if e.reason is :missing | :not_folder { return none }
     fail e
   }
@@ -19,9 +22,9 @@ pub fn last_ticket(folder: Path) -> TicketNumber? {
   names.filter_map(name => number_of(name)).max()
 }
 
-fn number_of(file_name: Str) -> TicketNumber? {
+fn number_of(file_name: Str) -> Serial? {
   stem = try file_name.strip_suffix(".txt")
-  number = try TicketNumber.of(try stem.parse_digits(10))
+  number = try Serial.of(try stem.parse_digits(10))
   if ticket.label(number) == stem { number } else { none }
 }
 
