@@ -10,7 +10,7 @@ import ./journal { Journal, Opened }
 import ./paper
 import ./pricing
 import ./printouts
-import ./receipts { Paid, ReceiptNumber }
+import ./receipts { Paid, Receipt, ReceiptNumber, Reversal }
 import ./refusal { Refusal }
 import ./site { Material, Site }
 import ./ticket { Ticket, TicketNumber }
@@ -47,7 +47,8 @@ pub type Prompt =
   | empty_vehicle
   | empty_reading(Vehicle)
   | method(Account)
-  | amount(Account, Method)  // Answering it records a payment.
+  | amount(Account, Method)           // Answering it records a payment.
+  | reversal(Account, ReceiptNumber)  // Answering it with a reason reverses that payment.
 
 // What a material is being chosen for.
 pub type Purpose = new_leg | last_leg(EmptyWeight) | change(leg: Size)
@@ -158,6 +159,7 @@ fn App.commit(edit self, change: Change) {
   proved require if desk.weight_in(change) is some(stored) { is_fit_to_store(self, stored) }
   proved require if change is :close(closing) { answers_for_light_truck(self, closing) }
   proved require if change is :close(closing) { is_fit_to_charge(self, closing.ticket) }
+  proved require if change is :receive(receipt) { receipt.at == @now }
   claim if succeeds { Journal.commit(change: change, at: old @now) returned _ }
 
   @journal.commit(edit @desk, change, @now)
@@ -219,6 +221,7 @@ pub fn App.submit(edit self) {
       method,
       receipts.parse_amount(app.typed) else fail Refusal.not_an_amount,
     )
+    :reversal(payer, original) => app.reverse_payment(payer, original, app.typed)
     :material(_) | :method(_) | :way | :discard | :close =>
       panic("that dialog has nothing to type in")
   })
@@ -494,23 +497,45 @@ fn App.take_payment(edit self, payer: Account, method: Method, amount: Paid) {
   claim App.commit.calls.size == 1
   claim if fails { App.commit failed _ }
 
-  receipt = @desk.paying(payer, method, amount, @now)
+  @issue(@desk.paying(payer, method, amount, @now))
+}
+
+// Asks why, if the payment can be reversed.
+pub fn App.ask_to_reverse(edit self, payer: Account, original: ReceiptNumber) {
+  if @desk.receipts.reversal_refusal(original) is some(reason) { return @warn(reason.message()) }
+  @ask(:reversal(payer, original))
+}
+
+fn App.reverse_payment(edit self, payer: Account, original: ReceiptNumber, typed: Str) {
+  reason = Name.of(parse_line(typed)) else fail Refusal.no_reason_to_reverse
+  @issue(@desk.reversing(Reversal { original, reason }, payer.name, @now))
+}
+
+fn App.issue(edit self, receipt: Receipt) {
   @commit(:receive(receipt))
   @receipt_row = 0
   @dismiss()
   @print_receipt(receipt.number)
 }
 
-// A payment stands even if its receipt can't be printed.
+// A receipt stands even if it can't be printed. A reversed one's copy goes beside its first file.
 pub fn App.print_receipt(edit self, which: ReceiptNumber) {
   receipt = @desk.receipts.all[which - 1]
-  number = ticket.label(which)
-  summary = "{receipt.account} paid {@settings.amount(receipt.amount)}. Its balance is {@settings.balance(@desk.balance(receipt.account))}."
-  printouts.save(@folder, :receipts, number, paper.receipt(receipt, @settings)) catch e {
+  reversed_by = @desk.receipts.reversed_by.get(which)
+  (number, amount) = (ticket.label(which), @settings.amount(receipt.amount))
+  name = if reversed_by is none { number } else { "{number}-reversed" }
+  event = if receipt.reversal is none and reversed_by is none {
+    "{receipt.account} paid {amount}."
+  } else {
+    "{receipt.account}'s payment of {amount} is reversed."
+  }
+
+  summary = "{event} Its balance is {@settings.balance(@desk.balance(receipt.account))}."
+  printouts.save(@folder, :receipts, name, paper.receipt(receipt, reversed_by, @settings)) catch e {
     return @warn("{summary} Receipt {number} is saved, but wasn't printed: {e}")
   }
 
-  @tell("{summary} Printed to receipts/{number}.txt.")
+  @tell("{summary} Printed to receipts/{name}.txt.")
 }
 
 fn parse_vehicle(typed: Str) -> Vehicle { vehicle.parse(typed) else fail Refusal.not_a_vehicle }

@@ -62,15 +62,22 @@ fn receipt_list(edit app: App, payer: Account) {
 
   number = numbers.get(app.receipt_row) else return
   if is_letter_pressed('p', "print receipt") { app.print_receipt(number) }
+  if is_letter_pressed('r', "reverse") { app.ask_to_reverse(payer, number) }
 }
 
 fn receipt_cell(app: App, receipt: Receipt, column: Size) {
   match column {
     0 => ui.label(ticket.label(receipt.number))
     1 => ui.label("{receipt.at.date}")
-    2 => ui.text(receipt.method.way.title())
+    2 => ui.text("{receipt.method.way.title()}{reversal_note(app, receipt)}")
     else => ui.text(app.settings.amount(receipt.collected()), align: :right)
   }
+}
+
+fn reversal_note(app: App, receipt: Receipt) -> Text {
+  if receipt.reverses() is some(original) { return ", reverses {ticket.label(original)}" }
+  later = app.desk.receipts.reversed_by.get(receipt.number) else return ""
+  ", REVERSED by {ticket.label(later)}"
 }
 
 fn cell(app: App, listed: Account, column: Size) {

@@ -8,7 +8,7 @@ import ./way { Way }
 // Money that's collected, or charged to an account. A refund or a credit is negative.
 pub data Move { way: Way, amount: Money }
 
-pub type Kind = ticket | correction | payment
+pub type Kind = ticket | correction | payment | reversal
 
 // What moved the money, and the day that it counts on.
 pub data Source { kind: Kind, number: Int, day: Date }

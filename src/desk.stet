@@ -9,7 +9,7 @@ import ./books { Books, Move, Source }
 import ./empty_weight { Comparison, EmptyWeight, is_weighed_on }
 import ./ledger { Ledger }
 import ./pricing
-import ./receipts { Paid, Receipt, Receipts }
+import ./receipts { Paid, Receipt, Receipts, Reversal }
 import ./refusal { Refusal }
 import ./site { Site }
 import ./ticket { Correction, Ticket, TicketNumber }
@@ -89,7 +89,8 @@ pub type Desk {
   // Looking up a vehicle never gives another's empty weight.
   claim every truck, stored in @empty_weights { stored.vehicle == truck }
 
-  // The books have each ticket that isn't void and each payment, once, and nothing else.
+  // The books have each ticket that isn't void and each payment that isn't reversed, once, and
+  // nothing else.
   claim every way: Way {
     books.cents_in(@books.entries, way)
       == ledger.cents_standing(@ledger, way) + receipts.cents_standing(@receipts, way)
@@ -332,10 +333,13 @@ pub fn Desk.apply(edit self, change: Change, today: Date) {
     }
     :store(stored) => @empty_weights[stored.vehicle] = stored
     :receive(receipt) => {
-      @books.enter(
-        Source { kind: :payment, number: receipt.number, day: receipt.at.date },
-        receipt.moves(),
-      )
+      source = Source {
+        kind: if receipt.reversal is none { :payment } else { :reversal },
+        number: receipt.number,
+        day: @receipts.money_day(receipt.reverses(), receipt.at.date),
+      }
+
+      @books.enter(source, receipt.moves())
       @receipts.add(receipt)
       @account_names[receipt.account] = receipt.name
     }
@@ -454,7 +458,7 @@ pub fn Desk.balance(self, code: Code) -> Money {
 // Returns the receipt for a payment that's made now.
 pub fn Desk.paying(self, payer: Account, method: Method, amount: Paid, now: LocalTime) -> Receipt {
   // Any account's payment is accepted, however much it owes.
-  claim @refusal(:receive(result)) is none
+  claim @refusal(:receive(result)) is none and result.reversal is none
   claim result.account == payer.code.spelled
     and result.method == method
     and result.amount == amount
@@ -468,6 +472,29 @@ pub fn Desk.paying(self, payer: Account, method: Method, amount: Paid, now: Loca
     method,
     amount,
     balance: @balance(payer.code.spelled) - amount,
+  }
+}
+
+// Returns the receipt that reverses a payment now. `name` is what its account is called today.
+pub fn Desk.reversing(self, reversal: Reversal, name: Name, now: LocalTime) -> Receipt {
+  // Any payment can be reversed once, whatever its account's limit.
+  claim succeeds
+    == (@receipts.all.get(reversal.original - 1) is some(paid)
+      and paid.reversal is none
+      and not @receipts.reversed_by.has(reversal.original))
+  claim if succeeds {
+    @refusal(:receive(result)) is none and result.reversal == reversal and result.at == now
+  }
+
+  if @receipts.reversal_refusal(reversal.original) is some(reason) { fail reason }
+  original = @receipts.all[reversal.original - 1]
+  Receipt {
+    ..original,
+    number: @receipts.next_number(),
+    at: now,
+    name,
+    balance: @balance(original.account) + original.amount,
+    reversal,
   }
 }
 

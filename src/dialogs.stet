@@ -7,6 +7,8 @@ import ./app { App, Prompt, Purpose }
 import ./desk { Draft }
 import ./paper
 import ./pricing
+import ./receipts { ReceiptNumber }
+import ./ticket
 import ./way { Method }
 import ./widgets { caution, figures, is_letter_pressed, strong }
 
@@ -37,6 +39,7 @@ pub fn show(edit app: App, prompt: Prompt) {
     :empty_reading(empty) => ask_for_empty_weight(edit app, empty)
     :method(payer) => method_menu(edit app, payer)
     :amount(payer, method) => ask_for_amount(edit app, payer, method)
+    :reversal(payer, original) => ask_to_reverse(edit app, payer, original)
     :discard => confirm_discard(edit app, draft else panic("a ticket is selected"))
     :close => confirm_close(edit app, draft else panic("a ticket is selected"))
   }
@@ -217,6 +220,19 @@ fn ask_for_amount(edit app: App, payer: Account, method: Method) {
     ui.text("Balance: {inner.settings.balance(inner.desk.balance(payer.code.spelled))}")
     widgets.show_way(method.way)
     answer(edit inner, "The amount. Enter records it, and prints a receipt.")
+  })
+}
+
+fn ask_to_reverse(edit app: App, payer: Account, original: ReceiptNumber) {
+  dialog(edit app, "{payer.code}: reverse receipt {ticket.label(original)}", (edit inner) => {
+    paid = inner.desk.receipts.all[original - 1]
+    ui.text("Paid {inner.settings.amount(paid.amount)} on {paid.at.date}", style: strong)
+    widgets.show_way(paid.method.way)
+    warn_of_clock(inner, inner.desk.receipts.money_day(original, inner.now.date))
+    answer(
+      edit inner,
+      "Why is it being reversed? Enter takes back all of it, and prints a receipt.",
+    )
   })
 }
 

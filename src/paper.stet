@@ -5,7 +5,7 @@ import zone { LocalTime }
 import ./books { Move }
 import ./desk { Desk }
 import ./pricing { Charge }
-import ./receipts { Receipt }
+import ./receipts { Receipt, ReceiptNumber }
 import ./site { Site }
 import ./ticket { Ticket, TicketNumber }
 import ./tonnage
@@ -146,17 +146,29 @@ fn Page.charge(edit self, charge: Charge, settings: Site) {
   )
 }
 
-pub fn receipt(issued: Receipt, settings: Site) -> Text {
+pub fn receipt(issued: Receipt, reversed_by: ReceiptNumber?, settings: Site) -> Text {
   var page = Page {}
   page.line(settings.name)
   page.spread("RECEIPT", ticket.label(issued.number))
+  if reversed_by is some(number) {
+    page.spread("*** REVERSED *** By receipt", ticket.label(number))
+  }
+
+  if issued.reversal is some(reversal) {
+    page.spread("Reverses", ticket.label(reversal.original))
+    page.spread("Reason", reversal.reason)
+  }
+
   page.rule()
   page.spread("Account", issued.account)
   page.spread("Name", issued.name)
   page.spread("Date", stamp(issued.at))
   page.spread("Payment", issued.method.way.title())
   page.rule()
-  page.spread("PAID", settings.amount(issued.amount))
+  page.spread(
+    if issued.reversal is none { "PAID" } else { "REVERSED" },
+    settings.amount(issued.collected()),
+  )
   page.spread("New balance", settings.balance(issued.balance))
   page.text
 }

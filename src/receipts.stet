@@ -1,4 +1,6 @@
-// Every payment to an account, in order. Receipts are numbered apart from tickets.
+// Every payment to an account and every reversal of one, in order. Each has a receipt, and those
+// are numbered apart from tickets.
+import time { Date }
 import zone { LocalTime }
 import ./account { Code }
 import ./books { Move }
@@ -10,6 +12,9 @@ pub type ReceiptNumber = Int where 1 <= it <= Size.largest()
 
 pub type Paid = Money where 0.01 <= it <= 999_999.99
 
+pub data Reversal { original: ReceiptNumber, reason: Name }
+
+// A reversal has the account, the method and the amount of its original.
 pub data Receipt {
   number: ReceiptNumber,
   at: LocalTime,
@@ -19,6 +24,13 @@ pub data Receipt {
   amount: Paid,
   // What the account owed once this was saved.
   balance: Money,
+  reversal: Reversal? = none,
+}
+
+pub fn Receipt.reverses(self) -> ReceiptNumber? { @reversal?.original }
+
+fn Receipt.is_like(self, other: Receipt) -> Bool {
+  @account == other.account and @method == other.method and @amount == other.amount
 }
 
 // What a payment adds to one way's total: it's collected by its method, and credited to its
@@ -28,7 +40,9 @@ pub spec fn cents_paid(receipt: Receipt, way: Way) -> Int {
   if way == :account(receipt.account) { -receipt.amount.units } else { 0 }
 }
 
-pub fn Receipt.collected(self) -> Money { @amount }
+pub fn Receipt.collected(self) -> Money {
+  if @reversal is none { @amount } else { -Money(@amount) }
+}
 
 pub fn Receipt.moves(self) -> List<Move> {
   [
@@ -37,13 +51,41 @@ pub fn Receipt.moves(self) -> List<Move> {
   ]
 }
 
-pub type Receipts { pub readonly all: List<Receipt> = [] }
+pub type Receipts {
+  pub readonly all: List<Receipt> = [],
+  // Each reversed payment's reversal.
+  pub readonly reversed_by: Map<Int, ReceiptNumber> = Map(),
+}
   // Numbers run from 1, with no gaps and none used twice.
   claim every at, receipt in @all { receipt.number == at + 1 }
 
-// What the payments add to one way's total.
+  // A reversal takes back the whole of an earlier payment, and is the only one to.
+  claim every receipt in @all {
+    if receipt.reverses() is some(original) {
+      original < receipt.number
+        and @reversed_by.get(original) == receipt.number
+        and @all.get(original - 1) is some(paid)
+        and paid.reversal is none
+        and paid.account == receipt.account
+        and paid.method == receipt.method
+        and paid.amount == receipt.amount
+    }
+  }
+
+  // No payment is reversed without a receipt that says so.
+  claim every original, reversal in @reversed_by {
+    reversal <= @all.size and @all[reversal - 1].reverses() == original
+  }
+
+// What the payments that aren't reversed add to one way's total.
 pub spec fn cents_standing(issued: Receipts, way: Way) -> Int {
-  issued.all.sum(receipt => cents_paid(receipt, way))
+  issued.all.sum(
+    receipt => if receipt.reversal is none and not issued.reversed_by.has(receipt.number) {
+      cents_paid(receipt, way)
+    } else {
+      0
+    }
+  )
 }
 
 pub fn Receipts.new() -> Receipts { Receipts {} }
@@ -57,7 +99,25 @@ pub fn Receipts.of_account(self, code: Str) -> List<ReceiptNumber> {
 
 pub fn Receipts.refusal(self, receipt: Receipt) -> Refusal? {
   if receipt.number != @next_number() { return :receipt_out_of_sequence(receipt.number) }
-  none
+  original = try receipt.reverses()
+  if @reversal_refusal(original) is some(reason) { return reason }
+  if receipt.is_like(@all[original - 1]) { none } else { :not_as_paid }
+}
+
+pub fn Receipts.reversal_refusal(self, original: ReceiptNumber) -> Refusal? {
+  paid = @all.get(original - 1) else return :no_such_receipt(original)
+  if paid.reversal is not none { return :is_a_reversal }
+  :already_reversed(try @reversed_by.get(original))
+}
+
+// The day on which the money counts, for a receipt that's made today. If the clock has been set
+// back, a reversal still can't reach a day before its payment's.
+pub fn Receipts.money_day(self, reverses: ReceiptNumber?, today: Date) -> Date {
+  if reverses is some(number) and @all.get(number - 1) is some(paid) {
+    max(today, paid.at.date)
+  } else {
+    today
+  }
 }
 
 pub fn Receipts.add(edit self, receipt: Receipt) {
@@ -68,6 +128,7 @@ pub fn Receipts.add(edit self, receipt: Receipt) {
       == cents_standing(old self, way) + books.cents_moved(receipt.moves(), way)
   }
 
+  if receipt.reverses() is some(original) { @reversed_by[original] = receipt.number }
   @all.push(receipt)
 }
 

@@ -95,3 +95,59 @@ test "a receipt needs the next number, and its account's balance" {
   expect desk.refusal(:receive(Receipt { ..receipt, number: 2 })) == :receipt_out_of_sequence(2)
   expect desk.refusal(:receive(Receipt { ..receipt, balance: 185.00 })) == :wrong_balance
 }
+
+test "a wrong payment is reversed whole, once, with a reason, and the original stays" {
+  _ = bob_owing().press("nt1850\r")
+  first_copy = io.read("desk/receipts/000001.txt")
+  var operator = Operator("2027-01-08")
+  expect operator.press("5{down}r").contains("Paid $1,850.00 on 2027-01-07")
+  expect operator.press(" \r").contains("A reversal needs a reason.")
+  expect operator.press("It was 185\r").contains("reversed. Its balance is $185.00.")
+  text = printed("receipts", "000002")
+  expect text.contains("Reverses 000001 Reason It was 185") and text.contains("Date 2027-01-08")
+  expect text.ends_with("REVERSED -$1,850.00 New balance $185.00")
+
+  operator = Operator("2027-01-08")
+  screen = operator.press("5{down}r")
+  expect screen.contains("A reversal can't be reversed.") and screen.contains("Bins $185.00")
+  expect screen.contains("000002 2027-01-08 Bank transfer, reverses 000001 -$1,850.00")
+  expect screen.contains("000001 2027-01-07 Bank transfer, REVERSED by 000002 $1,850.00")
+  expect operator.press("\t{down}r").contains("That payment has been reversed, by receipt 2.")
+
+  _ = operator.press("p")
+  expect printed("receipts", "000001-reversed").contains("*** REVERSED *** By receipt 000002")
+  expect io.read("desk/receipts/000001.txt") == first_copy
+}
+
+test "a reversal may pass a limit, or be for an account that has been removed" {
+  var before = Operator()
+  _ = before.press("5nc740\r")
+  _ = before.tip("T1", 20_000, 10_000, "paacme\r\r\r")
+  var operator = Operator(settings: each(samples.with_accounts, without_acme))
+  expect operator.press("5rIt bounced\r").contains("ACME Acme Ltd $1,850.00")
+}
+
+test "with the clock set back, a reversal counts with its payment, and says so" {
+  _ = Operator("2027-02-01").press("5nc10\r")
+  var operator = Operator("2027-01-31")
+  expect operator.press("5r").contains("Check the clock. This counts on 2027-02-01")
+  _ = operator.press("A slip\r")
+  expect operator.app.desk.books.entries.map(entry => entry.source.day.month) == [2, 2, 2, 2]
+}
+
+test "a reversal has to match its payment" {
+  var operator = bob_owing()
+  _ = operator.press("nc85\r")
+  desk = operator.app.desk
+  receipt =
+    desk.reversing(Reversal { original: 1, reason: "A slip" }, "Bob", samples.noon("2027-01-07"))
+  expect desk.refusal(
+    :receive(
+      each(
+        Receipt { ..receipt, amount: 84.00 },
+        Receipt { ..receipt, method: :card },
+        Receipt { ..receipt, account: "ACME" },
+      )
+    )
+  ) == :not_as_paid
+}

@@ -35,6 +35,11 @@ pub type Refusal =
   | not_an_amount
   | receipt_out_of_sequence(number: Int)
   | wrong_balance
+  | no_such_receipt(number: Int)
+  | is_a_reversal
+  | already_reversed(by_receipt: Int)
+  | not_as_paid
+  | no_reason_to_reverse
 
 pub fn Refusal.message(self) -> Text {
   match self {
@@ -79,5 +84,10 @@ pub fn Refusal.message(self) -> Text {
     :not_an_amount => "Type an amount from 0.01 to 999,999.99, with two decimals at most."
     :receipt_out_of_sequence(number) => "Receipt {number} is out of sequence."
     :wrong_balance => "That receipt doesn't have its account's balance."
+    :no_such_receipt(number) => "There's no receipt {number}."
+    :is_a_reversal => "A reversal can't be reversed. Enter the payment again."
+    :already_reversed(by_receipt) => "That payment has been reversed, by receipt {by_receipt}."
+    :not_as_paid => "A reversal has to match its payment."
+    :no_reason_to_reverse => "A reversal needs a reason."
   }
 }
