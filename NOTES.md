@@ -52,7 +52,7 @@
 - A payment is from 0.01 to 999,999.99, with two decimals at most, and commas only between thousands. It may leave the account in credit.
 - A payment is reversed whole, once, with a reason, whatever the limit. A reversal has its own receipt, and can't be reversed.
 - A receipt that's printed again has the account's name and balance as they were. Printing a reversed payment's writes NUMBER-reversed.txt, and leaves the original's file alone.
-- Within a day, a statement has its tickets and corrections first, and then its receipts. A correction that stays on the account is one entry, for the difference, even if that's 0.00. One that leaves the account shows the original's vehicle.
+- Within a day, a statement's entries are in the order in which they were saved. A correction that stays on the account is one entry, for the difference, even if that's 0.00. One that leaves the account shows the original's vehicle.
 - In the takings, the net charged to accounts is that of tickets and corrections, without payments. "Not recorded" is left out if it's 0.00.
 - A printed line that's wider than 42 columns goes on in the next, and nothing is cut from it.
 - A load counts for the local day on which its ticket was closed. A correction counts for the original's day, so that day's tonnage changes.

@@ -1,6 +1,6 @@
 // The state of the interface, and what the operator can do to it.
 import io
-import time { Date }
+import time { Date, YearMonth }
 import unicode
 import zone { LocalTime }
 import ./account { Account, Code }
@@ -9,7 +9,7 @@ import ./empty_weight { EmptyWeight, is_weighed_on }
 import ./journal { Journal, Opened }
 import ./paper
 import ./pricing
-import ./printouts
+import ./printouts { Shelf }
 import ./receipts { Paid, Receipt, ReceiptNumber, Reversal }
 import ./refusal { Refusal }
 import ./site { Material, Site }
@@ -77,6 +77,8 @@ pub type App {
   // The selected account's position, and that of the selected one of its receipts.
   pub account_row: Size = 0,
   pub receipt_row: Size = 0,
+  // The month whose statement is shown for that account, in place of the list.
+  pub month: YearMonth? = none,
   pub readonly prompt: Prompt? = none,
   // What has been typed into the dialog, and which of its suggestions is selected.
   pub typed: Text = "",
@@ -368,12 +370,19 @@ pub fn App.print_ticket(edit self, which: TicketNumber) {
 
 pub fn App.tonnage_text(self) -> Text { paper.tonnage_report(@desk, @day(), @settings) }
 
-pub fn App.print_tonnage(edit self) {
-  printouts.save(@folder, :tonnage, "{@day()}", @tonnage_text()) catch e {
-    return @warn("Not printed: {e}")
-  }
+pub fn App.print_tonnage(edit self) { @print_report(:tonnage, "{@day()}", @tonnage_text()) }
 
-  @tell("Printed to tonnage/{@day()}.txt.")
+pub fn App.statement_text(self, holder: Account, month: YearMonth) -> Text {
+  paper.account_statement(@desk, holder, month, @settings)
+}
+
+pub fn App.print_statement(edit self, holder: Account, month: YearMonth) {
+  @print_report(:statements, "{holder.code}-{month}", @statement_text(holder, month))
+}
+
+fn App.print_report(edit self, shelf: Shelf, name: Str, text: Str) {
+  printouts.save(@folder, shelf, name, text) catch e { return @warn("Not printed: {e}") }
+  @tell("Printed to {shelf.name}/{name}.txt.")
 }
 
 // No other truck is selected in its place, since a key too many would land on that one.

@@ -1,4 +1,5 @@
-// The accounts screen: what each account owes, and the selected one's receipts.
+// The accounts screen: what each account owes, and the selected one's receipts and statements.
+import time { YearMonth }
 import extra/term_ui as ui
 import ./account { Account }
 import ./app { App }
@@ -23,6 +24,10 @@ const receipt_columns = [
 
 pub fn show(edit app: App) {
   accounts = app.desk.accounts(app.settings)
+  if app.month is some(month) {
+    return show_statement(edit app, accounts[app.account_row], month)
+  }
+
   ui.panel("Accounts: {accounts.size}", height: :fill, padding: (1, 0), () => {
     if accounts.is_empty() {
       return ui.text("List them under \"accounts\" in site.json, and start again.")
@@ -40,7 +45,21 @@ pub fn show(edit app: App) {
 
   payer = accounts.get(app.account_row) else return
   if is_letter_pressed('n', "new payment") { app.ask(:method(payer)) }
+  if is_letter_pressed('s', "statement") { app.month = app.now.date.year_month() }
   receipt_list(edit app, payer)
+}
+
+fn show_statement(edit app: App, holder: Account, month: YearMonth) {
+  text = app.statement_text(holder, month)
+  lines = text.lines()
+  ui.panel("{holder.code}: {month}", height: :fill, padding: (1, 0), () => {
+    ui.scroll_list("statement {month}", lines.size, at => ui.label(lines[at]))
+  })
+
+  if ui.is_pressed(:left, help: "month before") { app.month = month.plus_months(-1) else month }
+  if ui.is_pressed(:right, help: "month after") { app.month = month.plus_months(1) else month }
+  if is_letter_pressed('p', "print") { app.print_statement(holder, month) }
+  if ui.is_pressed(:escape, help: "back") { app.month = none }
 }
 
 fn receipt_list(edit app: App, payer: Account) {

@@ -8,9 +8,14 @@ import ./way { Way }
 // Money that's collected, or charged to an account. A refund or a credit is negative.
 pub data Move { way: Way, amount: Money }
 
-pub type Kind = ticket | correction | payment | reversal
+pub table Kind | title: Str {
+  ticket       | "Ticket"
+  correction   | "Correction"
+  payment      | "Payment"
+  reversal     | "Reversal"
+}
 
-// What moved the money, and the day that it counts on.
+// The ticket or the receipt that moved the money, and the day that it counts on.
 pub data Source { kind: Kind, number: Int, day: Date }
 
 pub data Entry { source: Source, way: Way, amount: Money }

@@ -1,12 +1,14 @@
 // The text of what's printed, laid out for a receipt printer.
-import time { Date }
+import time { Date, YearMonth }
 import unicode
 import zone { LocalTime }
-import ./books { Move }
+import ./account { Account }
+import ./books { Entry, Move }
 import ./desk { Desk }
 import ./pricing { Charge }
 import ./receipts { Receipt, ReceiptNumber }
 import ./site { Site }
+import ./statement
 import ./ticket { Ticket, TicketNumber }
 import ./tonnage
 import ./units { clock_time }
@@ -171,6 +173,49 @@ pub fn receipt(issued: Receipt, reversed_by: ReceiptNumber?, settings: Site) -> 
   )
   page.spread("New balance", settings.balance(issued.balance))
   page.text
+}
+
+pub fn account_statement(from: Desk, holder: Account, month: YearMonth, settings: Site) -> Text {
+  figures = statement.for_month(from.books.entries, holder.code.spelled, month)
+  var page = Page {}
+  page.line(settings.name)
+  page.spread("STATEMENT", "{month}")
+  page.spread("Account", holder.code.spelled)
+  page.spread("Name", holder.name)
+  page.rule()
+  page.spread("Opening balance", settings.balance(figures.opening))
+  for entry in figures.entries {
+    source = entry.source
+    page.spread(
+      "{source.day} {source.kind.title} {ticket.label(source.number)}",
+      settings.amount(entry.amount),
+    )
+    page.line("  {details(from, entry)}")
+  }
+
+  if figures.entries.is_empty() { page.line("No entries") }
+  page.rule()
+  page.spread("CLOSING BALANCE", settings.balance(figures.closing))
+  page.text
+}
+
+fn details(from: Desk, entry: Entry) -> Text {
+  at = entry.source.number - 1
+  match entry.source.kind {
+    :ticket | :correction => {
+      closed = from.ledger.tickets[at]
+      original = from.ledger.original(closed.replaces()) else return closed.visit.vehicle
+
+      // A load that has left this account may have become another haulier's truck.
+      own = if closed.way == entry.way { closed } else { original }
+      "{own.visit.vehicle}, corrects {ticket.label(original.number)}"
+    }
+    :payment | :reversal => {
+      issued = from.receipts.all[at]
+      original = issued.reverses() else return issued.method.way.title()
+      "{issued.method.way.title()}, reverses {ticket.label(original)}"
+    }
+  }
 }
 
 fn tonnes(weight: Int) -> Text {

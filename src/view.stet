@@ -49,7 +49,7 @@ fn screen_bar(edit app: App) {
     for screen in Screen.all {
       key = u8('1' + Int(screen))
       ui.label(" {Char(key)} {screen.title} ", style: Style { reverse: screen == app.screen })
-      if ui.is_pressed(:char(Char(key))) { app.screen = screen }
+      if ui.is_pressed(:char(Char(key))) { (app.screen, app.month) = (screen, none) }
     }
 
     ui.spacer()
