@@ -26,6 +26,7 @@ pub table Screen | title: Str {
   tonnage        | "Tonnage"
   empty_weights  | "Empty weights"
   accounts       | "Accounts"
+  takings        | "Takings"
 }
 
 // The question that a dialog is asking. Most are about the selected open ticket.
@@ -371,6 +372,12 @@ pub fn App.print_ticket(edit self, which: TicketNumber) {
 pub fn App.tonnage_text(self) -> Text { paper.tonnage_report(@desk, @day(), @settings) }
 
 pub fn App.print_tonnage(edit self) { @print_report(:tonnage, "{@day()}", @tonnage_text()) }
+
+pub fn App.takings_text(self) -> Text {
+  paper.takings_report(@desk.books.entries, @day(), @settings)
+}
+
+pub fn App.print_takings(edit self) { @print_report(:takings, "{@day()}", @takings_text()) }
 
 pub fn App.statement_text(self, holder: Account, month: YearMonth) -> Text {
   paper.account_statement(@desk, holder, month, @settings)

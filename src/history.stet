@@ -1,4 +1,4 @@
-// The screens that look back at closed tickets, a day at a time.
+// The screens that look back at closed tickets and takings, a day at a time.
 import extra/term_ui as ui
 import ./app { App }
 import ./paper
@@ -44,14 +44,23 @@ fn summary(app: App, closed: Ticket) {
 }
 
 pub fn show_tonnage(edit app: App) {
+  day_report(edit app, app.tonnage_text())
+  if is_letter_pressed('p', "print") { app.print_tonnage() }
+}
+
+pub fn show_takings(edit app: App) {
+  day_report(edit app, app.takings_text())
+  if is_letter_pressed('p', "print") { app.print_takings() }
+}
+
+fn day_report(edit app: App, text: Str) {
   ui.panel(
     "{app.day()}",
     height: :fill,
     padding: (1, 0),
-    () => ui.scroll("report", () => ui.text(app.tonnage_text())),
+    () => ui.scroll("report", () => ui.text(text)),
   )
   day_keys(edit app)
-  if is_letter_pressed('p', "print") { app.print_tonnage() }
 }
 
 fn day_keys(edit app: App) {

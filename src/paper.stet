@@ -9,9 +9,11 @@ import ./pricing { Charge }
 import ./receipts { Receipt, ReceiptNumber }
 import ./site { Site }
 import ./statement
+import ./takings
 import ./ticket { Ticket, TicketNumber }
 import ./tonnage
 import ./units { clock_time }
+import ./way { Method }
 
 pub const width = 42
 
@@ -216,6 +218,26 @@ fn details(from: Desk, entry: Entry) -> Text {
       "{issued.method.way.title()}, reverses {ticket.label(original)}"
     }
   }
+}
+
+pub fn takings_report(entries: [Entry], day: Date, settings: Site) -> Text {
+  var page = Page {}
+  page.line(settings.name)
+  page.spread("TAKINGS", "{day}")
+  page.rule()
+  for method in Method.all {
+    till = takings.till_on(entries, day, method.way)
+    page.spread(method.way.title(), settings.amount(till.total()))
+    page.spread("  Tickets", settings.amount(till.tickets))
+    page.spread("  Corrections", settings.amount(till.corrections))
+    page.spread("  Payments less reversals", settings.amount(till.payments))
+  }
+
+  page.rule()
+  page.spread("Charged to accounts", settings.amount(takings.charged_on(entries, day)))
+  not_recorded = takings.till_on(entries, day, :not_recorded).total()
+  if not_recorded != 0 { page.spread("Not recorded", settings.amount(not_recorded)) }
+  page.text
 }
 
 fn tonnes(weight: Int) -> Text {

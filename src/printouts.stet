@@ -2,7 +2,7 @@
 import io
 import ./ticket
 
-pub type Shelf = tickets | tonnage | receipts | statements
+pub type Shelf = tickets | tonnage | receipts | statements | takings
 
 pub fn save(folder: Path, shelf: Shelf, name: Str, text: Str) {
   io.make_folders("{folder}/{shelf.name}")

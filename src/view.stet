@@ -27,6 +27,7 @@ pub fn show(edit app: App) {
     :tonnage => history.show_tonnage(edit app)
     :empty_weights => fleet.show(edit app)
     :accounts => billing.show(edit app)
+    :takings => history.show_takings(edit app)
   }
 
   if app.prompt is some(prompt) {
@@ -45,7 +46,7 @@ fn heading(app: App) {
 }
 
 fn screen_bar(edit app: App) {
-  ui.row(gap: 1, () => {
+  ui.row(() => {
     for screen in Screen.all {
       key = u8('1' + Int(screen))
       ui.label(" {Char(key)} {screen.title} ", style: Style { reverse: screen == app.screen })
