@@ -1,9 +1,11 @@
 // Whole shifts: any keys in any order, and the real program through kills and power cuts.
+import json
 import system { FakeDisk }
 import extra/tui
 import server/scenarios { HostProcess, becomes_true, power_loss, read_file, start_command, wait }
 import ./main
 import ./operator { Operator, delete, down, escape, left, up }
+import ./samples
 
 type Truck = Int where 1 <= it <= 3
 type Hundreds = Int where 1 <= it <= 60
@@ -28,6 +30,10 @@ table Key      | text: Str {
   print        | "p"
   tonnage      | "3"
   weights      | "4"
+  accounts     | "5"
+  takings      | "6"
+  by_card      | "pk"
+  on_account   | "paacme\r"
 }
 
 type Step =
@@ -138,6 +144,30 @@ test "tickets outlast a kill and a power cut" with scenarios {
 
     press(start_desk(), "\r\r", "CD2 pays $42.50. Printed to tickets/000002.txt.")
     expect scenarios.holds(read_file("desk/tickets/000001.txt"), "$95.00")
+  })
+}
+
+test "a reversal outlasts a kill, and the desk won't start on a journal from before it"
+    with scenarios {
+  scenarios.run(main.main, autostart: false, () => {
+    scenarios.write_file("desk/site.json", json.encode(samples.without_acme))
+    first = start_desk()
+    press(first, "vT1\r10000\r\rwg9000\rpabob\r\r\r5nt1850\r", "$1,665.00 in credit")
+    backup = read_file("desk/journal.log") else panic("it has a journal")
+    press(first, "rIt was 185\r", "receipts/000002.txt")
+    if each(true, false) { first.signal(:kill) } else { power_loss() }
+    wait(1s)
+
+    second = start_desk()
+    press(second, "5", "$185.00")
+    second.type_text("q")
+    wait(1s)
+
+    scenarios.write_file("desk/journal.log", backup)
+    third = start_command("desk", has_terminal: true)
+    wait(1s)
+    expect third.exit_code() == 1
+    expect (third.stderr() + third.terminal_output()).contains("ends before receipt 000002")
   })
 }
 
