@@ -7,6 +7,7 @@ import datetime, fcntl, json, os, pty, select, struct, subprocess, sys, termios,
 
 DAYS = int(sys.argv[1]) if len(sys.argv) > 1 else 365
 TICKETS_A_DAY, TRUCKS, OPEN_TICKETS = 300, 5000, 200
+ACCOUNTS, PAYMENTS_A_DAY = 1000, 30
 TIMBER = dict(key="t", name="Timber", bay="Bay 2", per_tonne=95, minimum=15, surcharge_per_tonne=90)
 GENERAL = dict(TIMBER, key="g", name="General waste", bay="Bay 1", per_tonne=185)
 TODAY = datetime.datetime.now(datetime.timezone.utc).date()
@@ -18,7 +19,7 @@ def visit(truck, at, legs):
 
 def changes():
     """Yields each change with its time."""
-    number, at = 0, "2020-01-01T12:00:00"
+    number, receipt, owed, at = 0, 0, 0, "2020-01-01T12:00:00"
     for truck in range(TRUCKS):
         stored = dict(vehicle=f"T{truck}", kg=7000, weighed_on="2020-01-01", good_through="9000-01-01")
         yield at, dict(store=stored)
@@ -31,9 +32,22 @@ def changes():
             tipped = visit(truck, at, [dict(tip=dict(material=TIMBER), after=7000)])
             charge = dict(material=TIMBER, kg=2000, contaminated_kg=0, base=190, surcharge=0)
             ticket = dict(number=number, visit=tipped, left=at, charges=[charge])
-            yield at, dict(keep=dict(id=number, visit=visit(truck, at, [])))
-            yield at, dict(keep=dict(id=number, visit=tipped))
-            yield at, dict(close=dict(draft=number, ticket=ticket))
+            draft, closing = dict(id=number), dict(draft=number, ticket=ticket)
+
+            # Every other ticket is on one account. The rest are as an old release wrote them.
+            if number % 2 == 0:
+                ticket["way"] = draft["chosen_way"] = dict(account="A0")
+                closing["account_name"] = "Haulier 0"
+                owed += 190
+
+            yield at, dict(keep=dict(draft, visit=visit(truck, at, [])))
+            yield at, dict(keep=dict(draft, visit=tipped))
+            yield at, dict(close=closing)
+
+        for _ in range(PAYMENTS_A_DAY):
+            receipt, owed = receipt + 1, owed - 900
+            paid = dict(account="A0", name="Haulier 0", method="transfer", amount=900, balance=owed)
+            yield at, dict(receive=dict(number=receipt, at=at, **paid))
 
     for truck in range(OPEN_TICKETS):
         yield at, dict(keep=dict(id=number + 1 + truck, visit=visit(f"T{truck}", at, [])))
@@ -42,7 +56,9 @@ def changes():
 os.mkdir("year")
 with open("year/site.json", "w") as site:
     limits = dict(empty_weight_days=90, tolerance_kg=200, lightest_trailer_kg=500)
-    json.dump(dict(name="Busy Station", currency="$", materials=[GENERAL, TIMBER], **limits), site)
+    accounts = [dict(code=f"a-{n}", name=f"Haulier {n}") for n in range(ACCOUNTS)]
+    lists = dict(materials=[GENERAL, TIMBER], accounts=accounts)
+    json.dump(dict(name="Busy Station", currency="$", **lists, **limits), site)
 
 with open("year/journal.log", "wb") as journal:
     for at, change in changes():
@@ -83,6 +99,13 @@ try:
     press("f1\r", "Matching 1")
     press("cx\rDirty\r", "T1: Collect $180.00 (not recorded).")
     press("4", f"Stored empty weights: {TRUCKS}")
+    owed = DAYS * (TICKETS_A_DAY // 2 * 190 - PAYMENTS_A_DAY * 900)
+    press("5", f"${owed:,}.00")
+    press("nc999999.99\r", f"Printed to receipts/{DAYS * PAYMENTS_A_DAY + 1:06}.txt.")
+    press("rA slip\r", f"Its balance is ${owed:,}.00.")
+    press("s\x1b[D", "Opening balance")
+    press("p", "Printed to statements/A0-")
+    press("6t\x1b[D\x1b[D", f"${PAYMENTS_A_DAY * 900:,}.00")
 finally:
     desk.kill()
     desk.wait()
