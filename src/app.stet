@@ -528,6 +528,8 @@ fn App.reverse_payment(edit self, payer: Account, original: ReceiptNumber, typed
 }
 
 fn App.issue(edit self, receipt: Receipt) {
+  proved require receipt.at == @now
+
   @commit(:receive(receipt))
   @receipt_row = 0
   @dismiss()

@@ -31,6 +31,13 @@ pub spec fn cents_moved(moves: [Move], way: Way) -> Int {
   moves.sum(move => if move.way == way { move.amount.units } else { 0 })
 }
 
+// The old entries are as they were, and those that have been added all count on this day.
+pub spec fn adds_only_on(was: [Entry], now: [Entry], day: Date) -> Bool {
+  was.size <= now.size and every at, entry in now {
+    if at < was.size { entry == was[at] } else { entry.source.day == day }
+  }
+}
+
 pub fn Books.new() -> Books { Books {} }
 
 // All that has ever moved this way, which for an account is what it owes.

@@ -262,6 +262,22 @@ pub fn Desk.apply(edit self, change: Change, today: Date) {
     @receipts.all == old @receipts.all
   }
 
+  // Money goes into one day's takings and one month's statements, and no others change. That day is
+  // never earlier than the one on which the change is made.
+  claim match change {
+    :close(closing) => books.adds_only_on(
+      old @books.entries,
+      @books.entries,
+      (old @ledger).money_day(closing.ticket.replaces(), closing.ticket.closed_at().date),
+    )
+    :receive(receipt) => books.adds_only_on(
+      old @books.entries,
+      @books.entries,
+      (old @receipts).money_day(receipt.reverses(), receipt.at.date),
+    )
+    :keep(_) | :discard(_) | :store(_) => @books.entries == old @books.entries
+  }
+
   // A weight that's stored, by itself or with a ticket, takes effect for that truck and no other.
   // A correction does no more than doubt the weight whose reading it takes back.
   claim every truck: Text {

@@ -73,6 +73,9 @@ pub fn Ledger.money_day(self, corrects: TicketNumber?, today: Date) -> Date {
 
   var day = today, next = corrects
   while @original(next) is some(was) {
+    invariant next == corrects
+      or (@original(corrects) is some(first) and day >= first.closed_at().date)
+
     day = max(day, was.closed_at().date)
     next = was.replaces()
   }

@@ -113,6 +113,9 @@ pub fn Receipts.reversal_refusal(self, original: ReceiptNumber) -> Refusal? {
 // The day on which the money counts, for a receipt that's made today. If the clock has been set
 // back, a reversal still can't reach a day before its payment's.
 pub fn Receipts.money_day(self, reverses: ReceiptNumber?, today: Date) -> Date {
+  claim result >= today
+  claim result == today or (reverses is some(number) and @all.get(number - 1)?.at.date == result)
+
   if reverses is some(number) and @all.get(number - 1) is some(paid) {
     max(today, paid.at.date)
   } else {

@@ -71,6 +71,12 @@ pub fn sample_site() -> Site {
 }
 
 pub fn Site.account(self, code: Str) -> read Account? {
+  claim if result is some(found) {
+    found.code.spelled == code and @accounts.has(found)
+  } else {
+    not @accounts.any(listed => listed.code.spelled == code)
+  }
+
   @accounts.first_where(listed => listed.code.spelled == code)
 }
 
