@@ -1,7 +1,7 @@
 # Notes
 
 ## Open questions
-1. **Which day does a correction or a reversal count on if the clock has been set back?** It counts on the clock's day, but never before the day of what it takes back, and its dialog says so when the two differ. The desk can't tell a clock that's slow from one that has been put right. So with a slow clock, new tickets and payments, and corrections and reversals of still older ones, do go into a day that may have been counted already. Refusing them would stop the desk after any clock that ran fast.
+1. **Which day does a correction or a reversal count on if the clock has been set back?** To keep rule 13, it counts on the latest of three days: the clock's, that of what it takes back, and that of the last ticket or receipt that was saved. Its dialog says so if that isn't the clock's. New tickets and payments always count on the clock's day, and corrections and reversals of older ones then do too, since the desk can't tell a slow clock from one that has been put right. Going by the latest day ever saved would let one ticket under a fast clock misdate every later refund.
 2. **Does a correction that was open before there were ways of paying start as cash?** It starts as "not recorded", like its original. As cash, it would ask the driver for the whole total again. Other open tickets start as cash.
 
 ## Rules that must always hold

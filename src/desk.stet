@@ -9,7 +9,7 @@ import ./books { Books, Move, Source }
 import ./empty_weight { Comparison, EmptyWeight, is_weighed_on }
 import ./ledger { Ledger }
 import ./pricing
-import ./receipts { Paid, Receipt, Receipts, Reversal }
+import ./receipts { Paid, Receipt, ReceiptNumber, Receipts, Reversal }
 import ./refusal { Refusal }
 import ./site { Site }
 import ./ticket { Correction, Ticket, TicketNumber }
@@ -219,12 +219,24 @@ pub fn Desk.has_outlived(self, stored: EmptyWeight) -> Bool {
   @timeline.has_passed(stored.good_through, stored.vehicle)
 }
 
-fn source_of(book: Ledger, closed: Ticket) -> Source {
-  Source {
-    kind: if closed.correction is none { :ticket } else { :correction },
-    number: closed.number,
-    day: book.money_day(closed.replaces(), closed.closed_at().date),
-  }
+// The day that a ticket's money counts on, if it's closed today. With the clock set back, a
+// correction doesn't go back into a day that the books have left.
+pub fn Desk.ticket_day(self, corrects: TicketNumber?, today: Date) -> Date {
+  claim if corrects is none { result == today } else { is_no_earlier(self, result, today) }
+
+  if corrects is none { today } else { @ledger.money_day(corrects, @books.working_day(today)) }
+}
+
+// The same for a receipt, which may be a reversal's.
+pub fn Desk.receipt_day(self, reverses: ReceiptNumber?, today: Date) -> Date {
+  claim if reverses is none { result == today } else { is_no_earlier(self, result, today) }
+
+  if reverses is none { today } else { @receipts.money_day(reverses, @books.working_day(today)) }
+}
+
+spec fn is_no_earlier(desk: Desk, day: Date, today: Date) -> Bool {
+  day >= today
+    and if desk.books.entries.last() is some(entry) { day >= entry.source.day } else { true }
 }
 
 pub fn moves_for(book: Ledger, closed: Ticket) -> List<Move> {
@@ -268,12 +280,12 @@ pub fn Desk.apply(edit self, change: Change, today: Date) {
     :close(closing) => books.adds_only_on(
       old @books.entries,
       @books.entries,
-      (old @ledger).money_day(closing.ticket.replaces(), closing.ticket.closed_at().date),
+      (old self).ticket_day(closing.ticket.replaces(), closing.ticket.closed_at().date),
     )
     :receive(receipt) => books.adds_only_on(
       old @books.entries,
       @books.entries,
-      (old @receipts).money_day(receipt.reverses(), receipt.at.date),
+      (old self).receipt_day(receipt.reverses(), receipt.at.date),
     )
     :keep(_) | :discard(_) | :store(_) => @books.entries == old @books.entries
   }
@@ -329,6 +341,12 @@ pub fn Desk.apply(edit self, change: Change, today: Date) {
     }
     :discard(discarded) => @drafts.retain((id, _) => id != discarded)
     :close(closing) => {
+      source = Source {
+        kind: if closing.ticket.correction is none { :ticket } else { :correction },
+        number: closing.ticket.number,
+        day: @ticket_day(closing.ticket.replaces(), closing.ticket.closed_at().date),
+      }
+
       @drafts.retain((id, _) => id != closing.draft)
       if closing.ticket.replaces() is some(number) {
         original = @ledger.tickets[number - 1]
@@ -339,7 +357,7 @@ pub fn Desk.apply(edit self, change: Change, today: Date) {
         }
       }
 
-      @books.enter(source_of(@ledger, closing.ticket), moves_for(@ledger, closing.ticket))
+      @books.enter(source, moves_for(@ledger, closing.ticket))
       @ledger.add(closing.ticket)
       if closing.ticket.way is :account(code) and closing.account_name is some(name) {
         @account_names[code] = name
@@ -352,7 +370,7 @@ pub fn Desk.apply(edit self, change: Change, today: Date) {
       source = Source {
         kind: if receipt.reversal is none { :payment } else { :reversal },
         number: receipt.number,
-        day: @receipts.money_day(receipt.reverses(), receipt.at.date),
+        day: @receipt_day(receipt.reverses(), receipt.at.date),
       }
 
       @books.enter(source, receipt.moves())

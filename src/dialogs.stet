@@ -163,12 +163,15 @@ fn show_settlement(app: App, draft: Draft) {
     ui.text("{over.code} will owe {owed}, above its limit of {limit}.", style: caution)
   }
 
-  warn_of_clock(app, app.desk.ledger.money_day(draft.corrects, app.now.date))
+  warn_of_clock(app, app.desk.ticket_day(draft.corrects, app.now.date))
 }
 
 fn warn_of_clock(app: App, counts_on: Date) {
   if counts_on == app.now.date { return }
-  ui.text("Check the clock. This counts on {counts_on}, with what it takes back.", style: caution)
+  ui.text(
+    "Check the clock. This counts on {counts_on}, since the takings have reached that day.",
+    style: caution,
+  )
 }
 
 fn ask_for_empty_weight(edit app: App, truck: Str) {
@@ -228,7 +231,7 @@ fn ask_to_reverse(edit app: App, payer: Account, original: ReceiptNumber) {
     paid = inner.desk.receipts.all[original - 1]
     ui.text("Paid {inner.settings.amount(paid.amount)} on {paid.at.date}", style: strong)
     widgets.show_way(paid.method.way)
-    warn_of_clock(inner, inner.desk.receipts.money_day(original, inner.now.date))
+    warn_of_clock(inner, inner.desk.receipt_day(original, inner.now.date))
     answer(
       edit inner,
       "Why is it being reversed? Enter takes back all of it, and prints a receipt.",

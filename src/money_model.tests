@@ -62,6 +62,8 @@ type Office {
   clerk: Operator,
   today: Date,
   has_acme: Bool = true,
+  // The day of the last sale or slip.
+  last_day: Date? = none,
   sales: List<Sale> = [],
   // A reversal is a slip for less than nothing.
   slips: List<Slip> = [],
@@ -76,6 +78,8 @@ fn amount(dollars: Int) -> Text {
 fn balance(dollars: Int) -> Text {
   if dollars < 0 { "{amount(-dollars)} in credit" } else { amount(dollars) }
 }
+
+fn Office.working_day(self) -> Date { max(@today, @last_day else @today) }
 
 fn Office.owed(self, holder: Holder) -> Int {
   @sales.filter(sale => sale.paying == holder.paying and not sale.is_void).sum(sale => sale.dollars)
@@ -114,7 +118,7 @@ fn Office.correct(edit self, at: Size, tonnes: Int, chosen: Paying?) {
   was = copy @sales[at]
   if was.is_void { return }
   paying = if chosen == :acme and not @has_acme { was.paying } else { chosen else was.paying }
-  sale = Sale { ..was, dollars: tonnes * 185, paying, day: max(@today, was.day), was: at }
+  sale = Sale { ..was, dollars: tonnes * 185, paying, day: max(@working_day(), was.day), was: at }
   edits = "k{20_000 - tonnes * 1000}\r{chosen?.keys else ""}{escape}"
   dialog = @clerk.press("2f{(at + 1).zero_pad(6)}\rc{edits}\r")
   rise = @net(sale, "ACME")
@@ -141,7 +145,7 @@ fn Office.take_back(edit self, holder: Holder, back: Int) {
 
   _ = @clerk.press("A slip\r")
   @slips[at].is_reversed = true
-  @slips.push(Slip { ..paid, dollars: -paid.dollars, day: max(@today, paid.day) })
+  @slips.push(Slip { ..paid, dollars: -paid.dollars, day: max(@working_day(), paid.day) })
 }
 
 fn Office.take_step(edit self, step: Step) {
@@ -230,7 +234,11 @@ test "balances, statements and takings agree with a plain model" (steps: Steps) 
   set_time_limit(120s)
   var office = Office { clerk: Operator("2027-01-30"), today: date("2027-01-30") }
   for step in first_steps + steps {
+    (sales, slips) = (office.sales.size, office.slips.size)
     office.take_step(step)
+    if office.sales.get(sales) is some(sale) { office.last_day = sale.day }
+    if office.slips.get(slips) is some(slip) { office.last_day = slip.day }
+
     screen = office.clerk.press("5")
     expect screen.contains("Acme Ltd {balance(office.owed(:acme))}")
     expect screen.contains("Bob's Bins {balance(office.owed(:bob))} no limit")

@@ -94,3 +94,33 @@ test "an old ticket is not recorded, and on no account until it's corrected" {
   expect sums(operator.press("6")) == "$0.00 $0.00 $0.00 $925.00 -$925.00"
   expect sums(operator.press(left)) == "$0.00 $0.00 $0.00 $0.00 $925.00"
 }
+
+// T1's ticket and a payment of ACME's are from the last day of January.
+fn january() -> Operator {
+  var operator = Operator("2027-01-31")
+  _ = operator.tip("T1", 10_000, 9000, "paacme\r\r\r5nc50\r")
+  operator
+}
+
+test "with the clock set back, nothing is taken back into a day that the books have left" {
+  _ = january().press("6p5sp")
+  before = (io.read("desk/takings/2027-01-31.txt"), io.read("desk/statements/ACME-2027-01.txt"))
+  _ = Operator("2027-02-01").tip("T2", 10_000, 9000, "\r\r")
+
+  var operator = Operator("2027-01-31")
+  expect operator.press("2f1\rcpc\r").contains("Check the clock. This counts on 2027-02-01")
+  expect operator.press("A slip\r5r").contains("Check the clock. This counts on 2027-02-01")
+  _ = operator.press("A slip\r6p5sp")
+  expect (io.read("desk/takings/2027-01-31.txt"), io.read("desk/statements/ACME-2027-01.txt"))
+    == before
+  expect sums(operator.press("6{right}")) == "$320.00 $0.00 $0.00 -$185.00"
+}
+
+test "a clock that ran fast doesn't move corrections once the next ticket is closed" {
+  _ = january()
+  _ = Operator("2037-02-01").tip("T2", 10_000, 9000, "\r\r")
+  var operator = Operator("2027-02-01")
+  _ = operator.tip("T3", 10_000, 9000, "pk\r\r")
+  expect not operator.press("2f1\rcpc\r").contains("clock")
+  expect sums(operator.press("A slip\r6")) == "$185.00 $185.00 $0.00 -$185.00"
+}
