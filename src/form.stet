@@ -73,7 +73,12 @@ fn ticket_form(edit app: App, draft: Draft) {
 
     ui.separator()
     charges(visit, app.settings)
-    widgets.show_way(draft.way())
+
+    // The row of help below has no room for this key.
+    ui.row(gap: 1, () => {
+      ui.column(width: :fill, () => widgets.show_way(draft.way()))
+      ui.label("p change", style: muted)
+    })
   })
 }
 
@@ -131,7 +136,7 @@ fn ticket_keys(edit app: App, draft: Draft) {
     app.ask(if draft.corrects is none { :close } else { :reason })
   }
 
-  if is_letter_pressed('p', "pay") { app.ask(:way) }
+  if is_letter_pressed('p') { app.ask(:way) }
   if is_letter_pressed('c', "customer") { app.ask(:customer, visit.customer) }
   if is_letter_pressed('n', "number") { app.ask(:vehicle, visit.vehicle) }
   if is_letter_pressed('d', "discard") { app.ask(:discard) }

@@ -12,8 +12,7 @@ test "the form, the closing dialog and the printed ticket show the way of paying
     ("paac-me\r", "Account ACME", "ACME is charged $185.00 for T1."),
   )
   screen = Operator().tip("T1", 10_000, 9000, keys)
-  expect screen.contains("Total $185.00 Payment: {title}")
-  expect screen.contains("p pay") and screen.contains("d discard")
+  expect screen.contains("Total $185.00 Payment: {title} p change")
 
   var operator = Operator()
   expect operator.press("\r").contains("Payment: {title} Enter Close and print")
