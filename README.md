@@ -1,6 +1,6 @@
 # Weighbridge Ticket Desk
 
-A full-screen terminal form for the scale operator at a waste transfer station. It keeps many trucks' tickets open at once, prices mixed loads from the weights between drop-offs, and prints customer tickets and each bay's daily tonnage.
+A full-screen terminal form for the scale operator at a waste transfer station. It keeps many trucks' tickets open at once, prices mixed loads from the weights between drop-offs, and prints customer tickets and each bay's daily tonnage. It also keeps hauliers' accounts, and prints their receipts and statements and the day's takings.
 
     stet build
     tmp/main data
@@ -9,24 +9,24 @@ It needs a terminal of 80 by 24 or more. The folder, here `data`, is made on the
 
 | File | What it has |
 |-|-|
-| site.json | The station's materials, bays and prices. **It starts as a sample,** so edit it and start again. Back it up with the journal |
+| site.json | The station's materials, bays, prices and accounts. **It starts as a sample,** so edit it and start again. Back it up with the journal |
 | journal.log | Every change, with its time. Back it up, and don't edit it |
-| tickets/, tonnage/ | What has been printed, as text for a 42-column printer |
+| tickets/, tonnage/, receipts/, statements/, takings/ | What has been printed, as text for a 42-column printer |
 
 If site.json is missing and journal.log isn't empty, the desk says so, writes nothing and exits with 1. Put site.json back from a backup. If there's none, start the desk on a new folder to get the sample, enter your own prices in that site.json, and copy it over.
 
-If journal.log has lost tickets that were printed, through damage or because it's an old backup, the desk says which and doesn't start. Restore a journal that has them. If there's none, move those tickets' files out of tickets/ and keep them, since their numbers will be given out again.
+If journal.log has lost tickets or receipts that were printed, through damage or because it's an old backup, the desk says which and doesn't start. Restore a journal that has them. If there's none, move their files out of tickets/ or receipts/ and keep them, since their numbers will be given out again.
 
 ## A first ticket
 1. A truck arrives. Press `v`, and type `AB123`, `18400` and `Acme`, each followed by Enter.
 2. It tips concrete and comes back. Press `w`, then `c`, and type `12000` and Enter.
 3. It tips timber. Press `w`, then `t`, and type `10750` and Enter.
-4. Press Enter twice. The truck pays $390.75, and its ticket is in data/tickets/000001.txt.
+4. Press Enter twice. The truck pays $390.75 in cash, and its ticket is in data/tickets/000001.txt.
 
 Between any of those steps, `v` goes to another truck, or opens a ticket for a new one. The desk starts with the first truck selected. After a ticket or a correction is closed or discarded, none is, and the keys that act on a ticket do nothing until you choose one: by `v` or a click, Down for the first, or Up for the last.
 
 ## Keys
-`1` to `4` choose a screen, Esc leaves a dialog, and `q` quits. Open tickets are still there at the next start.
+`1` to `6` choose a screen, Esc leaves a dialog, and `q` quits. Open tickets are still there at the next start.
 
 | Screen | Key | What it does |
 |-|-|-|
@@ -34,14 +34,32 @@ Between any of those steps, `v` goes to another truck, or opens a ticket for a n
 | | `w` | Takes the weight after a drop-off, or after only dropping a trailer |
 | | `s` | Uses the stored empty weight for the last drop-off |
 | | Enter | Closes the ticket, and asks about a missing trailer or a doubtful stored weight |
+| | `p` | Chooses how it's paid: `c` cash, `k` card, or `a` and an account's code |
 | | `c` `n` `d` | Change the customer, change the vehicle number, discard the ticket |
 | | Up, Down, Tab | Select a truck, or after Tab one of its lines |
 | | `x` `t` | Mark that line as contaminated, enter a trailer that was left with it |
 | | `k` `m` Delete | Change that line's weight, change its material, remove it |
 | 2 Tickets | Left, Right, `t` `f` | Another day, today, find by ticket or vehicle number |
-| | `p` `c` | Print again, or correct on the Scale screen. Closing the correction shows both totals, warns if it has less trailer weight, and voids the original |
+| | `p` `c` | Print again, or correct on the Scale screen. Closing the correction shows both totals and what to collect or refund, warns if it has less trailer weight or passes a credit limit, and voids the original |
 | 3 Tonnage | Left, Right, `t` `p` | Another day, today, print |
 | 4 Empty weights | `w` `u` | Store an empty truck's weight, mark one as doubtful |
+| 5 Accounts | Up, Down, Tab | Select an account, or after Tab one of its receipts |
+| | `n` | Takes a payment: `c` cash, `k` card or `t` bank transfer, and then the amount and Enter |
+| | `p` `r` | Print the selected receipt again, reverse its payment |
+| | `s` | Shows this month's statement. There, Left and Right choose the month, `p` prints and Esc goes back |
+| 6 Takings | Left, Right, `t` `p` | Another day, today, print |
+
+## Accounts and takings
+List the accounts in site.json, and start again:
+
+    "accounts": [
+      {"code": "ACME", "name": "Acme Ltd", "credit_limit": 1110.00},
+      {"code": "BOB", "name": "Bob's Bins"}
+    ],
+
+A new ticket starts on the account of its truck's last visit, or else as cash. It can't be closed on an account if that would raise the balance above the limit, so take a payment or choose another way. An account that you remove after it has been used stays listed and takes payments, but no new tickets.
+
+A correction takes back its original's total and enters its own, on the day that it's closed. A reversal counts on its own day too. If the clock has been set back, either may count on a later day, and its dialog says which. Tickets from before there were accounts are "not recorded", and a correction can put one on an account. Once a folder has been used with this release, don't go back to an earlier one.
 
 ## Settings
 | In site.json | Meaning |
@@ -52,6 +70,8 @@ Between any of those steps, `v` goes to another truck, or opens a ticket for a n
 | A material's `key`, `name`, `bay` | The letter or digit that chooses it, and where it's tipped |
 | `per_tonne`, `minimum`, `surcharge_per_tonne` | Its price, its minimum charge, and the extra for contamination |
 | `usual_max_kg` | Optional. A heavier drop-off gets a warning about a trailer |
+| An account's `code`, `name` | Codes have to differ, ignoring case, spaces and punctuation |
+| `credit_limit` | Optional, and 0 or more. The most that a new ticket may leave the account owing |
 
 A stored empty weight also counts as expired, whatever the clock says, once the desk has saved anything dated after its last day since it was stored. Weighing the truck again gives a good weight, so a clock that ran fast costs one weighing. A day on which nothing was saved goes unnoticed, so setting the clock back from such a day does bring a weight back.
 
@@ -71,7 +91,7 @@ A stored empty weight also counts as expired, whatever the clock says, once the 
 - An edit is accepted if the readings still fit, and its line has any material that it needs. For a change of vehicle number, which also has to be free, and on a ticket that keeps its stored weight, that's only tested.
 
 **Closing**
-- The ticket that's closed is the one that was open, and is dated at its closing. One with nothing wrong does close, if it can be saved.
+- The ticket that's closed is the one that was open, with its way of paying, and is dated at its closing. One with nothing wrong does close, if it can be saved.
 - No ticket is closed on a stored empty weight that has expired, is marked doubtful or is no longer the truck's own. A correction may keep the one that closed the original, but any other has to be good on the day of the correction. The journal takes no change from the program that hasn't been proved to meet this.
 - Once a change is saved with a date after a weight's last day, that weight counts as expired whatever the clock says, until its truck is weighed empty again. Marking it as doubtful doesn't undo that. That a restart gives each change its date again is only tested.
 - A truck that leaves lighter than its stored weight by more than the tolerance can't be closed until a trailer explains that, or the stored weight is replaced or marked doubtful. Every action that closes a ticket has to prove that too. A correction's readings aren't compared.
@@ -79,23 +99,32 @@ A stored empty weight also counts as expired, whatever the clock says, once the 
 - A usable stored weight is dated the day it's stored, and has the site's number of days. Storing one, or closing a ticket, leaves other trucks' weights as they were.
 - A correction that takes back the reading behind a stored weight marks that weight as doubtful, and changes no other. It doubts a weight only if its own ticket weighed that truck out at that weight, on that day, with no trailer dropped. That every such ticket counts as the reading is only tested.
 
+**Money**
+- An account's balance is exactly its tickets that aren't void, less its payments that aren't reversed.
+- Over all days together, what's entered as cash, card or transfer is exactly the tickets paid that way that aren't void, and the payments that aren't reversed. A day's tickets, corrections and payments for each way are the sums of that day's entries, and together have each once. That an entry is put under the right one of those three, and the net charged to accounts, are only tested.
+- A change adds its money to one day, and alters no other entry. For a ticket or a payment that's the day of the change. For a correction or a reversal it's never before that day, nor before the day of the last entry. That it's no later when the clock is right is only tested.
+- A statement opens on the account's entries from all earlier months, and closes on what the next month opens on. What it lists is of that account and month, and adds up to the difference. The order of its lines, and their numbers and vehicles, are only tested.
+- No visit is closed on an account that site.json lacks, or so that it raises a balance above its limit. A correction may pass a limit, and may keep its original's account. The journal takes no change from the program that hasn't been proved to meet this.
+- Receipts are numbered without gaps, are never changed or removed, and have their account's new balance. Any payment is accepted if it can be saved, and can be reversed just once, for its whole amount, on the same account and by the same method.
+
 **The record**
 - Closed tickets are numbered without gaps, and are never changed or removed. A ticket is void just when a later one replaces it, and only one can.
-- A replacement has the original's times of arrival and departure, and so counts for its day. A correction that changes something, and keeps the rule on stored weights, does close, unless the clock has been set back.
+- A replacement has the original's times of arrival and departure, and so counts for its day. A correction that changes something, and keeps the rules on stored weights and removed accounts, does close, unless the clock has been set back.
 - A change is written and then synced before it's made. One that's refused isn't written, and one that can't be saved isn't made on the running desk.
 - The sample site.json is written only after the journal has been found empty, and has opened. That check itself, and that the desk otherwise stops and writes nothing, are only tested.
 
 The proofs start from the time, the selected ticket and the edit that the screen passes in, and end at the figures that it's given back. They say nothing about a call that panics. That a correction starts as a copy of its original, and that the desk passes on a finished correction to be saved, is only tested.
 
 ## What's checked as it runs
-Each change is checked against the desk before it's saved, and again whenever the journal is read. That covers a ticket's number, that it matches the open visit, and that a correction has the original's times. Reading a ticket also checks the sum of its weights, and that its stored weight hadn't expired when the truck left. Its prices aren't worked out again.
+Each change is checked against the desk before it's saved, and again whenever the journal is read. That covers a ticket's number, that it matches the open visit, that a correction has the original's times, a receipt's number and balance, and that a reversal matches its payment. Reading a ticket also checks the sum of its weights, and that its stored weight hadn't expired when the truck left. Its prices aren't worked out again.
 
 ## What's only tested
 - The screens and keys, including which truck and line a key acts on, the customer and the trailer weight that are suggested, the warning about an unusually heavy drop-off, and the totals and the trailer warning that a correction shows. Random shifts are typed in and compared with a plain model.
-- The printed text, with its totals, and the tonnage report's lines for each material.
+- The way of paying that a ticket starts with, reading an amount that's typed, the list of accounts, and the words for what a correction collects or refunds. Random tickets, corrections, payments and reversals are typed in, and the balances, statements and takings are compared with a plain model.
+- The printed text, with its width and its totals, and the tonnage report's lines for each material.
 - That the desk's time is the computer's clock, in the station's time zone.
-- Reading the journal back after a kill, a power cut, a failing disk or damage, and reading one from the first release. So is finding the last printed ticket, which the journal has to have.
+- Reading the journal back after a kill, a power cut, a failing disk or damage, and reading one from the first release. So is finding the last printed ticket and receipt, which the journal has to have.
 - Turning away a second desk.
-- With a year of 300 tickets a day, it starts in about a second and takes about 100 MB, and both grow with the journal.
+- With a year of 300 tickets a day, it starts in about a second and takes about 110 MB, and both grow with the journal.
 
 Weights are typed, so the desk can't know that one really came from the scale.
