@@ -102,7 +102,7 @@ A stored empty weight also counts as expired, whatever the clock says, once the 
 **Money**
 - An account's balance is exactly its tickets that aren't void, less its payments that aren't reversed.
 - Over all days together, what's entered as cash, card or transfer is exactly the tickets paid that way that aren't void, and the payments that aren't reversed. A day's tickets, corrections and payments for each way are the sums of that day's entries, and together have each once. That an entry is put under the right one of those three, and the net charged to accounts, are only tested.
-- A change adds its money to one day, and alters no other entry. For a ticket or a payment that's the day of the change. For a correction or a reversal it's never before that day, nor before the day of the last entry. That it's no later when the clock is right is only tested.
+- A change adds its money to one day, and alters no other entry. For a ticket or a payment that's the day of the change. For a correction or a reversal it's never before that day, the day of the last entry, or the day of what it takes back. That it's no later when the clock is right is only tested.
 - A statement opens on the account's entries from all earlier months, and closes on what the next month opens on. What it lists is of that account and month, and adds up to the difference. The order of its lines, and their numbers and vehicles, are only tested.
 - No visit is closed on an account that site.json lacks, or so that it raises a balance above its limit. A correction may pass a limit, and may keep its original's account. The journal takes no change from the program that hasn't been proved to meet this.
 - Receipts are numbered without gaps, are never changed or removed, and have their account's new balance. Any payment is accepted if it can be saved, and can be reversed just once, for its whole amount, on the same account and by the same method.

@@ -63,6 +63,8 @@ pub type Desk {
   pub readonly ledger: Ledger = Ledger(),
   pub readonly receipts: Receipts = Receipts(),
   pub readonly books: Books = Books(),
+  // The day that each ticket's money counts on, in the ledger's order.
+  ticket_days: List<Date> = [],
   // The latest name of each account that has been used.
   account_names: Map<Code, Name> = Map(),
   timeline: Timeline = Timeline(),
@@ -95,6 +97,8 @@ pub type Desk {
     books.cents_in(@books.entries, way)
       == ledger.cents_standing(@ledger, way) + receipts.cents_standing(@receipts, way)
   }
+
+  claim @ticket_days.size == @ledger.tickets.size
 
   claim every method { ledger.keeps_tickets(old @ledger, @ledger) }
 
@@ -222,14 +226,22 @@ pub fn Desk.has_outlived(self, stored: EmptyWeight) -> Bool {
 // The day that a ticket's money counts on, if it's closed today. With the clock set back, a
 // correction doesn't go back into a day that the books have left.
 pub fn Desk.ticket_day(self, corrects: TicketNumber?, today: Date) -> Date {
+  require if corrects is some(original) { original <= @ledger.tickets.size }
   claim if corrects is none { result == today } else { is_no_earlier(self, result, today) }
 
-  if corrects is none { today } else { @ledger.money_day(corrects, @books.working_day(today)) }
+  // Nor does it come before the money that it takes back.
+  claim if corrects is some(original) { result >= @ticket_days[original - 1] }
+
+  number = corrects else return today
+  max(@books.working_day(today), @ticket_days[number - 1])
 }
 
 // The same for a receipt, which may be a reversal's.
 pub fn Desk.receipt_day(self, reverses: ReceiptNumber?, today: Date) -> Date {
   claim if reverses is none { result == today } else { is_no_earlier(self, result, today) }
+  claim if reverses is some(original) and @receipts.all.get(original - 1) is some(paid) {
+    result >= paid.at.date
+  }
 
   if reverses is none { today } else { @receipts.money_day(reverses, @books.working_day(today)) }
 }
@@ -288,6 +300,14 @@ pub fn Desk.apply(edit self, change: Change, today: Date) {
       (old self).receipt_day(receipt.reverses(), receipt.at.date),
     )
     :keep(_) | :discard(_) | :store(_) => @books.entries == old @books.entries
+  }
+
+  claim if change is :close(closing) {
+    @ticket_days
+      == old @ticket_days
+        + [(old self).ticket_day(closing.ticket.replaces(), closing.ticket.closed_at().date)]
+  } else {
+    @ticket_days == old @ticket_days
   }
 
   // A weight that's stored, by itself or with a ticket, takes effect for that truck and no other.
@@ -358,6 +378,7 @@ pub fn Desk.apply(edit self, change: Change, today: Date) {
       }
 
       @books.enter(source, moves_for(@ledger, closing.ticket))
+      @ticket_days.push(source.day)
       @ledger.add(closing.ticket)
       if closing.ticket.way is :account(code) and closing.account_name is some(name) {
         @account_names[code] = name

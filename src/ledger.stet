@@ -1,5 +1,4 @@
 // Every ticket that has been closed, in order. A ticket is void once a later one replaces it.
-import time { Date }
 import ./refusal { Refusal }
 import ./ticket { Ticket, TicketNumber, cents_under }
 import ./way { Way }
@@ -62,26 +61,6 @@ pub fn Ledger.get(self, number: Int) -> read Ticket? {
 
 // The ticket that a correction replaces, if it's given one's `replaces` or `corrects`.
 pub fn Ledger.original(self, number: TicketNumber?) -> read Ticket? { @get(try number) }
-
-// The day on which the money counts, for a ticket that's closed today. If the clock has been set
-// back, a correction still can't reach a day before that of the money that it takes back.
-pub fn Ledger.money_day(self, corrects: TicketNumber?, today: Date) -> Date {
-  claim result >= today
-  claim if @original(corrects) is some(was) { result >= was.closed_at().date }
-  claim result == today
-    or (corrects is not none and @tickets.any(was => was.closed_at().date == result))
-
-  var day = today, next = corrects
-  while @original(next) is some(was) {
-    invariant next == corrects
-      or (@original(corrects) is some(first) and day >= first.closed_at().date)
-
-    day = max(day, was.closed_at().date)
-    next = was.replaces()
-  }
-
-  day
-}
 
 pub fn Ledger.is_void(self, ticket: Ticket) -> Bool {
   claim result == @tickets.any(later => later.replaces() == ticket.number)

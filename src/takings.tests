@@ -124,3 +124,12 @@ test "a clock that ran fast doesn't move corrections once the next ticket is clo
   expect not operator.press("2f1\rcpc\r").contains("clock")
   expect sums(operator.press("A slip\r6")) == "$185.00 $185.00 $0.00 -$185.00"
 }
+
+test "a correction that counted on a later day isn't taken back on an earlier one" {
+  _ = Operator("2027-01-30").tip("T1", 10_000, 9000, "\r\r")
+  _ = Operator("2027-01-31").press("5nc50\r")
+  var operator = Operator("2027-01-30")
+  _ = operator.press("2f1\rcpk\rA slip\r5nc10\r2f2\rcpabob\r\rA slip\r")
+  expect sums(operator.press("6")) == "$195.00 $0.00 $0.00 $0.00"
+  expect sums(operator.press(right)) == "-$135.00 $0.00 $0.00 $185.00"
+}
