@@ -31,6 +31,12 @@ pub spec fn cents_moved(moves: [Move], way: Way) -> Int {
   moves.sum(move => if move.way == way { move.amount.units } else { 0 })
 }
 
+pub fn moved(moves: [Move], way: Way) -> Money {
+  claim result.units == cents_moved(moves, way)
+
+  moves.sum(move => if move.way == way { move.amount } else { 0 })
+}
+
 // The old entries are as they were, and those that have been added all count on this day.
 pub spec fn adds_only_on(was: [Entry], now: [Entry], day: Date) -> Bool {
   was.size <= now.size and every at, entry in now {

@@ -583,7 +583,7 @@ pub fn Desk.overrun(self, draft: Draft, settings: Site) -> Overrun? {
   :account(code) = draft.way() else return none
   limit = try settings.account(code)?.credit_limit
   balance = @balance(code)
-  rise = @settlement(draft).sum(move => if move.way == draft.way() { move.amount } else { 0 })
+  rise = books.moved(@settlement(draft), draft.way())
   if rise > 0 and balance + rise > limit { Overrun { code, balance, rise, limit } } else { none }
 }
 
