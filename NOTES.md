@@ -1,8 +1,7 @@
 # Notes
 
 ## Open questions
-1. **Which day does a correction or a reversal count on if the clock has been set back?** To keep rule 13, it counts on the latest of three days: the clock's, that of what it takes back, and that of the last ticket or receipt that was saved. Its dialog says so if that isn't the clock's. New tickets and payments always count on the clock's day, and corrections and reversals of older ones then do too, since the desk can't tell a slow clock from one that has been put right. Going by the latest day ever saved would let one ticket under a fast clock misdate every later refund.
-2. **Does a correction that was open before there were ways of paying start as cash?** It starts as "not recorded", like its original. As cash, it would ask the driver for the whole total again. Other open tickets start as cash.
+None.
 
 ## Rules that must always hold
 1. The materials on my ticket add up exactly to what I weighed on arrival, less what I weighed on leaving, less any trailer that I dropped. I never pay for the trailer.
@@ -33,6 +32,7 @@
 - A visit can't be closed on an account if that would raise its balance above its limit. So one for 0.00 closes even if the account is over. Open tickets hold no credit.
 - An account that's removed from site.json stays listed if a ticket was ever closed on it or it made a payment, under the name that it last had then. It takes payments and reversals, but no ticket, even for 0.00, except a correction of one that was on it. It has no limit.
 - Tickets from before there were ways of paying are "not recorded", and on no account. That way can't be chosen.
+- A correction that was open before there were ways of paying starts as "not recorded", like its original. Other tickets that were open then start as cash.
 - A ticket gets its number when it's closed. One that's discarded has none, and stays only in the journal.
 - A stored empty weight is of the truck with its usual trailer. Its last day is fixed when it's stored, and one that's dated after today can't be used.
 - A doubtful stored empty weight can't close a ticket until the truck is weighed empty again.
@@ -44,6 +44,8 @@
 - A correction needs a reason and a difference, which may be just the way of paying. The original stands until the correction is closed. Removing every line cancels the charge.
 - A correction's readings aren't compared with the stored empty weight. The dialog for its reason shows the original's total and the new one. If it has less trailer weight in all than the original, counting trailers that were weighed by themselves, the dialog warns with both weights, and it may still be closed.
 - A correction starts with its original's way of paying. It takes back the original's total under that way, and enters its own total under its own, both on the day that it's closed. It's warned about, and not refused, if it raises a balance above its limit.
+- If the clock has been set back, a correction or a reversal counts on the latest of three days: the clock's, that of what it takes back, and that of the last ticket or receipt that was saved. Its dialog says so if that isn't the clock's.
+- New tickets and payments always count on the clock's day. Corrections and reversals of older ones then do too, since the desk can't tell a slow clock from one that has been put right.
 - The desk can't know that a "not recorded" ticket was paid, so its correction says to refund only if it was.
 - A correction never changes the times of arrival and departure, and never stores an empty weight.
 - A stored empty weight becomes doubtful when a correction takes back the reading that it came from, by changing the vehicle or the departure weight, adding a trailer or cancelling the ticket. It's taken to come from any ticket on which that truck was weighed out at that weight on that day. Tickets that it has already closed stand until they're corrected.

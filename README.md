@@ -61,6 +61,13 @@ A new ticket starts on the account of its truck's last visit, or else as cash. I
 
 A correction takes back its original's total and enters its own, on the day that it's closed. A reversal counts on its own day too. If the clock has been set back, either may count on a later day, and its dialog says which. Tickets from before there were accounts are "not recorded", and a correction can put one on an account. Once a folder has been used with this release, don't go back to an earlier one.
 
+## After a clock that ran fast
+1. Put the computer's clock right.
+2. Close a new ticket or take a payment before you correct or reverse anything. Until you do, a correction or a reversal counts on the day of the last ticket or receipt, which may be the fast clock's. Its dialog then says "Check the clock", and Esc leaves it for later.
+3. Weigh a truck empty again if its stored weight now shows as expired, or is dated after today.
+
+Tickets and payments that were saved under the fast clock keep its date, so look for them in that day's takings and tonnage, and that month's statements. Correcting or reversing one counts on that day too, and step 2 then applies again.
+
 ## Settings
 | In site.json | Meaning |
 |-|-|
