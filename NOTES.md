@@ -1,7 +1,7 @@
 # Notes
 
 ## Open questions
-None.
+1. **May a switch change an earlier day's takings?** A switch is to move the total on the day that it was paid, but it's a correction, and rule 13 says that none changes an earlier day's takings. The rule is kept, so `s` refuses a ticket that was paid on an earlier day, and says why. Moving the total today instead would leave both days at odds with the till and the card machine. `c` still changes such a ticket's way of paying, and counts today. To switch it on its own day, rule 13 needs an exception, and takings that were already printed could then change.
 
 ## Rules that must always hold
 1. The materials on my ticket add up exactly to what I weighed on arrival, less what I weighed on leaving, less any trailer that I dropped. I never pay for the trailer.
@@ -17,6 +17,8 @@ None.
 11. My account's balance is exactly its tickets that aren't void, less its payments that aren't reversed. Each month's statement opens where the last one closed.
 12. Every cent that's collected or refunded is in the takings once.
 13. A correction or a reversal never changes an earlier day's takings, or an earlier month's statement.
+14. A switch never changes a weight or a charge, or what cash and card come to together.
+15. A switch is saved whole or not at all, and never leaves a correction open.
 
 ## Other rules
 - Weights are whole kilograms, from 1 to 999,999. Each reading has to be lower than the one before, so picking up a trailer needs a new ticket.
@@ -47,6 +49,10 @@ None.
 - If the clock has been set back, a correction or a reversal counts on the latest of three days: the clock's, that of what it takes back, and that of the last ticket or receipt that was saved. Its dialog says so if that isn't the clock's.
 - New tickets and payments always count on the clock's day. Corrections and reversals of older ones then do too, since the desk can't tell a slow clock from one that has been put right.
 - The desk can't know that a "not recorded" ticket was paid, so its correction says to refund only if it was.
+- A switch is a correction that's closed at once, and changes only cash to card or card to cash. It moves the total between their Corrections lines on the day that it was paid, and has nothing to collect or refund. A correction that's made with `c` is never a switch, whatever its reason.
+- A ticket can't be switched if it's void, on an account or "not recorded", or has a correction open. Nor can it if any of it was paid before the day on which a correction of it would now count. One for 0.00 moves nothing, so its day doesn't matter.
+- A corrected ticket was paid when its original was, if it kept the way of paying and the original wasn't for 0.00. Otherwise it was paid on the day that the correction counted on.
+- Like any correction, a switch leaves no truck selected on the Scale screen. If the list on screen 2 wouldn't have the replacement, as after finding the original by its number, it goes to the replacement's day.
 - A correction never changes the times of arrival and departure, and never stores an empty weight.
 - A stored empty weight becomes doubtful when a correction takes back the reading that it came from, by changing the vehicle or the departure weight, adding a trailer or cancelling the ticket. It's taken to come from any ticket on which that truck was weighed out at that weight on that day. Tickets that it has already closed stand until they're corrected.
 - A reprint has today's station name and currency sign, with the original's amounts, and replaces the ticket's file.
