@@ -53,6 +53,7 @@ pub type Change =
   | keep(Draft)  // Opens a ticket, or replaces the open one that has this id.
   | discard(DraftId)
   | close(Closing)
+  | switch(Ticket)  // A correction that's closed without ever being open.
   | store(EmptyWeight)
   | receive(Receipt)
 
@@ -110,6 +111,7 @@ fn are_rivals(one: Draft, other: Draft) -> Bool {
 // Only a truck that's leaving now, and was weighed out, says anything about its own empty weight.
 fn Closing.matches(self, draft: Draft) -> Bool {
   if @ticket.visit != draft.visit or @ticket.replaces() != draft.corrects { return false }
+  if @ticket.is_switch() { return false }
 
   // An old journal's tickets were opened and closed with no way of paying.
   is_old = draft.chosen_way is none and @ticket.way is :not_recorded
@@ -168,6 +170,12 @@ pub fn Desk.refusal(self, change: Change) -> Refusal? {
       if not closing.matches(draft) { return :not_as_open }
       @ledger.refusal(closing.ticket)
     }
+    :switch(replacement) => {
+      number = replacement.replaces() else return :not_a_switch
+      if @switch_refusal(number) is some(reason) { return reason }
+      if not replacement.is_switch_of(@ledger.tickets[number - 1]) { return :not_a_switch }
+      @ledger.refusal(replacement)
+    }
     :store(_) => none
     :receive(receipt) => {
       if @receipts.refusal(receipt) is some(reason) { return reason }
@@ -180,12 +188,30 @@ pub fn Desk.refusal(self, change: Change) -> Refusal? {
   }
 }
 
+// Returns why this ticket can't be switched between cash and card, or none if it can.
+fn Desk.switch_refusal(self, number: TicketNumber) -> Refusal? {
+  closed = @ledger.get(number) else return :no_such_ticket(number)
+  if @ledger.replaced_by.get(number) is some(later) { return :void_so_not_switched(later) }
+  if closed.way.switched() is none { return :not_cash_or_card(closed.way.title()) }
+  if @open_correction_of(number) is not none { return :correction_open }
+  none
+}
+
 spec fn is_about(change: Change, id: DraftId) -> Bool {
   match change {
     :keep(draft) => draft.id == id
     :discard(discarded) => discarded == id
     :close(closing) => closing.draft == id
-    :store(_) | :receive(_) => false
+    :switch(_) | :store(_) | :receive(_) => false
+  }
+}
+
+// The ticket that a change adds to the ledger, if it adds one.
+spec fn ticket_in(change: Change) -> Ticket? {
+  match change {
+    :close(closing) => closing.ticket
+    :switch(replacement) => replacement
+    :keep(_) | :discard(_) | :store(_) | :receive(_) => none
   }
 }
 
@@ -194,7 +220,7 @@ pub spec fn weight_in(change: Change) -> EmptyWeight? {
   match change {
     :store(stored) => stored
     :close(closing) => closing.empty_weight
-    :keep(_) | :discard(_) | :receive(_) => none
+    :keep(_) | :discard(_) | :switch(_) | :receive(_) => none
   }
 }
 
@@ -212,7 +238,7 @@ fn weighed_in(change: Change) -> Text? {
   stored = match change {
     :store(stored) => stored
     :close(closing) => try closing.empty_weight
-    :keep(_) | :discard(_) | :receive(_) => return none
+    :keep(_) | :discard(_) | :switch(_) | :receive(_) => return none
   }
 
   if stored.is_doubtful { none } else { stored.vehicle }
@@ -273,8 +299,9 @@ pub fn Desk.apply(edit self, change: Change, today: Date) {
   }
 
   // A ticket is closed once: it reaches the ledger, and is no longer open.
-  claim if change is :close(closing) {
-    @ledger.tickets == old @ledger.tickets + [closing.ticket] and not @drafts.has(closing.draft)
+  claim if change is :close(closing) { not @drafts.has(closing.draft) }
+  claim if ticket_in(change) is some(closed) {
+    @ledger.tickets == old @ledger.tickets + [closed]
   } else {
     @ledger.tickets == old @ledger.tickets
   }
@@ -294,6 +321,11 @@ pub fn Desk.apply(edit self, change: Change, today: Date) {
       @books.entries,
       (old self).ticket_day(closing.ticket.replaces(), closing.ticket.closed_at().date),
     )
+    :switch(replacement) => books.adds_only_on(
+      old @books.entries,
+      @books.entries,
+      (old self).ticket_day(replacement.replaces(), replacement.closed_at().date),
+    )
     :receive(receipt) => books.adds_only_on(
       old @books.entries,
       @books.entries,
@@ -302,10 +334,9 @@ pub fn Desk.apply(edit self, change: Change, today: Date) {
     :keep(_) | :discard(_) | :store(_) => @books.entries == old @books.entries
   }
 
-  claim if change is :close(closing) {
+  claim if ticket_in(change) is some(closed) {
     @ticket_days
-      == old @ticket_days
-        + [(old self).ticket_day(closing.ticket.replaces(), closing.ticket.closed_at().date)]
+      == old @ticket_days + [(old self).ticket_day(closed.replaces(), closed.closed_at().date)]
   } else {
     @ticket_days == old @ticket_days
   }
@@ -361,12 +392,6 @@ pub fn Desk.apply(edit self, change: Change, today: Date) {
     }
     :discard(discarded) => @drafts.retain((id, _) => id != discarded)
     :close(closing) => {
-      source = Source {
-        kind: if closing.ticket.correction is none { :ticket } else { :correction },
-        number: closing.ticket.number,
-        day: @ticket_day(closing.ticket.replaces(), closing.ticket.closed_at().date),
-      }
-
       @drafts.retain((id, _) => id != closing.draft)
       if closing.ticket.replaces() is some(number) {
         original = @ledger.tickets[number - 1]
@@ -377,15 +402,14 @@ pub fn Desk.apply(edit self, change: Change, today: Date) {
         }
       }
 
-      @books.enter(source, moves_for(@ledger, closing.ticket))
-      @ticket_days.push(source.day)
-      @ledger.add(closing.ticket)
+      @add_ticket(closing.ticket)
       if closing.ticket.way is :account(code) and closing.account_name is some(name) {
         @account_names[code] = name
       }
 
       if closing.empty_weight is some(stored) { @empty_weights[stored.vehicle] = stored }
     }
+    :switch(replacement) => @add_ticket(replacement)
     :store(stored) => @empty_weights[stored.vehicle] = stored
     :receive(receipt) => {
       source = Source {
@@ -399,6 +423,21 @@ pub fn Desk.apply(edit self, change: Change, today: Date) {
       @account_names[receipt.account] = receipt.name
     }
   }
+}
+
+fn Desk.add_ticket(edit self, closed: Ticket) {
+  require @ledger.refusal(closed) is none
+  require if closed.replaces() is some(original) { @open_correction_of(original) is none }
+
+  source = Source {
+    kind: if closed.correction is none { :ticket } else { :correction },
+    number: closed.number,
+    day: @ticket_day(closed.replaces(), closed.closed_at().date),
+  }
+
+  @books.enter(source, moves_for(@ledger, closed))
+  @ticket_days.push(source.day)
+  @ledger.add(closed)
 }
 
 pub fn Desk.open_ticket_for(self, vehicle: Str) -> DraftId? {
@@ -751,4 +790,10 @@ pub fn Desk.correcting(
     ticket: original.corrected(@ledger.next_number(), draft.visit, draft.way(), reason, now),
     account_name: name_for(draft.way(), settings),
   }
+}
+
+// Returns the replacement that switches this ticket now, or fails with the reason that it can't.
+pub fn Desk.switching(self, number: TicketNumber, now: LocalTime) -> Ticket {
+  if @switch_refusal(number) is some(reason) { fail reason }
+  @ledger.tickets[number - 1].switched(@ledger.next_number(), now)
 }

@@ -198,3 +198,47 @@ test "with the clock set back, a correction can't bring in a weight that had exp
   finish: Edit = :finish_on_stored(material("Concrete"), stored_weight("AB12", 10_000))
   expect desk.correct(1, finish, "2027-03-31") fails :empty_weight_expired(_)
 }
+
+fn Desk.switch(edit self, original: TicketNumber, day: Str = "2027-01-07") {
+  @apply(:switch(@switching(original, noon(day))), date(day))
+}
+
+test "a switch voids a ticket, and moves its total between cash and card" {
+  var desk = Desk()
+  desk.close(desk.open(leaving_at(9000)), :stands)
+  desk.switch(1)
+  expect desk.books.total(:cash) == 0 and desk.books.total(:card) == 1045.00
+  expect desk.switch(1) fails :void_so_not_switched(2)
+  expect desk.switch(3) fails :no_such_ticket(3)
+
+  desk.switch(2)
+  expect desk.books.total(:cash) == 1045.00 and desk.books.total(:card) == 0
+  expect desk.drafts.is_empty()
+}
+
+test "a switch that was worked out before the desk changed is refused" {
+  var desk = Desk()
+  desk.close(desk.open(leaving_at(9000)), :stands)
+  stale = desk.switching(1, noon("2027-01-07"))
+  desk.close(desk.open(leaving_at(8000)), :stands)
+  expect desk.refusal(:switch(stale)) == :out_of_sequence(2)
+  desk.apply(:keep(desk.correction(1, :set_customer("Brown"))), today)
+  expect desk.refusal(:switch(stale)) == :correction_open
+}
+
+test "nothing else passes for a switch, and a switch closes no open correction" {
+  var desk = Desk()
+  desk.close(desk.open(leaving_at(9000)), :stands)
+  (original, now) = (copy desk.ledger.tickets[0], noon("2027-01-07"))
+  other = each(
+    Ticket(2, original.visit, :card, now),
+    original.corrected(2, original.visit, :card, "Paid by card", now),
+    Ticket(1, leaving_at(8000), :cash, now).switched(2, now),
+    Ticket(1, original.visit, :card, now).switched(2, now),
+  )
+  expect desk.refusal(:switch(other)) == :not_a_switch
+
+  desk.apply(:keep(Draft { id: 2, visit: original.visit, corrects: 1, chosen_way: :card }), today)
+  expect desk.refusal(:close(Closing { draft: 2, ticket: original.switched(2, now) }))
+    == :not_as_open
+}

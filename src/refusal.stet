@@ -40,6 +40,10 @@ pub type Refusal =
   | already_reversed(by_receipt: Int)
   | not_as_paid
   | no_reason_to_reverse
+  | void_so_not_switched(replaced_by: Int)
+  | not_cash_or_card(way: Text)
+  | correction_open
+  | not_a_switch
 
 pub fn Refusal.message(self) -> Text {
   match self {
@@ -89,5 +93,10 @@ pub fn Refusal.message(self) -> Text {
     :already_reversed(by_receipt) => "That payment has been reversed, by receipt {by_receipt}."
     :not_as_paid => "A reversal has to match its payment."
     :no_reason_to_reverse => "A reversal needs a reason."
+    :void_so_not_switched(replaced_by) =>
+      "That ticket is void, so it can't be switched. Its replacement is {replaced_by}."
+    :not_cash_or_card(way) => "Only cash and card can be switched, and that ticket says \"{way}\"."
+    :correction_open => "That ticket has a correction open. Close or discard it on screen 1."
+    :not_a_switch => "A switch can only change cash to card, or card to cash."
   }
 }

@@ -11,7 +11,13 @@ import ./weighings
 
 pub type TicketNumber = Int where 1 <= it <= Size.largest()
 
-pub data Correction { original: TicketNumber, reason: Name, at: LocalTime }
+pub data Correction {
+  original: TicketNumber,
+  reason: Name,
+  at: LocalTime,
+  // It only mends the record of how the original was paid, so no money changes hands.
+  is_switch: Bool = false,
+}
 
 pub type Ticket {
   pub readonly number: TicketNumber,
@@ -92,6 +98,23 @@ pub fn Ticket.corrected(
     correction: Correction { original: @number, reason, at: now },
     way,
   }
+}
+
+// Returns the ticket that replaces this one, with card for cash or cash for card.
+pub fn Ticket.switched(self, number: TicketNumber, now: LocalTime) -> Ticket {
+  way = @way.switched() else fail Refusal.not_cash_or_card(@way.title())
+  reason: Name = if way is :card { "Paid by card" } else { "Paid in cash" }
+  correction = Correction { original: @number, reason, at: now, is_switch: true }
+  Ticket { ..self, number, way, correction }
+}
+
+pub fn Ticket.is_switch(self) -> Bool { @correction?.is_switch == true }
+
+pub fn Ticket.is_switch_of(self, original: Ticket) -> Bool {
+  @is_switch()
+    and original.way.switched() == @way
+    and @visit == original.visit
+    and @charges == original.charges
 }
 
 pub fn Ticket.replaces(self) -> TicketNumber? { @correction?.original }

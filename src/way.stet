@@ -14,6 +14,15 @@ pub fn Way.title(self) -> Text {
   }
 }
 
+// What a switch turns this way into, if it can be switched.
+pub fn Way.switched(self) -> Way? {
+  match self {
+    :cash => :card
+    :card => :cash
+    :transfer | :account(_) | :not_recorded => none
+  }
+}
+
 // How an account's payment comes in. Each has its own sum in the takings.
 pub table Method | key: u8 | way: Way {
   cash           | 'c'     | :cash
