@@ -172,7 +172,7 @@ pub fn Desk.refusal(self, change: Change) -> Refusal? {
     }
     :switch(replacement) => {
       number = replacement.replaces() else return :not_a_switch
-      if @switch_refusal(number) is some(reason) { return reason }
+      if @switch_refusal(number, replacement.closed_at().date) is some(reason) { return reason }
       if not replacement.is_switch_of(@ledger.tickets[number - 1]) { return :not_a_switch }
       @ledger.refusal(replacement)
     }
@@ -188,12 +188,28 @@ pub fn Desk.refusal(self, change: Change) -> Refusal? {
   }
 }
 
-// Returns why this ticket can't be switched between cash and card, or none if it can.
-fn Desk.switch_refusal(self, number: TicketNumber) -> Refusal? {
+// The first day whose takings have any of what was paid for this ticket. A correction that keeps
+// the way of paying moves only the difference, so the rest was paid with its original.
+fn Desk.paid_day(self, number: TicketNumber) -> Date {
+  var first = number
+  while @ledger.original(@ledger.tickets[first - 1].replaces()) is some(original) {
+    if original.way != @ledger.tickets[number - 1].way or original.total() == 0 { break }
+    first = original.number
+  }
+
+  @ticket_days[first - 1]
+}
+
+// Returns why this ticket can't be switched between cash and card today, or none if it can.
+fn Desk.switch_refusal(self, number: TicketNumber, today: Date) -> Refusal? {
   closed = @ledger.get(number) else return :no_such_ticket(number)
   if @ledger.replaced_by.get(number) is some(later) { return :void_so_not_switched(later) }
   if closed.way.switched() is none { return :not_cash_or_card(closed.way.title()) }
   if @open_correction_of(number) is not none { return :correction_open }
+
+  // The total has to move on the day that it was paid, and no correction may change an earlier day.
+  (paid, reached) = (@paid_day(number), @ticket_day(number, today))
+  if paid < reached and closed.total() != 0 { return :paid_earlier(paid, reached) }
   none
 }
 
@@ -794,6 +810,6 @@ pub fn Desk.correcting(
 
 // Returns the replacement that switches this ticket now, or fails with the reason that it can't.
 pub fn Desk.switching(self, number: TicketNumber, now: LocalTime) -> Ticket {
-  if @switch_refusal(number) is some(reason) { fail reason }
+  if @switch_refusal(number, now.date) is some(reason) { fail reason }
   @ledger.tickets[number - 1].switched(@ledger.next_number(), now)
 }

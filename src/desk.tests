@@ -242,3 +242,34 @@ test "nothing else passes for a switch, and a switch closes no open correction" 
   expect desk.refusal(:close(Closing { draft: 2, ticket: original.switched(2, now) }))
     == :not_as_open
 }
+
+test "a ticket that was paid on an earlier day isn't switched, even if it was corrected today" {
+  var desk = Desk()
+  desk.close(desk.open(leaving_at(9000)), :stands)
+  corrections = each(0..=2)
+  for number in 1..=corrections { desk.correct(number, :set_reading(0, 9000 + number * 100)) }
+  expect desk.switch(corrections + 1, "2027-01-09") fails :paid_earlier(today, date("2027-01-09"))
+
+  late = desk.ledger.tickets[corrections].switched(corrections + 2, noon("2027-01-09"))
+  expect desk.refusal(:switch(late)) is some(:paid_earlier(_, _))
+}
+
+test "an earlier day's load is switched, and back, if a correction collected all of it today" {
+  var desk = Desk()
+  desk.close(desk.open(leaving_at(9000)), :stands)
+  draft = Draft { id: 2, visit: leaving_at(9000), corrects: 1, chosen_way: :card }
+  desk.apply(:keep(draft), today)
+  desk.apply(:close(desk.correcting(draft, "Paid again", station, noon("2027-01-09"))), today)
+  desk.switch(2, "2027-01-09")
+  desk.switch(3, "2027-01-09")
+  expect desk.books.entries[1..].all(entry => entry.source.day == date("2027-01-09"))
+}
+
+test "nothing was paid for a free load, so its day stops no switch" {
+  var desk = Desk()
+  desk.close(desk.open(visit_of("AB12", 9000, [tipped("Scrap metal", 8000)])), :stands)
+  is_surcharged = each(false, true)
+  if is_surcharged { desk.correct(1, :set_contaminated(0, true)) }
+  desk.switch(desk.ledger.tickets.size, "2027-01-09")
+  expect desk.books.total(:card) == if is_surcharged { 60.00 } else { 0 }
+}

@@ -43,6 +43,7 @@ pub type Refusal =
   | void_so_not_switched(replaced_by: Int)
   | not_cash_or_card(way: Text)
   | correction_open
+  | paid_earlier(paid: Date, reached: Date)
   | not_a_switch
 
 pub fn Refusal.message(self) -> Text {
@@ -97,6 +98,9 @@ pub fn Refusal.message(self) -> Text {
       "That ticket is void, so it can't be switched. Its replacement is {replaced_by}."
     :not_cash_or_card(way) => "Only cash and card can be switched, and that ticket says \"{way}\"."
     :correction_open => "That ticket has a correction open. Close or discard it on screen 1."
+    :paid_earlier(paid, reached) =>
+      "That ticket was paid on {paid}, and the takings have reached {reached}. "
+        + "A switch can't change an earlier day's takings."
     :not_a_switch => "A switch can only change cash to card, or card to cash."
   }
 }
