@@ -45,6 +45,7 @@ pub type Prompt =
   | close
   | search
   | reason  // Answering it closes a correction.
+  | switch(TicketNumber)
   | empty_vehicle
   | empty_reading(Vehicle)
   | method(Account)
@@ -225,7 +226,7 @@ pub fn App.submit(edit self) {
       receipts.parse_amount(app.typed) else fail Refusal.not_an_amount,
     )
     :reversal(payer, original) => app.reverse_payment(payer, original, app.typed)
-    :material(_) | :method(_) | :way | :discard | :close =>
+    :material(_) | :method(_) | :way | :discard | :close | :switch(_) =>
       panic("that dialog has nothing to type in")
   })
 }
@@ -327,11 +328,38 @@ fn App.close_correction(edit self, reason: Name) {
   @print_ticket(closing.ticket.number)
 }
 
+// Asks for Enter, if the ticket can be switched.
+pub fn App.ask_to_switch(edit self, original: TicketNumber) {
+  if @desk.switch_refusal(original, @now.date) is some(reason) { return @warn(reason.message()) }
+  @ask(:switch(original))
+}
+
+pub fn App.switch(edit self, original: TicketNumber) {
+  @attempt((edit app) => app.switch_ticket(original))
+}
+
+fn App.switch_ticket(edit self, original: TicketNumber) {
+  replacement = @desk.switching(original, @now)
+  @commit(:switch(replacement))
+  @leave_ticket()
+  @select_closed(replacement)
+  @print_ticket(replacement.number)
+}
+
+// If the list lacks this ticket, as a search for its original's number may, its day is shown.
+fn App.select_closed(edit self, closed: Ticket) {
+  if not @listed_tickets().has(closed.number) {
+    @show_day(if closed.left.date == @now.date { none } else { closed.left.date })
+  }
+
+  @listed = @listed_tickets().find(closed.number) else panic("a ticket is listed on its own day")
+}
+
 pub fn App.ticket_text(self, number: TicketNumber) -> Text {
   closed = @desk.ledger.tickets[number - 1]
   paper.customer_ticket(
     closed,
-    desk.moves_for(@desk.ledger, closed),
+    desk.moves_to_settle(@desk.ledger, closed),
     @desk.ledger.replaced_by.get(number),
     @settings,
   )
@@ -340,7 +368,7 @@ pub fn App.ticket_text(self, number: TicketNumber) -> Text {
 fn App.what_is_owed(self, closed: Ticket) -> Text {
   (truck, total) = (closed.visit.vehicle, @settings.amount(closed.total()))
   if closed.correction is not none {
-    sentences = paper.settlement(desk.moves_for(@desk.ledger, closed), @settings)
+    sentences = paper.settlement(desk.moves_to_settle(@desk.ledger, closed), @settings)
     return "{truck}: {sentences.join(" ")}"
   }
 

@@ -201,7 +201,7 @@ fn Desk.paid_day(self, number: TicketNumber) -> Date {
 }
 
 // Returns why this ticket can't be switched between cash and card today, or none if it can.
-fn Desk.switch_refusal(self, number: TicketNumber, today: Date) -> Refusal? {
+pub fn Desk.switch_refusal(self, number: TicketNumber, today: Date) -> Refusal? {
   closed = @ledger.get(number) else return :no_such_ticket(number)
   if @ledger.replaced_by.get(number) is some(later) { return :void_so_not_switched(later) }
   if closed.way.switched() is none { return :not_cash_or_card(closed.way.title()) }
@@ -293,8 +293,13 @@ spec fn is_no_earlier(desk: Desk, day: Date, today: Date) -> Bool {
     and if desk.books.entries.last() is some(entry) { day >= entry.source.day } else { true }
 }
 
-pub fn moves_for(book: Ledger, closed: Ticket) -> List<Move> {
+fn moves_for(book: Ledger, closed: Ticket) -> List<Move> {
   books.settlement(closed.way, closed.total(), book.original(closed.replaces()))
+}
+
+// What has to change hands. A switch moves money only in the books.
+pub fn moves_to_settle(book: Ledger, closed: Ticket) -> List<Move> {
+  if closed.is_switch() { [] } else { moves_for(book, closed) }
 }
 
 // Makes a change that was saved on this day.

@@ -8,7 +8,7 @@ import ./desk { Draft }
 import ./paper
 import ./pricing
 import ./receipts { ReceiptNumber }
-import ./ticket
+import ./ticket { TicketNumber }
 import ./way { Method }
 import ./widgets { caution, figures, is_letter_pressed, strong }
 
@@ -35,6 +35,7 @@ pub fn show(edit app: App, prompt: Prompt) {
     :search =>
       ask_for_text(edit app, "Find tickets", "A ticket number, or part of a vehicle number")
     :reason => ask_for_reason(edit app, draft else panic("a ticket is selected"))
+    :switch(original) => confirm_switch(edit app, original)
     :empty_vehicle => ask_for_text(edit app, "Weigh an empty truck", "Its vehicle number")
     :empty_reading(empty) => ask_for_empty_weight(edit app, empty)
     :method(payer) => method_menu(edit app, payer)
@@ -164,6 +165,19 @@ fn show_settlement(app: App, draft: Draft) {
   }
 
   warn_of_clock(app, app.desk.ticket_day(draft.corrects, app.now.date))
+}
+
+fn confirm_switch(edit app: App, number: TicketNumber) {
+  original = copy app.desk.ledger.tickets[number - 1]
+  way = original.way.switched() else panic("only cash or card is asked about")
+  title = "{original.visit.vehicle}: switch ticket {ticket.label(number)}"
+  dialog(edit app, title, (edit inner) => {
+    figures("Total", [inner.settings.amount(original.total())], 12, strong)
+    figures("Closed as", [original.way.title()], 12)
+    figures("Switch to", [way.title()], 12, strong)
+    warn_of_clock(inner, inner.desk.ticket_day(number, inner.now.date))
+    if ui.is_pressed(:enter, help: "switch and print") { inner.switch(number) }
+  })
 }
 
 fn warn_of_clock(app: App, counts_on: Date) {

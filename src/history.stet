@@ -32,6 +32,7 @@ pub fn show_tickets(edit app: App) {
   if numbers.get(app.listed) is some(number) {
     if is_letter_pressed('p', "print") { app.print_ticket(number) }
     if is_letter_pressed('c', "correct") { app.correct(number) }
+    if is_letter_pressed('s', "switch") { app.ask_to_switch(number) }
   }
 }
 

@@ -71,7 +71,7 @@ pub fn settlement(moves: [Move], settings: Site) -> List<Text> {
   if sentences.is_empty() { ["Nothing to collect or refund."] } else { sentences }
 }
 
-// `moves` is what closing the ticket moved.
+// `moves` is what had to change hands when the ticket was closed.
 pub fn customer_ticket(
   closed: Ticket,
   moves: [Move],
