@@ -1,5 +1,5 @@
-// Random tickets, corrections, payments and reversals, typed at the desk and also kept by a plain
-// model. That's written from the ticket and NOTES.md, and calls none of the desk's code.
+// Random tickets, corrections, switches, payments and reversals, typed at the desk and also kept by
+// a plain model. That's written from the tickets and NOTES.md, and calls none of the desk's code.
 import system { FakeDisk }
 import time { Date, YearMonth }
 import ./operator { Operator, delete, down, escape, printed, up }
@@ -40,6 +40,7 @@ table Jump | days: Int {
 type Step =
   | visit(is_regular: Bool, Tonnes, Paying?)
   | correct(Back, Tonnes, Paying?)
+  | switch(Back)
   | pay(Holder, Tender, Tonnes)
   | take_back(Holder, Back)
   | set_clock(Jump)
@@ -52,6 +53,8 @@ data Sale {
   dollars: Int,
   paying: Paying,
   day: Date,
+  // When the driver paid this way, before any correction of the amount.
+  paid_on: Date,
   was: Size? = none,
   is_void: Bool = false,
 }
@@ -110,7 +113,7 @@ fn Office.visit(edit self, truck: Str, tonnes: Int, chosen: Paying?) {
     _ = @clerk.press("{escape}d{delete}")
   } else {
     @last_sale[truck] = @sales.size
-    @sales.push(Sale { truck, dollars: tonnes * 185, paying, day: @today })
+    @sales.push(Sale { truck, dollars: tonnes * 185, paying, day: @today, paid_on: @today })
   }
 }
 
@@ -118,7 +121,9 @@ fn Office.correct(edit self, at: Size, tonnes: Int, chosen: Paying?) {
   was = copy @sales[at]
   if was.is_void { return }
   paying = if chosen == :acme and not @has_acme { was.paying } else { chosen else was.paying }
-  sale = Sale { ..was, dollars: tonnes * 185, paying, day: max(@working_day(), was.day), was: at }
+  day = max(@working_day(), was.day)
+  paid_on = if paying == was.paying { was.paid_on } else { day }
+  sale = Sale { ..was, dollars: tonnes * 185, paying, day, paid_on, was: at }
   edits = "k{20_000 - tonnes * 1000}\r{chosen?.keys else ""}{escape}"
   dialog = @clerk.press("2f{(at + 1).zero_pad(6)}\rc{edits}\r")
   rise = @net(sale, "ACME")
@@ -130,8 +135,26 @@ fn Office.correct(edit self, at: Size, tonnes: Int, chosen: Paying?) {
     return
   }
 
+  @replace_sale(at, sale)
+}
+
+// The total moves on the day that it was paid, unless that would change an earlier day's takings.
+fn Office.switch(edit self, at: Size) {
+  was = copy @sales[at]
+  is_allowed =
+    not was.is_void and was.paying is :cash | :card and was.paid_on >= max(@working_day(), was.day)
+  screen = @clerk.press("2f{(at + 1).zero_pad(6)}\rs\r")
+  expect screen.contains("{was.truck}: Nothing to collect or refund.") == is_allowed
+  if not is_allowed { return }
+
+  expect screen.contains("WEIGHBRIDGE TICKET {(@sales.size + 1).zero_pad(6)}")
+  paying: Paying = if was.paying is :cash { :card } else { :cash }
+  @replace_sale(at, Sale { ..was, paying, day: was.paid_on, was: at })
+}
+
+fn Office.replace_sale(edit self, at: Size, sale: Sale) {
   @sales[at].is_void = true
-  if @last_sale.get(was.truck) == at { @last_sale[was.truck] = @sales.size }
+  if @last_sale.get(sale.truck) == at { @last_sale[sale.truck] = @sales.size }
   @sales.push(sale)
 }
 
@@ -155,6 +178,7 @@ fn Office.take_step(edit self, step: Step) {
     :correct(back, tonnes, paying) => if back < @sales.size {
       @correct(@sales.size - 1 - back, tonnes, paying)
     }
+    :switch(back) => if back < @sales.size { @switch(@sales.size - 1 - back) }
     :pay(holder, tender, tonnes) => {
       _ = @clerk.press("15{holder.keys}n{tender.key}{tonnes * 185}\r")
       @slips.push(Slip { holder, tender, dollars: tonnes * 185, day: @today })
@@ -232,6 +256,29 @@ const first_steps: List<Step> = [
 
 test "balances, statements and takings agree with a plain model" (steps: Steps) {
   set_time_limit(120s)
+  compare_with_model(steps)
+}
+
+// Few of those runs switch a ticket that has been corrected, so these steps keep to the last one.
+table Turn   | step: Step {
+  switch     | :switch(0)
+  reweigh    | :correct(0, 2, none)
+  to_card    | :correct(0, 3, :card)
+  next_truck | :visit(false, 1, :cash)
+  pay        | :pay(:bob, :cash, 1)
+  day_on     | :set_clock(:day_on)
+  day_back   | :set_clock(:day_back)
+}
+
+type Turns = List<Turn> where it.size <= 8
+
+test "so do they when one ticket is corrected and switched over several days" (turns: Turns) {
+  set_time_limit(120s)
+  all_turns: List<Turn> = [Turn.next_truck] + turns + [Turn.switch]
+  compare_with_model(all_turns.map(turn => turn.step))
+}
+
+fn compare_with_model(steps: List<Step>) {
   var office = Office { clerk: Operator("2027-01-30"), today: date("2027-01-30") }
   for step in first_steps + steps {
     (sales, slips) = (office.sales.size, office.slips.size)
