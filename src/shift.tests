@@ -44,6 +44,7 @@ type Step =
   | reweigh(Hundreds)
   | close(Key)
   | correct
+  | switch
   | store(Truck, Hundreds)
   | wait_50_days
 
@@ -58,6 +59,7 @@ fn keys_for(step: Step) -> Text {
     :reweigh(kg) => "{escape}1k{kg}00\r"
     :close(key) => "{escape}1\r{key.text}\r"
     :correct => "{escape}2cx\rA slip\r"
+    :switch => "{escape}2s\r"
     :store(truck, kg) => "{escape}4wT{truck}\r{kg}00\r"
     :wait_50_days => ""
   }
@@ -96,6 +98,7 @@ table Ending         | keys: Str {
   discarded          | "d\x1b[3~"
   corrected          | "2cx\rA slip\r"
   left_uncorrected   | "2cd\x1b[3~"
+  switched           | "2s\r1"
 }
 
 type Strays = List<Key> where it.size <= 12
@@ -144,6 +147,21 @@ test "tickets outlast a kill and a power cut" with scenarios {
 
     press(start_desk(), "\r\r", "CD2 pays $42.50. Printed to tickets/000002.txt.")
     expect scenarios.holds(read_file("desk/tickets/000001.txt"), "$95.00")
+  })
+}
+
+test "a switch outlasts a kill and a power cut, and prints as it did" with scenarios {
+  scenarios.run(main.main, autostart: false, () => {
+    first = start_desk()
+    press(first, "vAB123\r18400\rAcme\rwc12000\rwt10750\r\r\r2s\r", "tickets/000002.txt")
+    first_copy = read_file("desk/tickets/000002.txt") else panic("it was printed")
+    if each(true, false) { first.signal(:kill) } else { power_loss() }
+    wait(1s)
+
+    second = start_desk()
+    press(second, "2p", "AB123: Nothing to collect or refund. Printed to tickets/000002.txt.")
+    expect read_file("desk/tickets/000002.txt") == first_copy
+    press(second, "s\r", "Paid in cash")
   })
 }
 

@@ -157,3 +157,34 @@ test "with the clock set back, only a day that the books haven't left is switche
   expect operator.press("{right}s").contains("Check the clock. This counts on 2027-01-08")
   expect operator.press("\r6").contains("Card $185.00")
 }
+
+test "a power cut leaves all of a switch or none, and no correction open" {
+  set_time_limit(120s)
+  var operator = start()
+  _ = operator.press("{first_ticket}2s")
+  before = copy operator.app.desk
+  Disk.garbles_torn_writes = each(false, true)
+  Disk.power_loss_after = each(0..12)
+  is_accepted = operator.press("\r").contains("AB123: Nothing to collect or refund.")
+
+  Disk.restart(each(0..4))
+  desk = start().app.desk
+  if desk == before {
+    expect not is_accepted and not io.exists("desk/tickets/000002.txt")
+  } else {
+    expect desk.drafts.is_empty() and desk.ledger.replaced_by.get(1) == 2
+    expect desk.books.total(:cash) == 0 and desk.books.total(:card) == 390.75
+  }
+}
+
+test "a switch that can't be saved isn't made, and Enter tries it again" {
+  var operator = start()
+  _ = operator.press("{first_ticket}2s")
+  before = copy operator.app.desk
+  if each(false, true) { Fs.free_bytes = 20 } else { Fs.failing_syncs = 1 }
+  expect operator.press("\r").contains("Not saved") and operator.app.desk == before
+
+  Fs.free_bytes = 1_000_000
+  expect operator.press("\r").contains("Printed to tickets/000002.txt.")
+  expect start().app.desk == operator.app.desk
+}

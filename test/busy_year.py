@@ -94,6 +94,8 @@ try:
     press("", f"Open tickets: {OPEN_TICKETS}")
     press("vT150\rst\r\r", f"T150 pays $190.00. Printed to tickets/{DAYS * TICKETS_A_DAY + 1:06}.txt.")
     press("vNEW1\r999999\r\rwg1\r\r\r", "NEW1 pays $184,999.63.")
+    press("2s", "NEW1: switch ticket")
+    press("\r", "NEW1: Nothing to collect or refund.")
     press("3\x1b[D\x1b[D", f"{TICKETS_A_DAY * 2}.000 t")
     press("2ft\r", f"Matching T: {DAYS * TICKETS_A_DAY + 1}")
     press("f1\r", "Matching 1")
