@@ -164,6 +164,7 @@ fn App.commit(edit self, change: Change) {
   proved require if change is :close(closing) { answers_for_light_truck(self, closing) }
   proved require if change is :close(closing) { is_fit_to_charge(self, closing.ticket) }
   proved require if change is :receive(receipt) { receipt.at == @now }
+  proved require if change is :switch(replacement) { replacement.closed_at() == @now }
   claim if succeeds { Journal.commit(change: change, at: old @now) returned _ }
 
   @journal.commit(edit @desk, change, @now)
@@ -339,6 +340,16 @@ pub fn App.switch(edit self, original: TicketNumber) {
 }
 
 fn App.switch_ticket(edit self, original: TicketNumber) {
+  // What's saved is this ticket's switch, as one change, so it can't be left half made.
+  claim before App.commit(_, saved) {
+    saved is :switch(switched) and switched.replaces() == original
+  }
+
+  claim App.commit.calls.size <= 1
+  claim if succeeds { App.commit returned _ }
+  claim if fails { Desk.switching failed _ or App.commit failed _ }
+  claim if succeeds { @draft() is none }
+
   replacement = @desk.switching(original, @now)
   @commit(:switch(replacement))
   @leave_ticket()

@@ -101,6 +101,11 @@ pub type Desk {
 
   claim @ticket_days.size == @ledger.tickets.size
 
+  // A correction never counts before its original.
+  claim every at, closed in @ledger.tickets {
+    if closed.replaces() is some(original) { @ticket_days[original - 1] <= @ticket_days[at] }
+  }
+
   claim every method { ledger.keeps_tickets(old @ledger, @ledger) }
 
 fn are_rivals(one: Draft, other: Draft) -> Bool {
@@ -138,6 +143,20 @@ pub fn Desk.refusal(self, change: Change) -> Refusal? {
     stored.vehicle == closing.ticket.visit.vehicle
       and closing.ticket.correction is none
       and closing.ticket.visit.stored is none
+  }
+
+  // A switch changes no weight, charge or time, and turns only cash to card or card to cash.
+  claim if result is none and change is :switch(replacement) {
+    @ledger.original(replacement.replaces()) is some(was)
+      and replacement.visit == was.visit
+      and replacement.charges == was.charges
+      and replacement.left == was.left
+      and (was.way, replacement.way) is (:cash, :card) | (:card, :cash)
+  }
+
+  // No other ticket is marked as a switch, which would hide what it has to collect or refund.
+  claim if result is none and ticket_in(change) is some(closed) {
+    closed.is_switch() == (change is :switch(_))
   }
 
   // A truck that has no open ticket can be given one, and an open ticket can be changed.
@@ -191,8 +210,14 @@ pub fn Desk.refusal(self, change: Change) -> Refusal? {
 // The first day whose takings have any of what was paid for this ticket. A correction that keeps
 // the way of paying moves only the difference, so the rest was paid with its original.
 fn Desk.paid_day(self, number: TicketNumber) -> Date {
+  require number <= @ledger.tickets.size
+  claim result <= @ticket_days[number - 1]
+  claim if @ledger.tickets[number - 1].correction is none { result == @ticket_days[number - 1] }
+
   var first = number
   while @ledger.original(@ledger.tickets[first - 1].replaces()) is some(original) {
+    invariant first == number or @ledger.tickets[number - 1].correction is not none
+
     if original.way != @ledger.tickets[number - 1].way or original.total() == 0 { break }
     first = original.number
   }
@@ -293,6 +318,10 @@ spec fn is_no_earlier(desk: Desk, day: Date, today: Date) -> Bool {
     and if desk.books.entries.last() is some(entry) { day >= entry.source.day } else { true }
 }
 
+spec fn cents_added(was: Desk, now: Desk, way: Way) -> Int {
+  books.cents_in(now.books.entries, way) - books.cents_in(was.books.entries, way)
+}
+
 fn moves_for(book: Ledger, closed: Ticket) -> List<Move> {
   books.settlement(closed.way, closed.total(), book.original(closed.replaces()))
 }
@@ -360,6 +389,27 @@ pub fn Desk.apply(edit self, change: Change, today: Date) {
       == old @ticket_days + [(old self).ticket_day(closed.replaces(), closed.closed_at().date)]
   } else {
     @ticket_days == old @ticket_days
+  }
+
+  // A switch opens and closes nothing, and neither of its tickets is left with a correction open.
+  claim if change is :switch(replacement) {
+    @drafts == old @drafts and every _, draft in @drafts {
+      draft.corrects != replacement.replaces() and draft.corrects != replacement.number
+    }
+  }
+
+  // It moves the total to its new way. Cash and card come to the same, and so does each other way.
+  claim if change is :switch(replacement) {
+    cents_added(old self, self, replacement.way) == replacement.total().units
+      and cents_added(old self, self, :cash) + cents_added(old self, self, :card) == 0
+      and every way: Way {
+        way is :cash | :card or cents_added(old self, self, way) == 0
+      }
+  }
+
+  // Any money that it moves counts on the same day as its original's.
+  claim if change is :switch(replacement) and replacement.replaces() is some(original) {
+    replacement.total() == 0 or @ticket_days.last() == @ticket_days[original - 1]
   }
 
   // A weight that's stored, by itself or with a ticket, takes effect for that truck and no other.
@@ -447,8 +497,8 @@ pub fn Desk.apply(edit self, change: Change, today: Date) {
 }
 
 fn Desk.add_ticket(edit self, closed: Ticket) {
-  require @ledger.refusal(closed) is none
-  require if closed.replaces() is some(original) { @open_correction_of(original) is none }
+  proved require @ledger.refusal(closed) is none
+  proved require if closed.replaces() is some(original) { @open_correction_of(original) is none }
 
   source = Source {
     kind: if closed.correction is none { :ticket } else { :correction },
@@ -815,6 +865,20 @@ pub fn Desk.correcting(
 
 // Returns the replacement that switches this ticket now, or fails with the reason that it can't.
 pub fn Desk.switching(self, number: TicketNumber, now: LocalTime) -> Ticket {
+  claim if succeeds {
+    result.replaces() == number and result.closed_at() == now and @refusal(:switch(result)) is none
+  }
+
+  // A cash or card ticket that stands, and has no correction open, is switched on the day it's
+  // paid.
+  claim if @ledger.get(number) is some(was)
+      and was.way is :cash | :card
+      and not @ledger.is_void(was)
+      and @drafts.all((_, draft) => draft.corrects != number)
+      and @paid_day(number) == @ticket_day(number, now.date) {
+    succeeds
+  }
+
   if @switch_refusal(number, now.date) is some(reason) { fail reason }
   @ledger.tickets[number - 1].switched(@ledger.next_number(), now)
 }
