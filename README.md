@@ -41,6 +41,7 @@ Between any of those steps, `v` goes to another truck, or opens a ticket for a n
 | | `k` `m` Delete | Change that line's weight, change its material, remove it |
 | 2 Tickets | Left, Right, `t` `f` | Another day, today, find by ticket or vehicle number |
 | | `p` `c` | Print again, or correct on the Scale screen. Closing the correction shows both totals and what to collect or refund, warns if it has less trailer weight or passes a credit limit, and voids the original |
+| | `s` | Switches the selected ticket from cash to card, or from card to cash. Enter confirms |
 | 3 Tonnage | Left, Right, `t` `p` | Another day, today, print |
 | 4 Empty weights | `w` `u` | Store an empty truck's weight, mark one as doubtful |
 | 5 Accounts | Up, Down, Tab | Select an account, or after Tab one of its receipts |
@@ -61,12 +62,17 @@ A new ticket starts on the account of its truck's last visit, or else as cash. I
 
 A correction takes back its original's total and enters its own, on the day that it's closed. A reversal counts on its own day too. If the clock has been set back, either may count on a later day, and its dialog says which. Tickets from before there were accounts are "not recorded", and a correction can put one on an account. Once a folder has been used with this release, don't go back to an earlier one.
 
+## Switching between cash and card
+If a ticket was closed as cash but paid by card, or the other way round, select it on screen 2, and press `s` and Enter. That voids it and prints a replacement with the same weights and charges, and nothing to collect or refund. In the takings, its total moves to the right way on the Corrections lines.
+
+Do that on the day that it was paid. No correction changes an earlier day's takings, so after that day `s` refuses it, even if its amount has been corrected since. `c` can still change its way of paying, but that counts today, as a refund and a collection. `s` also refuses a ticket that's void, on an account or "not recorded", or that has a correction open.
+
 ## After a clock that ran fast
 1. Put the computer's clock right.
-2. Close a new ticket or take a payment before you correct or reverse anything. Until you do, a correction or a reversal counts on the day of the last ticket or receipt, which may be the fast clock's. Its dialog then says "Check the clock", and Esc leaves it for later.
+2. Close a new ticket or take a payment before you correct, switch or reverse anything. Until you do, a correction or a reversal counts on the day of the last ticket or receipt, which may be the fast clock's. Its dialog then says "Check the clock", and Esc leaves it for later. A switch of one of today's tickets is refused until then.
 3. Weigh a truck empty again if its stored weight now shows as expired, or is dated after today.
 
-Tickets and payments that were saved under the fast clock keep its date, so look for them in that day's takings and tonnage, and that month's statements. Correcting or reversing one counts on that day too, and step 2 then applies again.
+Tickets and payments that were saved under the fast clock keep its date, so look for them in that day's takings and tonnage, and that month's statements. Correcting, switching or reversing one counts on that day too, and step 2 then applies again.
 
 ## Settings
 | In site.json | Meaning |
@@ -114,6 +120,13 @@ A stored empty weight also counts as expired, whatever the clock says, once the 
 - No visit is closed on an account that site.json lacks, or so that it raises a balance above its limit. A correction may pass a limit, and may keep its original's account. The journal takes no change from the program that hasn't been proved to meet this.
 - Receipts are numbered without gaps, are never changed or removed, and have their account's new balance. Any payment is accepted if it can be saved, and can be reversed just once, for its whole amount, on the same account and by the same method.
 
+**Switches**
+- A switch has its original's weights, charges and times, with card for cash or cash for card. No other ticket is saved as a switch.
+- It adds the ticket's total to its new way. Cash and card together come to what they did, and no account or other way changes.
+- Any money that it moves counts on the same day as that of the ticket it replaces, and that's never before the clock's day or the day of the last entry. Finding the day on which a corrected ticket was first paid is only tested.
+- It's saved as one change, leaves the open tickets as they were, and leaves no correction open on either of its tickets.
+- A cash or card ticket that isn't void, and has no correction open, is switched on the day that it's found to have been paid, if the books haven't left that day and it can be saved.
+
 **The record**
 - Closed tickets are numbered without gaps, and are never changed or removed. A ticket is void just when a later one replaces it, and only one can.
 - A replacement has the original's times of arrival and departure, and so counts for its day. A correction that changes something, and keeps the rules on stored weights and removed accounts, does close, unless the clock has been set back.
@@ -123,15 +136,15 @@ A stored empty weight also counts as expired, whatever the clock says, once the 
 The proofs start from the time, the selected ticket and the edit that the screen passes in, and end at the figures that it's given back. They say nothing about a call that panics. That a correction starts as a copy of its original, and that the desk passes on a finished correction to be saved, is only tested.
 
 ## What's checked as it runs
-Each change is checked against the desk before it's saved, and again whenever the journal is read. That covers a ticket's number, that it matches the open visit, that a correction has the original's times, a receipt's number and balance, and that a reversal matches its payment. Reading a ticket also checks the sum of its weights, and that its stored weight hadn't expired when the truck left. Its prices aren't worked out again.
+Each change is checked against the desk before it's saved, and again whenever the journal is read. That covers a ticket's number, that it matches the open visit, that a correction has the original's times, that a switch is allowed and changes only the way of paying, a receipt's number and balance, and that a reversal matches its payment. Reading a ticket also checks the sum of its weights, and that its stored weight hadn't expired when the truck left. Its prices aren't worked out again.
 
 ## What's only tested
 - The screens and keys, including which truck and line a key acts on, the customer and the trailer weight that are suggested, the warning about an unusually heavy drop-off, and the totals and the trailer warning that a correction shows. Random shifts are typed in and compared with a plain model.
-- The way of paying that a ticket starts with, reading an amount that's typed, the list of accounts, and the words for what a correction collects or refunds. Random tickets, corrections, payments and reversals are typed in, and the balances, statements and takings are compared with a plain model.
+- The way of paying that a ticket starts with, reading an amount that's typed, the list of accounts, the words for what a correction collects or refunds, and that a switch asks for nothing. Random tickets, corrections, switches, payments and reversals are typed in, and the balances, statements and takings are compared with a plain model.
 - The printed text, with its width and its totals, and the tonnage report's lines for each material.
 - That the desk's time is the computer's clock, in the station's time zone.
 - Reading the journal back after a kill, a power cut, a failing disk or damage, and reading one from the first release. So is finding the last printed ticket and receipt, which the journal has to have.
 - Turning away a second desk.
-- With a year of 300 tickets a day, it starts in about a second and takes about 110 MB, and both grow with the journal.
+- With a year of 300 tickets a day, it starts in about a second and takes about 125 MB, and both grow with the journal.
 
 Weights are typed, so the desk can't know that one really came from the scale.
