@@ -43,6 +43,7 @@ type Step =
   | trailer(Hundreds)
   | reweigh(Hundreds)
   | close(Key)
+  | close_on_stored
   | correct
   | switch
   | store(Truck, Hundreds)
@@ -58,6 +59,7 @@ fn keys_for(step: Step) -> Text {
     :trailer(kg) => "{escape}1t{kg}00\r"
     :reweigh(kg) => "{escape}1k{kg}00\r"
     :close(key) => "{escape}1\r{key.text}\r"
+    :close_on_stored => "{escape}1st\r\r"
     :correct => "{escape}2cx\rA slip\r"
     :switch => "{escape}2s\r"
     :store(truck, kg) => "{escape}4wT{truck}\r{kg}00\r"
