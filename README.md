@@ -94,38 +94,38 @@ A stored empty weight also counts as expired, whatever the clock says, once the 
 - Each drop-off weighs the difference between the readings on each side of it, less its own trailer. A material is charged for its own drop-offs and no others.
 - Each material is charged once, at its rate or its minimum, whichever is more. The surcharge is on its contaminated weight alone. The prices and the bay are those of its first drop-off.
 - The total is the sum of the charges and the surcharges.
-- A bay's tonnage is the sum of what that day's tickets have for it, leaving out the void ones. Together the bays have all that those trucks left behind.
+- A bay's tonnage is the sum of what that day's tickets have for it, leaving out the void ones. Together the bays have all that those trucks left behind. A line has the bay that site.json gave its material when that was chosen, which in a correction may not be where it was tipped.
 
 **Open tickets**
 - An edit changes what it names and nothing else. It's made on the selected ticket, and leaves the others as they were.
 - Closing or discarding a ticket or a correction leaves no truck selected. That it stays so until you choose one is only tested.
-- A vehicle has one open visit at most, and looking up its number finds that one. A truck that has none can be given one.
+- A vehicle has one open visit at most, and looking up its number finds that one. A truck that has none can be given one. Ignoring case, spaces and punctuation in a number is only tested.
 - A line that came from a stored empty weight stays last, and stays marked through every edit until it's reweighed or removed.
-- An edit is accepted if the readings still fit, and its line has any material that it needs. For a change of vehicle number, which also has to be free, and on a ticket that keeps its stored weight, that's only tested.
+- An edit is allowed if the readings still fit, though only a line with a material can be contaminated or given a trailer. For a change of vehicle number, or a ticket that ends on a stored weight, that's only tested.
 
 **Closing**
 - The ticket that's closed is the one that was open, with its way of paying, and is dated at its closing. One with nothing wrong does close, if it can be saved.
-- No ticket is closed on a stored empty weight that has expired, is marked doubtful or is no longer the truck's own. A correction may keep the one that closed the original, but any other has to be good on the day of the correction. The journal takes no change from the program that hasn't been proved to meet this.
+- No ticket is closed on a stored empty weight that has expired, is marked doubtful or is no longer the truck's own. A correction may keep the one that closed the original, but any other has to be good on the day of the correction.
 - Once a change is saved with a date after a weight's last day, that weight counts as expired whatever the clock says, until its truck is weighed empty again. Marking it as doubtful doesn't undo that. That a restart gives each change its date again is only tested.
-- A truck that leaves lighter than its stored weight by more than the tolerance can't be closed until a trailer explains that, or the stored weight is replaced or marked doubtful. Every action that closes a ticket has to prove that too. A correction's readings aren't compared.
+- A truck that leaves lighter than its stored weight by more than the tolerance can't be closed until a trailer explains that, or the stored weight is replaced or marked doubtful. A correction's readings aren't compared.
 - Weighing an empty truck saves that reading as trusted, whatever was stored before, unless it's 0 or can't be saved.
-- A usable stored weight is dated the day it's stored, and has the site's number of days. Storing one, or closing a ticket, leaves other trucks' weights as they were.
-- A correction that takes back the reading behind a stored weight marks that weight as doubtful, and changes no other. It doubts a weight only if its own ticket weighed that truck out at that weight, on that day, with no trailer dropped. That every such ticket counts as the reading is only tested.
+- A usable stored weight is dated the day it's stored, and has the site's number of days. Storing one, or closing a visit, leaves other trucks' weights as they were.
+- A correction that takes back the reading behind a stored weight marks that weight as doubtful, and changes no other. The original has to have weighed that truck out at that weight, on that day, with no trailer dropped. That no such correction is missed is only tested.
 
 **Money**
 - An account's balance is exactly its tickets that aren't void, less its payments that aren't reversed.
 - Over all days together, what's entered as cash, card or transfer is exactly the tickets paid that way that aren't void, and the payments that aren't reversed. A day's tickets, corrections and payments for each way are the sums of that day's entries, and together have each once. That an entry is put under the right one of those three, and the net charged to accounts, are only tested.
-- A change adds its money to one day, and alters no other entry. For a ticket or a payment that's the day of the change. For a correction or a reversal it's never before that day, the day of the last entry, or the day of what it takes back. That it's no later when the clock is right is only tested.
-- A statement opens on the account's entries from all earlier months, and closes on what the next month opens on. What it lists is of that account and month, and adds up to the difference. The order of its lines, and their numbers and vehicles, are only tested.
-- No visit is closed on an account that site.json lacks, or so that it raises a balance above its limit. A correction may pass a limit, and may keep its original's account. The journal takes no change from the program that hasn't been proved to meet this.
+- A change adds its money to one day, and alters no other entry. A ticket or a payment counts on the clock's day. A correction, a switch or a reversal never counts before the clock's day, the day of the last ticket or receipt, or the day of what it takes back. That it counts today when the clock is right is only tested.
+- A statement opens on the account's entries from all earlier months, and closes on what the next month opens on. What it lists is of that account and month, and adds up to the difference. That it has a line for every entry, in order, with the right number and vehicle, is only tested.
+- No visit is closed on an account that site.json lacks, or so that it raises a balance above its limit. A correction may pass a limit, and may keep its original's account.
 - Receipts are numbered without gaps, are never changed or removed, and have their account's new balance. Any payment is accepted if it can be saved, and can be reversed just once, for its whole amount, on the same account and by the same method.
 
 **Switches**
 - A switch has its original's weights, charges and times, with card for cash or cash for card. No other ticket is saved as a switch.
 - It adds the ticket's total to its new way. Cash and card together come to what they did, and no account or other way changes.
-- Any money that it moves counts on the same day as that of the ticket it replaces, and that's never before the clock's day or the day of the last entry. Finding the day on which a corrected ticket was first paid is only tested.
+- It moves the total on the day that the ticket it replaces counted on. Finding the day on which a corrected ticket was first paid is only tested.
 - It's saved as one change, leaves the open tickets as they were, and leaves no correction open on either of its tickets.
-- A cash or card ticket that isn't void, and has no correction open, is switched on the day that it's found to have been paid, if the books haven't left that day and it can be saved.
+- A cash or card ticket that isn't void, and has no correction open, is refused only for its date, or if the switch can't be saved. That one paid today isn't refused for its date is only tested.
 
 **The record**
 - Closed tickets are numbered without gaps, and are never changed or removed. A ticket is void just when a later one replaces it, and only one can.
@@ -133,7 +133,10 @@ A stored empty weight also counts as expired, whatever the clock says, once the 
 - A change is written and then synced before it's made. One that's refused isn't written, and one that can't be saved isn't made on the running desk.
 - The sample site.json is written only after the journal has been found empty, and has opened. That check itself, and that the desk otherwise stops and writes nothing, are only tested.
 
-The proofs start from the time, the selected ticket and the edit that the screen passes in, and end at the figures that it's given back. They say nothing about a call that panics. That a correction starts as a copy of its original, and that the desk passes on a finished correction to be saved, is only tested.
+**Where the proofs stop**
+- They take the computer's clock on trust. If it's set back, an expired weight can be used again unless something was saved after its last day. And once a ticket or a payment is saved under a slow clock, a correction, a switch or a reversal can change that earlier day's takings and that month's statements, with no warning.
+- They start from the ticket and the edit that the screen passes in, and end at the figures that it's given to show or print. They say nothing about an action that ends in a panic.
+- That a correction starts as a copy of its original is only tested. So is that an edit, a correction or a reversal that's allowed goes on to be saved.
 
 ## What's checked as it runs
 Each change is checked against the desk before it's saved, and again whenever the journal is read. That covers a ticket's number, that it matches the open visit, that a correction has the original's times, that a switch is allowed and changes only the way of paying, a receipt's number and balance, and that a reversal matches its payment. Reading a ticket also checks the sum of its weights, and that its stored weight hadn't expired when the truck left. Its prices aren't worked out again.
