@@ -1,7 +1,7 @@
 # Notes
 
 ## Open questions
-1. **May a switch change an earlier day's takings?** A switch is to move the total on the day that it was paid, but it's a correction, and rule 13 says that none changes an earlier day's takings. The rule is kept, so `s` refuses a ticket that was paid on an earlier day, and says why. Moving the total today instead would leave both days at odds with the till and the card machine. `c` still changes such a ticket's way of paying, and counts today. To switch it on its own day, rule 13 needs an exception, and takings that were already printed could then change.
+None.
 
 ## Rules that must always hold
 1. The materials on my ticket add up exactly to what I weighed on arrival, less what I weighed on leaving, less any trailer that I dropped. I never pay for the trailer.
@@ -50,7 +50,8 @@
 - New tickets and payments always count on the clock's day. Corrections and reversals of older ones then do too, since the desk can't tell a slow clock from one that has been put right.
 - The desk can't know that a "not recorded" ticket was paid, so its correction says to refund only if it was.
 - A switch is a correction that's closed at once, and changes only cash to card or card to cash. It moves the total between their Corrections lines on the day that it was paid, and has nothing to collect or refund. A correction that's made with `c` is never a switch, whatever its reason.
-- A ticket can't be switched if it's void, on an account or "not recorded", or has a correction open. Nor can it if any of it was paid before the day on which a correction of it would now count. One for 0.00 moves nothing, so its day doesn't matter.
+- A ticket can't be switched if it's void, on an account or "not recorded", or has a correction open.
+- Rule 13 has no exception for a switch, so `s` refuses a ticket if any of it was paid before the day on which a correction of it would now count. One for 0.00 moves nothing, so its day doesn't matter.
 - A corrected ticket was paid when its original was, if it kept the way of paying and the original wasn't for 0.00. Otherwise it was paid on the day that the correction counted on.
 - Like any correction, a switch leaves no truck selected on the Scale screen. If the list on screen 2 wouldn't have the replacement, as after finding the original by its number, it goes to the replacement's day.
 - A correction never changes the times of arrival and departure, and never stores an empty weight.
