@@ -157,8 +157,21 @@ spec fn answers_for_light_truck(app: App, closing: Closing) -> Bool {
   }
 }
 
+// A visit that becomes another truck's keeps no customer or way of paying that came with its old
+// number, unless the new one has it too.
+spec fn leaves_old_truck_behind(app: App, kept: Draft) -> Bool {
+  was = app.desk.drafts.get(kept.id) else return true
+  if was.corrects is not none or was.visit.vehicle == kept.visit.vehicle { return true }
+
+  wrong = app.desk.defaults(was.visit.vehicle, app.settings)
+  right = app.desk.defaults(kept.visit.vehicle, app.settings)
+  (kept.visit.customer != wrong.customer or kept.visit.customer == right.customer)
+    and (kept.way() != wrong.way or kept.way() == right.way)
+}
+
 // Every change that the operator makes comes through here, so these rules cover later actions too.
 fn App.commit(edit self, change: Change) {
+  proved require if change is :keep(kept) { leaves_old_truck_behind(self, kept) }
   proved require if change is :close(closing) { is_fit_to_close(self, closing.ticket) }
   proved require if desk.weight_in(change) is some(stored) { is_fit_to_store(self, stored) }
   proved require if change is :close(closing) { answers_for_light_truck(self, closing) }
@@ -444,18 +457,11 @@ fn App.go_to_vehicle(edit self) {
   @dismiss()
 }
 
-// The customer and the account are those of the truck's last visit, until the operator says
-// otherwise.
 fn App.open_ticket(edit self, truck: Vehicle, arrival: Kg) {
-  last = @desk.ledger.last_visit(truck)
-  way: Way = match last?.way {
-    some(:account(code)) if @settings.account(code) is not none => :account(code)
-    else => :cash
-  }
-
+  defaults = @desk.defaults(truck, @settings)
   id = @desk.next_id
-  visit = Visit(truck, last?.visit.customer else "", @now, arrival)
-  @commit(:keep(Draft { id, visit, chosen_way: way }))
+  visit = Visit(truck, defaults.customer, @now, arrival)
+  @commit(:keep(Draft { id, visit, chosen_way: defaults.way }))
   @select_draft(id)
   @ask(:customer, visit.customer)
 }

@@ -14,7 +14,7 @@ import ./refusal { Refusal }
 import ./site { Site }
 import ./ticket { Correction, Ticket, TicketNumber }
 import ./timeline { Timeline }
-import ./units { Money, Name }
+import ./units { Line, Money, Name }
 import ./vehicle { Vehicle }
 import ./visit { Visit }
 import ./way { Method, Way }
@@ -532,6 +532,20 @@ pub fn Desk.open_correction_of(self, original: TicketNumber) -> DraftId? {
   }
 
   none
+}
+
+pub data Defaults { customer: Line, way: Way }
+
+// What a new ticket for this truck starts with, which is the customer and the account of its last
+// visit.
+pub fn Desk.defaults(self, truck: Vehicle, settings: Site) -> Defaults {
+  last = @ledger.last_visit(truck)
+  way: Way = match last?.way {
+    some(:account(code)) if settings.account(code) is not none => :account(code)
+    else => :cash
+  }
+
+  Defaults { customer: last?.visit.customer else "", way }
 }
 
 // Returns why this stored weight can't close a ticket today, or none if it can.
