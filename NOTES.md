@@ -30,7 +30,7 @@ None.
 - A material's price and its surcharge are each rounded to the cent, with half a cent going up.
 - Vehicle numbers and account codes ignore case, spaces and punctuation.
 - A new ticket's customer starts as the one on that vehicle's last visit, as corrected.
-- A new ticket starts on the account of that visit if site.json still has it, and otherwise as cash. Changing an open ticket's vehicle number changes neither its customer nor its way of paying.
+- A new ticket starts on the account of that visit if site.json still has it, and otherwise as cash.
 - A visit can't be closed on an account if that would raise its balance above its limit. So one for 0.00 closes even if the account is over. Open tickets hold no credit.
 - An account that's removed from site.json stays listed if a ticket was ever closed on it or it made a payment, under the name that it last had then. It takes payments and reversals, but no ticket, even for 0.00, except a correction of one that was on it. It has no limit.
 - Tickets from before there were ways of paying are "not recorded", and on no account. That way can't be chosen.

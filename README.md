@@ -50,6 +50,9 @@ Between any of those steps, `v` goes to another truck, or opens a ticket for a n
 | | `s` | Shows this month's statement. There, Left and Right choose the month, `p` prints and Esc goes back |
 | 6 Takings | Left, Right, `t` `p` | Another day, today, print |
 
+## Vehicle numbers
+When `n` changes an open visit's number, its customer and its way of paying are taken separately. One that's the same as a new ticket for the old number would start with becomes what a new ticket for the right number would start with. One that differs stays. The message says what changed. In a correction, `n` changes neither.
+
 ## Accounts and takings
 List the accounts in site.json, and start again:
 
@@ -97,7 +100,8 @@ A stored empty weight also counts as expired, whatever the clock says, once the 
 - A bay's tonnage is the sum of what that day's tickets have for it, leaving out the void ones. Together the bays have all that those trucks left behind. A line has the bay that site.json gave its material when that was chosen, which in a correction may not be where it was tipped.
 
 **Open tickets**
-- An edit changes what it names and nothing else. It's made on the selected ticket, and leaves the others as they were.
+- An edit is made on the selected ticket, and leaves the others as they were. It changes what it names and nothing else, except that a visit's customer and way of paying follow its number, by the rule above.
+- No change of a visit's number is saved with the customer or the way of paying that the old number starts with, unless the new one starts with it too. Finding what a number starts with is only tested.
 - Closing or discarding a ticket or a correction leaves no truck selected. That it stays so until you choose one is only tested.
 - A vehicle has one open visit at most, and looking up its number finds that one. A truck that has none can be given one. Ignoring case, spaces and punctuation in a number is only tested.
 - A line that came from a stored empty weight stays last, and stays marked through every edit until it's reweighed or removed.

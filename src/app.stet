@@ -225,7 +225,7 @@ pub fn App.submit(edit self) {
     :find_vehicle => app.go_to_vehicle()
     :arrival(truck) => app.open_ticket(truck, parse_kg(app.typed))
     :customer => app.change_visit(:set_customer(parse_line(app.typed)))
-    :vehicle => app.change_visit(:set_vehicle(parse_vehicle(app.typed)))
+    :vehicle => app.change_vehicle(parse_vehicle(app.typed))
     :reading(tip) => app.change_visit(:add_leg(Leg { tip, after: parse_kg(app.typed) }))
     :reweigh => app.reweigh(parse_kg(app.typed))
     :trailer => app.change_visit(:set_trailer(app.choice, parse_kg(app.typed)))
@@ -467,6 +467,9 @@ fn App.open_ticket(edit self, truck: Vehicle, arrival: Kg) {
 }
 
 fn App.change_visit(edit self, change: Edit) {
+  // Another number changes more than the visit, so that's for `change_vehicle`.
+  require change is not :set_vehicle(_)
+
   // What's saved is the selected ticket with this one edit.
   claim before App.commit(_, saved) {
     (old self).draft() is some(selected)
@@ -490,6 +493,42 @@ fn App.change_visit(edit self, change: Edit) {
   if visit != draft.visit { @commit(:keep(Draft { ..draft, visit })) }
   if visit.load.legs.size != draft.visit.load.legs.size { @row = visit.load.legs.size }
   @dismiss()
+}
+
+fn App.change_vehicle(edit self, truck: Vehicle) {
+  // What's saved is the selected ticket under this number, with all that follows from that.
+  claim before App.commit(_, saved) {
+    (old self).draft() is some(selected)
+      and (old self).desk.renumbered(selected, truck, (old self).settings) returns renumbered
+      and saved == :keep(renumbered)
+  }
+
+  draft = @draft() else fail Refusal.not_open
+  if truck != draft.visit.vehicle {
+    changed = @desk.renumbered(draft, truck, @settings)
+    @commit(:keep(changed))
+    @tell(what_was_renumbered(draft, changed))
+  }
+
+  @dismiss()
+}
+
+// A name in a notice is shortened to this, so that the notice leaves room for the form.
+const notice_name_width = 60
+
+fn what_was_renumbered(was: Draft, now: Draft) -> Text {
+  var text = "The number is now {unicode.truncate(now.visit.vehicle, notice_name_width)}."
+  if now.visit.customer != was.visit.customer {
+    name = unicode.truncate(now.visit.customer, notice_name_width)
+    text += if name.is_empty() {
+      " There's now no customer."
+    } else {
+      " The customer is now {name}."
+    }
+  }
+
+  if now.way() != was.way() { text += " The payment is now {now.way().title()}." }
+  text
 }
 
 fn App.change_way(edit self, way: Way) {

@@ -1,6 +1,7 @@
 // Changing an open ticket's vehicle number, with `n`.
 import system { FakeDisk }
-import ./operator { Operator }
+import ./operator { Operator, escape }
+import ./samples { without_acme }
 
 with Fs, Disk, FileInfo, FileControl = FakeDisk.new()
 
@@ -30,4 +31,31 @@ test "the customer and the way of paying each follow the number, unless they wer
   var operator = after_acme_visit()
   expect operator.press(keys).contains("Payment: {way} ")
   expect operator.app.draft()?.visit.customer == customer
+}
+
+test "the message says what changed, and nothing else" {
+  (keys, message) = each(
+    ("vT8\r12000\r\rn\x15T7\r", "T7."),
+    ("vT1\r12000\r\rpkn\x15T7\r", "T7. There's now no customer."),
+    ("vT1\r12000\r\x15Jo\rn\x15T7\r", "T7. The payment is now Cash."),
+    ("vT8\r12000\r\rn\x15T1\r", "T1. The customer is now Acme. The payment is now Account ACME."),
+  )
+  expect after_acme_visit().press(keys).contains("The number is now {message} v vehicle")
+}
+
+test "a number that's the same, refused or not saved changes nothing" {
+  var operator = after_acme_visit()
+  _ = operator.press("vT7\r9000\r\rvT1\r12000\r\r")
+  before = copy operator.app.desk
+  number = each("t-1", "T7", "T8")
+  if number == "T8" { Fs.failing_syncs = 1 }
+  expect not operator.press("n\x15{number}\r").contains("is now")
+  _ = operator.press(escape)
+  expect operator.app.desk == before and Operator().app.desk == before
+}
+
+test "the right number doesn't bring an account that has been removed" {
+  _ = after_acme_visit()
+  screen = Operator(settings: without_acme).press("vT8\r12000\r\rn\x15T1\r")
+  expect screen.contains("T1 Acme") and screen.contains("Payment: Cash")
 }

@@ -152,6 +152,18 @@ test "tickets outlast a kill and a power cut" with scenarios {
   })
 }
 
+test "a mended number outlasts a kill and a power cut, with its own way of paying" with scenarios {
+  scenarios.run(main.main, autostart: false, () => {
+    scenarios.write_file("desk/site.json", json.encode(samples.with_accounts))
+    first = start_desk()
+    press(first, "vT1\r10000\rAcme\rwg9000\rpaacme\r\r\rvT1\r12000\r\rn\x15T7\r", "is now T7.")
+    if each(true, false) { first.signal(:kill) } else { power_loss() }
+    wait(1s)
+
+    press(start_desk(), "wg9000\r\r\r", "T7 pays $555.00.")
+  })
+}
+
 test "a switch outlasts a kill and a power cut, and prints as it did" with scenarios {
   scenarios.run(main.main, autostart: false, () => {
     first = start_desk()
