@@ -1,4 +1,5 @@
 // Values that the tests share, with the sample site's materials and prices.
+import json
 import time { Date }
 import zone { LocalTime }
 import ./account { Account, ListedCode }
@@ -21,6 +22,14 @@ pub const bob = Account { code: ListedCode { spelled: "BOB" }, name: "Bob's Bins
 
 pub const with_accounts = Site { ..station, accounts: [bob, acme] }
 pub const without_acme = Site { ..station, accounts: [bob] }
+
+// The sample site, as it's read from a site.json that lists these accounts.
+pub fn with_codes(codes: [Str]) -> Site {
+  listed = codes.map(code => `{"code": "` + code + `", "name": "Haulier"}`).join(",")
+  json.decode_strict<Site>(
+    json.encode(station).replace(`"accounts":[]`, `"accounts":[` + listed + "]")
+  )
+}
 
 // The last release before accounts wrote this on 2027-01-07. Ticket 1 is T1's, for $925.00, and its
 // customer is "Acme". T2 is open at $185.00, and so is a correction of ticket 1 to $888.00.
