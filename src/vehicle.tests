@@ -1,4 +1,5 @@
 import system { FakeDisk }
+import unicode
 import ./operator { Operator, printed }
 import ./samples { with_codes }
 
@@ -18,4 +19,68 @@ test "two codes that differ in their vowel signs are different accounts" {
   screen = Operator(settings: with_codes(["राम"])).tip("T1", 10_000, 9000, "paरीमा\r")
   expect screen.contains("रीमा isn't an account in site.json.")
   expect Operator(settings: with_codes(["राम", "रीमा"])).press("5").contains("Accounts: 2")
+}
+
+fn chars_with(property: Str) -> List<Char> {
+  ranges = unicode.property_ranges(property) else panic("{property} isn't a property")
+  var found = List<Char>()
+  for range in ranges.chunks(2) {
+    for code in range[0]..=range[1] {
+      found.push(Char.of(u32(code)) else panic("it's a character"))
+    }
+  }
+
+  found
+}
+
+test "every visible mark is kept, on a letter of any script" {
+  letter = each("O", "Ω", "क", "ก", "ب", "か")
+  for mark in chars_with("Mark").filter(char => not unicode.is_default_ignorable(char)) {
+    typed = "{letter}{mark}1"
+    expect parse(typed) is some(number)
+      and unicode.nfd(number) == unicode.upper(unicode.nfkd(typed))
+  }
+}
+
+test "every space, punctuation mark, accent by itself and invisible character is ignored" {
+  for ignored in chars_with(each("White_Space", "Punctuation", "Modifier_Symbol")) {
+    expect parse("{ignored}O{ignored}को{ignored}1{ignored}") == "Oको1"
+  }
+
+  for unseen in chars_with("Default_Ignorable_Code_Point") {
+    expect parse("{unseen}O{unseen}\u{308}क{unseen}\u{094b}{unseen}1") == "Öको1"
+  }
+}
+
+// Each is a different letter or digit, with two ways to type it.
+table Piece   | one: Str  | other: Str {
+  o           | "O"       | "ｏ"
+  o_umlaut    | "Ö"       | "o\u{308}"
+  o_two_marks | "ộ"       | "O\u{302}\u{323}"
+  j           | "J"       | "j"
+  j_caron     | "ǰ"       | "J\u{30c}"
+  iota        | "ΐ"       | "Ϊ\u{301}"
+  ka          | "क"       | "क\u{200d}"
+  ko          | "को"      | "क\u{200c}\u{094b}"
+  ki          | "कि"      | "क ि"
+  ku          | "कु"       | "क-\u{0941}"
+  qa          | "\u{958}" | "क\u{93c}"
+  digit       | "1"       | "1\u{fe0f}\u{20e3}"
+}
+
+type Pieces = List<Piece> where it.size <= 4
+
+test "two numbers are the same just when their letters and marks are" (start: Pieces, end: Pieces) {
+  for first in Piece.all {
+    one = parse((start + [first] + end).map(piece => piece.one).join(""))
+    for second in Piece.all {
+      other = parse((start + [second] + end).map(piece => piece.other).join(" - "))
+      expect one is not none and (one == other) == (first == second)
+    }
+  }
+}
+
+test "a vowel sign counts even if it's typed in the wrong place, but isn't a number by itself" {
+  expect parse(each("िक1", "क1ि")) is some(number) and number != "क1"
+  expect parse(each("\u{094b}", "- \u{094b}", "\u{301}")) is none
 }
