@@ -28,7 +28,7 @@ None.
 - If a material's lines differ, the first one's prices and bay apply. So choosing it again on a later line mends nothing, and a load that's tipped after its material has moved counts in the first line's bay.
 - There's no tax. The customer is free text, and has nothing to do with the account.
 - A material's price and its surcharge are each rounded to the cent, with half a cent going up.
-- Vehicle numbers and account codes ignore case, spaces and punctuation.
+- In a vehicle number or an account's code, a mark that isn't on a letter counts only if it belongs to one script, as a Devanagari vowel sign does. So an accent on a digit, a space or punctuation is ignored. Marks alone aren't a number.
 - A new ticket's customer starts as the one on that vehicle's last visit, as corrected.
 - A new ticket starts on the account of that visit if site.json still has it, and otherwise as cash.
 - A visit can't be closed on an account if that would raise its balance above its limit. So one for 0.00 closes even if the account is over. Open tickets hold no credit.

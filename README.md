@@ -51,6 +51,10 @@ Between any of those steps, `v` goes to another truck, or opens a ticket for a n
 | 6 Takings | Left, Right, `t` `p` | Another day, today, print |
 
 ## Vehicle numbers
+Vehicle numbers and account codes ignore case, spaces, punctuation and invisible characters. Vowel signs, accents and other marks on a letter count, in any script, and Ö is the same whether it's typed as one character or two.
+
+What's already saved keeps its saved spelling, even if an earlier release dropped its signs. So an account whose code lost its signs stays listed under that spelling, as a removed one, with its balance. Likewise a truck's tickets and stored weight stay under the number without the signs. If that's another truck's number, mark the weight as doubtful on screen 4.
+
 When `n` changes an open visit's number, its customer and its way of paying are taken separately. One that's the same as a new ticket for the old number would start with becomes what a new ticket for the right number would start with. One that differs stays. The message says what changed. In a correction, `n` changes neither.
 
 ## Accounts and takings
@@ -86,7 +90,7 @@ Tickets and payments that were saved under the fast clock keep its date, so look
 | A material's `key`, `name`, `bay` | The letter or digit that chooses it, and where it's tipped |
 | `per_tonne`, `minimum`, `surcharge_per_tonne` | Its price, its minimum charge, and the extra for contamination |
 | `usual_max_kg` | Optional. A heavier drop-off gets a warning about a trailer |
-| An account's `code`, `name` | Codes have to differ, ignoring case, spaces and punctuation |
+| An account's `code`, `name` | Codes have to differ, and are compared like vehicle numbers |
 | `credit_limit` | Optional, and 0 or more. The most that a new ticket may leave the account owing |
 
 A stored empty weight also counts as expired, whatever the clock says, once the desk has saved anything dated after its last day since it was stored. Weighing the truck again gives a good weight, so a clock that ran fast costs one weighing. A day on which nothing was saved goes unnoticed, so setting the clock back from such a day does bring a weight back.
@@ -103,7 +107,7 @@ A stored empty weight also counts as expired, whatever the clock says, once the 
 - An edit is made on the selected ticket, and leaves the others as they were. It changes what it names and nothing else, except that a visit's customer and way of paying follow its number, by the rule above.
 - No change of a visit's number is saved with the customer or the way of paying that the old number starts with, unless the new one starts with it too. Finding what a number starts with is only tested.
 - Closing or discarding a ticket or a correction leaves no truck selected. That it stays so until you choose one is only tested.
-- A vehicle has one open visit at most, and looking up its number finds that one. A truck that has none can be given one. Ignoring case, spaces and punctuation in a number is only tested.
+- A vehicle has one open visit at most, and looking up its number finds that one. A truck that has none can be given one. Which spellings are the same number, and that vowel signs count, are only tested.
 - A line that came from a stored empty weight stays last, and stays marked through every edit until it's reweighed or removed.
 - An edit is allowed if the readings still fit, though only a line with a material can be contaminated or given a trailer. For a change of vehicle number, or a ticket that ends on a stored weight, that's only tested.
 

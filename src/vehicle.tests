@@ -21,6 +21,47 @@ test "two codes that differ in their vowel signs are different accounts" {
   expect Operator(settings: with_codes(["राम", "रीमा"])).press("5").contains("Accounts: 2")
 }
 
+test "an accented letter is one truck's however it's typed, and the plain letter is another's" {
+  var operator = Operator()
+  _ = operator.press("vlö-1\r9000\r\r")
+  _ = operator.press("v{each("LÖ 1", "LO\u{308} 1", "lo\u{308}-1")}\r")
+  expect operator.app.prompt is none and operator.app.draft()?.visit.vehicle == "LÖ1"
+  expect operator.press("vLO1\r").contains("LO1: arrival")
+}
+
+// The last release that dropped marks wrote this. T1 was stored at 12,000 kg, left a trailer on
+// ticket 1, and then closed ticket 2 on that stored weight, on the account "राम".
+const journal_before_marks: [u8] = embed "before_marks_journal.txt"
+
+test "an old folder keeps its tickets, its stored weights and its spellings" {
+  Fs.files["desk/journal.log"] = journal_before_marks
+  var operator = Operator(settings: with_codes(["राम"]))
+  expect operator.app.desk.ledger.tickets.map(closed => (closed.total(), closed.way))
+    == [(1110.00, :cash), (555.00, :account("रम"))]
+  expect operator.press("4").contains("T1 12,000 2027-01-07 good through")
+  expect operator.press("5").contains("रम Ram $555.00 removed राम Haulier $0.00 no limit")
+}
+
+// That release saved a number only if this left it as it was.
+fn old_spelling(typed: Str) -> Text {
+  var kept = ""
+  for char in unicode.upper(unicode.nfkc(typed)).chars {
+    if unicode.is_letter(char) or unicode.is_digit(char) { kept.push_char(char) }
+  }
+
+  kept
+}
+
+test "every letter and digit that it could save is still read" {
+  set_time_limit(120s)
+  for char in chars_with(each("Letter", "Decimal_Number")) {
+    // Hangul's letters join their neighbors, so each is also tried between two of those.
+    for typed in ["{char}", "\u{1100}{char}\u{1161}"] {
+      if typed == old_spelling(typed) { expect Vehicle.of(typed) is not none }
+    }
+  }
+}
+
 fn chars_with(property: Str) -> List<Char> {
   ranges = unicode.property_ranges(property) else panic("{property} isn't a property")
   var found = List<Char>()
