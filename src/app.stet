@@ -157,6 +157,15 @@ spec fn answers_for_light_truck(app: App, closing: Closing) -> Bool {
   }
 }
 
+// Once a visit has left a trailer, its truck has no trusted weight but one that it left at.
+spec fn answers_for_trailer(app: App, closing: Closing) -> Bool {
+  visit = closing.ticket.visit
+  if closing.ticket.correction is not none or visit.load.trailer_kg() == 0 { return true }
+
+  stored = (closing.empty_weight else app.desk.empty_weights.get(visit.vehicle)) else return true
+  stored.is_doubtful or (stored.kg - visit.load.departure()).abs() <= app.settings.tolerance_kg
+}
+
 // A visit that becomes another truck's keeps no customer or way of paying that came with its old
 // number, unless the new one has it too.
 spec fn leaves_old_truck_behind(app: App, kept: Draft) -> Bool {
@@ -175,6 +184,7 @@ fn App.commit(edit self, change: Change) {
   proved require if change is :close(closing) { is_fit_to_close(self, closing.ticket) }
   proved require if desk.weight_in(change) is some(stored) { is_fit_to_store(self, stored) }
   proved require if change is :close(closing) { answers_for_light_truck(self, closing) }
+  proved require if change is :close(closing) { answers_for_trailer(self, closing) }
   proved require if change is :close(closing) { is_fit_to_charge(self, closing.ticket) }
   proved require if change is :receive(receipt) { receipt.at == @now }
   proved require if change is :switch(replacement) { replacement.closed_at() == @now }

@@ -273,6 +273,12 @@ fn Shift.leave(edit self, load: Load, answer: Answer) {
   _ = @open.swap_remove(load.truck)
   if answer is :store { @store(load.truck, load.departure()) }
   if answer is :doubt { @stored[load.truck].is_doubtful = true }
+
+  had_trailer_in_it = load.trailers() > 0
+    and @stored.get(load.truck) is some(weight)
+    and (weight.kg - load.departure()).abs() > 200
+  if had_trailer_in_it { @stored[load.truck].is_doubtful = true }
+  expect screen.contains("stored empty weight is now doubtful") == had_trailer_in_it
 }
 
 fn expect_comparison(dialog: Str, original: Load, load: Load) {
@@ -503,4 +509,17 @@ test "it agrees on what a correction does to the total and the trailers" (
     :leave(:similar, :tip(none, :trailer), :agreed),
   ]
   play(with_trailers + fixes.map(((above, fix)) => Step.correct(0, :fix(above, fix))))
+}
+
+// T1 drops a trailer by itself or with a load, and leaves on each side of the tolerance.
+test "it agrees on a stored weight, however its truck leaves a trailer" {
+  set_time_limit(120s)
+  play([
+    :weigh_empty(:regular, each(:nothing, :tolerance, :tonne)),
+    :enter(:regular, :tip(each(none, :green), :tonne)),
+    :enter(:regular, :fix(0, :trailer(:trailer))),
+    :enter(:regular, :tip(:timber, each(:trailer, :tonne))),
+    :leave(:regular, :tip(none, each(:nothing, :small)), each(Answer.all)),
+    :leave(:regular, :finish_on_stored(:general), :agreed),
+  ])
 }
