@@ -1,7 +1,7 @@
 # Notes
 
 ## Open questions
-None.
+1. **Should a trailer that's first recorded in a correction make an older stored weight doubtful?** It doesn't, since a correction doubts only a weight that came from its own ticket. So rule 17 covers only trailers that were on the visit when it closed. It also misses a truck that leaves its trailer but keeps about as much of its load, since that matches its stored weight. In both cases, use `u` on screen 4.
 
 ## Rules that must always hold
 1. The materials on my ticket add up exactly to what I weighed on arrival, less what I weighed on leaving, less any trailer that I dropped. I never pay for the trailer.
@@ -19,6 +19,8 @@ None.
 13. A correction or a reversal never changes an earlier day's takings, or an earlier month's statement.
 14. A switch never changes a weight or a charge, or what cash and card come to together.
 15. A switch is saved whole or not at all, and never leaves a correction open.
+16. Two numbers or codes that differ in a vowel sign are never taken for the same one.
+17. Once I close a visit that left a trailer, a stored weight that included it closes no visit until the truck is weighed empty again.
 
 ## Other rules
 - Weights are whole kilograms, from 1 to 999,999. Each reading has to be lower than the one before, so picking up a trailer needs a new ticket.
@@ -40,6 +42,7 @@ None.
 - A doubtful stored empty weight can't close a ticket until the truck is weighed empty again.
 - A correction may keep the stored empty weight that closed its original, even if that has expired since. Any other stored weight has to be good on the day that the ticket is closed.
 - A truck that drops a trailer has to be weighed out, and that weight can't be stored as its empty weight.
+- Closing such a visit makes the truck's stored weight doubtful, in the same saved change, and the message says so. That's skipped if it leaves within `tolerance_kg` of that weight. Corrections, switches and tickets that were closed before this rule don't do it.
 - A weight that's expired or doubtful is still compared with the scale, to notice a trailer. With no stored weight, only `usual_max_kg` can notice one.
 - A truck that leaves heavier than its stored weight is asked about too, since it may still have part of its load. A trailer that it dropped counts toward that, unless the truck matches its stored weight without it.
 - If a truck's stored weight changes while its ticket is open, the line that used the old one has to be entered again.

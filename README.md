@@ -116,6 +116,7 @@ A stored empty weight also counts as expired, whatever the clock says, once the 
 - No ticket is closed on a stored empty weight that has expired, is marked doubtful or is no longer the truck's own. A correction may keep the one that closed the original, but any other has to be good on the day of the correction.
 - Once a change is saved with a date after a weight's last day, that weight counts as expired whatever the clock says, until its truck is weighed empty again. Marking it as doubtful doesn't undo that. That a restart gives each change its date again is only tested.
 - A truck that leaves lighter than its stored weight by more than the tolerance can't be closed until a trailer explains that, or the stored weight is replaced or marked doubtful. A correction's readings aren't compared.
+- Closing a visit that dropped a trailer marks its truck's stored weight as doubtful, in the same change, unless the truck left within the tolerance of that weight. The message that says so is only tested.
 - Weighing an empty truck saves that reading as trusted, whatever was stored before, unless it's 0 or can't be saved.
 - A usable stored weight is dated the day it's stored, and has the site's number of days. Storing one, or closing a visit, leaves other trucks' weights as they were.
 - A correction that takes back the reading behind a stored weight marks that weight as doubtful, and changes no other. The original has to have weighed that truck out at that weight, on that day, with no trailer dropped. That no such correction is missed is only tested.

@@ -104,6 +104,11 @@ fn App.tell(edit self, text: Str) { @notice = Notice { text, is_problem: false }
 
 fn App.warn(edit self, text: Str) { @notice = Notice { text, is_problem: true } }
 
+fn App.add_to_notice(edit self, text: Str) {
+  edit notice = @notice else return @tell(text)
+  notice.text += " {text}"
+}
+
 // Runs one of the operator's actions. If it fails, its dialog stays open, and the reason is shown.
 fn App.attempt(edit self, action: fn(edit App) fails Refusal | io.Error) {
   action(edit self) catch e {
@@ -321,6 +326,9 @@ fn App.close_ticket(edit self, draft: Draft, verdict: Verdict) {
   @commit(:close(closing))
   @leave_ticket()
   @print_ticket(closing.ticket.number)
+  if @desk.weight_with_dropped_trailer(draft.visit, @settings) is not none {
+    @add_to_notice("It left a trailer, so its stored empty weight is now doubtful.")
+  }
 }
 
 // Goes to the ticket's open correction, and starts one if it has none.

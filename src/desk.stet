@@ -747,6 +747,14 @@ pub fn Desk.overrun(self, draft: Draft, settings: Site) -> Overrun? {
   if rise > 0 and balance + rise > limit { Overrun { code, balance, rise, limit } } else { none }
 }
 
+// The truck's stored weight, if it may include a trailer that was dropped on this visit. One that
+// the truck still matches evidently had no trailer in it.
+pub fn Desk.weight_with_dropped_trailer(self, visit: Visit, settings: Site) -> EmptyWeight? {
+  stored = try @empty_weights.get(visit.vehicle)
+  is_matched = (visit.load.departure() - stored.kg).abs() <= settings.tolerance_kg
+  if visit.load.trailer_kg() == 0 or is_matched { none } else { stored }
+}
+
 // What the operator says of the stored empty weight as the truck leaves.
 pub type Verdict = stands | replace | doubt
 
@@ -789,10 +797,17 @@ pub fn Desk.closing(
     @refusal(:close(result)) is none
   }
 
-  // The stored weight changes as the operator said. Doubting one doesn't give it more days.
+  // The stored weight changes as the operator said, or is doubted because its trailer is gone.
+  // Doubting one doesn't give it more days.
   claim if succeeds {
     match verdict {
-      :stands => result.empty_weight is none
+      :stands => if known is some(was)
+          and load.trailer_kg() > 0
+          and (was.kg - load.departure()).abs() > settings.tolerance_kg {
+        result.empty_weight == EmptyWeight { ..was, is_doubtful: true }
+      } else {
+        result.empty_weight is none
+      }
       :replace => result.empty_weight is some(fresh)
         and fresh.kg == load.departure()
         and not fresh.is_doubtful
@@ -833,7 +848,10 @@ pub fn Desk.closing(
         fail Refusal.too_light
       }
 
-      none
+      // The doubt is saved with the ticket. If `apply` worked it out, old tickets would cause it
+      // too.
+      @weight_with_dropped_trailer(visit, settings)
+        .map(stored => EmptyWeight { ..stored, is_doubtful: true })
     }
     :replace => {
       if visit.load.trailer_kg() > 0 { fail Refusal.not_whole }
