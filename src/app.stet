@@ -171,6 +171,12 @@ spec fn answers_for_trailer(app: App, closing: Closing) -> Bool {
   stored.is_doubtful or (stored.kg - visit.load.departure()).abs() <= app.settings.tolerance_kg
 }
 
+// A correction moves none of its original's materials to another bay.
+spec fn stays_in_its_bays(app: App, closed: Ticket) -> Bool {
+  original = app.desk.ledger.original(closed.replaces()) else return true
+  pricing.keeps_bays(original.charges, closed.charges)
+}
+
 // A visit that becomes another truck's keeps no customer or way of paying that came with its old
 // number, unless the new one has it too.
 spec fn leaves_old_truck_behind(app: App, kept: Draft) -> Bool {
@@ -191,6 +197,7 @@ fn App.commit(edit self, change: Change) {
   proved require if change is :close(closing) { answers_for_light_truck(self, closing) }
   proved require if change is :close(closing) { answers_for_trailer(self, closing) }
   proved require if change is :close(closing) { is_fit_to_charge(self, closing.ticket) }
+  proved require if change is :close(closing) { stays_in_its_bays(self, closing.ticket) }
   proved require if change is :receive(receipt) { receipt.at == @now }
   proved require if change is :switch(replacement) { replacement.closed_at() == @now }
   claim if succeeds { Journal.commit(change: change, at: old @now) returned _ }

@@ -142,6 +142,17 @@ pub fn charges_for(load: Weighings) -> List<Charge> {
   charges
 }
 
+// No material that both have has moved to another bay.
+pub spec fn keeps_bays(original: [Charge], corrected: [Charge]) -> Bool {
+  every now in corrected {
+    if original.any(was => was.material.name == now.material.name) {
+      original.any(
+        was => was.material.name == now.material.name and was.material.bay == now.material.bay
+      )
+    }
+  }
+}
+
 // Every charge and every surcharge, in cents.
 pub spec fn cents_owed(charges: [Charge]) -> Int {
   charges.sum(charge => charge.base.units) + charges.sum(charge => charge.surcharge.units)
