@@ -21,6 +21,7 @@
 15. A switch is saved whole or not at all, and never leaves a correction open.
 16. Two numbers or codes that differ in a vowel sign are never taken for the same one.
 17. Once I close a visit that left a trailer, a stored weight that included it closes no visit until the truck is weighed empty again.
+18. Mending a price never moves tonnage between bays.
 
 ## Other rules
 - Weights are whole kilograms, from 1 to 999,999. Each reading has to be lower than the one before, so picking up a trailer needs a new ticket.
@@ -28,6 +29,7 @@
 - Contamination is charged by the tonne, on the contaminated drop-offs alone, on top of any minimum charge.
 - Each line keeps the prices that it was entered at. A material that's chosen during a correction gets today's, which is how a wrong price is mended.
 - If a material's lines differ, the first one's prices and bay apply. So choosing it again on a later line mends nothing, and a load that's tipped after its material has moved counts in the first line's bay.
+- A material is known by its name, so one that has been renamed gets today's bay in a correction. The menu shows the bay that each will get.
 - There's no tax. The customer is free text, and has nothing to do with the account.
 - A material's price and its surcharge are each rounded to the cent, with half a cent going up.
 - In a vehicle number or an account's code, a mark that isn't on a letter counts only if it belongs to one script, as a Devanagari vowel sign does. So an accent on a digit, a space or punctuation is ignored. Marks alone aren't a number.

@@ -69,6 +69,11 @@ A new ticket starts on the account of its truck's last visit, or else as cash. I
 
 A correction takes back its original's total and enters its own, on the day that it's closed. A reversal counts on its own day too. If the clock has been set back, either may count on a later day, and its dialog says which. Tickets from before there were accounts are "not recorded", and a correction can put one on an account. Once a folder has been used with this release, don't go back to an earlier one.
 
+## Mending a price
+Put site.json right and start again. Then correct the ticket, and choose the material again on its first line, with `m`. That gives it today's prices.
+
+In a correction, a material that the original had keeps the bay that it had there, on whichever line it's chosen, and even if its lines were removed first. Any other material gets today's bay.
+
 ## Switching between cash and card
 If a ticket was closed as cash but paid by card, or the other way round, select it on screen 2, and press `s` and Enter. That voids it and prints a replacement with the same weights and charges, and nothing to collect or refund. In the takings, its total moves to the right way on the Corrections lines.
 
@@ -99,9 +104,9 @@ A stored empty weight also counts as expired, whatever the clock says, once the 
 **Weights and prices**
 - A ticket's materials add up exactly to its arrival weight, less its departure weight and any trailers that were recorded.
 - Each drop-off weighs the difference between the readings on each side of it, less its own trailer. A material is charged for its own drop-offs and no others.
-- Each material is charged once, at its rate or its minimum, whichever is more. The surcharge is on its contaminated weight alone. The prices and the bay are those of its first drop-off.
+- Each material is charged once, at its rate or its minimum, whichever is more. The surcharge is on its contaminated weight alone. The prices and the bay are those of its first drop-off, except that a correction keeps each of its original's materials in the bay that it had there.
 - The total is the sum of the charges and the surcharges.
-- A bay's tonnage is the sum of what that day's tickets have for it, leaving out the void ones. Together the bays have all that those trucks left behind. A line has the bay that site.json gave its material when that was chosen, which in a correction may not be where it was tipped.
+- A bay's tonnage is the sum of what that day's tickets have for it, leaving out the void ones. Together the bays have all that those trucks left behind. That a material is given today's prices and bay when it's chosen is only tested.
 
 **Open tickets**
 - An edit is made on the selected ticket, and leaves the others as they were. It changes what it names and nothing else, except that a visit's customer and way of paying follow its number, by the rule above.

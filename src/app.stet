@@ -128,7 +128,13 @@ spec fn is_fit_to_close(app: App, closed: Ticket) -> Bool {
     none
   }
 
-  closed.charges == pricing.charges_for(closed.visit.load)
+  charges = if original is some(was) {
+    pricing.corrected_charges(closed.visit.load, was.charges)
+  } else {
+    pricing.charges_for(closed.visit.load)
+  }
+
+  closed.charges == charges
     and (closed.correction?.at else closed.left) == app.now
     and if closed.visit.stored is some(used) {
       used == original?.visit.stored or desk.is_good_on(app.desk, used, app.now)
@@ -277,6 +283,12 @@ pub fn App.use_stored_weight(edit self, truck: Vehicle) {
 pub fn App.ask_for_trailer(edit self, leg: Size) {
   @ask(:trailer)
   @choice = leg
+}
+
+// The materials that can be chosen. In a correction, its original's keep the bays that they had.
+pub fn App.material_choices(self) -> List<Material> {
+  original = @desk.ledger.original(@draft()?.corrects) else return @settings.materials
+  @settings.materials.map(material => pricing.in_original_bay(material, original.charges))
 }
 
 // With no material, the truck only dropped a trailer.

@@ -880,7 +880,8 @@ pub fn Desk.correcting(
     result.draft == draft.id
       and result.ticket.visit == draft.visit
       and result.ticket.way == draft.way()
-      and result.ticket.charges == pricing.charges_for(draft.visit.load)
+      and voided is some(was)
+      and result.ticket.charges == pricing.corrected_charges(draft.visit.load, was.charges)
       and result.empty_weight is none
   }
 

@@ -200,7 +200,7 @@ fn ask_for_empty_weight(edit app: App, truck: Str) {
 
 fn material_menu(edit app: App, truck: Str, purpose: Purpose) {
   dialog(edit app, "{truck}: what was left?", (edit inner) => {
-    for material in copy inner.settings.materials {
+    for material in inner.material_choices() {
       figures(
         "{material.key}  {material.name}",
         [material.bay, "{inner.settings.amount(material.per_tonne)}/t"],

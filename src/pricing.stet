@@ -153,6 +153,32 @@ pub spec fn keeps_bays(original: [Charge], corrected: [Charge]) -> Bool {
   }
 }
 
+// This material in the bay that it had in these charges, or as it is if they don't have it.
+pub fn in_original_bay(material: Material, original: [Charge]) -> Material {
+  was = original.first_where(charge => charge.material.name == material.name) else return material
+  Material { ..material, bay: was.material.bay }
+}
+
+// The charges for a correction of a ticket that had these. Its lines' own bays aren't enough, since
+// removing a material's first line can leave one that was entered after the material had moved.
+pub fn corrected_charges(load: Weighings, original: [Charge]) -> List<Charge> {
+  claim keeps_bays(original, result)
+  claim result.sum(charge => charge.kg) == left_in_bays(load)
+
+  // They're a new ticket's charges, but for the bays of the materials that the original had.
+  claim result.size == charges_for(load).size and every at, plain in charges_for(load) {
+    if original.any(was => was.material.name == plain.material.name) {
+      result[at]
+        == Charge { ..plain, material: Material { ..plain.material, bay: result[at].material.bay } }
+    } else {
+      result[at] == plain
+    }
+  }
+
+  charges_for(load)
+    .map(charge => Charge { ..charge, material: in_original_bay(charge.material, original) })
+}
+
 // Every charge and every surcharge, in cents.
 pub spec fn cents_owed(charges: [Charge]) -> Int {
   charges.sum(charge => charge.base.units) + charges.sum(charge => charge.surcharge.units)

@@ -74,7 +74,10 @@ pub fn Ticket.corrected(
     result.number == number and result.visit == visit and result.way == way and result.left == @left
   }
 
-  claim if succeeds { result.charges == pricing.charges_for(visit.load) }
+  claim if succeeds {
+    result.charges == pricing.corrected_charges(visit.load, @charges)
+  }
+
   claim if succeeds {
     result.correction == Correction { original: @number, reason, at: now }
   }
@@ -94,7 +97,7 @@ pub fn Ticket.corrected(
     number,
     visit,
     left: @left,
-    charges: pricing.charges_for(visit.load),
+    charges: pricing.corrected_charges(visit.load, @charges),
     correction: Correction { original: @number, reason, at: now },
     way,
   }
