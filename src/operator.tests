@@ -18,11 +18,15 @@ pub fn Operator.new(day: Str = "2027-01-07", settings: Site = with_accounts) -> 
   }
 }
 
-// Returns the screen after these keys, with each run of spaces as one, and without its borders.
-pub fn Operator.press(edit self, keys: Str) -> Text {
+// Returns the screen after these keys, as it's drawn.
+pub fn Operator.screen_after(edit self, keys: Str) -> Text {
   @session.send_keys(keys, uses_alt: false)
-  frame = @session.render((edit provider) => with ui.View = edit provider { view.show(edit @app) })
-  frame.text().replace("│", " ").words().list().join(" ")
+  @session.render((edit provider) => with ui.View = edit provider { view.show(edit @app) }).text()
+}
+
+// The same, with each run of spaces as one, and without its borders.
+pub fn Operator.press(edit self, keys: Str) -> Text {
+  @screen_after(keys).replace("│", " ").words().list().join(" ")
 }
 
 // Opens a ticket, tips general waste and presses `paying`, and leaves the ticket open.
