@@ -68,6 +68,7 @@
 - A receipt that's printed again has the account's name and balance as they were. Printing a reversed payment's writes NUMBER-reversed.txt, and leaves the original's file alone.
 - Within a day, a statement's entries are in the order in which they were saved. A correction that stays on the account is one entry, for the difference, even if that's 0.00. One that leaves the account shows the original's vehicle.
 - In the takings, the net charged to accounts is that of tickets and corrections, without payments. "Not recorded" is left out if it's 0.00.
+- At 80 by 24 or larger, the form never cuts an amount. It has room for six rows of charges at that size, or five under a notice, and more on a taller terminal. If they don't all fit, the last says how many more there are and what those come to, counting a surcharge as one.
 - A printed line that's wider than 42 columns goes on in the next, and nothing is cut from it.
 - A load counts for the local day on which its ticket was closed. A correction counts for the original's day, so that day's tonnage changes.
 - Tonnage leaves out open tickets, and says how many of that day's there are.

@@ -106,6 +106,7 @@ A stored empty weight also counts as expired, whatever the clock says, once the 
 - Each drop-off weighs the difference between the readings on each side of it, less its own trailer. A material is charged for its own drop-offs and no others.
 - Each material is charged once, at its rate or its minimum, whichever is more. The surcharge is on its contaminated weight alone. The prices and the bay are those of its first drop-off, except that a correction keeps each of its original's materials in the bay that it had there.
 - The total is the sum of the charges and the surcharges.
+- Putting the charges that don't fit the form into one row leaves their sum as it was. That the form starts from every charge, and draws each amount whole, is only tested.
 - A bay's tonnage is the sum of what that day's tickets have for it, leaving out the void ones. Together the bays have all that those trucks left behind. That a material is given today's prices and bay when it's chosen is only tested.
 
 **Open tickets**

@@ -550,23 +550,25 @@ fn App.change_vehicle(edit self, truck: Vehicle) {
   @dismiss()
 }
 
-// A name in a notice is shortened to this, so that the notice leaves room for the form.
-const notice_name_width = 60
-
 fn what_was_renumbered(was: Draft, now: Draft) -> Text {
-  var text = "The number is now {unicode.truncate(now.visit.vehicle, notice_name_width)}."
+  var text = "The number is now {shortened(now.visit.vehicle)}."
   if now.visit.customer != was.visit.customer {
-    name = unicode.truncate(now.visit.customer, notice_name_width)
-    text += if name.is_empty() {
+    text += if now.visit.customer.is_empty() {
       " There's now no customer."
     } else {
-      " The customer is now {name}."
+      " The customer is now {shortened(now.visit.customer)}."
     }
   }
 
-  if now.way() != was.way() { text += " The payment is now {now.way().title()}." }
+  if now.way() != was.way() {
+    text += " The payment is now {shortened(now.way().title())}."
+  }
+
   text
 }
+
+// A notice has to leave room for the form's charges, however long the names in it are.
+fn shortened(name: Str) -> Text { unicode.truncate(name, 60) }
 
 fn App.change_way(edit self, way: Way) {
   // What's saved is the selected ticket with this way of paying.

@@ -1,16 +1,22 @@
 // The scale screen: the trucks on site, and the selected one's ticket.
 import extra/term_ui as ui
+import extra/tui { Style }
 import ./advice
 import ./app { App }
 import ./desk { Draft }
 import ./pricing
 import ./site { Site }
 import ./ticket
-import ./units { clock_time }
+import ./units { Money, clock_time }
 import ./visit { Visit }
 import ./widgets { caution, figures, is_letter_pressed, muted, strong }
 
 const figure_width = 10
+const widest_amount = 40
+
+// The charges may have all of the form's rows but these, which are mostly for the weights.
+const other_rows = 12
+const least_charge_rows = 5
 
 pub fn show(edit app: App) {
   ui.row(height: :fill, () => {
@@ -61,25 +67,29 @@ fn how_to_choose(edit app: App) {
 }
 
 fn ticket_form(edit app: App, draft: Draft) {
-  visit = draft.visit
-  ui.panel("{draft.title()}  {visit.customer}".trim(), width: :fill, padding: (1, 0), () => {
-    // The list keeps its last column for a scrollbar.
-    figures("", ["Scale kg ", "Net kg "], figure_width, muted)
-    app.row = ui.list("rows", visit.load.legs.size + 1, app.row, row => form_row(visit, row))
-    stored_weight(app, visit)
-    for warning in advice.warnings(app.desk, draft, app.settings) {
-      ui.text(warning, style: caution)
-    }
-
+  title = "{draft.title()}  {draft.visit.customer}"
+  ui.panel(title.trim(), width: :fill, padding: (1, 0), () => ui.with_size((_, height) => {
+    // This part takes what room is left, so that its warnings can't squeeze the charges.
+    ui.column(height: :fill, () => weights(edit app, draft))
     ui.separator()
-    charges(visit, app.settings)
+    charges(draft.visit, app.settings, max(height - other_rows, least_charge_rows))
 
     // The row of help below has no room for this key.
     ui.row(gap: 1, () => {
-      ui.column(width: :fill, () => widgets.show_way(draft.way()))
+      ui.column(width: :fill, height: :at_most(2), () => widgets.show_way(draft.way()))
       ui.label("p change", style: muted)
     })
-  })
+  }))
+}
+
+fn weights(edit app: App, draft: Draft) {
+  visit = draft.visit
+
+  // The list keeps its last column for a scrollbar.
+  figures("", ["Scale kg ", "Net kg "], figure_width, muted)
+  app.row = ui.list("rows", visit.load.legs.size + 1, app.row, row => form_row(visit, row))
+  stored_weight(app, visit)
+  for warning in advice.warnings(app.desk, draft, app.settings) { ui.text(warning, style: caution) }
 }
 
 fn form_row(visit: Visit, row: Size) {
@@ -109,23 +119,41 @@ fn stored_weight(app: App, visit: Visit) {
   )
 }
 
-// The running price. A long list gives way to the weights above it, but the total always shows.
-fn charges(visit: Visit, settings: Site) {
+data ChargeRow { title: Text, amount: Money }
+
+// The running price, in at most `room` rows and one for the total.
+fn charges(visit: Visit, settings: Site, room: Size) {
   all_charges = pricing.charges_for(visit.load)
-  ui.column(
-    height: :at_most(5),
-    () => for charge in all_charges {
-      figures(
-        "{charge.material.name}{if charge.is_minimum() { ", minimum" } else { "" }}",
-        [settings.amount(charge.base)],
-        figure_width,
-      )
-      if charge.contaminated_kg > 0 {
-        figures("  Surcharge", [settings.amount(charge.surcharge)], figure_width)
-      }
-    },
-  )
-  figures("Total", [settings.amount(pricing.total(all_charges))], figure_width, strong)
+  var rows = List<ChargeRow>()
+  for charge in all_charges {
+    title = "{charge.material.name}{if charge.is_minimum() { ", minimum" } else { "" }}"
+    rows.push(ChargeRow { title, amount: charge.base })
+    if charge.contaminated_kg > 0 {
+      rows.push(ChargeRow { title: "  Surcharge", amount: charge.surcharge })
+    }
+  }
+
+  for row in fitted(rows, room) { amount_row(row.title, settings.amount(row.amount)) }
+  amount_row("Total", settings.amount(pricing.total(all_charges)), strong)
+}
+
+// If the rows don't all fit, the last one that does stands for the rest.
+fn fitted(rows: [ChargeRow], room: Size) -> List<ChargeRow> {
+  require room > 0
+  claim result.size == min(rows.size, room)
+  claim result.sum(row => row.amount.units) == rows.sum(row => row.amount.units)
+
+  if rows.size <= room { return rows }
+  (shown, rest) = (rows[..room - 1], rows[room - 1..])
+  shown + [ChargeRow { title: "{rest.size} more", amount: rest.sum(row => row.amount) }]
+}
+
+// The title gives way to the amount, which wraps if its currency sign is too long for one row.
+fn amount_row(title: Str, amount: Str, style: Style = Style {}) {
+  ui.row(gap: 1, style: style, () => {
+    ui.label(title, width: :fill)
+    ui.text(amount, align: :right, width: :at_most(widest_amount))
+  })
 }
 
 fn ticket_keys(edit app: App, draft: Draft) {

@@ -1,6 +1,6 @@
 import system { FakeDisk }
 import ./operator { Operator }
-import ./samples { station }
+import ./samples { station, with_codes }
 
 with Fs, Disk, FileInfo, FileControl = FakeDisk.new()
 
@@ -13,6 +13,12 @@ test "six rows of charges are shown whole" {
       "General waste $185.00 Surcharge $90.00 Green waste $80.00 Surcharge $105.00 "
         + "Timber $99.75 Surcharge $94.50 Total $654.25"
     )
+}
+
+test "if a notice leaves room for five, the last says what the rest come to" {
+  expect Operator()
+    .press("{three_dirty_loads}s")
+    .contains("Surcharge $105.00 2 more $194.25 Total $654.25")
 }
 
 type MaterialIndex = Int where 0 <= it < 6
@@ -67,4 +73,12 @@ test "whatever is on the form, its charges are whole and add up to the total" (
 test "so they are with every charge, more warnings than fit, and a long currency sign" {
   loads = List.filled_by(24, at => Load { material: at % 6, is_heavy: at % 6 < 3, is_clean: false })
   expect_charges_add_up(loads, (80, 24), each("$", "белорусских рублей "), each("", "s"))
+}
+
+test "a very long code takes no room from them, on the form or in a notice" {
+  code = "A".repeat(1500)
+  var operator = Operator(settings: with_codes([code]))
+  _ = operator.tip("T2", 10_000, 9000, "pa\x1b[200~{code}\x1b[201~\r\r\r")
+  screen = operator.press("{three_dirty_loads}n\x15T2\r")
+  expect screen.contains("$105.00 2 more $194.25 Total $654.25 Payment: Account AAA")
 }
