@@ -108,6 +108,9 @@ try:
     press("s\x1b[D", "Opening balance")
     press("p", "Printed to statements/A0-")
     press("6t\x1b[D\x1b[D", f"${PAYMENTS_A_DAY * 900:,}.00")
+    press("1vNEW2\r9000\r\rn\x15T4999\r", "The number is now T4999.")
+    press("wt5000\rt2000\r\r\r", "doubtful.")
+    press("2tcmg\rNot timber\r", "T4999: Collect $180.00 in cash.")
 finally:
     desk.kill()
     desk.wait()
