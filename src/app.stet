@@ -540,6 +540,9 @@ fn App.change_vehicle(edit self, truck: Vehicle) {
       and saved == :keep(renumbered)
   }
 
+  // Another number that's accepted is saved.
+  claim if succeeds and (old self).draft()?.visit.vehicle != truck { App.commit returned _ }
+
   draft = @draft() else fail Refusal.not_open
   if truck != draft.visit.vehicle {
     changed = @desk.renumbered(draft, truck, @settings)
