@@ -1,8 +1,5 @@
 # Notes
 
-## Open questions
-1. **Should a trailer that's first recorded in a correction make an older stored weight doubtful?** It doesn't, since a correction doubts only a weight that came from its own ticket. So rule 17 covers only trailers that were on the visit when it closed. It also misses a truck that leaves its trailer but keeps about as much of its load, since that matches its stored weight. In both cases, use `u` on screen 4.
-
 ## Rules that must always hold
 1. The materials on my ticket add up exactly to what I weighed on arrival, less what I weighed on leaving, less any trailer that I dropped. I never pay for the trailer.
 2. An expired stored empty weight never closes my ticket.
@@ -20,7 +17,7 @@
 14. A switch never changes a weight or a charge, or what cash and card come to together.
 15. A switch is saved whole or not at all, and never leaves a correction open.
 16. Two numbers or codes that differ in a vowel sign are never taken for the same one.
-17. Once I close a visit that left a trailer, a stored weight that included it closes no visit until the truck is weighed empty again.
+17. Once I close a visit with a dropped trailer on it, the truck's stored weight closes no visit until the truck is weighed empty again, unless it left within the tolerance of that weight. A trailer that's first recorded in a correction doubts no older stored weight.
 18. Mending a price never moves tonnage between bays.
 
 ## Other rules

@@ -100,6 +100,8 @@ Tickets and payments that were saved under the fast clock keep its date, so look
 
 A stored empty weight also counts as expired, whatever the clock says, once the desk has saved anything dated after its last day since it was stored. Weighing the truck again gives a good weight, so a clock that ran fast costs one weighing. A day on which nothing was saved goes unnoticed, so setting the clock back from such a day does bring a weight back.
 
+A trailer that's first recorded in a correction doubts no older stored weight, and nor does a truck that leaves within the tolerance of its own. In both cases, mark the weight as doubtful with `u` on screen 4.
+
 ## What's proved
 **Weights and prices**
 - A ticket's materials add up exactly to its arrival weight, less its departure weight and any trailers that were recorded.
