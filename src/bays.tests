@@ -1,7 +1,7 @@
 // Which bay a corrected load counts in, once its material has moved.
 import system { FakeDisk }
 import ./operator { Operator, delete, left, printed, up }
-import ./samples { station }
+import ./samples { station, with_acme }
 import ./site { Site }
 
 with Fs, Disk, FileInfo, FileControl = FakeDisk.new()
@@ -62,4 +62,19 @@ test "the menu shows the bay that each material will get" {
 test "choosing a material again corrects nothing if only its bay has changed" {
   _ = Operator().press("vT1\r10000\r\rwc9000\r\r\r")
   expect after_the_move().press("2{left}cmc\rA slip\r").contains("Nothing differs")
+}
+
+test "a material that has been renamed is another material, and gets today's bay" {
+  _ = Operator(settings: with_acme).press("vT1\r10000\r\rwt9000\r\r\r")
+  var materials = copy station.materials[..]
+  for edit material in materials {
+    if material.name == "Timber" { (material.name, material.bay) = ("Wood", "Bay 5") }
+  }
+
+  var operator = Operator("2027-01-08", Site { ..with_acme, materials })
+  expect operator.press("2{left}cm").contains("Wood Bay 5 $95.00/t")
+  expect operator.press("t\rRenamed\r").contains("T1: Nothing to collect or refund.")
+  expect printed("tickets", "000002").contains("Wood, Bay 5")
+  report = operator.first_days_tonnage()
+  expect report.contains("Bay 2 0.000 t") and report.contains("Bay 5 1.000 t")
 }

@@ -1,5 +1,6 @@
 import system { FakeDisk }
 import ./operator { Operator, escape }
+import ./samples { with_acme }
 
 with Fs, Disk, FileInfo, FileControl = FakeDisk.new()
 
@@ -70,4 +71,16 @@ test "weighing a truck gives it a fresh, trusted weight, even if the kilograms a
   fresh = "T1 10,000 2027-01-07 good through 2027-04-06"
   expect Operator().press("4wT1\r10000\r").contains(fresh)
   expect Operator().press("4").contains(fresh)
+}
+
+test "a stored weight can't weigh a trailer, or be used before the day that it was stored" {
+  var operator = Operator(settings: with_acme)
+  menu = operator.press("4wT1\r9000\r1vT1\r12000\r\rs-")
+  expect menu.contains("A truck that drops a trailer has to be weighed out.")
+  expect menu.contains("T1: what was left?")
+  expect operator.press("g\r\r").contains("T1 pays $555.00.")
+
+  expect Operator("2027-01-06", with_acme)
+    .press("vT1\r12000\r\rs")
+    .contains("The stored empty weight is dated 2027-01-07. Check the clock, or weigh the truck.")
 }

@@ -1,6 +1,8 @@
 import io
 import system { FakeDisk }
-import ./operator { Operator, delete, down, escape, left, right, up }
+import ./operator { Operator, delete, down, escape, left, printed, right, up }
+import ./samples { with_acme }
+import ./site { Site }
 
 with Fs, Disk, FileInfo, FileControl = FakeDisk.new()
 
@@ -40,6 +42,18 @@ test "a ticket is printed again as it was" {
   io.remove("desk/tickets/000003.txt")
   _ = operator.press("2p")
   expect io.read("desk/tickets/000003.txt") == first_copy
+}
+
+test "a reprint has today's station name and currency sign, with the ticket's own bay and prices" {
+  _ = Operator(settings: with_acme).tip("T1", 10_000, 9000, "\r\r")
+  var changed = Site { ..with_acme, name: "North Yard", currency: "€" }
+  (changed.materials[0].bay, changed.materials[0].per_tonne) = ("Bay 9", 200.00)
+  report = Operator(settings: changed).press("2p3")
+
+  text = printed("tickets", "000001")
+  expect text.starts_with("North Yard")
+  expect text.ends_with("General waste, Bay 1 1,000 kg at €185.00/t €185.00 TOTAL €185.00")
+  expect report.contains("Bay 9 0.000 t Bay 2 0.000 t Bay 3 0.000 t Bay 4 0.000 t Bay 1 1.000 t")
 }
 
 test "a correction is made on the form, and both tickets are kept" {
@@ -94,6 +108,19 @@ test "the day's tonnage is shown and printed" {
 
     """
   expect operator.press(left).contains("TOTAL, from 1 ticket 1.000 t")
+}
+
+test "a ticket that's left open overnight counts in the tonnage of the day that it's closed" {
+  _ = Operator(settings: with_acme).press("vT1\r10000\r\rwt9000\r")
+  var operator = Operator("2027-01-08", with_acme)
+  expect operator.press("3{left}").contains("from 0 tickets 0.000 t Not counted: 1 open ticket")
+  expect operator.press("1\r\r").contains("T1 pays $95.00.")
+
+  first_day = operator.press("3")
+  expect first_day.contains("BAY 2027-01-07") and first_day.contains("from 0 tickets 0.000 t")
+  expect not first_day.contains("Not counted")
+  next_day = operator.press("t")
+  expect next_day.contains("BAY 2027-01-08") and next_day.contains("Bay 2 1.000 t")
 }
 
 // AB1 left on ticket 1 at 1,000 kg, which was stored as its empty weight. These keys correct that.

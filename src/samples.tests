@@ -21,6 +21,7 @@ pub const acme = Account {
 pub const bob = Account { code: ListedCode { spelled: "BOB" }, name: "Bob's Bins" }
 
 pub const with_accounts = Site { ..station, accounts: [bob, acme] }
+pub const with_acme = Site { ..station, accounts: [acme] }
 pub const without_acme = Site { ..station, accounts: [bob] }
 
 // The sample site, as it's read from a site.json that lists these accounts.

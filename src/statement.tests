@@ -1,6 +1,7 @@
 import io
 import system { FakeDisk }
 import ./operator { Operator, down, escape, left, printed, right }
+import ./samples { with_acme }
 
 with Fs, Disk, FileInfo, FileControl = FakeDisk.new()
 
@@ -65,4 +66,12 @@ test "a load that was another haulier's is taken back under the vehicle that it 
   _ = operator.press("5sp{escape}{down}sp")
   expect printed("statements", "ACME-2027-01").contains("000002 -$185.00 T1, corrects 000001")
   expect printed("statements", "BOB-2027-01").contains("000002 $185.00 B7, corrects 000001")
+}
+
+test "a correction that leaves the total as it was is listed for nothing" {
+  _ = Operator(settings: with_acme).tip("T1", 10_000, 9000, "paacme\r\r\r2ccJo\r\rA slip\r5sp")
+  text = printed("statements", "ACME-2027-01")
+  expect text.contains("Ticket 000001 $185.00 T1")
+  expect text.contains("Correction 000002 $0.00 T1, corrects 000001")
+  expect text.ends_with("CLOSING BALANCE $185.00")
 }

@@ -2,12 +2,9 @@
 import io
 import system { FakeDisk }
 import ./operator { Operator, delete, down, escape, left, printed, right }
-import ./samples { acme, journal_before_accounts, noon, station }
-import ./site { Site }
+import ./samples { journal_before_accounts, noon, with_acme }
 
 with Fs, Disk, FileInfo, FileControl = FakeDisk.new()
-
-const with_acme = Site { ..station, accounts: [acme] }
 
 fn start(day: Str = "2027-01-07") -> Operator { Operator(day, with_acme) }
 

@@ -1,6 +1,7 @@
 // What a dropped trailer does to its truck's stored weight.
 import system { FakeDisk }
 import ./operator { Operator }
+import ./samples { with_acme }
 
 with Fs, Disk, FileInfo, FileControl = FakeDisk.new()
 
@@ -58,4 +59,14 @@ test "a power cut keeps both the ticket and the doubt, or neither" {
   Disk.restart(each(0..4))
   desk = Operator().app.desk
   expect desk.empty_weights["T1"].is_doubtful == (desk.ledger.tickets.size == 1)
+}
+
+test "a trailer that's first recorded in a correction leaves an older weight good, until u" {
+  _ = Operator(settings: with_acme).press("4wT1\r12000\r")
+  var operator = Operator("2027-01-08", with_acme)
+  expect operator.tip("T1", 18_000, 12_000, "\r\r").contains("T1 pays $1,110.00.")
+  expect operator.press("2ck9000\rt3000\r\rA trailer\r")
+    .contains("T1: Nothing to collect or refund.")
+  expect operator.press("4").contains("T1 12,000 2027-01-07 good")
+  expect operator.press("u").contains("T1 12,000 2027-01-07 DOUBTFUL")
 }
