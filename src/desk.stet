@@ -2,6 +2,8 @@
 // books.
 //
 // It changes only by `apply`, so that a change can be checked and saved before it's made.
+part desk/open_tickets, desk/defaults
+
 import time { Date }
 import zone { LocalTime }
 import ./account { Account, Code, ListedCode }
@@ -18,27 +20,6 @@ import ./units { Line, Money, Name }
 import ./vehicle { Vehicle }
 import ./visit { Visit }
 import ./way { Method, Way }
-
-pub type DraftId = Size
-
-// An open ticket. It gets its number when it's closed. A correction starts as a copy of the
-// ticket that it `corrects`, and that one stands until the correction is closed.
-pub data Draft {
-  id: DraftId,
-  visit: Visit,
-  corrects: TicketNumber? = none,
-  // It's none in a ticket that was opened before the desk asked, so read it by `way`.
-  chosen_way: Way? = none,
-}
-
-pub fn Draft.way(self) -> Way {
-  @chosen_way else (if @corrects is none { :cash } else { :not_recorded })
-}
-
-pub fn Draft.title(self) -> Text {
-  original = @corrects else return @visit.vehicle
-  "Correcting {ticket.label(original)}, {@visit.vehicle}"
-}
 
 pub data Closing {
   draft: DraftId,
@@ -108,11 +89,6 @@ pub type Desk {
 
   claim every method { ledger.keeps_tickets(old @ledger, @ledger) }
 
-fn are_rivals(one: Draft, other: Draft) -> Bool {
-  one.corrects == other.corrects
-    and (one.corrects is not none or one.visit.vehicle == other.visit.vehicle)
-}
-
 // Only a truck that's leaving now, and was weighed out, says anything about its own empty weight.
 fn Closing.matches(self, draft: Draft) -> Bool {
   if @ticket.visit != draft.visit or @ticket.replaces() != draft.corrects { return false }
@@ -171,18 +147,7 @@ pub fn Desk.refusal(self, change: Change) -> Refusal? {
   }
 
   match change {
-    :keep(draft) => {
-      if draft.id != @next_id and not @drafts.has(draft.id) { return :not_open }
-      if @drafts.get(draft.id) is some(open) and open.corrects != draft.corrects {
-        return :not_as_open
-      }
-
-      if @drafts.any((id, other) => id != draft.id and are_rivals(draft, other)) {
-        return :already_open(draft.visit.vehicle)
-      }
-
-      @ledger.correction_refusal(try draft.corrects)
-    }
+    :keep(draft) => @keep_refusal(draft)
     :discard(id) => if @drafts.has(id) { none } else { :not_open }
     :close(closing) => {
       draft = @drafts.get(closing.draft) else return :not_open
@@ -236,15 +201,6 @@ pub fn Desk.switch_refusal(self, number: TicketNumber, today: Date) -> Refusal? 
   (paid, reached) = (@paid_day(number), @ticket_day(number, today))
   if paid < reached and closed.total() != 0 { return :paid_earlier(paid, reached) }
   none
-}
-
-spec fn is_about(change: Change, id: DraftId) -> Bool {
-  match change {
-    :keep(draft) => draft.id == id
-    :discard(discarded) => discarded == id
-    :close(closing) => closing.draft == id
-    :switch(_) | :store(_) | :receive(_) => false
-  }
 }
 
 // The ticket that a change adds to the ledger, if it adds one.
@@ -335,21 +291,11 @@ pub fn moves_to_settle(book: Ledger, closed: Ticket) -> List<Move> {
 pub fn Desk.apply(edit self, change: Change, today: Date) {
   require @refusal(change) is none
 
-  // What's entered for one truck never changes another's ticket.
-  claim every id: DraftId {
-    is_about(change, id) or @drafts.get(id) == (old @drafts).get(id)
-  }
+  claim changes_own_draft(self, change)
+  claim leaves_other_drafts(old self, self, change)
+  claim keeps_what_drafts_correct(old self, self)
 
-  claim if change is :keep(draft) { @drafts.get(draft.id) == draft }
-  claim if change is :discard(id) { not @drafts.has(id) }
-
-  // A correction can't turn into a second ticket for its load, nor a new visit void an old one.
-  claim every id, was in old @drafts {
-    if @drafts.get(id) is some(draft) { draft.corrects == was.corrects }
-  }
-
-  // A ticket is closed once: it reaches the ledger, and is no longer open.
-  claim if change is :close(closing) { not @drafts.has(closing.draft) }
+  // A ticket that's closed reaches the ledger, once.
   claim if ticket_in(change) is some(closed) {
     @ledger.tickets == old @ledger.tickets + [closed]
   } else {
@@ -509,79 +455,6 @@ fn Desk.add_ticket(edit self, closed: Ticket) {
   @books.enter(source, moves_for(@ledger, closed))
   @ticket_days.push(source.day)
   @ledger.add(closed)
-}
-
-pub fn Desk.open_ticket_for(self, vehicle: Str) -> DraftId? {
-  // A vehicle number leads to that truck's own visit, and never to a correction of an earlier one.
-  claim if result is some(id) {
-    @drafts.get(id) is some(draft) and draft.corrects is none and draft.visit.vehicle == vehicle
-  } else {
-    every _, draft in @drafts { draft.corrects is not none or draft.visit.vehicle != vehicle }
-  }
-
-  for id, draft in @drafts {
-    if draft.corrects is none and draft.visit.vehicle == vehicle { return id }
-  }
-
-  none
-}
-
-pub fn Desk.open_correction_of(self, original: TicketNumber) -> DraftId? {
-  for id, draft in @drafts {
-    if draft.corrects == original { return id }
-  }
-
-  none
-}
-
-pub data Defaults { customer: Line, way: Way }
-
-// What a new ticket for this truck starts with, which is the customer and the account of its last
-// visit.
-pub fn Desk.defaults(self, truck: Vehicle, settings: Site) -> Defaults {
-  last = @ledger.last_visit(truck)
-  way: Way = match last?.way {
-    some(:account(code)) if settings.account(code) is not none => :account(code)
-    else => :cash
-  }
-
-  Defaults { customer: last?.visit.customer else "", way }
-}
-
-// Returns this open ticket as it would be under another number, or fails with why it can't be.
-pub fn Desk.renumbered(self, draft: Draft, truck: Vehicle, settings: Site) -> Draft {
-  // The customer and the way of paying each follow the number, if they came with the old one.
-  claim if succeeds and draft.corrects is none {
-    (was, now) = (@defaults(draft.visit.vehicle, settings), @defaults(truck, settings))
-    (customer, way) = (draft.visit.customer, draft.way())
-    result.visit.customer == (if customer == was.customer { now.customer } else { customer })
-      and result.way() == (if way == was.way { now.way } else { way })
-  }
-
-  claim if succeeds and draft.corrects is not none {
-    result.visit.customer == draft.visit.customer and result.way() == draft.way()
-  }
-
-  // It's the same ticket, with the same readings.
-  claim if succeeds {
-    result.id == draft.id
-      and result.corrects == draft.corrects
-      and result.visit.vehicle == truck
-      and result.visit.arrived == draft.visit.arrived
-      and result.visit.load == draft.visit.load
-      and result.visit.stored == draft.visit.stored
-  }
-
-  var changed = Draft { ..draft, visit: draft.visit.edited(:set_vehicle(truck)) }
-  if draft.corrects is not none { return changed }
-
-  (wrong, right) = (@defaults(draft.visit.vehicle, settings), @defaults(truck, settings))
-  if draft.visit.customer == wrong.customer {
-    changed.visit = changed.visit.edited(:set_customer(right.customer))
-  }
-
-  if draft.way() == wrong.way { changed.chosen_way = right.way }
-  changed
 }
 
 // Returns why this stored weight can't close a ticket today, or none if it can.
