@@ -2,7 +2,7 @@
 // books.
 //
 // It changes only by `apply`, so that a change can be checked and saved before it's made.
-part desk/open_tickets, desk/defaults
+part desk/open_tickets, desk/defaults, desk/stored_weights
 
 import time { Date }
 import zone { LocalTime }
@@ -212,40 +212,6 @@ spec fn ticket_in(change: Change) -> Ticket? {
   }
 }
 
-// The stored weight that a change sets, if it sets one.
-pub spec fn weight_in(change: Change) -> EmptyWeight? {
-  match change {
-    :store(stored) => stored
-    :close(closing) => closing.empty_weight
-    :keep(_) | :discard(_) | :switch(_) | :receive(_) => none
-  }
-}
-
-// The change voids a ticket that bore this weight out, and its replacement doesn't.
-spec fn takes_back(book: Ledger, change: Change, stored: EmptyWeight) -> Bool {
-  change is :close(closing)
-    and closing.ticket.replaces() is some(number)
-    and book.tickets.get(number - 1) is some(original)
-    and original.bears_out(stored)
-    and not closing.ticket.bears_out(stored)
-}
-
-// The truck that a change weighs empty, if it does. To doubt a weight isn't to weigh the truck.
-fn weighed_in(change: Change) -> Text? {
-  stored = match change {
-    :store(stored) => stored
-    :close(closing) => try closing.empty_weight
-    :keep(_) | :discard(_) | :switch(_) | :receive(_) => return none
-  }
-
-  if stored.is_doubtful { none } else { stored.vehicle }
-}
-
-// The desk's own record shows that this weight's last day has passed, whatever the clock says.
-pub fn Desk.has_outlived(self, stored: EmptyWeight) -> Bool {
-  @timeline.has_passed(stored.good_through, stored.vehicle)
-}
-
 // The day that a ticket's money counts on, if it's closed today. With the clock set back, a
 // correction doesn't go back into a day that the books have left.
 pub fn Desk.ticket_day(self, corrects: TicketNumber?, today: Date) -> Date {
@@ -358,47 +324,15 @@ pub fn Desk.apply(edit self, change: Change, today: Date) {
     replacement.total() == 0 or @ticket_days.last() == @ticket_days[original - 1]
   }
 
-  // A weight that's stored, by itself or with a ticket, takes effect for that truck and no other.
-  // A correction does no more than doubt the weight whose reading it takes back.
-  claim every truck: Text {
-    if weight_in(change) is some(stored) and stored.vehicle == truck {
-      @empty_weights.get(truck) == stored
-    } else if (old @empty_weights).get(truck) is some(was)
-        and takes_back(old @ledger, change, was) {
-      @empty_weights.get(truck) == EmptyWeight { ..was, is_doubtful: true }
-    } else {
-      @empty_weights.get(truck) == (old @empty_weights).get(truck)
-    }
-  }
-
-  // A correction leaves alone a weight that can't have come from its own ticket. This doesn't use
-  // `bears_out`, so that a slip there isn't in the claim too.
-  claim if change is :close(closing) and closing.ticket.replaces() is some(number) {
-    every truck, was in old @empty_weights {
-      @empty_weights.get(truck) == was
-        or ((old @ledger).tickets.get(number - 1) is some(original)
-          and original.visit.vehicle == truck
-          and original.left.date == was.weighed_on
-          and original.visit.load.departure() == was.kg
-          and original.visit.load.trailer_kg() == 0
-          and original.visit.stored is none)
-    }
+  claim changes_own_weight(old self, self, change)
+  claim tracks_outlived_weights(old self, self, change, today)
+  claim if change is :close(closing) and closing.ticket.replaces() is some(corrected) {
+    spares_other_weights(old self, self, corrected)
   }
 
   // No later load is priced from a reading that has been found to be wrong.
   claim every _, stored in @empty_weights {
     stored.is_doubtful or not takes_back(old @ledger, change, stored)
-  }
-
-  // A weight is outlived once anything is saved after its last day, until its truck is weighed
-  // again.
-  claim every stored: EmptyWeight {
-    @has_outlived(stored)
-      == (today > stored.good_through
-        or ((old self).has_outlived(stored)
-          and not (weight_in(change) is some(fresh)
-            and fresh.vehicle == stored.vehicle
-            and not fresh.is_doubtful)))
   }
 
   @timeline.add(today, weighed_in(change))
@@ -410,15 +344,7 @@ pub fn Desk.apply(edit self, change: Change, today: Date) {
     :discard(discarded) => @drafts.retain((id, _) => id != discarded)
     :close(closing) => {
       @drafts.retain((id, _) => id != closing.draft)
-      if closing.ticket.replaces() is some(number) {
-        original = @ledger.tickets[number - 1]
-        if edit @empty_weights.get(original.visit.vehicle) is some(stored) {
-          if original.bears_out(stored) and not closing.ticket.bears_out(stored) {
-            stored.is_doubtful = true
-          }
-        }
-      }
-
+      @doubt_weight_taken_back(closing.ticket)
       @add_ticket(closing.ticket)
       if closing.ticket.way is :account(code) and closing.account_name is some(name) {
         @account_names[code] = name
@@ -455,51 +381,6 @@ fn Desk.add_ticket(edit self, closed: Ticket) {
   @books.enter(source, moves_for(@ledger, closed))
   @ticket_days.push(source.day)
   @ledger.add(closed)
-}
-
-// Returns why this stored weight can't close a ticket today, or none if it can.
-pub fn Desk.weight_refusal(self, stored: EmptyWeight, today: Date) -> Refusal? {
-  claim (result is some(:empty_weight_expired(_)))
-    == (today > stored.good_through or @has_outlived(stored))
-
-  if @has_outlived(stored) { return :empty_weight_expired(stored.good_through) }
-  stored.refusal(today)
-}
-
-// Returns the truck's stored weight if it can close a ticket today, and otherwise fails with why
-// not.
-pub fn Desk.usable_empty_weight(self, vehicle: Vehicle, now: LocalTime) -> EmptyWeight {
-  stored = @empty_weights.get(vehicle) else fail Refusal.no_empty_weight
-  if @weight_refusal(stored, now.date) is some(reason) { fail reason }
-  stored
-}
-
-// How the truck's latest reading compares with its stored weight, if it has both. A weight that
-// has expired still shows that a trailer is missing. Today's says nothing about a past visit.
-pub fn Desk.comparison(self, draft: Draft, settings: Site) -> Comparison? {
-  spec is_weighed_now = draft.visit.stored is none and draft.corrects is none
-  claim if is_weighed_now and @empty_weights.get(draft.visit.vehicle) is some(stored) {
-    result == stored.compare(draft.visit.load, settings)
-  } else {
-    result is none
-  }
-
-  if draft.visit.stored is not none or draft.corrects is not none { return none }
-  stored = try @empty_weights.get(draft.visit.vehicle)
-  stored.compare(draft.visit.load, settings)
-}
-
-fn Desk.check_stored_weight(self, visit: Visit, now: LocalTime) {
-  used = visit.stored else return
-  if @usable_empty_weight(visit.vehicle, now) != used { fail Refusal.empty_weight_changed }
-}
-
-// It's still the truck's own stored weight, and on this day it's neither expired nor doubtful.
-pub spec fn is_good_on(desk: Desk, used: EmptyWeight, now: LocalTime) -> Bool {
-  desk.empty_weights.get(used.vehicle) == used
-    and used.weighed_on <= now.date <= used.good_through
-    and not desk.has_outlived(used)
-    and not used.is_doubtful
 }
 
 // An account takes a ticket while site.json has it. After that, it can only keep one of its own.
@@ -620,17 +501,6 @@ pub fn Desk.overrun(self, draft: Draft, settings: Site) -> Overrun? {
   if rise > 0 and balance + rise > limit { Overrun { code, balance, rise, limit } } else { none }
 }
 
-// The truck's stored weight, if it may include a trailer that was dropped on this visit. One that
-// the truck still matches evidently had no trailer in it.
-pub fn Desk.weight_with_dropped_trailer(self, visit: Visit, settings: Site) -> EmptyWeight? {
-  stored = try @empty_weights.get(visit.vehicle)
-  is_matched = (visit.load.departure() - stored.kg).abs() <= settings.tolerance_kg
-  if visit.load.trailer_kg() == 0 or is_matched { none } else { stored }
-}
-
-// What the operator says of the stored empty weight as the truck leaves.
-pub type Verdict = stands | replace | doubt
-
 // Returns the change that closes this ticket now, or fails with the reason that it can't be closed.
 pub fn Desk.closing(
   self,
@@ -713,29 +583,7 @@ pub fn Desk.closing(
   }
 
   @check_stored_weight(visit, now)
-  if visit.stored is not none and verdict is not :stands { fail Refusal.ends_on_stored_weight }
-
-  empty_weight: EmptyWeight? = match verdict {
-    :stands => {
-      if @comparison(draft, settings) is some(:lighter(_) | :trailer_missing(_)) {
-        fail Refusal.too_light
-      }
-
-      // The doubt is saved with the ticket. If `apply` worked it out, old tickets would cause it
-      // too.
-      @weight_with_dropped_trailer(visit, settings)
-        .map(stored => EmptyWeight { ..stored, is_doubtful: true })
-    }
-    :replace => {
-      if visit.load.trailer_kg() > 0 { fail Refusal.not_whole }
-      EmptyWeight(visit.vehicle, visit.load.departure(), now.date, settings.empty_weight_days)
-    }
-    :doubt => {
-      stored = @empty_weights.get(visit.vehicle) else fail Refusal.no_empty_weight
-      EmptyWeight { ..stored, is_doubtful: true }
-    }
-  }
-
+  empty_weight = @weight_after_leaving(draft, verdict, settings, now.date)
   Closing { draft: draft.id, ticket, empty_weight, account_name: name_for(draft.way(), settings) }
 }
 
