@@ -3,7 +3,7 @@
 //
 // It changes only by `apply`, so that a change can be checked and saved before it's made.
 part desk/open_tickets, desk/defaults, desk/stored_weights, desk/closing
-part desk/accounts
+part desk/switches, desk/accounts, desk/money
 
 import time { Date }
 import zone { LocalTime }
@@ -151,158 +151,26 @@ pub fn Desk.refusal(self, change: Change) -> Refusal? {
   }
 }
 
-// The first day whose takings have any of what was paid for this ticket. A correction that keeps
-// the way of paying moves only the difference, so the rest was paid with its original.
-fn Desk.paid_day(self, number: TicketNumber) -> Date {
-  require number <= @ledger.tickets.size
-  claim result <= @ticket_days[number - 1]
-  claim if @ledger.tickets[number - 1].correction is none { result == @ticket_days[number - 1] }
-
-  var first = number
-  while @ledger.original(@ledger.tickets[first - 1].replaces()) is some(original) {
-    invariant first == number or @ledger.tickets[number - 1].correction is not none
-
-    if original.way != @ledger.tickets[number - 1].way or original.total() == 0 { break }
-    first = original.number
-  }
-
-  @ticket_days[first - 1]
-}
-
-// Returns why this ticket can't be switched between cash and card today, or none if it can.
-pub fn Desk.switch_refusal(self, number: TicketNumber, today: Date) -> Refusal? {
-  closed = @ledger.get(number) else return :no_such_ticket(number)
-  if @ledger.replaced_by.get(number) is some(later) { return :void_so_not_switched(later) }
-  if closed.way.switched() is none { return :not_cash_or_card(closed.way.title()) }
-  if @open_correction_of(number) is not none { return :correction_open }
-
-  // The total has to move on the day that it was paid, and no correction may change an earlier day.
-  (paid, reached) = (@paid_day(number), @ticket_day(number, today))
-  if paid < reached and closed.total() != 0 { return :paid_earlier(paid, reached) }
-  none
-}
-
-// The ticket that a change adds to the ledger, if it adds one.
-spec fn ticket_in(change: Change) -> Ticket? {
-  match change {
-    :close(closing) => closing.ticket
-    :switch(replacement) => replacement
-    :keep(_) | :discard(_) | :store(_) | :receive(_) => none
-  }
-}
-
-// The day that a ticket's money counts on, if it's closed today. With the clock set back, a
-// correction doesn't go back into a day that the books have left.
-pub fn Desk.ticket_day(self, corrects: TicketNumber?, today: Date) -> Date {
-  require if corrects is some(original) { original <= @ledger.tickets.size }
-  claim if corrects is none { result == today } else { is_no_earlier(self, result, today) }
-
-  // Nor does it come before the money that it takes back.
-  claim if corrects is some(original) { result >= @ticket_days[original - 1] }
-
-  number = corrects else return today
-  max(@books.working_day(today), @ticket_days[number - 1])
-}
-
-// The same for a receipt, which may be a reversal's.
-pub fn Desk.receipt_day(self, reverses: ReceiptNumber?, today: Date) -> Date {
-  claim if reverses is none { result == today } else { is_no_earlier(self, result, today) }
-  claim if reverses is some(original) and @receipts.all.get(original - 1) is some(paid) {
-    result >= paid.at.date
-  }
-
-  if reverses is none { today } else { @receipts.money_day(reverses, @books.working_day(today)) }
-}
-
-spec fn is_no_earlier(desk: Desk, day: Date, today: Date) -> Bool {
-  day >= today
-    and if desk.books.entries.last() is some(entry) { day >= entry.source.day } else { true }
-}
-
-spec fn cents_added(was: Desk, now: Desk, way: Way) -> Int {
-  books.cents_in(now.books.entries, way) - books.cents_in(was.books.entries, way)
-}
-
-fn moves_for(book: Ledger, closed: Ticket) -> List<Move> {
-  books.settlement(closed.way, closed.total(), book.original(closed.replaces()))
-}
-
-// What has to change hands. A switch moves money only in the books.
-pub fn moves_to_settle(book: Ledger, closed: Ticket) -> List<Move> {
-  if closed.is_switch() { [] } else { moves_for(book, closed) }
-}
-
 // Makes a change that was saved on this day.
 pub fn Desk.apply(edit self, change: Change, today: Date) {
   require @refusal(change) is none
 
+  // Each of these rules is spelled out in the part that has its subject. For the open tickets:
   claim changes_own_draft(self, change)
   claim leaves_other_drafts(old self, self, change)
   claim keeps_what_drafts_correct(old self, self)
 
-  // A ticket that's closed reaches the ledger, once.
-  claim if ticket_in(change) is some(closed) {
-    @ledger.tickets == old @ledger.tickets + [closed]
-  } else {
-    @ledger.tickets == old @ledger.tickets
-  }
+  // For the money:
+  claim adds_own_ticket(old self, self, change)
+  claim adds_own_receipt(old self, self, change)
+  claim adds_money_on_one_day(old self, self, change)
 
-  // A receipt is added once, and none is ever changed or removed.
-  claim if change is :receive(receipt) {
-    @receipts.all == old @receipts.all + [receipt] and @balance(receipt.account) == receipt.balance
-  } else {
-    @receipts.all == old @receipts.all
-  }
+  // For switches:
+  claim if change is :switch(replacement) { leaves_no_correction_open(old self, self, replacement) }
+  claim if change is :switch(replacement) { moves_total_to_new_way(old self, self, replacement) }
+  claim if change is :switch(replacement) { counts_with_original(self, replacement) }
 
-  // Money goes into one day's takings and one month's statements, and no others change. That day is
-  // never earlier than the one on which the change is made.
-  claim match change {
-    :close(closing) => books.adds_only_on(
-      old @books.entries,
-      @books.entries,
-      (old self).ticket_day(closing.ticket.replaces(), closing.ticket.closed_at().date),
-    )
-    :switch(replacement) => books.adds_only_on(
-      old @books.entries,
-      @books.entries,
-      (old self).ticket_day(replacement.replaces(), replacement.closed_at().date),
-    )
-    :receive(receipt) => books.adds_only_on(
-      old @books.entries,
-      @books.entries,
-      (old self).receipt_day(receipt.reverses(), receipt.at.date),
-    )
-    :keep(_) | :discard(_) | :store(_) => @books.entries == old @books.entries
-  }
-
-  claim if ticket_in(change) is some(closed) {
-    @ticket_days
-      == old @ticket_days + [(old self).ticket_day(closed.replaces(), closed.closed_at().date)]
-  } else {
-    @ticket_days == old @ticket_days
-  }
-
-  // A switch opens and closes nothing, and neither of its tickets is left with a correction open.
-  claim if change is :switch(replacement) {
-    @drafts == old @drafts and every _, draft in @drafts {
-      draft.corrects != replacement.replaces() and draft.corrects != replacement.number
-    }
-  }
-
-  // It moves the total to its new way. Cash and card come to the same, and so does each other way.
-  claim if change is :switch(replacement) {
-    cents_added(old self, self, replacement.way) == replacement.total().units
-      and cents_added(old self, self, :cash) + cents_added(old self, self, :card) == 0
-      and every way: Way {
-        way is :cash | :card or cents_added(old self, self, way) == 0
-      }
-  }
-
-  // Any money that it moves counts on the same day as its original's.
-  claim if change is :switch(replacement) and replacement.replaces() is some(original) {
-    replacement.total() == 0 or @ticket_days.last() == @ticket_days[original - 1]
-  }
-
+  // For the stored weights:
   claim changes_own_weight(old self, self, change)
   claim tracks_outlived_weights(old self, self, change, today)
   claim if change is :close(closing) and closing.ticket.replaces() is some(corrected) {
@@ -334,56 +202,8 @@ pub fn Desk.apply(edit self, change: Change, today: Date) {
     :switch(replacement) => @add_ticket(replacement)
     :store(stored) => @empty_weights[stored.vehicle] = stored
     :receive(receipt) => {
-      source = Source {
-        kind: if receipt.reversal is none { :payment } else { :reversal },
-        number: receipt.number,
-        day: @receipt_day(receipt.reverses(), receipt.at.date),
-      }
-
-      @books.enter(source, receipt.moves())
-      @receipts.add(receipt)
+      @add_receipt(receipt)
       @account_names[receipt.account] = receipt.name
     }
   }
-}
-
-fn Desk.add_ticket(edit self, closed: Ticket) {
-  proved require @ledger.refusal(closed) is none
-  proved require if closed.replaces() is some(original) { @open_correction_of(original) is none }
-
-  source = Source {
-    kind: if closed.correction is none { :ticket } else { :correction },
-    number: closed.number,
-    day: @ticket_day(closed.replaces(), closed.closed_at().date),
-  }
-
-  @books.enter(source, moves_for(@ledger, closed))
-  @ticket_days.push(source.day)
-  @ledger.add(closed)
-}
-
-// What closing this open ticket would move.
-pub fn Desk.settlement(self, draft: Draft) -> List<Move> {
-  total = pricing.total(pricing.charges_for(draft.visit.load))
-  books.settlement(draft.way(), total, @ledger.original(draft.corrects))
-}
-
-// Returns the replacement that switches this ticket now, or fails with the reason that it can't.
-pub fn Desk.switching(self, number: TicketNumber, now: LocalTime) -> Ticket {
-  claim if succeeds {
-    result.replaces() == number and result.closed_at() == now and @refusal(:switch(result)) is none
-  }
-
-  // A cash or card ticket that stands, and has no correction open, is switched on the day it's
-  // paid.
-  claim if @ledger.get(number) is some(was)
-      and was.way is :cash | :card
-      and not @ledger.is_void(was)
-      and @drafts.all((_, draft) => draft.corrects != number)
-      and @paid_day(number) == @ticket_day(number, now.date) {
-    succeeds
-  }
-
-  if @switch_refusal(number, now.date) is some(reason) { fail reason }
-  @ledger.tickets[number - 1].switched(@ledger.next_number(), now)
 }
