@@ -1,5 +1,5 @@
 // The state of the interface, and what the operator can do to it.
-part app/commit
+part app/commit, app/printing
 
 import io
 import time { Date, YearMonth }
@@ -9,6 +9,7 @@ import ./account { Account, Code }
 import ./desk { Change, Closing, Desk, Draft, Verdict }
 import ./empty_weight { EmptyWeight, is_weighed_on }
 import ./journal { Journal, Opened }
+import ./messages { Summary }
 import ./paper
 import ./pricing
 import ./printouts { Shelf }
@@ -95,9 +96,7 @@ pub fn App.new(folder: Path, take settings: Site, take opened: Opened, now: Loca
   Opened { journal, desk, set_aside } = take opened
   var app = App { folder, settings, desk, journal, now }
   if not app.desk.drafts.is_empty() { app.select_truck(0) }
-  if set_aside is some(name) {
-    app.warn("The journal's last change was incomplete, and is set aside in {name}.")
-  }
+  if set_aside is some(name) { app.warn(messages.set_aside(name)) }
 
   app
 }
@@ -116,7 +115,7 @@ fn App.attempt(edit self, action: fn(edit App) fails Refusal | io.Error) {
   action(edit self) catch e {
     match e {
       Refusal(reason) => @warn(reason.message())
-      io.Error(problem) => @warn("Not saved: {problem}")
+      io.Error(problem) => @warn(messages.not_saved(problem))
     }
   }
 }
@@ -220,7 +219,7 @@ pub fn App.choose_way(edit self, way: Way) { @attempt((edit app) => app.change_w
 pub fn App.remove_leg(edit self, leg: Size, reading: Kg) {
   @attempt((edit app) => {
     app.change_visit(:remove_leg(leg))
-    app.tell("Removed the reading of {reading.with_commas()} kg.")
+    app.tell(messages.removed(reading))
   })
 }
 
@@ -231,7 +230,7 @@ fn App.discard_ticket(edit self, draft: Draft) {
 
   @commit(:discard(draft.id))
   @leave_ticket()
-  @tell("Discarded the open ticket for {draft.visit.vehicle}.")
+  @tell(messages.discarded(draft))
 }
 
 pub fn App.close(edit self, draft: Draft, verdict: Verdict) {
@@ -256,7 +255,7 @@ fn App.close_ticket(edit self, draft: Draft, verdict: Verdict) {
   @leave_ticket()
   @print_ticket(closing.ticket.number)
   if @desk.weight_with_dropped_trailer(draft.visit, @settings) is not none {
-    @add_to_notice("It left a trailer, so its stored empty weight is now doubtful.")
+    @add_to_notice(messages.doubted_for_trailer)
   }
 }
 
@@ -326,71 +325,6 @@ fn App.select_closed(edit self, closed: Ticket) {
   @listed = @listed_tickets().find(closed.number) else panic("a ticket is listed on its own day")
 }
 
-pub fn App.ticket_text(self, number: TicketNumber) -> Text {
-  closed = @desk.ledger.tickets[number - 1]
-  paper.customer_ticket(
-    closed,
-    desk.moves_to_settle(@desk.ledger, closed),
-    @desk.ledger.replaced_by.get(number),
-    @settings,
-  )
-}
-
-fn App.what_is_owed(self, closed: Ticket) -> Text {
-  (truck, total) = (closed.visit.vehicle, @settings.amount(closed.total()))
-  if closed.correction is not none {
-    sentences = paper.settlement(desk.moves_to_settle(@desk.ledger, closed), @settings)
-    return "{truck}: {sentences.join(" ")}"
-  }
-
-  match closed.way {
-    :cash | :not_recorded => "{truck} pays {total}."
-    :card => "{truck} pays {total} by card."
-    :transfer => "{truck} pays {total} by bank transfer."
-    :account(code) => "{code} is charged {total} for {truck}."
-  }
-}
-
-// A ticket stays closed even if it can't be printed. A void copy goes beside the original's file.
-pub fn App.print_ticket(edit self, which: TicketNumber) {
-  closed = @desk.ledger.tickets[which - 1]
-  number = ticket.label(which)
-  (summary, name) = if @desk.ledger.is_void(closed) {
-    ("It's void.", "{number}-void")
-  } else {
-    (@what_is_owed(closed), number)
-  }
-
-  printouts.save(@folder, :tickets, name, @ticket_text(which)) catch e {
-    return @warn("{summary} Ticket {number} is saved, but wasn't printed: {e}")
-  }
-
-  @tell("{summary} Printed to tickets/{name}.txt.")
-}
-
-pub fn App.tonnage_text(self) -> Text { paper.tonnage_report(@desk, @day(), @settings) }
-
-pub fn App.print_tonnage(edit self) { @print_report(:tonnage, "{@day()}", @tonnage_text()) }
-
-pub fn App.takings_text(self) -> Text {
-  paper.takings_report(@desk.books.entries, @day(), @settings)
-}
-
-pub fn App.print_takings(edit self) { @print_report(:takings, "{@day()}", @takings_text()) }
-
-pub fn App.statement_text(self, holder: Account, month: YearMonth) -> Text {
-  paper.account_statement(@desk, holder, month, @settings)
-}
-
-pub fn App.print_statement(edit self, holder: Account, month: YearMonth) {
-  @print_report(:statements, "{holder.code}-{month}", @statement_text(holder, month))
-}
-
-fn App.print_report(edit self, shelf: Shelf, name: Str, text: Str) {
-  printouts.save(@folder, shelf, name, text) catch e { return @warn("Not printed: {e}") }
-  @tell("Printed to {shelf.name}/{name}.txt.")
-}
-
 // No other truck is selected in its place, since a key too many would land on that one.
 fn App.leave_ticket(edit self) {
   @truck = none
@@ -457,31 +391,11 @@ fn App.change_vehicle(edit self, truck: Vehicle) {
   if truck != draft.visit.vehicle {
     changed = @desk.renumbered(draft, truck, @settings)
     @commit(:keep(changed))
-    @tell(what_was_renumbered(draft, changed))
+    @tell(messages.renumbered(draft, changed))
   }
 
   @dismiss()
 }
-
-fn what_was_renumbered(was: Draft, now: Draft) -> Text {
-  var text = "The number is now {shortened(now.visit.vehicle)}."
-  if now.visit.customer != was.visit.customer {
-    text += if now.visit.customer.is_empty() {
-      " There's now no customer."
-    } else {
-      " The customer is now {shortened(now.visit.customer)}."
-    }
-  }
-
-  if now.way() != was.way() {
-    text += " The payment is now {shortened(now.way().title())}."
-  }
-
-  text
-}
-
-// A notice has to leave room for the form's charges, however long the names in it are.
-fn shortened(name: Str) -> Text { unicode.truncate(name, 60) }
 
 fn App.change_way(edit self, way: Way) {
   // What's saved is the selected ticket with this way of paying.
@@ -570,26 +484,6 @@ fn App.issue(edit self, receipt: Receipt) {
   @receipt_row = 0
   @dismiss()
   @print_receipt(receipt.number)
-}
-
-// A receipt stands even if it can't be printed. A reversed one's copy goes beside its first file.
-pub fn App.print_receipt(edit self, which: ReceiptNumber) {
-  receipt = @desk.receipts.all[which - 1]
-  reversed_by = @desk.receipts.reversed_by.get(which)
-  (number, amount) = (ticket.label(which), @settings.amount(receipt.amount))
-  name = if reversed_by is none { number } else { "{number}-reversed" }
-  event = if receipt.reversal is none and reversed_by is none {
-    "{receipt.account} paid {amount}."
-  } else {
-    "{receipt.account}'s payment of {amount} is reversed."
-  }
-
-  summary = "{event} Its balance is {@settings.balance(@desk.balance(receipt.account))}."
-  printouts.save(@folder, :receipts, name, paper.receipt(receipt, reversed_by, @settings)) catch e {
-    return @warn("{summary} Receipt {number} is saved, but wasn't printed: {e}")
-  }
-
-  @tell("{summary} Printed to receipts/{name}.txt.")
 }
 
 fn parse_vehicle(typed: Str) -> Vehicle { vehicle.parse(typed) else fail Refusal.not_a_vehicle }

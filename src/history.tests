@@ -110,6 +110,12 @@ test "the day's tonnage is shown and printed" {
   expect operator.press(left).contains("TOTAL, from 1 ticket 1.000 t")
 }
 
+test "a report that can't be printed says so" {
+  var operator = Operator()
+  Fs.files["desk/tonnage"] = []
+  expect operator.press("3p").contains("Not printed:") and operator.app.notice?.is_problem == true
+}
+
 test "a ticket that's left open overnight counts in the tonnage of the day that it's closed" {
   _ = Operator(settings: with_acme).press("vT1\r10000\r\rwt9000\r")
   var operator = Operator("2027-01-08", with_acme)
