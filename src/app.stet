@@ -1,5 +1,5 @@
-// The state of the interface, and what the operator can do to it.
-part app/commit, app/editing, app/printing
+// The state of the screens and their dialogs. What the operator can do is in the parts.
+part app/commit, app/editing, app/tickets, app/weights, app/payments, app/printing
 
 import io
 import time { Date, YearMonth }
@@ -101,6 +101,11 @@ pub fn App.new(folder: Path, take settings: Site, take opened: Opened, now: Loca
   app
 }
 
+pub fn App.day(self) -> Date { @chosen_day else @now.date }
+
+// With none, it goes back to today.
+pub fn App.show_day(edit self, day: Date?) { (@chosen_day, @search, @listed) = (day, "", 0) }
+
 fn App.tell(edit self, text: Str) { @notice = Notice { text, is_problem: false } }
 
 fn App.warn(edit self, text: Str) { @notice = Notice { text, is_problem: true } }
@@ -151,170 +156,6 @@ pub fn App.submit(edit self) {
     :material(_) | :method(_) | :way | :discard | :close | :switch(_) =>
       panic("that dialog has nothing to type in")
   })
-}
-
-pub fn App.close(edit self, draft: Draft, verdict: Verdict) {
-  @attempt((edit app) => app.close_ticket(draft, verdict))
-}
-
-fn App.close_ticket(edit self, draft: Draft, verdict: Verdict) {
-  require draft.corrects is none
-
-  // What's saved is this ticket with the operator's verdict, and only saving it can then fail.
-  claim before App.commit(_, saved) {
-    (old self).desk.closing(draft, verdict, (old self).settings, (old self).now) returns closing
-      and saved == :close(closing)
-  }
-
-  claim if succeeds { App.commit returned _ }
-  claim if fails { Desk.closing failed _ or App.commit failed _ }
-  claim if succeeds { @draft() is none }
-
-  closing = @desk.closing(draft, verdict, @settings, @now)
-  @commit(:close(closing))
-  @leave_ticket()
-  @print_ticket(closing.ticket.number)
-  if @desk.weight_with_dropped_trailer(draft.visit, @settings) is not none {
-    @add_to_notice(messages.doubted_for_trailer)
-  }
-}
-
-// Goes to the ticket's open correction, and starts one if it has none.
-pub fn App.correct(edit self, original: TicketNumber) {
-  @attempt((edit app) => {
-    open = app.desk.open_correction_of(original)
-    id = open else app.desk.next_id
-    if open is none {
-      closed = app.desk.ledger.tickets[original - 1]
-      app.commit(:keep(Draft {
-        id,
-        visit: closed.visit,
-        corrects: original,
-        chosen_way: closed.way,
-      }))
-    }
-
-    app.select_draft(id)
-    app.screen = :scale
-  })
-}
-
-fn App.close_correction(edit self, reason: Name) {
-  claim if succeeds { @draft() is none }
-
-  closing = @desk.correcting(@draft() else fail Refusal.not_open, reason, @settings, @now)
-  @commit(:close(closing))
-  @leave_ticket()
-  @print_ticket(closing.ticket.number)
-}
-
-// Asks for Enter, if the ticket can be switched.
-pub fn App.ask_to_switch(edit self, original: TicketNumber) {
-  if @desk.switch_refusal(original, @now.date) is some(reason) { return @warn(reason.message()) }
-  @ask(:switch(original))
-}
-
-pub fn App.switch(edit self, original: TicketNumber) {
-  @attempt((edit app) => app.switch_ticket(original))
-}
-
-fn App.switch_ticket(edit self, original: TicketNumber) {
-  // What's saved is this ticket's switch, as one change, so it can't be left half made.
-  claim before App.commit(_, saved) {
-    saved is :switch(switched) and switched.replaces() == original
-  }
-
-  claim App.commit.calls.size <= 1
-  claim if succeeds { App.commit returned _ }
-  claim if fails { Desk.switching failed _ or App.commit failed _ }
-  claim if succeeds { @draft() is none }
-
-  replacement = @desk.switching(original, @now)
-  @commit(:switch(replacement))
-  @leave_ticket()
-  @select_closed(replacement)
-  @print_ticket(replacement.number)
-}
-
-// If the list lacks this ticket, as a search for its original's number may, its day is shown.
-fn App.select_closed(edit self, closed: Ticket) {
-  if not @listed_tickets().has(closed.number) {
-    @show_day(if closed.left.date == @now.date { none } else { closed.left.date })
-  }
-
-  @listed = @listed_tickets().find(closed.number) else panic("a ticket is listed on its own day")
-}
-
-pub fn App.day(self) -> Date { @chosen_day else @now.date }
-
-// With none, it goes back to today.
-pub fn App.show_day(edit self, day: Date?) { (@chosen_day, @search, @listed) = (day, "", 0) }
-
-fn App.find_tickets(edit self, search: Str) {
-  (@search, @listed) = (search, 0)
-  @dismiss()
-}
-
-// The newest comes first.
-pub fn App.listed_tickets(self) -> List<TicketNumber> {
-  day = @day()
-  if @search.is_empty() {
-    @desk.ledger.newest_where(closed => closed.left.date == day)
-  } else {
-    @desk.ledger.matching(@search)
-  }
-}
-
-pub fn App.stored_vehicles(self) -> List<Text> { @desk.empty_weights.keys().sorted() }
-
-fn App.store_empty_weight(edit self, truck: Vehicle, kg: Kg) {
-  // Whatever was stored before, this reading is saved as trusted, and only saving it can fail.
-  claim before App.commit(_, saved) {
-    saved is :store(fresh) and fresh.vehicle == truck and fresh.kg == kg and not fresh.is_doubtful
-  }
-
-  claim if succeeds { App.commit returned _ }
-  claim if fails { kg == 0 or App.commit failed _ }
-
-  @commit(:store(EmptyWeight(truck, kg, @now.date, @settings.empty_weight_days)))
-  @stored_row = @stored_vehicles().find(truck) else panic("it has just been stored")
-  @dismiss()
-}
-
-pub fn App.doubt(edit self, stored: EmptyWeight) {
-  @attempt((edit app) => app.commit(:store(EmptyWeight { ..stored, is_doubtful: true })))
-}
-
-fn App.take_payment(edit self, payer: Account, method: Method, amount: Paid) {
-  // What's saved is this payment, once, and only saving it can fail.
-  claim before App.commit(_, saved) {
-    saved == :receive((old self).desk.paying(payer, method, amount, (old self).now))
-  }
-
-  claim App.commit.calls.size == 1
-  claim if fails { App.commit failed _ }
-
-  @issue(@desk.paying(payer, method, amount, @now))
-}
-
-// Asks why, if the payment can be reversed.
-pub fn App.ask_to_reverse(edit self, payer: Account, original: ReceiptNumber) {
-  if @desk.receipts.reversal_refusal(original) is some(reason) { return @warn(reason.message()) }
-  @ask(:reversal(payer, original))
-}
-
-fn App.reverse_payment(edit self, payer: Account, original: ReceiptNumber, typed: Str) {
-  reason = Name.of(parse_line(typed)) else fail Refusal.no_reason_to_reverse
-  @issue(@desk.reversing(Reversal { original, reason }, payer.name, @now))
-}
-
-fn App.issue(edit self, receipt: Receipt) {
-  proved require receipt.at == @now
-
-  @commit(:receive(receipt))
-  @receipt_row = 0
-  @dismiss()
-  @print_receipt(receipt.number)
 }
 
 fn parse_vehicle(typed: Str) -> Vehicle { vehicle.parse(typed) else fail Refusal.not_a_vehicle }
