@@ -155,8 +155,12 @@ test "a closing that was worked out before the ticket changed is refused" {
   var desk = Desk()
   draft = desk.open(leaving_at(9000))
   stale = desk.closing(draft, :stands, station, noon("2027-01-07"))
-  change: Edit = each(:set_reading(0, 8000), :set_vehicle("CD34"), :set_customer("Brown"))
-  desk.apply(:keep(Draft { ..draft, visit: draft.visit.edited(change) }), today)
+  visit = each(
+    draft.visit.edited(:set_reading(0, 8000)),
+    draft.visit.with_vehicle("CD34"),
+    draft.visit.edited(:set_customer("Brown")),
+  )
+  desk.apply(:keep(Draft { ..draft, visit }), today)
   expect desk.refusal(:close(stale)) == :not_as_open
 }
 

@@ -43,9 +43,8 @@ test "a truck's last visit is found, as corrected" (closings: List<Closed>) {
   var ledger = Ledger(), visits = List<Ticket>()
   for closed in closings {
     number = ledger.next_number()
-    visit = numbered(1).visit
-      .edited(:set_vehicle(closed.truck.number))
-      .edited(:set_customer("Customer {number}"))
+    visit =
+      numbered(1).visit.with_vehicle(closed.truck.number).edited(:set_customer("Customer {number}"))
     if closed.corrects is some(earlier) and earlier < visits.size {
       edit standing = visits[visits.size - 1 - earlier]
       standing = standing.corrected(number, visit, :cash, "A slip", noon("2027-01-07"))

@@ -8,7 +8,7 @@ import ./units { Kg, Line }
 import ./vehicle { Vehicle }
 import ./weighings { Leg, Tip, Weighings }
 
-// Other modules can change a visit only by `edited`, so none of them can drop the `stored` mark.
+// Other modules can change a visit only by its methods, so none of them can drop the `stored` mark.
 pub type Visit {
   pub readonly vehicle: Vehicle,
   pub readonly customer: Line,
@@ -29,9 +29,9 @@ pub fn Visit.new(vehicle: Vehicle, customer: Line, arrived: LocalTime, arrival: 
   Visit { vehicle, customer, arrived, load: Weighings(arrival, []) }
 }
 
-// Legs are named by their position.
+// Legs are named by their position. Another vehicle number isn't an edit, since more than the visit
+// follows from that. See `Desk.renumbered`.
 pub type Edit =
-  | set_vehicle(Vehicle)
   | set_customer(Line)
   | set_arrival(Kg)
   | add_leg(Leg)
@@ -46,7 +46,7 @@ pub type Edit =
 // The legs as an edit should leave them.
 spec fn legs_after(legs: [Leg], change: Edit) -> [Leg] {
   match change {
-    :set_vehicle(_) | :set_customer(_) | :set_arrival(_) => legs
+    :set_customer(_) | :set_arrival(_) => legs
     :add_leg(leg) => legs + [leg]
     :finish_on_stored(material, stored) => legs + [Leg { tip: Tip { material }, after: stored.kg }]
     :remove_leg(at) => if at < legs.size { legs.without(at) } else { legs }
@@ -79,14 +79,13 @@ spec fn leg_after(leg: Leg, change: Edit) -> Leg {
 
 // Returns the visit as it would be after this edit, or fails with the reason that it can't be made.
 pub fn Visit.edited(self, change: Edit) -> Visit {
-  spec new_vehicle = if change is :set_vehicle(named) { named } else { @vehicle }
   spec new_customer = if change is :set_customer(named) { named } else { @customer }
   spec new_arrival = if change is :set_arrival(kg) { kg } else { @load.arrival }
   spec new_legs = legs_after(@load.legs, change)
 
   // An edit changes what it names, and nothing else.
   claim if succeeds {
-    result.vehicle == new_vehicle
+    result.vehicle == @vehicle
       and result.customer == new_customer
       and result.arrived == @arrived
       and result.load.arrival == new_arrival
@@ -120,10 +119,9 @@ pub fn Visit.edited(self, change: Edit) -> Visit {
       == (used.vehicle == @vehicle and 0 < used.kg < @load.departure() and @load.trailer_kg() == 0)
   }
 
-  var vehicle = @vehicle, customer = @customer, stored = @stored
+  var customer = @customer, stored = @stored
   var arrival = @load.arrival, legs = copy @load.legs
   match change {
-    :set_vehicle(named) => vehicle = named
     :set_customer(named) => customer = named
     :set_arrival(kg) => arrival = kg
     :add_leg(leg) => legs.push(leg)
@@ -159,11 +157,28 @@ pub fn Visit.edited(self, change: Edit) -> Visit {
 
   load = Weighings(arrival, legs)
   if stored is some(used) {
-    if used.vehicle != vehicle or used.kg != load.departure() { fail Refusal.ends_on_stored_weight }
+    if used.vehicle != @vehicle or used.kg != load.departure() {
+      fail Refusal.ends_on_stored_weight
+    }
 
     // Nothing says whether the stored weight includes the trailer.
     if load.trailer_kg() > 0 { fail Refusal.trailer_needs_scale }
   }
 
-  Visit { vehicle, customer, arrived: @arrived, load, stored }
+  Visit { vehicle: @vehicle, customer, arrived: @arrived, load, stored }
+}
+
+// Returns the same visit under this number. It fails if the visit ends on another's stored weight.
+pub fn Visit.with_vehicle(self, vehicle: Vehicle) -> Visit {
+  claim succeeds == (@stored is none or vehicle == @vehicle)
+  claim if succeeds {
+    result.vehicle == vehicle
+      and result.customer == @customer
+      and result.arrived == @arrived
+      and result.load == @load
+      and result.stored == @stored
+  }
+
+  if @stored is some(used) and used.vehicle != vehicle { fail Refusal.ends_on_stored_weight }
+  Visit { ..self, vehicle }
 }

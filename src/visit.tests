@@ -47,7 +47,7 @@ test "nothing can follow the stored weight, and it can't pass to another truck" 
   visit = mixed_load().edited(finish(10_000))
   expect visit.edited(:add_leg(tipped("Timber", 9000))) fails :ends_on_stored_weight
   expect visit.edited(finish(9000)) fails :ends_on_stored_weight
-  expect visit.edited(:set_vehicle("CD34")) fails :ends_on_stored_weight
+  expect visit.with_vehicle("CD34") fails :ends_on_stored_weight
 }
 
 test "a truck that's already as light as its stored weight, or has dropped a trailer, is weighed" {

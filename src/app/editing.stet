@@ -96,9 +96,6 @@ pub fn App.remove_leg(edit self, leg: Size, reading: Kg) {
 pub fn App.make_edit(edit self, change: Edit) { @attempt((edit app) => app.change_visit(change)) }
 
 fn App.change_visit(edit self, change: Edit) {
-  // Another number changes more than the visit, so that's for `change_vehicle`.
-  require change is not :set_vehicle(_)
-
   // What's saved is the selected ticket with this one edit.
   claim before App.commit(_, saved) {
     (old self).draft() is some(selected)

@@ -39,7 +39,7 @@ pub fn Desk.renumbered(self, draft: Draft, truck: Vehicle, settings: Site) -> Dr
       and result.visit.stored == draft.visit.stored
   }
 
-  var changed = Draft { ..draft, visit: draft.visit.edited(:set_vehicle(truck)) }
+  var changed = Draft { ..draft, visit: draft.visit.with_vehicle(truck) }
   if draft.corrects is not none { return changed }
 
   (wrong, right) = (@defaults(draft.visit.vehicle, settings), @defaults(truck, settings))
