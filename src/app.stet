@@ -41,7 +41,7 @@ pub type Prompt =
   | material(Purpose)
   | reading(Tip?)  // The weight after a new leg.
   | reweigh        // Another weight for the selected row.
-  | trailer        // The choice is the leg.
+  | trailer        // The weight of a trailer that was left on `App.trailer_leg`.
   | way
   | account  // The code of the account that it goes on.
   | discard
@@ -87,7 +87,9 @@ pub type App {
   pub readonly prompt: Prompt? = none,
   // What has been typed into the dialog, and which of its suggestions is selected.
   pub typed: Text = "",
-  pub choice: Size = 0,
+  pub suggestion: Size = 0,
+  // The leg that's selected in the dialog for a dropped trailer.
+  pub trailer_leg: Size = 0,
   // It's shown until the next key.
   pub notice: Notice? = none,
 }
@@ -126,7 +128,7 @@ fn App.attempt(edit self, action: fn(edit App) fails Refusal | io.Error) {
 }
 
 pub fn App.ask(edit self, take prompt: Prompt, typed: Str = "") {
-  (@prompt, @typed, @choice) = (prompt, typed, 0)
+  (@prompt, @typed, @suggestion) = (prompt, typed, 0)
 }
 
 pub fn App.dismiss(edit self) { @prompt = none }
@@ -141,7 +143,7 @@ pub fn App.submit(edit self) {
     :vehicle => app.change_vehicle(parse_vehicle(app.typed))
     :reading(tip) => app.change_visit(:add_leg(Leg { tip, after: parse_kg(app.typed) }))
     :reweigh => app.reweigh(parse_kg(app.typed))
-    :trailer => app.change_visit(:set_trailer(app.choice, parse_kg(app.typed)))
+    :trailer => app.change_visit(:set_trailer(app.trailer_leg, parse_kg(app.typed)))
     :account => app.change_way(:account(parse_code(app.typed)))
     :search => app.find_tickets(vehicle.spelling(app.typed))
     :reason => app.close_correction(Name.of(parse_line(app.typed)) else fail Refusal.no_reason)

@@ -71,12 +71,12 @@ fn ask_for_text(edit app: App, title: Str, question: Str) {
 fn find_vehicle(edit app: App) {
   dialog(edit app, "Vehicle", (edit inner) => {
     answer(edit inner, "Its number, or part of one that's on site")
-    if ui.has_changed("typed", inner.typed) { inner.choice = 0 }
+    if ui.has_changed("typed", inner.typed) { inner.suggestion = 0 }
     choices = inner.vehicle_choices()
-    inner.choice = ui.list(
+    inner.suggestion = ui.list(
       "choices",
       choices.size,
-      inner.choice,
+      inner.suggestion,
       takes_focus: false,
       height: :fixed(5),
       at => {
@@ -102,7 +102,7 @@ fn ask_for_trailer(edit app: App, draft: Draft) {
     load = draft.visit.load
     if inner.desk.comparison(draft, inner.settings) is some(:trailer_missing(unexplained)) {
       // The answer replaces any trailer that's on the chosen line, so it has to cover that too.
-      kg = Int(unexplained) + (load.legs[inner.choice].tip?.trailer else 0)
+      kg = Int(unexplained) + (load.legs[inner.trailer_leg].tip?.trailer else 0)
       ui.text("About {kg.with_commas()} kg is missing from the empty truck.")
     }
 
@@ -110,10 +110,10 @@ fn ask_for_trailer(edit app: App, draft: Draft) {
 
     // The weights can't tell when the trailer was left, and that decides which material is lighter.
     ui.text("It was left while tipping (Up and Down choose):")
-    inner.choice = ui.list(
+    inner.trailer_leg = ui.list(
       "legs",
       load.legs.size,
-      inner.choice,
+      inner.trailer_leg,
       takes_focus: false,
       height: :fixed(min(load.legs.size, 6)),
       at => {

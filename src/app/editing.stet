@@ -37,7 +37,7 @@ pub fn App.vehicle_choices(self) -> List<Vehicle> {
 }
 
 fn App.go_to_vehicle(edit self) {
-  truck = @vehicle_choices().get(@choice) else fail Refusal.not_a_vehicle
+  truck = @vehicle_choices().get(@suggestion) else fail Refusal.not_a_vehicle
   id = @desk.open_ticket_for(truck) else return @ask(:arrival(truck))
   @select_draft(id)
   @dismiss()
@@ -61,7 +61,7 @@ pub fn App.use_stored_weight(edit self, truck: Vehicle) {
 
 pub fn App.ask_for_trailer(edit self, leg: Size) {
   @ask(:trailer)
-  @choice = leg
+  @trailer_leg = leg
 }
 
 // The materials that can be chosen. In a correction, its original's keep the bays that they had.
