@@ -53,12 +53,6 @@ pub fn Books.total(self, way: Way) -> Money {
   @totals.get(way) else 0
 }
 
-// Today, unless the clock has been set back since the last entry. It doesn't go by the latest day
-// of all, since one ticket under a clock that ran fast would then hold it there.
-pub fn Books.working_day(self, today: Date) -> Date {
-  if @entries.last() is some(entry) { max(today, entry.source.day) } else { today }
-}
-
 pub fn Books.enter(edit self, source: Source, moves: [Move]) {
   claim @entries
     == old @entries + moves.map(move => Entry { source, way: move.way, amount: move.amount })

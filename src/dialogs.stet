@@ -164,7 +164,7 @@ fn show_settlement(app: App, draft: Draft) {
     ui.text("{over.code} will owe {owed}, above its limit of {limit}.", style: caution)
   }
 
-  warn_of_clock(app, app.desk.ticket_day(draft.corrects, app.now.date))
+  warn_of_clock(app, app.desk.money_day(:ticket(draft.corrects), app.now.date))
 }
 
 fn confirm_switch(edit app: App, number: TicketNumber) {
@@ -175,7 +175,7 @@ fn confirm_switch(edit app: App, number: TicketNumber) {
     figures("Total", [inner.settings.amount(original.total())], 12, strong)
     figures("Closed as", [original.way.title()], 12)
     figures("Switch to", [way.title()], 12, strong)
-    warn_of_clock(inner, inner.desk.ticket_day(number, inner.now.date))
+    warn_of_clock(inner, inner.desk.money_day(:ticket(number), inner.now.date))
     if ui.is_pressed(:enter, help: "switch and print") { inner.switch(number) }
   })
 }
@@ -245,7 +245,7 @@ fn ask_to_reverse(edit app: App, payer: Account, original: ReceiptNumber) {
     paid = inner.desk.receipts.all[original - 1]
     ui.text("Paid {inner.settings.amount(paid.amount)} on {paid.at.date}", style: strong)
     widgets.show_way(paid.method.way)
-    warn_of_clock(inner, inner.desk.receipt_day(original, inner.now.date))
+    warn_of_clock(inner, inner.desk.money_day(:receipt(original), inner.now.date))
     answer(
       edit inner,
       "Why is it being reversed? Enter takes back all of it, and prints a receipt.",

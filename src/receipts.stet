@@ -1,6 +1,5 @@
 // Every payment to an account and every reversal of one, in order. Each has a receipt, and those
 // are numbered apart from tickets.
-import time { Date }
 import zone { LocalTime }
 import ./account { Code }
 import ./books { Move }
@@ -108,19 +107,6 @@ pub fn Receipts.reversal_refusal(self, original: ReceiptNumber) -> Refusal? {
   paid = @all.get(original - 1) else return :no_such_receipt(original)
   if paid.reversal is not none { return :is_a_reversal }
   :already_reversed(try @reversed_by.get(original))
-}
-
-// The day on which the money counts, for a receipt that's made today. If the clock has been set
-// back, a reversal still can't reach a day before its payment's.
-pub fn Receipts.money_day(self, reverses: ReceiptNumber?, today: Date) -> Date {
-  claim result >= today
-  claim result == today or (reverses is some(number) and @all.get(number - 1)?.at.date == result)
-
-  if reverses is some(number) and @all.get(number - 1) is some(paid) {
-    max(today, paid.at.date)
-  } else {
-    today
-  }
 }
 
 pub fn Receipts.add(edit self, receipt: Receipt) {

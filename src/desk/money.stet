@@ -16,32 +16,41 @@ pub fn moves_to_settle(book: Ledger, closed: Ticket) -> List<Move> {
   if closed.is_switch() { [] } else { moves_for(book, closed) }
 }
 
-// The day that a ticket's money counts on, if it's closed today. With the clock set back, a
-// correction doesn't go back into a day that the books have left.
-pub fn Desk.ticket_day(self, corrects: TicketNumber?, today: Date) -> Date {
-  require if corrects is some(original) { original <= @ledger.tickets.size }
-  claim if corrects is none { result == today } else { is_no_earlier(self, result, today) }
+// What's being entered in the books, with the number of any earlier one that it takes back.
+pub type Posting = ticket(corrects: TicketNumber?) | receipt(reverses: ReceiptNumber?)
 
-  // Nor does it come before the money that it takes back.
-  claim if corrects is some(original) { result >= @ticket_days[original - 1] }
+// The day that money counts on, if it's entered today. With the clock set back, a correction or a
+// reversal doesn't go back into a day that the books have left.
+pub fn Desk.money_day(self, posting: Posting, today: Date) -> Date {
+  require if posting is :ticket(some(original)) { original <= @ledger.tickets.size }
+  require if posting is :receipt(some(original)) { original <= @receipts.all.size }
 
-  number = corrects else return today
-  max(@books.working_day(today), @ticket_days[number - 1])
-}
-
-// The same for a receipt, which may be a reversal's.
-pub fn Desk.receipt_day(self, reverses: ReceiptNumber?, today: Date) -> Date {
-  claim if reverses is none { result == today } else { is_no_earlier(self, result, today) }
-  claim if reverses is some(original) and @receipts.all.get(original - 1) is some(paid) {
-    result >= paid.at.date
+  claim if posting is :ticket(none) | :receipt(none) {
+    result == today
+  } else {
+    result >= today and result >= (@books.entries.last()?.source.day else today)
   }
 
-  if reverses is none { today } else { @receipts.money_day(reverses, @books.working_day(today)) }
-}
+  // Nor does it come before the money that it takes back.
+  claim if posting is :ticket(some(original)) { result >= @ticket_days[original - 1] }
+  claim if posting is :receipt(some(original)) { result >= @receipts.all[original - 1].at.date }
 
-spec fn is_no_earlier(desk: Desk, day: Date, today: Date) -> Bool {
-  day >= today
-    and if desk.books.entries.last() is some(entry) { day >= entry.source.day } else { true }
+  // It's no later than those rules make it.
+  claim result == today
+    or result == @books.entries.last()?.source.day
+    or (posting is :ticket(some(corrected)) and result == @ticket_days[corrected - 1])
+    or (posting is :receipt(some(reversed)) and result == @receipts.all[reversed - 1].at.date)
+
+  original_day = match posting {
+    :ticket(none) | :receipt(none) => return today
+    :ticket(some(original)) => @ticket_days[original - 1]
+    :receipt(some(original)) => @receipts.all[original - 1].at.date
+  }
+
+  // This goes by the last entry and not by the latest day of all, since one ticket under a clock
+  // that ran fast would then hold it there.
+  reached = @books.entries.last()?.source.day else today
+  max(today, max(reached, original_day))
 }
 
 fn Desk.add_ticket(edit self, closed: Ticket) {
@@ -51,7 +60,7 @@ fn Desk.add_ticket(edit self, closed: Ticket) {
   source = Source {
     kind: if closed.correction is none { :ticket } else { :correction },
     number: closed.number,
-    day: @ticket_day(closed.replaces(), closed.closed_at().date),
+    day: @money_day(:ticket(closed.replaces()), closed.closed_at().date),
   }
 
   @books.enter(source, moves_for(@ledger, closed))
@@ -65,7 +74,7 @@ fn Desk.add_receipt(edit self, receipt: Receipt) {
   source = Source {
     kind: if receipt.reversal is none { :payment } else { :reversal },
     number: receipt.number,
-    day: @receipt_day(receipt.reverses(), receipt.at.date),
+    day: @money_day(:receipt(receipt.reverses()), receipt.at.date),
   }
 
   @books.enter(source, receipt.moves())
@@ -84,7 +93,7 @@ spec fn ticket_in(change: Change) -> Ticket? {
 // A ticket that's closed reaches the ledger once, and the day that it counts on is kept with it.
 spec fn adds_own_ticket(was: Desk, now: Desk, change: Change) -> Bool {
   if ticket_in(change) is some(closed) {
-    day = was.ticket_day(closed.replaces(), closed.closed_at().date)
+    day = was.money_day(:ticket(closed.replaces()), closed.closed_at().date)
     now.ledger.tickets == was.ledger.tickets + [closed]
       and now.ticket_days == was.ticket_days + [day]
   } else {
@@ -106,9 +115,9 @@ spec fn adds_own_receipt(was: Desk, now: Desk, change: Change) -> Bool {
 // never earlier than the one on which the change is made.
 spec fn adds_money_on_one_day(was: Desk, now: Desk, change: Change) -> Bool {
   day = if ticket_in(change) is some(closed) {
-    was.ticket_day(closed.replaces(), closed.closed_at().date)
+    was.money_day(:ticket(closed.replaces()), closed.closed_at().date)
   } else if change is :receive(receipt) {
-    was.receipt_day(receipt.reverses(), receipt.at.date)
+    was.money_day(:receipt(receipt.reverses()), receipt.at.date)
   } else {
     return now.books.entries == was.books.entries
   }

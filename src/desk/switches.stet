@@ -27,7 +27,7 @@ pub fn Desk.switch_refusal(self, number: TicketNumber, today: Date) -> Refusal? 
   if @open_correction_of(number) is not none { return :correction_open }
 
   // The total has to move on the day that it was paid, and no correction may change an earlier day.
-  (paid, reached) = (@paid_day(number), @ticket_day(number, today))
+  (paid, reached) = (@paid_day(number), @money_day(:ticket(number), today))
   if paid < reached and closed.total() != 0 { return :paid_earlier(paid, reached) }
   none
 }
@@ -44,7 +44,7 @@ pub fn Desk.switching(self, number: TicketNumber, now: LocalTime) -> Ticket {
       and was.way is :cash | :card
       and not @ledger.is_void(was)
       and @drafts.all((_, draft) => draft.corrects != number)
-      and @paid_day(number) == @ticket_day(number, now.date) {
+      and @paid_day(number) == @money_day(:ticket(number), now.date) {
     succeeds
   }
 
