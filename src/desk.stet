@@ -11,7 +11,7 @@ import ./account { Account, Code, ListedCode }
 import ./books { Books, Move, Source }
 import ./empty_weight { Comparison, EmptyWeight, is_weighed_on }
 import ./ledger { Ledger }
-import ./pricing
+import ./pricing { Charge }
 import ./receipts { Paid, Receipt, ReceiptNumber, Receipts, Reversal }
 import ./refusal { Refusal }
 import ./site { Site }

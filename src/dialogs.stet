@@ -6,7 +6,6 @@ import ./advice
 import ./app { App, Prompt, Purpose }
 import ./desk { Draft }
 import ./paper
-import ./pricing
 import ./receipts { ReceiptNumber }
 import ./ticket { TicketNumber }
 import ./way { Method }
@@ -131,9 +130,8 @@ fn ask_for_reason(edit app: App, draft: Draft) {
   number = draft.corrects else panic("only a correction is asked for a reason")
   dialog(edit app, draft.title(), (edit inner) => {
     original = inner.desk.ledger.tickets[number - 1]
-    total = pricing.total(pricing.charges_for(draft.visit.load))
     figures("Original total", [inner.settings.amount(original.total())], 12)
-    figures("New total", [inner.settings.amount(total)], 12, strong)
+    figures("New total", [inner.settings.amount(draft.quote().total)], 12, strong)
     widgets.show_way(draft.way())
     show_settlement(inner, draft)
 
@@ -270,9 +268,9 @@ fn confirm_discard(edit app: App, draft: Draft) {
 
 fn confirm_close(edit app: App, draft: Draft) {
   dialog(edit app, "{draft.title()}: close the ticket", (edit inner) => {
-    charges = pricing.charges_for(draft.visit.load)
-    figures("Net weight", ["{charges.sum(charge => Int(charge.kg)).with_commas()} kg"], 12)
-    figures("Total", [inner.settings.amount(pricing.total(charges))], 12, strong)
+    quote = draft.quote()
+    figures("Net weight", ["{quote.charges.sum(charge => Int(charge.kg)).with_commas()} kg"], 12)
+    figures("Total", [inner.settings.amount(quote.total)], 12, strong)
     widgets.show_way(draft.way())
     for warning in advice.warnings(inner.desk, draft, inner.settings) {
       ui.text(warning, style: caution)

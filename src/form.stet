@@ -3,8 +3,7 @@ import extra/term_ui as ui
 import extra/tui { Style }
 import ./advice
 import ./app { App }
-import ./desk { Draft }
-import ./pricing
+import ./desk { Draft, Quote }
 import ./site { Site }
 import ./ticket
 import ./units { Money, clock_time }
@@ -72,7 +71,7 @@ fn ticket_form(edit app: App, draft: Draft) {
     // This part takes what room is left, so that its warnings can't squeeze the charges.
     ui.column(height: :fill, () => weights(edit app, draft))
     ui.separator()
-    charges(draft.visit, app.settings, max(height - other_rows, least_charge_rows))
+    charges(draft.quote(), app.settings, max(height - other_rows, least_charge_rows))
 
     // The row of help below has no room for this key.
     ui.row(gap: 1, () => {
@@ -122,10 +121,9 @@ fn stored_weight(app: App, visit: Visit) {
 data ChargeRow { title: Text, amount: Money }
 
 // The running price, in at most `room` rows and one for the total.
-fn charges(visit: Visit, settings: Site, room: Size) {
-  all_charges = pricing.charges_for(visit.load)
+fn charges(quote: Quote, settings: Site, room: Size) {
   var rows = List<ChargeRow>()
-  for charge in all_charges {
+  for charge in quote.charges {
     title = "{charge.material.name}{if charge.is_minimum() { ", minimum" } else { "" }}"
     rows.push(ChargeRow { title, amount: charge.base })
     if charge.contaminated_kg > 0 {
@@ -134,7 +132,7 @@ fn charges(visit: Visit, settings: Site, room: Size) {
   }
 
   for row in fitted(rows, room) { amount_row(row.title, settings.amount(row.amount)) }
-  amount_row("Total", settings.amount(pricing.total(all_charges)), strong)
+  amount_row("Total", settings.amount(quote.total), strong)
 }
 
 // If the rows don't all fit, the last one that does stands for the rest.

@@ -3,8 +3,7 @@ part of desk
 
 // What closing this open ticket would move.
 pub fn Desk.settlement(self, draft: Draft) -> List<Move> {
-  total = pricing.total(pricing.charges_for(draft.visit.load))
-  books.settlement(draft.way(), total, @ledger.original(draft.corrects))
+  books.settlement(draft.way(), draft.quote().total, @ledger.original(draft.corrects))
 }
 
 fn moves_for(book: Ledger, closed: Ticket) -> List<Move> {

@@ -17,6 +17,15 @@ pub fn Draft.way(self) -> Way {
   @chosen_way else (if @corrects is none { :cash } else { :not_recorded })
 }
 
+pub data Quote { charges: List<Charge>, total: Money }
+
+// What the ticket would cost if it were closed now. Closing a correction may also put a charge back
+// in its original's bay, which changes no amount.
+pub fn Draft.quote(self) -> Quote {
+  charges = pricing.charges_for(@visit.load)
+  Quote { total: pricing.total(charges), charges }
+}
+
 pub fn Draft.title(self) -> Text {
   original = @corrects else return @visit.vehicle
   "Correcting {ticket.label(original)}, {@visit.vehicle}"
