@@ -22,9 +22,7 @@ fn App.close_ticket(edit self, draft: Draft, verdict: Verdict) {
   @commit(:close(closing))
   @leave_ticket()
   @print_ticket(closing.ticket.number)
-  if @desk.weight_with_dropped_trailer(draft.visit, @settings) is not none {
-    @add_to_notice(messages.doubted_for_trailer)
-  }
+  if closing.doubts_weight_for_trailer() { @add_to_notice(messages.doubted_for_trailer) }
 }
 
 fn App.find_tickets(edit self, search: Str) {

@@ -10,6 +10,11 @@ pub data Closing {
   account_name: Name? = none,
 }
 
+// Whether the truck has left a trailer, and this marks its stored weight as doubtful.
+pub fn Closing.doubts_weight_for_trailer(self) -> Bool {
+  @empty_weight?.is_doubtful == true and @ticket.visit.load.trailer_kg() > 0
+}
+
 // Only a truck that's leaving now, and was weighed out, says anything about its own empty weight.
 fn Closing.matches(self, draft: Draft) -> Bool {
   if @ticket.visit != draft.visit or @ticket.replaces() != draft.corrects { return false }

@@ -53,7 +53,7 @@ pub fn Desk.comparison(self, draft: Draft, settings: Site) -> Comparison? {
 
 // The truck's stored weight, if it may include a trailer that was dropped on this visit. One that
 // the truck still matches evidently had no trailer in it.
-pub fn Desk.weight_with_dropped_trailer(self, visit: Visit, settings: Site) -> EmptyWeight? {
+fn Desk.weight_with_dropped_trailer(self, visit: Visit, settings: Site) -> EmptyWeight? {
   stored = try @empty_weights.get(visit.vehicle)
   is_matched = (visit.load.departure() - stored.kg).abs() <= settings.tolerance_kg
   if visit.load.trailer_kg() == 0 or is_matched { none } else { stored }
