@@ -48,7 +48,7 @@ pub type Prompt =
   | close
   | search
   | reason  // Answering it closes a correction.
-  | switch(TicketNumber)
+  | switch(Ticket)
   | empty_vehicle
   | empty_reading(Vehicle)
   | method(Account)

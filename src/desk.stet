@@ -102,7 +102,7 @@ pub fn Desk.refusal(self, change: Change) -> Refusal? {
 
   // A switch changes no weight, charge or time, and turns only cash to card or card to cash.
   claim if result is none and change is :switch(replacement) {
-    @ledger.original(replacement.replaces()) is some(was)
+    @ledger.get(replacement.replaces()) is some(was)
       and replacement.visit == was.visit
       and replacement.charges == was.charges
       and replacement.left == was.left
@@ -135,8 +135,9 @@ pub fn Desk.refusal(self, change: Change) -> Refusal? {
     }
     :switch(replacement) => {
       number = replacement.replaces() else return :not_a_switch
+      original = @ledger.get(number) else return :no_such_ticket(number)
       if @switch_refusal(number, replacement.closed_at().date) is some(reason) { return reason }
-      if not replacement.is_switch_of(@ledger.tickets[number - 1]) { return :not_a_switch }
+      if not replacement.is_switch_of(original) { return :not_a_switch }
       @ledger.refusal(replacement)
     }
     :store(_) => none

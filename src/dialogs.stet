@@ -7,7 +7,7 @@ import ./app { App, Prompt, Purpose }
 import ./desk { Draft }
 import ./paper
 import ./receipts { ReceiptNumber }
-import ./ticket { TicketNumber }
+import ./ticket { Ticket }
 import ./way { Method }
 import ./widgets { caution, figures, is_letter_pressed, strong }
 
@@ -127,9 +127,8 @@ fn ask_for_trailer(edit app: App, draft: Draft) {
 }
 
 fn ask_for_reason(edit app: App, draft: Draft) {
-  number = draft.corrects else panic("only a correction is asked for a reason")
   dialog(edit app, draft.title(), (edit inner) => {
-    original = inner.desk.ledger.tickets[number - 1]
+    original = inner.desk.ledger.get(draft.corrects) else panic("only a correction has a reason")
     figures("Original total", [inner.settings.amount(original.total())], 12)
     figures("New total", [inner.settings.amount(draft.quote().total)], 12, strong)
     widgets.show_way(draft.way())
@@ -165,8 +164,8 @@ fn show_settlement(app: App, draft: Draft) {
   warn_of_clock(app, app.desk.money_day(:ticket(draft.corrects), app.now.date))
 }
 
-fn confirm_switch(edit app: App, number: TicketNumber) {
-  original = copy app.desk.ledger.tickets[number - 1]
+fn confirm_switch(edit app: App, original: Ticket) {
+  number = original.number
   way = original.way.switched() else panic("only cash or card is asked about")
   title = "{original.visit.vehicle}: switch ticket {ticket.label(number)}"
   dialog(edit app, title, (edit inner) => {

@@ -14,26 +14,25 @@ pub fn show_tickets(edit app: App) {
         "tickets",
         numbers.size,
         app.listed,
-        at => summary(app, app.desk.ledger.tickets[numbers[at] - 1]),
+        at => summary(app, app.desk.ledger.get(numbers[at]) else panic("the ledger listed it")),
       )
     })
 
     ui.panel(
       "Ticket",
       width: :fixed(paper.width + 3),
-      () => if numbers.get(app.listed) is some(number) {
-        ui.scroll("ticket {number}", () => ui.text(app.ticket_text(number)))
+      () => if app.desk.ledger.get(numbers.get(app.listed)) is some(selected) {
+        ui.scroll("ticket {selected.number}", () => ui.text(app.ticket_text(selected)))
       },
     )
   })
 
   day_keys(edit app)
   if is_letter_pressed('f', "find") { app.ask(:search) }
-  if numbers.get(app.listed) is some(number) {
-    if is_letter_pressed('p', "print") { app.print_ticket(number) }
-    if is_letter_pressed('c', "correct") { app.correct(number) }
-    if is_letter_pressed('s', "switch") { app.ask_to_switch(number) }
-  }
+  selected = copy app.desk.ledger.get(numbers.get(app.listed)) else return
+  if is_letter_pressed('p', "print") { app.print_ticket(selected) }
+  if is_letter_pressed('c', "correct") { app.correct(selected) }
+  if is_letter_pressed('s', "switch") { app.ask_to_switch(selected) }
 }
 
 fn summary(app: App, closed: Ticket) {

@@ -55,12 +55,13 @@ pub fn Ledger.new() -> Ledger { Ledger {} }
 
 pub fn Ledger.next_number(self) -> TicketNumber { @tickets.size + 1 }
 
-pub fn Ledger.get(self, number: Int) -> read Ticket? {
-  if number < 1 { none } else { @tickets.get(number - 1) }
+// The ticket with this number. The number is optional, so that a ticket's `replaces` or a draft's
+// `corrects` can be passed as it is. Some claims index `tickets` instead, so as not to rely on
+// this.
+pub fn Ledger.get(self, number: Int?) -> read Ticket? {
+  wanted = try number
+  if wanted < 1 { none } else { @tickets.get(wanted - 1) }
 }
-
-// The ticket that a correction replaces, if it's given one's `replaces` or `corrects`.
-pub fn Ledger.original(self, number: TicketNumber?) -> read Ticket? { @get(try number) }
 
 pub fn Ledger.is_void(self, ticket: Ticket) -> Bool {
   claim result == @tickets.any(later => later.replaces() == ticket.number)
@@ -90,7 +91,7 @@ pub fn Ledger.matching(self, search: Str) -> List<TicketNumber> {
 fn Ledger.standing_for(self, number: TicketNumber) -> read Ticket {
   var latest = number
   while @replaced_by.get(latest) is some(replacement) { latest = replacement }
-  @tickets[latest - 1]
+  @get(latest) else panic("a replacement is in the ledger")
 }
 
 // The ticket for the vehicle's latest visit, as corrected.
@@ -107,8 +108,8 @@ pub fn Ledger.last_visit(self, vehicle: Str) -> read Ticket? {
 pub fn Ledger.refusal(self, ticket: Ticket) -> Refusal? {
   if ticket.number != @next_number() { return :out_of_sequence(ticket.number) }
   number = try ticket.replaces()
+  original = @get(number) else return :no_such_ticket(number)
   if @correction_refusal(number) is some(reason) { return reason }
-  original = @tickets[number - 1]
   if ticket.visit.arrived != original.visit.arrived or ticket.left != original.left {
     return :times_changed
   }
@@ -128,7 +129,7 @@ pub fn Ledger.add(edit self, take ticket: Ticket) {
     cents_standing(self, way)
       == cents_standing(old self, way)
         + cents_under(old ticket, way)
-        - (if (old self).original((old ticket).replaces()) is some(was) {
+        - (if (old self).get((old ticket).replaces()) is some(was) {
           cents_under(was, way)
         } else {
           0

@@ -202,18 +202,17 @@ pub fn account_statement(from: Desk, holder: Account, month: YearMonth, settings
 }
 
 fn details(from: Desk, entry: Entry) -> Text {
-  at = entry.source.number - 1
   match entry.source.kind {
     :ticket | :correction => {
-      closed = from.ledger.tickets[at]
-      original = from.ledger.original(closed.replaces()) else return closed.visit.vehicle
+      closed = from.ledger.get(entry.source.number) else panic("the books follow the ledger")
+      original = from.ledger.get(closed.replaces()) else return closed.visit.vehicle
 
       // A load that has left this account may have become another haulier's truck.
       own = if closed.way == entry.way { closed } else { original }
       "{own.visit.vehicle}, corrects {ticket.label(original.number)}"
     }
     :payment | :reversal => {
-      issued = from.receipts.all[at]
+      issued = from.receipts.all[entry.source.number - 1]
       original = issued.reverses() else return issued.method.way.title()
       "{issued.method.way.title()}, reverses {ticket.label(original)}"
     }

@@ -90,6 +90,6 @@ spec fn is_fit_to_charge(app: App, closed: Ticket) -> Bool {
 
 // A correction moves none of its original's materials to another bay.
 spec fn stays_in_its_bays(app: App, closed: Ticket) -> Bool {
-  original = app.desk.ledger.original(closed.replaces()) else return true
+  original = app.desk.ledger.get(closed.replaces()) else return true
   pricing.keeps_bays(original.charges, closed.charges)
 }

@@ -66,7 +66,7 @@ pub fn App.ask_for_trailer(edit self, leg: Size) {
 
 // The materials that can be chosen. In a correction, its original's keep the bays that they had.
 pub fn App.material_choices(self) -> List<Material> {
-  original = @desk.ledger.original(@draft()?.corrects) else return @settings.materials
+  original = @desk.ledger.get(@draft()?.corrects) else return @settings.materials
   @settings.materials.map(material => pricing.in_original_bay(material, original.charges))
 }
 

@@ -9,24 +9,22 @@ fn App.print(edit self, shelf: Shelf, name: Str, text: Str, summary: Summary? = 
   @tell(messages.printed(summary, shelf, name))
 }
 
-pub fn App.ticket_text(self, number: TicketNumber) -> Text {
-  closed = @desk.ledger.tickets[number - 1]
+pub fn App.ticket_text(self, closed: Ticket) -> Text {
   paper.customer_ticket(
     closed,
     desk.moves_to_settle(@desk.ledger, closed),
-    @desk.ledger.replaced_by.get(number),
+    @desk.ledger.replaced_by.get(closed.number),
     @settings,
   )
 }
 
 // A void ticket's copy goes beside its first file.
-pub fn App.print_ticket(edit self, number: TicketNumber) {
-  closed = @desk.ledger.tickets[number - 1]
+pub fn App.print_ticket(edit self, closed: Ticket) {
   is_void = @desk.ledger.is_void(closed)
-  name = "{ticket.label(number)}{if is_void { "-void" } else { "" }}"
+  name = "{ticket.label(closed.number)}{if is_void { "-void" } else { "" }}"
   moves = desk.moves_to_settle(@desk.ledger, closed)
   summary = messages.ticket_summary(closed, is_void, moves, @settings)
-  @print(:tickets, name, @ticket_text(number), summary)
+  @print(:tickets, name, @ticket_text(closed), summary)
 }
 
 // A reversed payment's copy goes beside its first file.

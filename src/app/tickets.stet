@@ -21,7 +21,7 @@ fn App.close_ticket(edit self, draft: Draft, verdict: Verdict) {
   closing = @desk.closing(draft, verdict, @settings, @now)
   @commit(:close(closing))
   @leave_ticket()
-  @print_ticket(closing.ticket.number)
+  @print_ticket(closing.ticket)
   if closing.doubts_weight_for_trailer() { @add_to_notice(messages.doubted_for_trailer) }
 }
 
@@ -50,17 +50,16 @@ fn App.select_closed(edit self, closed: Ticket) {
 }
 
 // Goes to the ticket's open correction, and starts one if it has none.
-pub fn App.correct(edit self, original: TicketNumber) {
+pub fn App.correct(edit self, original: Ticket) {
   @attempt((edit app) => {
-    open = app.desk.open_correction_of(original)
+    open = app.desk.open_correction_of(original.number)
     id = open else app.desk.next_id
     if open is none {
-      closed = app.desk.ledger.tickets[original - 1]
       app.commit(:keep(Draft {
         id,
-        visit: closed.visit,
-        corrects: original,
-        chosen_way: closed.way,
+        visit: original.visit,
+        corrects: original.number,
+        chosen_way: original.way,
       }))
     }
 
@@ -75,12 +74,15 @@ fn App.close_correction(edit self, reason: Name) {
   closing = @desk.correcting(@draft() else fail Refusal.not_open, reason, @settings, @now)
   @commit(:close(closing))
   @leave_ticket()
-  @print_ticket(closing.ticket.number)
+  @print_ticket(closing.ticket)
 }
 
 // Asks for Enter, if the ticket can be switched.
-pub fn App.ask_to_switch(edit self, original: TicketNumber) {
-  if @desk.switch_refusal(original, @now.date) is some(reason) { return @warn(reason.message()) }
+pub fn App.ask_to_switch(edit self, original: Ticket) {
+  if @desk.switch_refusal(original.number, @now.date) is some(reason) {
+    return @warn(reason.message())
+  }
+
   @ask(:switch(original))
 }
 
@@ -103,5 +105,5 @@ fn App.switch_ticket(edit self, original: TicketNumber) {
   @commit(:switch(replacement))
   @leave_ticket()
   @select_closed(replacement)
-  @print_ticket(replacement.number)
+  @print_ticket(replacement)
 }

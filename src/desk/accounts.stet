@@ -55,7 +55,7 @@ pub spec fn passes_limit(desk: Desk, way: Way, cents: Int, settings: Site) -> Bo
 // Says how closing this open ticket would raise a balance above its limit, if it would.
 pub fn Desk.overrun(self, draft: Draft, settings: Site) -> Overrun? {
   spec total = pricing.cents_owed(pricing.charges_for(draft.visit.load))
-  spec taken_back = if @ledger.original(draft.corrects) is some(was) {
+  spec taken_back = if @ledger.get(draft.corrects) is some(was) {
     ticket.cents_under(was, draft.way())
   } else {
     0

@@ -3,11 +3,11 @@ part of desk
 
 // What closing this open ticket would move.
 pub fn Desk.settlement(self, draft: Draft) -> List<Move> {
-  books.settlement(draft.way(), draft.quote().total, @ledger.original(draft.corrects))
+  books.settlement(draft.way(), draft.quote().total, @ledger.get(draft.corrects))
 }
 
 fn moves_for(book: Ledger, closed: Ticket) -> List<Move> {
-  books.settlement(closed.way, closed.total(), book.original(closed.replaces()))
+  books.settlement(closed.way, closed.total(), book.get(closed.replaces()))
 }
 
 // What has to change hands. A switch moves money only in the books.

@@ -98,7 +98,7 @@ fn Desk.weight_after_leaving(
 
 // If this ticket is a correction that takes back the reading behind a stored weight, doubts that.
 fn Desk.doubt_weight_taken_back(edit self, closed: Ticket) {
-  original = @ledger.original(closed.replaces()) else return
+  original = @ledger.get(closed.replaces()) else return
   edit stored = @empty_weights.get(original.visit.vehicle) else return
   if original.bears_out(stored) and not closed.bears_out(stored) { stored.is_doubtful = true }
 }

@@ -8,11 +8,12 @@ fn Desk.paid_day(self, number: TicketNumber) -> Date {
   claim result <= @ticket_days[number - 1]
   claim if @ledger.tickets[number - 1].correction is none { result == @ticket_days[number - 1] }
 
+  way = @ledger.get(number)?.way
   var first = number
-  while @ledger.original(@ledger.tickets[first - 1].replaces()) is some(original) {
+  while @ledger.get(@ledger.get(first)?.replaces()) is some(original) {
     invariant first == number or @ledger.tickets[number - 1].correction is not none
 
-    if original.way != @ledger.tickets[number - 1].way or original.total() == 0 { break }
+    if original.way != way or original.total() == 0 { break }
     first = original.number
   }
 
@@ -48,8 +49,9 @@ pub fn Desk.switching(self, number: TicketNumber, now: LocalTime) -> Ticket {
     succeeds
   }
 
+  original = @ledger.get(number) else fail Refusal.no_such_ticket(number)
   if @switch_refusal(number, now.date) is some(reason) { fail reason }
-  @ledger.tickets[number - 1].switched(@ledger.next_number(), now)
+  original.switched(@ledger.next_number(), now)
 }
 
 // A switch opens and closes nothing, and neither of its tickets is left with a correction open.
