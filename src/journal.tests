@@ -1,7 +1,7 @@
 import sim
 import system { FakeDisk }
 import ./desk { Draft }
-import ./operator { Operator, up }
+import ./operator { Operator, up, with_power_cut }
 import ./samples { date, material, noon, station, stored_weight, tipped, visit_of }
 
 with Fs, Disk, FileInfo, FileControl = FakeDisk.new()
@@ -55,14 +55,13 @@ test "the desk is the same after a restart" {
 
 test "a power cut at any point keeps every change that was accepted" {
   var opened = start(), accepted: Size = 0
-  Disk.garbles_torn_writes = each(false, true)
-  Disk.power_loss_after = each(0..14)
-  for change in morning() {
-    opened.make(change) catch _ { break }
-    accepted += 1
-  }
+  with_power_cut(steps: 14, outcomes: 10, () => {
+    for change in morning() {
+      opened.make(change) catch _ { break }
+      accepted += 1
+    }
+  })
 
-  Disk.restart(each(0..10))
   recovered = start().desk
   expect recovered == desk_after(accepted) or recovered == desk_after(accepted + 1)
 }
@@ -247,11 +246,8 @@ test "a power cut never leaves a printed ticket that keeps the desk from startin
   set_time_limit(120s)
   var clerk = Operator()
   _ = clerk.press("vA1\r9000\r\rwt8000\r\r")
-  Disk.garbles_torn_writes = each(false, true)
-  Disk.power_loss_after = each(0..12)
-  _ = clerk.press("\r")
+  _ = clerk.press_in_power_cut("\r")
 
-  Disk.restart(each(0..4))
   tickets = start().desk.ledger.tickets.size
   expect tickets == 1 or not io.exists("desk/tickets/000001.txt")
 }
@@ -271,11 +267,8 @@ test "a power cut never leaves a printed receipt whose payment is lost" {
   set_time_limit(120s)
   var clerk = Operator()
   _ = clerk.press("5nc10")
-  Disk.garbles_torn_writes = each(false, true)
-  Disk.power_loss_after = each(0..12)
-  is_accepted = clerk.press("\r").contains("ACME paid")
+  is_accepted = clerk.press_in_power_cut("\r").contains("ACME paid")
 
-  Disk.restart(each(0..4))
   expect start().desk.balance("ACME") == -10.00
     or not (is_accepted or io.exists("desk/receipts/000001.txt"))
 }

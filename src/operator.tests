@@ -1,11 +1,14 @@
 // Plays the operator: types at a desk whose screen is in memory, and reads what it shows.
 import io
+import system { FakeDisk }
 import extra/term_ui as ui
 import ./app { App }
 import ./journal
 import ./samples { noon, with_accounts }
 import ./site { Site }
 import ./view
+
+with Fs, Disk, FileInfo, FileControl = FakeDisk.new()
 
 pub type Operator { pub app: App, pub session: ui.Session }
 
@@ -32,6 +35,22 @@ pub fn Operator.press(edit self, keys: Str) -> Text {
 // Opens a ticket, tips general waste and presses `paying`, and leaves the ticket open.
 pub fn Operator.tip(edit self, truck: Str, from: Int, to: Int, paying: Str = "") -> Text {
   @press("1v{truck}\r{from}\r\rwg{to}\r{paying}")
+}
+
+// Runs the work and restarts the disk. The test is run with the power failing at each of the first
+// `steps` steps of the disk, and with this many `outcomes` for what wasn't synced.
+pub fn with_power_cut(steps: Size, outcomes: Size, work: fn()) {
+  Disk.garbles_torn_writes = each(false, true)
+  Disk.power_loss_after = each(0..steps)
+  work()
+  Disk.restart(each(0..outcomes))
+}
+
+// Presses keys that save and print one change, while the power fails. Returns the last screen.
+pub fn Operator.press_in_power_cut(edit self, keys: Str) -> Text {
+  var screen = ""
+  with_power_cut(steps: 12, outcomes: 4, () => { screen = @press(keys) })
+  screen
 }
 
 // A printout, with each run of spaces and line breaks as one space.

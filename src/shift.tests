@@ -140,12 +140,16 @@ fn start_desk() -> HostProcess {
   desk
 }
 
+fn kill_or_cut_power(desk: HostProcess) {
+  if each(true, false) { desk.signal(:kill) } else { power_loss() }
+  wait(1s)
+}
+
 test "tickets outlast a kill and a power cut" with scenarios {
   scenarios.run(main.main, autostart: false, () => {
     first = start_desk()
     press(first, "vAB1\r9000\r\rwt8000\r\r\rvCD2\r5000\r\rwc4000\r", "$42.50")
-    if each(true, false) { first.signal(:kill) } else { power_loss() }
-    wait(1s)
+    kill_or_cut_power(first)
 
     press(start_desk(), "\r\r", "CD2 pays $42.50. Printed to tickets/000002.txt.")
     expect scenarios.holds(read_file("desk/tickets/000001.txt"), "$95.00")
@@ -157,8 +161,7 @@ test "a mended number outlasts a kill and a power cut, with its own way of payin
     scenarios.write_file("desk/site.json", json.encode(samples.with_accounts))
     first = start_desk()
     press(first, "vT1\r10000\rAcme\rwg9000\rpaacme\r\r\rvT1\r12000\r\rn\x15T7\r", "is now T7.")
-    if each(true, false) { first.signal(:kill) } else { power_loss() }
-    wait(1s)
+    kill_or_cut_power(first)
 
     press(start_desk(), "wg9000\r\r\r", "T7 pays $555.00.")
   })
@@ -169,8 +172,7 @@ test "a switch outlasts a kill and a power cut, and prints as it did" with scena
     first = start_desk()
     press(first, "vAB123\r18400\rAcme\rwc12000\rwt10750\r\r\r2s\r", "tickets/000002.txt")
     first_copy = read_file("desk/tickets/000002.txt") else panic("it was printed")
-    if each(true, false) { first.signal(:kill) } else { power_loss() }
-    wait(1s)
+    kill_or_cut_power(first)
 
     second = start_desk()
     press(second, "2p", "AB123: Nothing to collect or refund. Printed to tickets/000002.txt.")
@@ -187,8 +189,7 @@ test "a reversal outlasts a kill, and the desk won't start on a journal from bef
     press(first, "vT1\r10000\r\rwg9000\rpabob\r\r\r5nt1850\r", "$1,665.00 in credit")
     backup = read_file("desk/journal.log") else panic("it has a journal")
     press(first, "rIt was 185\r", "receipts/000002.txt")
-    if each(true, false) { first.signal(:kill) } else { power_loss() }
-    wait(1s)
+    kill_or_cut_power(first)
 
     second = start_desk()
     press(second, "5", "$185.00")

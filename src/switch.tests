@@ -160,11 +160,8 @@ test "a power cut leaves all of a switch or none, and no correction open" {
   var operator = start()
   _ = operator.press("{first_ticket}2s")
   before = copy operator.app.desk
-  Disk.garbles_torn_writes = each(false, true)
-  Disk.power_loss_after = each(0..12)
-  is_accepted = operator.press("\r").contains("AB123: Nothing to collect or refund.")
+  is_accepted = operator.press_in_power_cut("\r").contains("AB123: Nothing to collect or refund.")
 
-  Disk.restart(each(0..4))
   desk = start().app.desk
   if desk == before {
     expect not is_accepted and not io.exists("desk/tickets/000002.txt")

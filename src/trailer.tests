@@ -52,11 +52,8 @@ test "a power cut keeps both the ticket and the doubt, or neither" {
   set_time_limit(120s)
   var operator = stored_at(12_000)
   _ = operator.press("wg9000\rt3000\r\r")
-  Disk.garbles_torn_writes = each(false, true)
-  Disk.power_loss_after = each(0..12)
-  _ = operator.press("\r")
+  _ = operator.press_in_power_cut("\r")
 
-  Disk.restart(each(0..4))
   desk = Operator().app.desk
   expect desk.empty_weights["T1"].is_doubtful == (desk.ledger.tickets.size == 1)
 }
