@@ -1,5 +1,5 @@
 import system { FakeDisk }
-import ./operator { Operator, escape }
+import ./operator { Operator, clear_line, escape }
 import ./samples { with_acme }
 
 with Fs, Disk, FileInfo, FileControl = FakeDisk.new()
@@ -17,7 +17,7 @@ test "weighing again shows the old weight, and renews it" {
   expect operator.press("4").contains("EXPIRED after 2026-04-06")
   expect operator.press("wZZ9\r").contains("It was 7,000 kg on 2026-01-07.")
   expect operator.press("0\r").contains("can't weigh nothing")
-  expect operator.press("\x157100\r").contains("ZZ9 7,100 2027-01-07 good through")
+  expect operator.press("{clear_line}7100\r").contains("ZZ9 7,100 2027-01-07 good through")
 }
 
 test "the operator can mark a weight as doubtful" {

@@ -1,6 +1,6 @@
 import system { FakeDisk }
-import ./operator { Operator }
-import ./samples { station, with_codes }
+import ./operator { Operator, clear_line, figure }
+import ./samples { MaterialIndex, station, with_codes }
 
 with Fs, Disk, FileInfo, FileControl = FakeDisk.new()
 
@@ -21,18 +21,10 @@ test "if a notice leaves room for five, the last says what the rest come to" {
     .contains("Surcharge $105.00 2 more $194.25 Total $654.25")
 }
 
-type MaterialIndex = Int where 0 <= it < 6
-
 // A heavy load brings a warning, which takes room from the rest of the form.
 data Load { material: MaterialIndex, is_heavy: Bool, is_clean: Bool }
 type Loads = List<Load> where it.size <= 14
 type Extra = Int where 0 <= it <= 12
-
-// The digits at the end of a row, which for an amount are its cents.
-fn cents_in(row: Str) -> Int {
-  amount = row.words().last() else panic("the row is blank")
-  amount.bytes.filter(byte => byte.is_digit()).to_int() else panic("{row} has no amount")
-}
 
 fn expect_charges_add_up(loads: [Load], size: (Int, Int), currency: units.Line, last_keys: Str) {
   var operator = Operator(settings: Site { ..station, currency }), on_scale = 900_000
@@ -50,7 +42,7 @@ fn expect_charges_add_up(loads: [Load], size: (Int, Int), currency: units.Line, 
   total = form.find_where(row => row.starts_with("Total")) else panic("there's no total")
   rows = form[rule + 1..total]
   expect not form[rule..=total].any(row => row.ends_with("…"))
-  expect rows.sum(row => cents_in(row)) == cents_in(form[total])
+  expect rows.sum(row => figure(row)) == figure(form[total])
 
   charged = Set.of(loads.map(load => load.material)).size
     + Set.of(loads.filter(load => not load.is_clean).map(load => load.material)).size
@@ -79,6 +71,6 @@ test "a very long code takes no room from them, on the form or in a notice" {
   code = "A".repeat(1500)
   var operator = Operator(settings: with_codes([code]))
   _ = operator.tip("T2", 10_000, 9000, "pa\x1b[200~{code}\x1b[201~\r\r\r")
-  screen = operator.press("{three_dirty_loads}n\x15T2\r")
+  screen = operator.press("{three_dirty_loads}n{clear_line}T2\r")
   expect screen.contains("$105.00 2 more $194.25 Total $654.25 Payment: Account AAA")
 }

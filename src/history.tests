@@ -1,6 +1,6 @@
 import io
 import system { FakeDisk }
-import ./operator { Operator, delete, down, escape, left, printed, right, up }
+import ./operator { Operator, clear_line, delete, down, escape, left, printed, right, up }
 import ./samples { with_acme }
 import ./site { Site }
 
@@ -159,7 +159,7 @@ test "a correction leaves alone an equal weight that was stored on another day" 
 
 test "correcting an earlier visit doesn't bring back that visit's customer" {
   var operator = Operator()
-  _ = operator.press("vAB1\r9000\rAcme\rwt8000\r\r\rvAB1\r9000\r\x15Brown\rwt8000\r\r\r")
+  _ = operator.press("vAB1\r9000\rAcme\rwt8000\r\r\rvAB1\r9000\r{clear_line}Brown\rwt8000\r\r\r")
   expect operator.press("2f1\rcx\rIt was dirty\r").contains("000003.txt")
   expect operator.press("vAB1\r9000\r\r").contains("AB1 Brown")
 }

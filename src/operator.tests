@@ -58,9 +58,16 @@ pub fn printed(shelf: Str, name: Str) -> Text {
   io.read_text("desk/{shelf}/{name}.txt").words().list().join(" ")
 }
 
+// The digits of the figure that ends this text, so kilograms for a weight and cents for an amount.
+pub fn figure(text: Str) -> Int {
+  last = text.trim_suffix(" kg").words().last() else panic("the text is blank")
+  last.bytes.filter(byte => byte.is_digit()).to_int() else panic("{text} has no figure")
+}
+
 pub const escape = "\x1b"
 pub const up = "\x1b[A"
 pub const down = "\x1b[B"
 pub const delete = "\x1b[3~"
 pub const left = "\x1b[D"
 pub const right = "\x1b[C"
+pub const clear_line = "\x15"  // Ctrl-U, which empties a dialog's answer.

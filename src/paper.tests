@@ -1,4 +1,7 @@
-import ./samples { dropped_trailer, material, noon, station, stored_weight, tipped, visit_of }
+import ./operator { figure }
+import ./samples {
+  MaterialIndex, dropped_trailer, material, noon, station, stored_weight, tipped, visit_of,
+}
 import ./visit { Visit }
 import ./weighings { Leg }
 
@@ -72,15 +75,9 @@ test "any line fits the paper, and loses nothing but spaces" (text: units.Line, 
   expect page.text.ends_with(" -$1,234.50\n")
 }
 
-type MaterialIndex = Int where 0 <= it < 6
 type Lump = Int where 1 <= it <= 40_000
 type Trip = tip(MaterialIndex, kg: Lump, is_contaminated: Bool, trailer: Lump?) | only_trailer(Lump)
 type Trips = List<Trip> where 1 <= it.size <= 10
-
-// The digits of a printed figure, so kilograms for a weight and cents for an amount.
-fn figure(text: Str) -> Int {
-  text.bytes.filter(byte => byte.is_digit()).to_int() else panic("{text} has no figure")
-}
 
 fn figure_after(lines: [Str], label: Str) -> Int? {
   figure((try lines.first_where(line => line.starts_with(label))).trim_prefix(label))

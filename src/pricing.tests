@@ -1,4 +1,4 @@
-import ./samples { material, tipped }
+import ./samples { MaterialIndex, material, tipped }
 import ./weighings { Leg, Tip }
 
 fn cost(arrival: Kg, legs: List<Leg>) -> Money { total(charges_for(Weighings(arrival, legs))) }
@@ -49,7 +49,6 @@ test "the highest prices fit the heaviest load" {
   expect cost(999_999, [leg]) == 1_999_996_000_000
 }
 
-type MaterialIndex = Int where 0 <= it < 6
 type Lump = Int where 1 <= it <= 9000
 type TrailerKg = Int where 0 <= it <= 4000
 data Trip { material: MaterialIndex, kg: Lump, is_contaminated: Bool, trailer: TrailerKg }

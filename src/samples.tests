@@ -12,6 +12,9 @@ import ./weighings { Leg, Tip }
 
 pub const station = site.sample_site()
 
+// A position in `station.materials`.
+pub type MaterialIndex = Int where 0 <= it < 6
+
 pub const acme = Account {
   code: ListedCode { spelled: "ACME" },
   name: "Acme Ltd",

@@ -4,7 +4,7 @@ import system { FakeDisk }
 import extra/tui
 import server/scenarios { HostProcess, becomes_true, power_loss, read_file, start_command, wait }
 import ./main
-import ./operator { Operator, delete, down, escape, left, up }
+import ./operator { Operator, clear_line, delete, down, escape, left, up }
 import ./samples
 
 type Truck = Int where 1 <= it <= 3
@@ -160,7 +160,11 @@ test "a mended number outlasts a kill and a power cut, with its own way of payin
   scenarios.run(main.main, autostart: false, () => {
     scenarios.write_file("desk/site.json", json.encode(samples.with_accounts))
     first = start_desk()
-    press(first, "vT1\r10000\rAcme\rwg9000\rpaacme\r\r\rvT1\r12000\r\rn\x15T7\r", "is now T7.")
+    press(
+      first,
+      "vT1\r10000\rAcme\rwg9000\rpaacme\r\r\rvT1\r12000\r\rn{clear_line}T7\r",
+      "is now T7.",
+    )
     kill_or_cut_power(first)
 
     press(start_desk(), "wg9000\r\r\r", "T7 pays $555.00.")

@@ -1,6 +1,6 @@
 import io
 import system { FakeDisk }
-import ./operator { Operator, down, escape, left, printed, right }
+import ./operator { Operator, clear_line, down, escape, left, printed, right }
 import ./samples { with_acme }
 
 with Fs, Disk, FileInfo, FileControl = FakeDisk.new()
@@ -62,7 +62,7 @@ test "moving a ticket to another account leaves both accounts' earlier months al
 
 test "a load that was another haulier's is taken back under the vehicle that it was charged for" {
   var operator = Operator()
-  _ = operator.tip("T1", 10_000, 9000, "paacme\r\r\r2cn\x15B7\rpabob\r\rWrong truck\r")
+  _ = operator.tip("T1", 10_000, 9000, "paacme\r\r\r2cn{clear_line}B7\rpabob\r\rWrong truck\r")
   _ = operator.press("5sp{escape}{down}sp")
   expect printed("statements", "ACME-2027-01").contains("000002 -$185.00 T1, corrects 000001")
   expect printed("statements", "BOB-2027-01").contains("000002 $185.00 B7, corrects 000001")

@@ -1,6 +1,6 @@
 import io
 import system { FakeDisk }
-import ./operator { Operator, delete, down, escape, up }
+import ./operator { Operator, clear_line, delete, down, escape, up }
 import ./samples
 
 with Fs, Disk, FileInfo, FileControl = FakeDisk.new()
@@ -103,7 +103,7 @@ test "an earlier line can be fixed or removed" {
 
 test "a mistyped vehicle number is fixed, but not to one that's on site" {
   var operator = two_trucks()
-  expect operator.press("n\x15ab123\r").contains("AB123 already has an open ticket.")
+  expect operator.press("n{clear_line}ab123\r").contains("AB123 already has an open ticket.")
   _ = operator.press("4\r")
   expect operator.truck() == "AB1234"
 }

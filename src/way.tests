@@ -1,5 +1,5 @@
 import system { FakeDisk }
-import ./operator { Operator, down, escape, printed }
+import ./operator { Operator, clear_line, down, escape, printed }
 import ./samples { journal_before_accounts, without_acme }
 
 with Fs, Disk, FileInfo, FileControl = FakeDisk.new()
@@ -23,7 +23,7 @@ test "the form, the closing dialog and the printed ticket show the way of paying
 test "a code that site.json doesn't have is refused" {
   var operator = Operator()
   expect operator.tip("T1", 10_000, 9000, "pazed\r").contains("ZED isn't an account in site.json.")
-  expect operator.press("\x15-\r").contains("An account's code needs a letter or a digit.")
+  expect operator.press("{clear_line}-\r").contains("An account's code needs a letter or a digit.")
   expect operator.press(escape).contains("Payment: Cash")
 }
 

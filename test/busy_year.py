@@ -10,6 +10,7 @@ TICKETS_A_DAY, TRUCKS, OPEN_TICKETS = 300, 5000, 200
 ACCOUNTS, PAYMENTS_A_DAY = 1000, 30
 TIMBER = dict(key="t", name="Timber", bay="Bay 2", per_tonne=95, minimum=15, surcharge_per_tonne=90)
 GENERAL = dict(TIMBER, key="g", name="General waste", bay="Bay 1", per_tonne=185)
+CLEAR_LINE = "\x15"  # Ctrl-U
 TODAY = datetime.datetime.now(datetime.timezone.utc).date()
 
 
@@ -108,7 +109,7 @@ try:
     press("s\x1b[D", "Opening balance")
     press("p", "Printed to statements/A0-")
     press("6t\x1b[D\x1b[D", f"${PAYMENTS_A_DAY * 900:,}.00")
-    press("1vNEW2\r9000\r\rn\x15T4999\r", "The number is now T4999.")
+    press(f"1vNEW2\r9000\r\rn{CLEAR_LINE}T4999\r", "The number is now T4999.")
     press("wt5000\rt2000\r\r\r", "doubtful.")
     press("2tcmg\rNot timber\r", "T4999: Collect $180.00 in cash.")
 finally:
