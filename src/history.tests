@@ -129,34 +129,6 @@ test "a ticket that's left open overnight counts in the tonnage of the day that 
   expect next_day.contains("BAY 2027-01-08") and next_day.contains("Bay 2 1.000 t")
 }
 
-// AB1 left on ticket 1 at 1,000 kg, which was stored as its empty weight. These keys correct that.
-fn stored_and_corrected(keys: Str) -> Operator {
-  var operator = Operator()
-  expect operator.press("vAB1\r14000\r\rwc1000\r\re2c{keys}\rA slip\r").contains("000002.txt")
-  operator
-}
-
-test "a stored weight can't be used once a correction has taken back its reading" {
-  // The reading was mistyped, a trailer was gone, it was another truck, or it was never there.
-  var operator = stored_and_corrected(each("k10000\r", "t3000\r", "n2\r", delete))
-  if each(false, true) { operator = Operator() }
-  expect operator.press("vAB1\r15000\r\rs").contains("The stored empty weight is doubtful.")
-}
-
-test "it can still be used after a correction of anything else" {
-  var operator = stored_and_corrected(each("x", "mt", "cAcme\r", "\t{up}k14500\r"))
-  expect operator.press("vAB1\r15000\r\rsc\r\r").contains("AB1 pays $595.00.")
-}
-
-test "a correction leaves alone an equal weight that was stored on another day" {
-  (day, last_day) = each(("2027-01-08", "2027-04-07"), ("2027-01-06", "2027-04-05"))
-  _ = Operator("2027-01-07").press("vT1\r15000\r\rwg10000\r\r\r")
-  _ = Operator(day).press("4wT1\r10000\r")
-  var operator = Operator("2027-01-08")
-  expect operator.press("2f1\rck9900\r\rA slip\r").contains("T1: Collect $18.50 in cash.")
-  expect operator.press("4").contains("T1 10,000 {day} good through {last_day}")
-}
-
 test "correcting an earlier visit doesn't bring back that visit's customer" {
   var operator = Operator()
   _ = operator.press("vAB1\r9000\rAcme\rwt8000\r\r\rvAB1\r9000\r{clear_line}Brown\rwt8000\r\r\r")

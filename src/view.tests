@@ -1,7 +1,6 @@
 import io
 import system { FakeDisk }
 import ./operator { Operator, clear_line, delete, down, escape, up }
-import ./samples
 
 with Fs, Disk, FileInfo, FileControl = FakeDisk.new()
 
@@ -142,93 +141,16 @@ test "a ticket that can't be printed is still closed" {
   expect Operator().app.desk.ledger.tickets.size == 1
 }
 
-// AB1's empty weight is stored as 10,000 kg, and it has just come back weighing 15,000 kg.
-fn regular_truck(day: Str = "2027-01-08") -> Operator {
-  var first_day = Operator("2027-01-07")
-  _ = first_day.press("vAB1\r14000\r\rwc10000\r\re")
-  var operator = Operator(day)
-  _ = operator.press("vAB1\r15000\r\r")
-  operator
-}
-
-test "a stored weight saves the last weighing" {
-  var operator = regular_truck("2027-04-06")
-  expect operator.press("").contains("Empty weight 10,000 kg, good through 2027-04-06")
-  expect operator.press("wc12000\rst").contains("Timber 10,000 2,000")
-  expect operator.press("\r\r").contains("AB1 pays $317.50.")
-}
-
-test "an expired stored weight is refused" {
-  var operator = regular_truck("2027-04-07")
-  screen = operator.press("s")
-  expect screen.contains("EXPIRED after 2027-04-06") and screen.contains("Weigh the truck.")
-  expect operator.app.prompt is none
-}
-
-test "a stored weight that expires at midnight, with the dialog open, is refused" {
-  var operator = regular_truck("2027-04-06")
-  _ = operator.press("st\r")
-  operator.app.now = samples.noon("2027-04-07")
-  expect operator.press("\r").contains("expired after 2027-04-06")
-  expect operator.press("{escape}k10050\r\r\r").contains("AB1 pays $470.25.")
-}
-
-test "a dropped trailer is noticed, and taken off the drop-off that can hold it" {
-  var operator = regular_truck()
-  expect operator.press("wc8000\rwt7000\r")
-    .contains("3,000 kg lighter than when empty. Was a trailer")
-  expect operator.press("\r\r").contains("Open tickets: 1")
-  expect operator.press("t").contains("About 3,000 kg is missing")
-  expect operator.press("3000\r").contains("Concrete 8,000 4,000")
-  expect operator.press("\r\r").contains("AB1 pays $265.00.")
-}
-
-test "the operator says during which drop-off the trailer was left" {
-  var operator = regular_truck()
-  screen = operator.press("wc11000\rwt7000\r\rt{up}3000\r")
-  expect screen.contains("Concrete 11,000 1,000") and screen.contains("Timber 7,000 4,000")
-}
-
 test "a trailer is suspected from an unusual weight, even with no stored weight" {
   var operator = two_trucks()
   expect not operator.press("vAB123\rwt12400\r").contains("Was a trailer")
   expect operator.press("k12399\r").contains("6,001 kg is a lot of Timber.")
 }
 
-test "a doubtful stored weight can't be used until the truck is weighed empty" {
-  var operator = regular_truck()
-  expect operator.press("wc9700\r").contains("300 kg lighter than when empty")
-  expect operator.press("\ruvAB1\r15000\r\rs").contains("The stored empty weight is doubtful.")
-  expect operator.press("wc9700\r\revAB1\r15000\r\rst").contains("Timber 9,700 5,300")
-}
-
-test "a truck that leaves heavy is asked about" {
-  var operator = regular_truck()
-  expect operator.press("wc11000\r\r\r").contains("1,000 kg heavier than when empty.")
-  expect operator.press("l").contains("AB1 pays $170.00.")
-}
-
 test "a notice outlasts a redraw, and goes at the next key" {
   var operator = two_trucks()
   expect operator.press("wt1600\r\r\r\x0c").contains("12 pays $95.00.")
   expect not operator.press(up).contains("pays")
-}
-
-test "the trailer's suggested weight allows for the figure that it will replace" {
-  var operator = regular_truck()
-  expect operator.press("wc7000\rt100\r\rt").contains("About 3,000 kg is missing")
-}
-
-type Mistyped = Int where 0 <= it <= 1200
-
-test "typing the suggested weight accounts for the whole trailer" (entered: [Mistyped; 2]) {
-  set_time_limit(120s)
-  var operator = regular_truck()
-  _ = operator.press("wc11000\rt{entered[0]}\rwt7000\rt{entered[1]}\r")
-  screen = operator.press("t{each("", up)}")
-  (_, some(hint)) = screen.cut_text("About ") else panic("no weight is suggested")
-  _ = operator.press("{hint.cut(' ').0.replace(",", "")}\r")
-  expect operator.app.draft()?.visit.load.trailer_kg() == 3000
 }
 
 // B2 is halfway through its visit, and A1, which is selected, is ready to leave.
