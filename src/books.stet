@@ -68,7 +68,7 @@ pub fn Books.enter(edit self, source: Source, moves: [Move]) {
 
 // What closing a ticket moves. A correction takes back its original's total, and where the way is
 // unchanged, that leaves just the difference.
-pub fn settlement(way: Way, total: Money, original: read Ticket?) -> List<Move> {
+pub fn moves_for_closing(way: Way, total: Money, original: read Ticket?) -> List<Move> {
   claim every asked: Way {
     cents_moved(result, asked)
       == (if way == asked { total.units } else { 0 })

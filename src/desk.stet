@@ -183,7 +183,7 @@ pub fn Desk.apply(edit self, change: Change, today: Date) {
     stored.is_doubtful or not takes_back(old @ledger, change, stored)
   }
 
-  @timeline.add(today, weighed_in(change))
+  @timeline.add(today, truck_weighed_empty(change))
   match change {
     :keep(draft) => {
       @drafts[draft.id] = draft

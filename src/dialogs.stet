@@ -152,7 +152,7 @@ fn ask_for_reason(edit app: App, draft: Draft) {
 
 fn show_settlement(app: App, draft: Draft) {
   settings = app.settings
-  for sentence in paper.settlement(app.desk.settlement(draft), settings) {
+  for sentence in paper.collect_or_refund(app.desk.moves_if_closed(draft), settings) {
     ui.text(sentence, style: strong)
   }
 

@@ -56,7 +56,7 @@ pub fn ticket_summary(closed: Ticket, is_void: Bool, moves: [Move], settings: Si
 fn what_is_owed(closed: Ticket, moves: [Move], settings: Site) -> Text {
   (truck, total) = (closed.visit.vehicle, settings.amount(closed.total()))
   if closed.correction is not none {
-    return "{truck}: {paper.settlement(moves, settings).join(" ")}"
+    return "{truck}: {paper.collect_or_refund(moves, settings).join(" ")}"
   }
 
   match closed.way {

@@ -52,7 +52,7 @@ fn kg(weight: Int) -> Text { "{weight.with_commas()} kg" }
 fn stamp(at: LocalTime) -> Text { "{at.date} {clock_time(at)}" }
 
 // What a correction has the operator collect or refund, and what it does to each account.
-pub fn settlement(moves: [Move], settings: Site) -> List<Text> {
+pub fn collect_or_refund(moves: [Move], settings: Site) -> List<Text> {
   is_difference = moves.size == 1
   sentences = moves.filter(move => move.amount != 0).map(move => {
     amount = settings.amount(move.amount.abs())
@@ -104,7 +104,7 @@ pub fn customer_ticket(
   page.spread("TOTAL", settings.amount(closed.total()))
   if closed.correction is not none {
     page.rule()
-    for sentence in settlement(moves, settings) { page.line(sentence) }
+    for sentence in collect_or_refund(moves, settings) { page.line(sentence) }
   }
 
   page.text

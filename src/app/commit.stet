@@ -6,7 +6,7 @@ part of app
 fn App.commit(edit self, change: Change) {
   proved require if change is :keep(kept) { leaves_old_truck_behind(self, kept) }
   proved require if change is :close(closing) { is_fit_to_close(self, closing.ticket) }
-  proved require if desk.weight_in(change) is some(stored) { is_fit_to_store(self, stored) }
+  proved require if desk.weight_set_by(change) is some(stored) { is_fit_to_store(self, stored) }
   proved require if change is :close(closing) { answers_for_light_truck(self, closing) }
   proved require if change is :close(closing) { answers_for_trailer(self, closing) }
   proved require if change is :close(closing) { is_fit_to_charge(self, closing.ticket) }

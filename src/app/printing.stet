@@ -12,7 +12,7 @@ fn App.print(edit self, shelf: Shelf, name: Str, text: Str, summary: Summary? = 
 pub fn App.ticket_text(self, closed: Ticket) -> Text {
   paper.customer_ticket(
     closed,
-    desk.moves_to_settle(@desk.ledger, closed),
+    @desk.moves_changing_hands(closed),
     @desk.ledger.replaced_by.get(closed.number),
     @settings,
   )
@@ -22,7 +22,7 @@ pub fn App.ticket_text(self, closed: Ticket) -> Text {
 pub fn App.print_ticket(edit self, closed: Ticket) {
   is_void = @desk.ledger.is_void(closed)
   name = "{ticket.label(closed.number)}{if is_void { "-void" } else { "" }}"
-  moves = desk.moves_to_settle(@desk.ledger, closed)
+  moves = @desk.moves_changing_hands(closed)
   summary = messages.ticket_summary(closed, is_void, moves, @settings)
   @print(:tickets, name, @ticket_text(closed), summary)
 }

@@ -66,7 +66,7 @@ pub fn Desk.overrun(self, draft: Draft, settings: Site) -> Overrun? {
   :account(code) = draft.way() else return none
   limit = try settings.account(code)?.credit_limit
   balance = @balance(code)
-  rise = books.moved(@settlement(draft), draft.way())
+  rise = books.moved(@moves_if_closed(draft), draft.way())
   if rise > 0 and balance + rise > limit { Overrun { code, balance, rise, limit } } else { none }
 }
 

@@ -2,17 +2,18 @@
 part of desk
 
 // What closing this open ticket would move.
-pub fn Desk.settlement(self, draft: Draft) -> List<Move> {
-  books.settlement(draft.way(), draft.quote().total, @ledger.get(draft.corrects))
+pub fn Desk.moves_if_closed(self, draft: Draft) -> List<Move> {
+  books.moves_for_closing(draft.way(), draft.quote().total, @ledger.get(draft.corrects))
 }
 
-fn moves_for(book: Ledger, closed: Ticket) -> List<Move> {
-  books.settlement(closed.way, closed.total(), book.get(closed.replaces()))
+// What this ticket moves in the books.
+fn Desk.moves_in_books(self, closed: Ticket) -> List<Move> {
+  books.moves_for_closing(closed.way, closed.total(), @ledger.get(closed.replaces()))
 }
 
-// What has to change hands. A switch moves money only in the books.
-pub fn moves_to_settle(book: Ledger, closed: Ticket) -> List<Move> {
-  if closed.is_switch() { [] } else { moves_for(book, closed) }
+// What has to change hands for it. A switch moves money only in the books.
+pub fn Desk.moves_changing_hands(self, closed: Ticket) -> List<Move> {
+  if closed.is_switch() { [] } else { @moves_in_books(closed) }
 }
 
 // What's being entered in the books, with the number of any earlier one that it takes back.
@@ -62,7 +63,7 @@ fn Desk.add_ticket(edit self, closed: Ticket) {
     day: @money_day(:ticket(closed.replaces()), closed.closed_at().date),
   }
 
-  @books.enter(source, moves_for(@ledger, closed))
+  @books.enter(source, @moves_in_books(closed))
   @ticket_days.push(source.day)
   @ledger.add(closed)
 }

@@ -104,7 +104,7 @@ fn Desk.doubt_weight_taken_back(edit self, closed: Ticket) {
 }
 
 // The truck that a change weighs empty, if it does. To doubt a weight isn't to weigh the truck.
-fn weighed_in(change: Change) -> Text? {
+fn truck_weighed_empty(change: Change) -> Text? {
   stored = match change {
     :store(stored) => stored
     :close(closing) => try closing.empty_weight
@@ -115,7 +115,7 @@ fn weighed_in(change: Change) -> Text? {
 }
 
 // The stored weight that a change sets, if it sets one.
-pub spec fn weight_in(change: Change) -> EmptyWeight? {
+pub spec fn weight_set_by(change: Change) -> EmptyWeight? {
   match change {
     :store(stored) => stored
     :close(closing) => closing.empty_weight
@@ -136,7 +136,7 @@ spec fn takes_back(book: Ledger, change: Change, stored: EmptyWeight) -> Bool {
 // A correction does no more than doubt the weight whose reading it takes back.
 spec fn changes_own_weight(was: Desk, now: Desk, change: Change) -> Bool {
   every truck: Text {
-    if weight_in(change) is some(stored) and stored.vehicle == truck {
+    if weight_set_by(change) is some(stored) and stored.vehicle == truck {
       now.empty_weights.get(truck) == stored
     } else if was.empty_weights.get(truck) is some(earlier)
         and takes_back(was.ledger, change, earlier) {
@@ -167,7 +167,7 @@ spec fn tracks_outlived_weights(was: Desk, now: Desk, change: Change, today: Dat
     now.has_outlived(stored)
       == (today > stored.good_through
         or (was.has_outlived(stored)
-          and not (weight_in(change) is some(fresh)
+          and not (weight_set_by(change) is some(fresh)
             and fresh.vehicle == stored.vehicle
             and not fresh.is_doubtful)))
   }
