@@ -15,6 +15,7 @@ import ./pricing
 import ./printouts { Shelf }
 import ./receipts { Paid, Receipt, ReceiptNumber, Reversal }
 import ./refusal { Refusal }
+import ./serial
 import ./site { Material, Site }
 import ./ticket { Ticket, TicketNumber }
 import ./units { Kg, Line, Name }

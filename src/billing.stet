@@ -4,7 +4,7 @@ import extra/term_ui as ui
 import ./account { Account }
 import ./app { App }
 import ./receipts { Receipt }
-import ./ticket
+import ./serial
 import ./widgets { caution, is_letter_pressed }
 
 // An amount's column is wide enough for the largest. With a long currency sign, it wraps.
@@ -86,7 +86,7 @@ fn receipt_list(edit app: App, payer: Account) {
 
 fn receipt_cell(app: App, receipt: Receipt, column: Size) {
   match column {
-    0 => ui.label(ticket.label(receipt.number))
+    0 => ui.label(serial.label(receipt.number))
     1 => ui.label("{receipt.at.date}")
     2 => ui.text("{receipt.method.way.title()}{reversal_note(app, receipt)}")
     else => ui.text(app.settings.amount(receipt.collected()), align: :right)
@@ -94,9 +94,9 @@ fn receipt_cell(app: App, receipt: Receipt, column: Size) {
 }
 
 fn reversal_note(app: App, receipt: Receipt) -> Text {
-  if receipt.reverses() is some(original) { return ", reverses {ticket.label(original)}" }
+  if receipt.reverses() is some(original) { return ", reverses {serial.label(original)}" }
   later = app.desk.receipts.reversed_by.get(receipt.number) else return ""
-  ", REVERSED by {ticket.label(later)}"
+  ", REVERSED by {serial.label(later)}"
 }
 
 fn cell(app: App, listed: Account, column: Size) {

@@ -14,6 +14,7 @@ import ./ledger { Ledger }
 import ./pricing { Charge }
 import ./receipts { Paid, Receipt, ReceiptNumber, Receipts, Reversal }
 import ./refusal { Refusal }
+import ./serial
 import ./site { Site }
 import ./ticket { Correction, Ticket, TicketNumber }
 import ./timeline { Timeline }

@@ -7,6 +7,7 @@ import ./app { App, Prompt, Purpose }
 import ./desk { Draft }
 import ./paper
 import ./receipts { ReceiptNumber }
+import ./serial
 import ./ticket { Ticket }
 import ./way { Method }
 import ./widgets { caution, figures, is_letter_pressed, strong }
@@ -167,7 +168,7 @@ fn show_settlement(app: App, draft: Draft) {
 fn confirm_switch(edit app: App, original: Ticket) {
   number = original.number
   way = original.way.switched() else panic("only cash or card is asked about")
-  title = "{original.visit.vehicle}: switch ticket {ticket.label(number)}"
+  title = "{original.visit.vehicle}: switch ticket {serial.label(number)}"
   dialog(edit app, title, (edit inner) => {
     figures("Total", [inner.settings.amount(original.total())], 12, strong)
     figures("Closed as", [original.way.title()], 12)
@@ -238,7 +239,7 @@ fn ask_for_amount(edit app: App, payer: Account, method: Method) {
 }
 
 fn ask_to_reverse(edit app: App, payer: Account, original: ReceiptNumber) {
-  dialog(edit app, "{payer.code}: reverse receipt {ticket.label(original)}", (edit inner) => {
+  dialog(edit app, "{payer.code}: reverse receipt {serial.label(original)}", (edit inner) => {
     paid = inner.desk.receipts.all[original - 1]
     ui.text("Paid {inner.settings.amount(paid.amount)} on {paid.at.date}", style: strong)
     widgets.show_way(paid.method.way)

@@ -4,8 +4,8 @@ import extra/tui { Style }
 import ./advice
 import ./app { App }
 import ./desk { Draft, Quote }
+import ./serial
 import ./site { Site }
-import ./ticket
 import ./units { Money, clock_time }
 import ./visit { Visit }
 import ./widgets { caution, figures, is_letter_pressed, muted, strong }
@@ -50,7 +50,7 @@ fn truck_list(edit app: App) {
 fn truck_row(draft: Draft) {
   visit = draft.visit
   if draft.corrects is some(original) {
-    figures(visit.vehicle, ["fix {ticket.label(original)}"], 7, caution)
+    figures(visit.vehicle, ["fix {serial.label(original)}"], 7, caution)
   } else {
     figures(visit.vehicle, [clock_time(visit.arrived), visit.load.departure().with_commas()], 7)
   }

@@ -2,6 +2,7 @@
 import extra/term_ui as ui
 import ./app { App }
 import ./paper
+import ./serial
 import ./ticket { Ticket }
 import ./widgets { figures, is_letter_pressed }
 
@@ -37,7 +38,7 @@ pub fn show_tickets(edit app: App) {
 
 fn summary(app: App, closed: Ticket) {
   figures(
-    "{ticket.label(closed.number)} {closed.visit.vehicle}",
+    "{serial.label(closed.number)} {closed.visit.vehicle}",
     [if app.desk.ledger.is_void(closed) { "VOID" } else { app.settings.amount(closed.total()) }],
     6,
   )

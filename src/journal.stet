@@ -5,8 +5,8 @@ import io
 import json { Json }
 import zone { LocalTime }
 import ./desk { Change, Desk }
-import ./printouts { Serial }
-import ./ticket
+import ./printouts
+import ./serial { Serial }
 
 data Entry { at: LocalTime, change: Change }
 
@@ -94,7 +94,7 @@ fn replay(path: Path, edit desk: Desk, last_ticket: Serial?, last_receipt: Seria
 // Nothing is printed until its change is synced, so no crash can explain a number that's lost.
 fn check_has_printed(noun: Str, next: Serial, last_printed: Serial?, line: Int) {
   if last_printed is some(printed) and printed >= next {
-    (first, last) = (ticket.label(next), ticket.label(printed))
+    (first, last) = (serial.label(next), serial.label(printed))
     fail Damaged { line, reason: "it ends before {noun} {first}, but {noun}s/ goes up to {last}" }
   }
 }

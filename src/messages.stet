@@ -6,6 +6,7 @@ import ./desk { Draft }
 import ./paper
 import ./printouts { Shelf }
 import ./receipts { Receipt }
+import ./serial
 import ./site { Site }
 import ./ticket { Ticket }
 import ./units { Kg, Money }
@@ -48,7 +49,7 @@ pub data Summary { title: Text, outcome: Text }
 // `moves` is what had to change hands when the ticket was closed.
 pub fn ticket_summary(closed: Ticket, is_void: Bool, moves: [Move], settings: Site) -> Summary {
   Summary {
-    title: "Ticket {ticket.label(closed.number)}",
+    title: "Ticket {serial.label(closed.number)}",
     outcome: if is_void { "It's void." } else { what_is_owed(closed, moves, settings) },
   }
 }
@@ -82,7 +83,7 @@ pub fn receipt_summary(
   }
 
   Summary {
-    title: "Receipt {ticket.label(issued.number)}",
+    title: "Receipt {serial.label(issued.number)}",
     outcome: "{event} Its balance is {settings.balance(balance)}.",
   }
 }

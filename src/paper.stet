@@ -7,6 +7,7 @@ import ./books { Entry, Move }
 import ./desk { Desk }
 import ./pricing { Charge }
 import ./receipts { Receipt, ReceiptNumber }
+import ./serial
 import ./site { Site }
 import ./statement
 import ./takings
@@ -80,13 +81,13 @@ pub fn customer_ticket(
 ) -> Text {
   var page = Page {}
   page.line(settings.name)
-  page.spread("WEIGHBRIDGE TICKET", ticket.label(closed.number))
+  page.spread("WEIGHBRIDGE TICKET", serial.label(closed.number))
   if replaced_by is some(number) {
-    page.spread("*** VOID *** Replaced by", ticket.label(number))
+    page.spread("*** VOID *** Replaced by", serial.label(number))
   }
 
   if closed.correction is some(correction) {
-    page.spread("Replaces", ticket.label(correction.original))
+    page.spread("Replaces", serial.label(correction.original))
     page.spread("Corrected", stamp(correction.at))
     page.spread("Reason", correction.reason)
   }
@@ -153,13 +154,13 @@ fn Page.charge(edit self, charge: Charge, settings: Site) {
 pub fn receipt(issued: Receipt, reversed_by: ReceiptNumber?, settings: Site) -> Text {
   var page = Page {}
   page.line(settings.name)
-  page.spread("RECEIPT", ticket.label(issued.number))
+  page.spread("RECEIPT", serial.label(issued.number))
   if reversed_by is some(number) {
-    page.spread("*** REVERSED *** By receipt", ticket.label(number))
+    page.spread("*** REVERSED *** By receipt", serial.label(number))
   }
 
   if issued.reversal is some(reversal) {
-    page.spread("Reverses", ticket.label(reversal.original))
+    page.spread("Reverses", serial.label(reversal.original))
     page.spread("Reason", reversal.reason)
   }
 
@@ -189,7 +190,7 @@ pub fn account_statement(from: Desk, holder: Account, month: YearMonth, settings
   for entry in figures.entries {
     source = entry.source
     page.spread(
-      "{source.day} {source.kind.title} {ticket.label(source.number)}",
+      "{source.day} {source.kind.title} {serial.label(source.number)}",
       settings.amount(entry.amount),
     )
     page.line("  {details(from, entry)}")
@@ -209,12 +210,12 @@ fn details(from: Desk, entry: Entry) -> Text {
 
       // A load that has left this account may have become another haulier's truck.
       own = if closed.way == entry.way { closed } else { original }
-      "{own.visit.vehicle}, corrects {ticket.label(original.number)}"
+      "{own.visit.vehicle}, corrects {serial.label(original.number)}"
     }
     :payment | :reversal => {
       issued = from.receipts.all[entry.source.number - 1]
       original = issued.reverses() else return issued.method.way.title()
-      "{issued.method.way.title()}, reverses {ticket.label(original)}"
+      "{issued.method.way.title()}, reverses {serial.label(original)}"
     }
   }
 }

@@ -1,6 +1,6 @@
 // What has been printed, which is kept as text files on shelves in the desk's folder.
 import io
-import ./ticket
+import ./serial { Serial }
 
 pub type Shelf = tickets | tonnage | receipts | statements | takings
 
@@ -8,9 +8,6 @@ pub fn save(folder: Path, shelf: Shelf, name: Str, text: Str) {
   io.make_folders("{folder}/{shelf.name}")
   io.save("{folder}/{shelf.name}/{name}.txt", text)
 }
-
-// A ticket's number, or a receipt's.
-pub type Serial = ticket.TicketNumber
 
 // The highest number that's printed on this shelf, or none if it has none.
 pub fn last_number(folder: Path, shelf: Shelf) -> Serial? {
@@ -25,7 +22,7 @@ pub fn last_number(folder: Path, shelf: Shelf) -> Serial? {
 fn number_of(file_name: Str) -> Serial? {
   stem = try file_name.strip_suffix(".txt")
   number = try Serial.of(try stem.parse_digits(10))
-  if ticket.label(number) == stem { number } else { none }
+  if serial.label(number) == stem { number } else { none }
 }
 
 expect number_of("000012.txt") == 12 and number_of("1000000.txt") == 1_000_000

@@ -151,5 +151,3 @@ pub spec fn cents_under(ticket: Ticket, way: Way) -> Int {
 
 // When it was closed. For a correction, that isn't when the truck left.
 pub fn Ticket.closed_at(self) -> LocalTime { @correction?.at else @left }
-
-pub fn label(number: TicketNumber) -> Text { number.zero_pad(6) }

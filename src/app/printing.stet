@@ -21,7 +21,7 @@ pub fn App.ticket_text(self, closed: Ticket) -> Text {
 // A void ticket's copy goes beside its first file.
 pub fn App.print_ticket(edit self, closed: Ticket) {
   is_void = @desk.ledger.is_void(closed)
-  name = "{ticket.label(closed.number)}{if is_void { "-void" } else { "" }}"
+  name = "{serial.label(closed.number)}{if is_void { "-void" } else { "" }}"
   moves = @desk.moves_changing_hands(closed)
   summary = messages.ticket_summary(closed, is_void, moves, @settings)
   @print(:tickets, name, @ticket_text(closed), summary)
@@ -32,7 +32,7 @@ pub fn App.print_receipt(edit self, number: ReceiptNumber) {
   receipt = @desk.receipts.all[number - 1]
   reversed_by = @desk.receipts.reversed_by.get(number)
   is_reversed = reversed_by is not none
-  name = "{ticket.label(number)}{if is_reversed { "-reversed" } else { "" }}"
+  name = "{serial.label(number)}{if is_reversed { "-reversed" } else { "" }}"
   balance = @desk.balance(receipt.account)
   summary = messages.receipt_summary(receipt, is_reversed, balance, @settings)
   @print(:receipts, name, paper.receipt(receipt, reversed_by, @settings), summary)

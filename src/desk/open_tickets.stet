@@ -28,7 +28,7 @@ pub fn Draft.quote(self) -> Quote {
 
 pub fn Draft.title(self) -> Text {
   original = @corrects else return @visit.vehicle
-  "Correcting {ticket.label(original)}, {@visit.vehicle}"
+  "Correcting {serial.label(original)}, {@visit.vehicle}"
 }
 
 pub fn Desk.open_ticket_for(self, vehicle: Str) -> DraftId? {
