@@ -1,9 +1,8 @@
 // A haulier's account, as the owner lists it in site.json.
+import ./identifier { Identifier }
 import ./units { Money, Name }
-import ./vehicle { Vehicle }
 
-// Codes are compared like vehicle numbers, so they're kept in the same spelling.
-pub type Code = Vehicle
+pub type Code = Identifier
 
 pub type Limit = Money where it >= 0, "must be 0 or more"
 
@@ -17,7 +16,7 @@ pub ListedCode is Shown {
 pub ListedCode is FromText {
   misfit = "must have a letter or a digit"
 
-  fn read(text: Str) -> ListedCode? { ListedCode { spelled: try vehicle.parse(text) } }
+  fn read(text: Str) -> ListedCode? { ListedCode { spelled: try identifier.parse(text) } }
 }
 
 pub data Account { code: ListedCode, name: Name, credit_limit: Limit? = none }

@@ -8,6 +8,7 @@ import zone { LocalTime }
 import ./account { Account, Code }
 import ./desk { Change, Closing, Desk, Draft, Verdict }
 import ./empty_weight { EmptyWeight, is_weighed_on }
+import ./identifier { Vehicle }
 import ./journal { Journal, Opened }
 import ./messages { Summary }
 import ./paper
@@ -19,7 +20,6 @@ import ./serial
 import ./site { Material, Site }
 import ./ticket { Ticket, TicketNumber }
 import ./units { Kg, Line, Name }
-import ./vehicle { Vehicle }
 import ./visit { Edit, Visit }
 import ./way { Method, Way }
 import ./weighings { Leg, Tip }
@@ -146,7 +146,7 @@ pub fn App.submit(edit self) {
     :reweigh => app.reweigh(parse_kg(app.typed))
     :trailer => app.change_visit(:set_trailer(app.trailer_leg, parse_kg(app.typed)))
     :account => app.change_way(:account(parse_code(app.typed)))
-    :search => app.find_tickets(vehicle.spelling(app.typed))
+    :search => app.find_tickets(identifier.spelling(app.typed))
     :reason => app.close_correction(Name.of(parse_line(app.typed)) else fail Refusal.no_reason)
     :empty_vehicle => app.ask(:empty_reading(parse_vehicle(app.typed)))
     :empty_reading(truck) => app.store_empty_weight(truck, parse_kg(app.typed))
@@ -161,9 +161,9 @@ pub fn App.submit(edit self) {
   })
 }
 
-fn parse_vehicle(typed: Str) -> Vehicle { vehicle.parse(typed) else fail Refusal.not_a_vehicle }
+fn parse_vehicle(typed: Str) -> Vehicle { identifier.parse(typed) else fail Refusal.not_a_vehicle }
 
-fn parse_code(typed: Str) -> Code { vehicle.parse(typed) else fail Refusal.not_a_code }
+fn parse_code(typed: Str) -> Code { identifier.parse(typed) else fail Refusal.not_a_code }
 
 // Only plain digits are taken, since 12.400 or 12,4 could be meant as tonnes.
 fn parse_kg(typed: Str) -> Kg {

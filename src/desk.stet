@@ -10,6 +10,7 @@ import zone { LocalTime }
 import ./account { Account, Code, ListedCode }
 import ./books { Books, Move, Source }
 import ./empty_weight { Comparison, EmptyWeight, is_weighed_on }
+import ./identifier { Vehicle }
 import ./ledger { Ledger }
 import ./pricing { Charge }
 import ./receipts { Paid, Receipt, ReceiptNumber, Receipts, Reversal }
@@ -19,7 +20,6 @@ import ./site { Site }
 import ./ticket { Correction, Ticket, TicketNumber }
 import ./timeline { Timeline }
 import ./units { Line, Money, Name }
-import ./vehicle { Vehicle }
 import ./visit { Visit }
 import ./way { Method, Way }
 

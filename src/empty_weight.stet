@@ -1,9 +1,9 @@
 // A truck's stored empty weight, which saves it a last trip over the scale, and the checks on it.
 import time { Date }
+import ./identifier { Vehicle }
 import ./refusal { Refusal }
 import ./site { Days, Site }
 import ./units { Kg }
-import ./vehicle { Vehicle }
 import ./weighings { Weighings }
 
 pub data EmptyWeight {

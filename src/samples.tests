@@ -4,9 +4,9 @@ import time { Date }
 import zone { LocalTime }
 import ./account { Account, ListedCode }
 import ./empty_weight { EmptyWeight }
+import ./identifier { Vehicle }
 import ./site { Material, Site }
 import ./units { Kg }
-import ./vehicle { Vehicle }
 import ./visit { Visit }
 import ./weighings { Leg, Tip }
 

@@ -2,10 +2,10 @@
 import json { Json }
 import zone { LocalTime }
 import ./empty_weight { EmptyWeight }
+import ./identifier { Vehicle }
 import ./refusal { Refusal }
 import ./site { Material }
 import ./units { Kg, Line }
-import ./vehicle { Vehicle }
 import ./weighings { Leg, Tip, Weighings }
 
 // Other modules can change a visit only by its methods, so none of them can drop the `stored` mark.

@@ -29,7 +29,7 @@ fn App.leave_ticket(edit self) {
 // The vehicles that the typed number may mean. The first is exactly what was typed, so that Enter
 // never picks a different truck by itself. The others have open tickets.
 pub fn App.vehicle_choices(self) -> List<Vehicle> {
-  typed = vehicle.parse(@typed) else return []
+  typed = identifier.parse(@typed) else return []
   on_site =
     @desk.drafts.values().filter(draft => draft.corrects is none).map(draft => draft.visit.vehicle)
   similar = on_site.filter(open => open != typed and open.contains(typed))

@@ -1,11 +1,13 @@
-// Vehicle numbers, in the one spelling by which they're compared.
+// Vehicle numbers and account codes, in the one spelling by which they're compared.
 import unicode
 import ./units { Name }
 
 // This allows an invisible letter, such as a Hangul filler, since an old journal may have one.
-pub type Vehicle = Name where it == normalized(it), "must be capital letters and digits"
+pub type Identifier = Name where it == normalized(it), "must be capital letters and digits"
 
-// "ab-12 cd" and "AB12CD" are the same truck, but "को1" and "क1" aren't.
+pub type Vehicle = Identifier
+
+// "ab-12 cd" and "AB12CD" are the same, but "को1" and "क1" aren't.
 pub fn spelling(typed: Str) -> Text {
   var visible = ""
   for char in typed.chars {
@@ -36,9 +38,9 @@ fn is_mark(char: Char) -> Bool {
 }
 
 // Returns none if what was typed has no letter or digit.
-pub fn parse(typed: Str) -> Vehicle? {
+pub fn parse(typed: Str) -> Identifier? {
   spelled = spelling(typed)
-  if spelled.chars.all(char => is_mark(char)) { none } else { Vehicle.of(spelled) }
+  if spelled.chars.all(char => is_mark(char)) { none } else { Identifier.of(spelled) }
 }
 
 expect parse(" ab-12 cd") == "AB12CD"
