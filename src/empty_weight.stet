@@ -11,7 +11,8 @@ pub data EmptyWeight {
   kg: Kg,
   weighed_on: Date,
   good_through: Date,
-  // A later reading contradicted it.
+  // It can't close a ticket. The operator has marked it, on screen 4 or as the truck left, or the
+  // truck has left a trailer, or a correction has taken back the reading that it came from.
   is_doubtful: Bool = false,
 }
 

@@ -17,7 +17,8 @@ fn Opened.make(edit self, change: Change) {
   @journal.commit(edit @desk, change, noon("2027-01-07"))
 }
 
-// A morning with every kind of change.
+// A morning in which a weight is stored, and tickets are opened, closed and discarded. Receipts are
+// tested further down, and switches in switch.tests.
 fn morning() -> List<Change> {
   stored = stored_weight("AB12", 7000)
   visit = visit_of("AB12", 9000, [tipped("Timber", 8000, is_contaminated: true)])
@@ -171,7 +172,7 @@ test "nothing is added to a journal that another program has cut" {
   expect opened.make(morning()[1]) fails io.Error { reason: :changed, .. }
 }
 
-// The first release wrote this, with every kind of change and every way to close a ticket. A check
+// The first release wrote this, with each kind of change and way of closing that it had. A check
 // that's added to the desk runs on old journals too, and mustn't keep a station from starting.
 const first_release_journal: [u8] = embed "first_release_journal.txt"
 

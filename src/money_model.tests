@@ -1,5 +1,5 @@
 // Random tickets, corrections, switches, payments and reversals, typed at the desk and also kept by
-// a plain model. That's written from the tickets and NOTES.md, and calls none of the desk's code.
+// a plain model. That's written from README.md and NOTES.md, and calls none of the desk's code.
 import system { FakeDisk }
 import time { Date, YearMonth }
 import ./operator { Operator, delete, down, escape, printed, up }

@@ -1,4 +1,4 @@
-// Switching a closed ticket between cash and card. The first six tests are the owner's cases.
+// Switching a closed ticket between cash and card, with `s` on screen 2.
 import io
 import system { FakeDisk }
 import ./operator { Operator, delete, down, escape, left, printed, right }

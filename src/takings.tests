@@ -1,4 +1,4 @@
-// The owner's cases for accounts and takings, each from a new folder on 2027-01-07.
+// The takings: which day money counts on, and under which way of paying.
 import io
 import system { FakeDisk }
 import ./operator { Operator, down, escape, left, right }

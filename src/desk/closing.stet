@@ -15,7 +15,9 @@ pub fn Closing.doubts_weight_for_trailer(self) -> Bool {
   @empty_weight?.is_doubtful == true and @ticket.visit.load.trailer_kg() > 0
 }
 
-// Only a truck that's leaving now, and was weighed out, says anything about its own empty weight.
+// Whether this closes the draft as it now stands: with its visit, its original if it has one and
+// its way of paying, not as a switch, and changing no stored weight that the visit says nothing
+// about.
 fn Closing.matches(self, draft: Draft) -> Bool {
   if @ticket.visit != draft.visit or @ticket.replaces() != draft.corrects { return false }
   if @ticket.is_switch() { return false }
@@ -24,6 +26,7 @@ fn Closing.matches(self, draft: Draft) -> Bool {
   is_old = draft.chosen_way is none and @ticket.way is :not_recorded
   if @ticket.way != draft.way() and not is_old { return false }
 
+  // Only a truck that's leaving now, and was weighed out, says anything about its own empty weight.
   stored = @empty_weight else return true
   stored.vehicle == draft.visit.vehicle and draft.visit.stored is none and draft.corrects is none
 }
