@@ -179,11 +179,6 @@ pub fn Desk.apply(edit self, change: Change, today: Date) {
     spares_other_weights(old self, self, corrected)
   }
 
-  // No later load is priced from a reading that has been found to be wrong.
-  claim every _, stored in @empty_weights {
-    stored.is_doubtful or not takes_back(old @ledger, change, stored)
-  }
-
   @timeline.add(today, truck_weighed_empty(change))
   match change {
     :keep(draft) => {

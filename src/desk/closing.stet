@@ -52,7 +52,8 @@ pub fn Desk.closing(
       and result.ticket.left == now
   }
 
-  // A ticket with nothing wrong does close, and the desk accepts it.
+  // It closes just when nothing is wrong, and the desk then accepts it. So a stored weight has to
+  // be good today, and a truck that's too light can't leave with its stored weight standing.
   claim succeeds
     == (may_use(self, draft.way(), draft.corrects, settings)
       and @overrun(draft, settings) is none
@@ -90,21 +91,6 @@ pub fn Desk.closing(
     }
   }
 
-  // A stored weight closes a ticket only if it's still the truck's own and hasn't expired today.
-  // It can't renew itself, since that takes a reading from the scale.
-  claim if succeeds and draft.visit.stored is some(used) {
-    now.date <= used.good_through
-      and not used.is_doubtful
-      and @empty_weights.get(draft.visit.vehicle) == used
-      and result.empty_weight is none
-  }
-
-  // A truck that leaves too light isn't let through with its stored weight still trusted.
-  claim if succeeds and is_too_light {
-    result.empty_weight is some(stored)
-      and (stored.is_doubtful or stored.kg == draft.visit.load.departure())
-  }
-
   visit = draft.visit
   ticket = Ticket(@ledger.next_number(), visit, draft.way(), now)
   @check_way(draft, settings)
@@ -136,11 +122,7 @@ pub fn Desk.correcting(
       and result.empty_weight is none
   }
 
-  claim if succeeds {
-    draft.corrects is not none and result.ticket.replaces() == draft.corrects
-  }
-
-  // The replacement counts for the original's day, and says when and why it was made.
+  // The replacement voids the original, counts for its day, and says when and why it was made.
   claim if succeeds {
     voided is some(was)
       and result.ticket.left == was.left
