@@ -1,6 +1,7 @@
 import io
 import system { FakeDisk }
 import ./operator { Operator, clear_line, delete, down, escape, up }
+import ./samples
 
 with Fs, Disk, FileInfo, FileControl = FakeDisk.new()
 
@@ -11,6 +12,35 @@ fn two_trucks() -> Operator {
 }
 
 fn Operator.truck(self) -> Text { @app.draft()?.visit.vehicle else "" }
+
+test "README.md's first ticket runs as it's shown" {
+  expect Operator(settings: samples.station)
+    .press("vAB123\r18400\rAcme\rwc12000\rwt10750\r\r\r")
+    .contains("AB123 pays $390.75. Printed to tickets/000001.txt.")
+  expect io.read_text("desk/tickets/000001.txt") == """
+    Sample Transfer Station
+    WEIGHBRIDGE TICKET                  000001
+    ------------------------------------------
+    Vehicle                              AB123
+    Customer                              Acme
+    Payment                               Cash
+    Arrived                   2027-01-07 12:00
+    Left                      2027-01-07 12:00
+    ------------------------------------------
+    Arrival weight                   18,400 kg
+      After Concrete                 12,000 kg
+      After Timber                   10,750 kg
+    Departure weight                 10,750 kg
+    NET WEIGHT                        7,650 kg
+    ------------------------------------------
+    Concrete, Bay 3
+      6,400 kg at $42.50/t             $272.00
+    Timber, Bay 2
+      1,250 kg at $95.00/t             $118.75
+    TOTAL                              $390.75
+
+    """
+}
 
 test "an arrival opens a ticket" {
   var operator = Operator()
