@@ -152,14 +152,22 @@ If journal.log has lost tickets or receipts that were printed, through damage or
 
 ### Slips at the keyboard
 - **Weights are typed,** so the desk can't know that one really came from the scale.
+- **Screen 4 takes any weight without a question.** If you type 900 for 9,000, the truck's next load on that weight is 8,100 kg too heavy. Read the figure in the list after you store it. If it's wrong, store the right one with `w`, and correct any ticket that it closed.
+- **A vehicle number that's typed without `v` is taken as keys.** `AB12 STU` and Enter goes to screen 2 and switches the selected ticket between cash and card. `AB14 UXY` marks the selected stored weight as doubtful, with no question. Always press `v` first. After such a slip, switch the replacement back with `s` on the same day, or weigh that truck empty again.
+- **Delete pressed twice removes two readings.** After the first press the last line is selected, so the second removes that, and the message gives only the second reading. Press Delete once, and look at the form. After a slip, remove the lines that came after the first lost one, and enter them all again in order. journal.log still has the readings. In a correction, you can discard it and start again.
 
 ### Stored weights and trailers
 - **Some dropped trailers leave a stored weight trusted.** A trailer that's first recorded in a correction doubts no older stored weight. Nor does a truck that leaves within the tolerance, as it may if it drops its trailer but keeps about as much of its load. In both cases, mark the weight as doubtful with `u` on screen 4.
 - **A trailer can be charged for with no question.** If the truck has no stored weight, only `usual_max_kg` can notice one. A correction's readings aren't compared with the stored weight at all. Enter any trailer that you know was left.
 - **A wrong stored weight stays on the tickets that it closed,** even once it's doubtful. Find that truck's tickets with `f` on screen 2, and correct each.
+- **A correction can doubt a weight that's right.** If the original stored its departure weight, and you enter the last line again with `s`, that weight becomes doubtful and nothing says so. Type the reading with `w` instead. If it has already happened, weigh the truck empty again.
+- **A correction that adds a material can't get its original's stored weight back,** once that has expired or been replaced. Lines are only added at the end, so the last has to be entered again. `s` then refuses an expired weight, or takes the newer one and changes the net weight. Type the original's figure with `w` instead. It's printed as a "Departure weight", so say in the reason that it was a stored one.
+- **Correcting the vehicle on a stored weight loses the last line's contamination.** `n` makes you remove or reweigh that line first, and `s` puts it back clean, so the surcharge would be refunded. Press `x` on the new line before you close the correction.
 
 ### Money and settings
 - **An earlier day's ticket can't be switched between cash and card,** even if its amount was corrected today. You can change its way of paying with `c`, but that counts today, as a refund and a collection.
+- **A payment that was "Not saved" can count after a restart,** if the disk failed so badly that the desk couldn't take the write back. There's no warning, and no receipt is printed. Trying again before you quit is safe. After a restart, look at the account's receipts on screen 5 before you enter it again. If it's there, print it with `p`, and if it's there twice, reverse one with `r`.
+- **A long bay name in Greek or Cyrillic can hide its material in the menu.** At about 30 letters, the row loses its key, material and price, though the key still works. Give the bay a shorter name in site.json.
 
 ### A wrong clock
 The desk takes the computer's clock on trust, so put a wrong one right before you go on.
