@@ -1,6 +1,7 @@
 // Random shifts, typed at the desk and also kept by a plain model, which is written from the spec
-// and NOTES.md and calls none of the desk's code. It checks what the proofs can't: that each key
-// acts on the right truck and line, and that the right figures are shown and printed.
+// and the rules in README.md and NOTES.md, and calls none of the desk's code. It checks what the
+// proofs can't: that each key acts on the right truck and line, and that the right figures are
+// shown and printed.
 import system { FakeDisk }
 import ./operator { Operator, delete, down, escape, printed, up }
 import ./samples { date }
